@@ -1,0 +1,79 @@
+import ../executive { Ram, RecordingRam }
+
+const signature = 77
+
+type Address = Int where 0 <= it < 4
+type Changes = List<(Address, u64)> where it.size <= 3
+
+fn new_journal() -> Journal { Journal(capacity: 3, data_size: 4) }
+
+fn formatted() -> Ram {
+  var ram = Ram(new_journal().memory_size())
+  new_journal().format(edit ram, signature, address => u64(address))
+  ram
+}
+
+fn recovered_data(take ram: Ram) -> List<u64> {
+  var journal = new_journal()
+  journal.recover(edit ram, signature)
+  List.filled_by(4, address => journal.load(ram, address))
+}
+
+fn history_of_commit(changes: Changes) -> List<Ram> {
+  var journal = new_journal(), ram = RecordingRam(formatted())
+  for (address, word) in changes { journal.stage(edit ram, address, word) }
+  journal.commit(edit ram)
+  ram.history()
+}
+
+test "a commit is all or nothing, even if its recovery is interrupted too" (changes: Changes) {
+  before: List<u64> = [0, 1, 2, 3]
+  var after = copy before
+  for (address, word) in changes { after[address] = word }
+
+  for writes, interrupted in history_of_commit(changes) {
+    expected = if writes > 2 * changes.size { after } else { before }
+    var journal = new_journal(), ram = RecordingRam(interrupted)
+    journal.recover(edit ram, signature)
+    for interrupted_again in ram.history() { expect recovered_data(interrupted_again) == expected }
+  }
+}
+
+test "a commit is all or nothing with one copy of the signature or the mark damaged" {
+  address = each(0..entries_at)
+  var outcomes = List<List<u64>>(), history = history_of_commit([(0, 8), (3, 9)])
+  for edit ram in history {
+    ram.words[address] ^= 1 << 16
+    outcomes.push(recovered_data(ram))
+  }
+
+  outcomes.dedup()
+  expect outcomes == [[0, 1, 2, 3], [8, 1, 2, 9]]
+}
+
+test "formatting that's cut short leaves the old data or the new, or is refused" {
+  var ram = RecordingRam(formatted())
+  new_journal().format(edit ram, signature, _ => 5)
+  var outcomes = ram.history().map(cut => recovered_data(cut) catch :not_formatted { [] })
+  outcomes.dedup()
+  expect outcomes == [[0, 1, 2, 3], [], [5, 5, 5, 5]]
+}
+
+test "a memory that's blank or too small is refused" {
+  expect recovered_data(Ram(14)) fails :not_formatted
+  expect recovered_data(Ram(13)) fails :too_small(14)
+
+  var small = Ram(13)
+  expect new_journal().format(edit small, signature, _ => 0) fails :too_small(14)
+}
+
+test "a journal that makes no sense is refused" {
+  one = checked_word.encode(1)
+  too_many = checked_word.encode(4)
+  (mark, address) = each((u64(0), 0), (too_many, 0), (one, 4))
+
+  var ram = formatted()
+  ram.words[mark_at..entries_at].fill(mark)
+  ram.words[entries_at] = u64(address)
+  expect recovered_data(ram) fails :damaged
+}

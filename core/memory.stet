@@ -1,0 +1,35 @@
+// The memory that outlives a restart.
+
+// Words that keep their values through a reset, such as battery-backed RAM. A reset may come
+// between any two writes, but each write has to land whole, and in the order that it was made.
+pub trait Memory {
+  size(self) -> Size
+  load(self, address: Size) -> u64
+  store(edit self, address: Size, word: u64)
+}
+
+// Ordinary memory. To simulate a reset, drop everything else and keep this.
+pub data Ram { words: List<u64> }
+
+pub fn Ram.new(size: Size) -> Ram { Ram { words: List.filled(size, u64(0)) } }
+
+pub Ram is Memory {
+  fn size(self) -> Size { @words.size }
+  fn load(self, address: Size) -> u64 { @words[address] }
+  fn store(edit self, address: Size, word: u64) { @words[address] = word }
+}
+
+pub type MemoryError =
+  | too_small(Size)  // It holds the number of words that are needed.
+  | not_formatted
+  | damaged
+
+MemoryError is Shown {
+  fn text(self) -> LogLine {
+    match self {
+      :too_small(needed) => "the plan needs {needed} words of memory"
+      :not_formatted => "the memory is blank, or was set up for another plan"
+      :damaged => "the memory is damaged beyond repair"
+    }
+  }
+}
