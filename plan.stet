@@ -1,0 +1,59 @@
+// What a program declares about its jobs.
+
+import ./core/checked_word { Value }
+import ./core/jobs { JobId, max_jobs }
+import ./stage { Stage }
+
+// Restarts shed optional jobs from the lowest number up, and never shed an essential one.
+pub type Importance = essential | optional(u8)
+
+pub data Job {
+  name: Text,
+  // The job with the highest priority runs first. This has no bearing on what's shed.
+  priority: u8,
+  importance: Importance,
+  // A stored function can use no port, so a phase has no effects apart from those that it stages.
+  // That's why it's always safe to begin one again.
+  phases: List<fn(edit Stage)>,
+}
+
+pub data Plan {
+  // A job's id is its position here.
+  jobs: List<Job>,
+  // How many jobs and queued requests there can be at once.
+  slots: Size,
+  // How many Ints the jobs share for their results. They all start at 0.
+  results: Size,
+}
+
+pub type PlanError =
+  | too_many_jobs
+  | no_phases(JobId)
+  | too_few_slots(Size)  // It holds the number that are needed.
+
+PlanError is Shown {
+  fn text(self) -> LogLine {
+    match self {
+      :too_many_jobs => "a plan can have at most {max_jobs} jobs"
+      :no_phases(job) => "job {job} has no phases"
+      :too_few_slots(needed) => "the plan needs {needed} slots: one per essential job, and a spare"
+    }
+  }
+}
+
+internal fn Plan.validate(self) {
+  if @jobs.size > max_jobs { fail PlanError.too_many_jobs }
+  if @jobs.find_where(job => job.phases.is_empty()) is some(job) { fail PlanError.no_phases(job) }
+
+  // With a spare, shedding can always make room for the request that found the slots full.
+  needed = @jobs.count(job => job.importance is :essential) + 1
+  if @slots < needed { fail PlanError.too_few_slots(needed) }
+}
+
+// A hash (FNV-1a) of all that gives the saved state its meaning, so that no other plan resumes it.
+internal fn Plan.signature(self) -> Value {
+  shape = @jobs.map(job => (job.name, job.importance, job.phases.size))
+  var hash: u64 = 0xcbf2_9ce4_8422_2325
+  for byte in "{@slots} {@results} {shape}".bytes { hash = (hash ^ u64(byte)) *% 0x100_0000_01b3 }
+  Int((hash ^ (hash >> 48)) & 0xffff_ffff_ffff)
+}

@@ -1,0 +1,37 @@
+fn rest(edit _stage: Stage) {}
+
+fn job(importance: Importance) -> Job {
+  Job { name: "job", priority: 1, importance, phases: [rest] }
+}
+
+fn plan_of(jobs: [Job], slots: Size = 3) -> Plan { Plan { jobs, slots, results: 1 } }
+
+test "a plan needs a slot for each essential job, and a spare" {
+  jobs = [job(:essential), job(:essential), job(:optional(1))]
+  expect plan_of(jobs, slots: 3).validate() succeeds
+  expect plan_of(jobs, slots: 2).validate() fails :too_few_slots(3)
+}
+
+test "a plan has at most 32 jobs, and each has a phase" {
+  expect plan_of(List.filled(32, job(:optional(1)))).validate() succeeds
+  expect plan_of(List.filled(33, job(:optional(1)))).validate() fails :too_many_jobs
+
+  empty = Job { ..job(:essential), phases: [] }
+  expect plan_of([job(:essential), empty]).validate() fails :no_phases(1)
+}
+
+test "the signature follows a plan's shape, but not its priorities" {
+  usual = job(:essential)
+  signature = plan_of([usual]).signature()
+  expect plan_of([Job { ..usual, priority: 9 }]).signature() == signature
+
+  other = each(
+    plan_of([usual, usual]),
+    plan_of([usual], slots: 4),
+    plan_of([job(:optional(0))]),
+    plan_of([Job { ..usual, name: "other" }]),
+    plan_of([Job { ..usual, phases: [rest, rest] }]),
+    Plan { ..plan_of([usual]), results: 2 },
+  )
+  expect other.signature() != signature
+}
