@@ -1,0 +1,56 @@
+// The phase table: all that a restart needs to rebuild the jobs and the timed calls.
+//
+// It's a list of 48-bit cells. A table whose cells are all 0 has no restarts, runs or timed calls.
+//
+//     restart count | cutoff | phase, trigger and timed call of job 0 | the same of job 1 | …
+
+import ./checked_word { Value }
+import ./jobs { JobId, Run, Tick, Trigger, max_jobs }
+
+pub data Row { run: Run? = none, call_due: Tick? = none }
+
+pub data PhaseTable {
+  restart_count: Value = 0,
+  // The optional jobs that are less important than this are shed.
+  cutoff: Value = 0,
+  rows: [Row; max_jobs] = [Row {}; max_jobs],
+}
+
+pub type Cell = restart_count | cutoff | phase(JobId) | trigger(JobId) | call(JobId)
+
+pub fn cell_count(job_count: Size) -> Size { 2 + 3 * job_count }
+
+pub fn Cell.position(self) -> Size {
+  match self {
+    :restart_count => 0
+    :cutoff => 1
+    :phase(job) => cell_count(job)
+    :trigger(job) => cell_count(job) + 1
+    :call(job) => cell_count(job) + 2
+  }
+}
+
+// A phase or a due time, either of which may be absent.
+pub fn encode_optional(number: Tick?) -> Value {
+  claim decode_optional(result) == number
+
+  if number is some(present) { 2 * present + 1 } else { 0 }
+}
+
+pub fn decode_optional(value: Value) -> Tick? {
+  if value % 2 == 1 { value / 2 } else { none }
+}
+
+pub fn encode_trigger(trigger: Trigger) -> Value {
+  claim decode_trigger(result) == trigger
+
+  match trigger {
+    :request(input) => 2 * Int(input)
+    :timed_call(due) => 2 * due + 1
+  }
+}
+
+// Returns none for a value that no trigger has.
+pub fn decode_trigger(value: Value) -> Trigger? {
+  if value % 2 == 1 { :timed_call(value / 2) } else { :request(try u32.of(value / 2)) }
+}

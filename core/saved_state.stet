@@ -1,0 +1,115 @@
+// Everything that outlives a restart, laid out in the journal's data. The table's copies are at
+// opposite ends, so that one patch of damage is unlikely to reach both.
+//
+//     phase table | results | phase table again
+
+import ./checked_word { Value }
+import ./jobs { JobId, Run, Tick, Trigger }
+import ./journal { Journal }
+import ./memory { Memory, MemoryError }
+import ./phase_table { Cell, PhaseTable, Row, decode_optional, encode_optional }
+
+pub type Layout { job_count: Size, results_at: Size, second_table_at: Size }
+
+pub fn Layout.new(job_count: Size, result_count: Size) -> Layout {
+  results_at = phase_table.cell_count(job_count)
+  Layout { job_count, results_at, second_table_at: results_at + result_count }
+}
+
+pub fn Layout.memory_size(self) -> Size { @journal().memory_size() }
+
+fn Layout.result_count(self) -> Size { @second_table_at - @results_at }
+
+// One commit can change every result and the whole table, so no phase can run out of room.
+fn Layout.journal(self) -> Journal {
+  cells = phase_table.cell_count(@job_count)
+  Journal(capacity: 2 * cells + @result_count(), data_size: @second_table_at + cells)
+}
+
+// What's staged takes effect together at the next `commit`. Until then, reads don't see it.
+pub type SavedState<M: Memory + Owned> { pub readonly memory: M, layout: Layout, journal: Journal }
+
+// Starts with an empty table, and every result at 0.
+pub fn SavedState.format(take memory: M, layout: Layout, signature: Value) -> SavedState<M> {
+  journal = layout.journal()
+  journal.format(edit memory, signature, address => {
+    if layout.results_at <= address < layout.second_table_at { 0 } else { checked_word.encode(0) }
+  })
+
+  SavedState { memory, layout, journal }
+}
+
+pub fn SavedState.recover(take memory: M, layout: Layout, signature: Value) -> SavedState<M> {
+  var journal = layout.journal()
+  journal.recover(edit memory, signature)
+  SavedState { memory, layout, journal }
+}
+
+pub fn SavedState.commit(edit self) { @journal.commit(edit @memory) }
+
+pub fn SavedState.result(self, index: Size) -> Int {
+  require index < @layout.result_count()
+
+  Int.wrap(@journal.load(@memory, @layout.results_at + index))
+}
+
+pub fn SavedState.stage_result(edit self, index: Size, value: Int) {
+  require index < @layout.result_count()
+
+  @journal.stage(edit @memory, @layout.results_at + index, u64.wrap(value))
+}
+
+// With none, the job's run has ended.
+pub fn SavedState.stage_phase(edit self, job: JobId, phase: Size?) {
+  @stage_cell(:phase(job), encode_optional(phase))
+}
+
+pub fn SavedState.stage_trigger(edit self, job: JobId, trigger: Trigger) {
+  @stage_cell(:trigger(job), phase_table.encode_trigger(trigger))
+}
+
+pub fn SavedState.stage_call(edit self, job: JobId, due: Tick?) {
+  @stage_cell(:call(job), encode_optional(due))
+}
+
+// Rewrites every cell, which also mends any damaged copies.
+pub fn SavedState.stage_table(edit self, table: PhaseTable) {
+  @stage_cell(:restart_count, table.restart_count)
+  @stage_cell(:cutoff, table.cutoff)
+  for job, row in table.rows[..@layout.job_count] {
+    @stage_phase(job, row.run?.phase)
+    @stage_trigger(job, row.run?.trigger else :request(0))
+    @stage_call(job, row.call_due)
+  }
+}
+
+fn SavedState.stage_cell(edit self, cell: Cell, value: Value) {
+  word = checked_word.encode(value)
+  @journal.stage(edit @memory, cell.position(), word)
+  @journal.stage(edit @memory, @layout.second_table_at + cell.position(), word)
+}
+
+// Fails if a cell that it needs has no copy that can be believed.
+pub fn SavedState.table(self) -> PhaseTable {
+  var table = PhaseTable { restart_count: @cell(:restart_count), cutoff: @cell(:cutoff) }
+  for job in 0..@layout.job_count {
+    table.rows[job] = Row { run: @run(job), call_due: decode_optional(@cell(:call(job))) }
+  }
+
+  table
+}
+
+fn SavedState.run(self, job: JobId) -> Run? {
+  phase = try decode_optional(@cell(:phase(job)))
+  trigger = phase_table.decode_trigger(@cell(:trigger(job))) else fail MemoryError.damaged
+  Run { phase, trigger }
+}
+
+fn SavedState.cell(self, cell: Cell) -> Value {
+  (first, second) = @copies(cell.position())
+  checked_word.decode_copies(first, second) else fail MemoryError.damaged
+}
+
+fn SavedState.copies(self, position: Size) -> (u64, u64) {
+  (@journal.load(@memory, position), @journal.load(@memory, @layout.second_table_at + position))
+}

@@ -1,0 +1,67 @@
+import ./memory { Ram }
+
+const signature = 5
+const layout = Layout(job_count: 2, result_count: 2)
+
+fn formatted() -> SavedState<Ram> {
+  SavedState<Ram>.format(Ram(layout.memory_size()), layout, signature)
+}
+
+fn busy_table() -> PhaseTable {
+  last_tick = (1 << 47) - 1
+  var table = PhaseTable { restart_count: 9, cutoff: 256 }
+  table.rows[0] = Row { run: Run { phase: 0, trigger: :request(0xffff_ffff) }, call_due: 0 }
+  table.rows[1] = Row {
+    run: Run { phase: 7, trigger: :timed_call(last_tick) },
+    call_due: last_tick,
+  }
+
+  table
+}
+
+fn busy() -> SavedState<Ram> {
+  var saved = formatted()
+  saved.stage_table(busy_table())
+  saved.stage_result(0, Int.min_value())
+  saved.stage_result(1, Int.max_value())
+  saved.commit()
+  saved
+}
+
+// The table is the first thing in the data, and its second copy is the last thing in the memory.
+fn flip_bit(edit saved: SavedState<Ram>, table_at: Size, position: Size) {
+  data_at = layout.memory_size() - layout.second_table_at - phase_table.cell_count(2)
+  saved.memory.words[data_at + table_at + position] ^= 1 << 20
+}
+
+test "a new memory has an empty table, and results of 0" {
+  expect formatted().table() == PhaseTable {}
+  expect formatted().result(each(0, 1)) == 0
+}
+
+test "nothing is seen until it's committed" {
+  var saved = formatted()
+  saved.stage_result(0, 4)
+  saved.stage_call(1, 30)
+  expect saved.result(0) == 0 and saved.table() == PhaseTable {}
+
+  saved.commit()
+  expect saved.result(0) == 4 and saved.table().rows[1] == Row { call_due: 30 }
+}
+
+test "the table and the results are recovered, with values at their limits" {
+  saved = SavedState<Ram>.recover(busy().memory, layout, signature)
+  expect saved.table() == busy_table()
+  expect saved.result(0) == Int.min_value() and saved.result(1) == Int.max_value()
+}
+
+test "a cell survives damage to either copy, but not to both" {
+  position = each(0..phase_table.cell_count(2))
+  one = each(0, layout.second_table_at)
+  var saved = busy()
+  flip_bit(edit saved, one, position)
+  expect saved.table() == busy_table()
+
+  flip_bit(edit saved, layout.second_table_at - one, position)
+  expect saved.table() fails :damaged
+}
