@@ -1,0 +1,58 @@
+// The job slots. Each holds either a run, or a request that's queued behind its job's run.
+
+import ./jobs { JobId, JobSet, Run, max_jobs }
+
+data Request { job: JobId, input: u32 }
+
+// Runs are stored by job, so that finding one takes no search, but they count against `capacity`.
+pub type Slots {
+  capacity: Size,
+  pub readonly running: JobSet = JobSet(),
+  runs: [Run; max_jobs] = [Run { phase: 0, trigger: :request(0) }; max_jobs],
+  // The first `queued` items are in use, oldest first.
+  queue: List<Request>,
+  pub readonly queued: Size = 0,
+}
+
+pub fn Slots.new(capacity: Size) -> Slots {
+  Slots { capacity, queue: List.filled(capacity, Request { job: 0, input: 0 }) }
+}
+
+pub fn Slots.free(self) -> Size { @capacity - @running.size() - @queued }
+
+pub fn Slots.run(self, job: JobId) -> Run? {
+  if @running.has(job) { @runs[job] } else { none }
+}
+
+pub fn Slots.start(edit self, job: JobId, run: Run) {
+  require @free() > 0, not @running.has(job)
+
+  @running.add(job)
+  @runs[job] = run
+}
+
+// With none, the run has ended and its slot is freed.
+pub fn Slots.set_phase(edit self, job: JobId, phase: Size?) {
+  if phase is some(next) { @runs[job].phase = next } else { @running.remove(job) }
+}
+
+pub fn Slots.enqueue(edit self, job: JobId, input: u32) {
+  require @free() > 0
+
+  @queue[@queued] = Request { job, input }
+  @queued += 1
+}
+
+// Frees the slot of a job's oldest queued request, and returns its input.
+pub fn Slots.dequeue(edit self, job: JobId) -> u32? {
+  found = try @queue[..@queued].find_where(request => request.job == job)
+  input = @queue[found].input
+  @queued -= 1
+  for index in found..@queued { @queue[index] = @queue[index + 1] }
+  input
+}
+
+pub fn Slots.wipe(edit self) {
+  @running = JobSet()
+  @queued = 0
+}
