@@ -2,8 +2,141 @@
 
 pub module
 
-import ./core/memory
+import ./core/dispatcher { Contender, Dispatcher }
+import ./core/jobs
+import ./core/memory as memories
+import ./core/phase_table { PhaseTable }
+import ./core/saved_state { SavedState }
+import ./core/slots { Slots }
+import ./plan as plans
+import ./stage as stages
 
-pub trait Memory = memory.Memory
-pub type MemoryError = memory.MemoryError
-pub type Ram = memory.Ram
+pub type Plan = plans.Plan
+pub type PlanError = plans.PlanError
+pub type Job = plans.Job
+pub type Importance = plans.Importance
+pub type Stage = stages.Stage
+
+pub type JobId = jobs.JobId
+pub type Run = jobs.Run
+pub type Tick = jobs.Tick
+pub type Trigger = jobs.Trigger
+
+pub trait Memory = memories.Memory
+pub type MemoryError = memories.MemoryError
+pub type Ram = memories.Ram
+
+// What became of a request.
+pub type Admission =
+  | started  // Its run is in the phase table, so no restart can lose it.
+  | queued   // It waits in a slot for the job's current run to end. A restart would discard it.
+
+// A phase that has run, and whose results are committed.
+pub data Finished { job: JobId, phase: Size }
+
+// Only `saved` outlives a reset.
+pub unique type Executive<M: Memory + Owned> {
+  plan: Plan,
+  saved: SavedState<M>,
+  stage: Stage,
+  slots: Slots,
+  dispatcher: Dispatcher,
+}
+
+// Starts afresh, with no job under way and every result at 0. It erases what the memory held.
+pub fn start<M: Memory + Owned>(take plan: Plan, take memory: M) -> Executive<M>
+    fails PlanError | MemoryError {
+  plan.validate()
+  saved = SavedState<M>.format(memory, plan.layout(), plan.signature())
+  Executive<M>.new(plan, saved)
+}
+
+// Restarts after a reset, from nothing but the memory. The reset may have come at any point, even
+// partway through a commit or another restart.
+pub fn resume<M: Memory + Owned>(take plan: Plan, take memory: M) -> Executive<M>
+    fails PlanError | MemoryError {
+  plan.validate()
+  saved = SavedState<M>.recover(memory, plan.layout(), plan.signature())
+  var executive = Executive<M>.new(plan, saved)
+  executive.restart()
+  executive
+}
+
+fn Executive.new(take plan: Plan, take saved: SavedState<M>) -> Executive<M> {
+  contenders = plan.jobs.map(job => {
+    Contender { priority: job.priority, is_essential: job.importance is :essential }
+  })
+
+  Executive {
+    stage: Stage(plan.jobs.size, List.filled_by(plan.results, index => saved.result(index))),
+    slots: Slots(plan.slots),
+    dispatcher: Dispatcher(contenders, plan.patience),
+    plan,
+    saved,
+  }
+}
+
+// Asks for a run of a job. Its phases find `input` in their stage's trigger.
+pub fn Executive.request(edit self, job: JobId, input: u32 = 0) -> Admission {
+  require job < @job_count(), @free_slots() > 0
+
+  if @slots.running.has(job) {
+    @slots.enqueue(job, input)
+    return :queued
+  }
+
+  @start_run(job, :request(input))
+  :started
+}
+
+// Runs and commits one phase of the most urgent job. Returns none if there's nothing to run.
+pub fn Executive.step(edit self, now: Tick) -> Finished? {
+  job = try @dispatcher.choose(@slots.running)
+  run = @slots.run(job) else panic("the dispatcher chooses among the running jobs")
+  phases = @plan.jobs[job].phases
+  @stage.begin(job, run, phases.size, now)
+  phases[run.phase](edit @stage)
+  @commit_phase(job)
+
+  if not @slots.running.has(job) { @start_next_run(job) }
+  Finished { job, phase: run.phase }
+}
+
+// Returns a result as it was last committed.
+pub fn Executive.result(self, index: Size) -> Int { @saved.result(index) }
+
+// Returns a job's run, if it has one in a slot.
+pub fn Executive.run_of(self, job: JobId) -> Run? { @slots.run(job) }
+
+pub fn Executive.free_slots(self) -> Size { @slots.free() }
+pub fn Executive.job_count(self) -> Size { @plan.jobs.size }
+pub fn Executive.memory(self) -> read M { @saved.memory }
+
+// The results and the move to the next phase are one commit, so neither can happen alone.
+fn Executive.commit_phase(edit self, job: JobId) {
+  following = @stage.following_phase()
+  @stage.each_changed_result((index, value) => @saved.stage_result(index, value))
+  @saved.stage_phase(job, following)
+  @saved.commit()
+  @slots.set_phase(job, following)
+}
+
+fn Executive.start_run(edit self, job: JobId, trigger: Trigger) {
+  @saved.stage_phase(job, 0)
+  @saved.stage_trigger(job, trigger)
+  @saved.commit()
+  @slots.start(job, Run { phase: 0, trigger })
+}
+
+fn Executive.start_next_run(edit self, job: JobId) {
+  if @slots.dequeue(job) is some(input) { @start_run(job, :request(input)) }
+}
+
+fn Executive.restart(edit self) { @rebuild(@saved.table()) }
+
+fn Executive.rebuild(edit self, table: PhaseTable) {
+  @slots.wipe()
+  for job, row in table.rows[..@job_count()] {
+    if row.run is some(run) { @slots.start(job, run) }
+  }
+}

@@ -2,6 +2,7 @@
 
 import ./core/checked_word { Value }
 import ./core/jobs { JobId, max_jobs }
+import ./core/saved_state { Layout }
 import ./stage { Stage }
 
 // Restarts shed optional jobs from the lowest number up, and never shed an essential one.
@@ -24,6 +25,8 @@ pub data Plan {
   slots: Size,
   // How many Ints the jobs share for their results. They all start at 0.
   results: Size,
+  // How many steps in a row an essential job may be passed over before it outranks every priority.
+  patience: Size = 8,
 }
 
 pub type PlanError =
@@ -40,6 +43,11 @@ PlanError is Shown {
     }
   }
 }
+
+// How many words of Memory an executive needs for this plan.
+pub fn Plan.memory_size(self) -> Size { @layout().memory_size() }
+
+internal fn Plan.layout(self) -> Layout { Layout(@jobs.size, @results) }
 
 internal fn Plan.validate(self) {
   if @jobs.size > max_jobs { fail PlanError.too_many_jobs }
