@@ -7,9 +7,12 @@ import ./core/jobs
 import ./core/memory as memories
 import ./core/phase_table { PhaseTable }
 import ./core/saved_state { SavedState }
+import ./core/shedding { Level }
 import ./core/slots { Slots }
 import ./plan as plans
 import ./stage as stages
+
+pub type Members = jobs.Members
 
 pub type Plan = plans.Plan
 pub type PlanError = plans.PlanError
@@ -18,6 +21,7 @@ pub type Importance = plans.Importance
 pub type Stage = stages.Stage
 
 pub type JobId = jobs.JobId
+pub type JobSet = jobs.JobSet
 pub type Run = jobs.Run
 pub type Tick = jobs.Tick
 pub type Trigger = jobs.Trigger
@@ -30,6 +34,7 @@ pub type Ram = memories.Ram
 pub type Admission =
   | started  // Its run is in the phase table, so no restart can lose it.
   | queued   // It waits in a slot for the job's current run to end. A restart would discard it.
+  | shed     // It's refused, because its job has been shed.
 
 // A phase that has run, and whose results are committed.
 pub data Finished { job: JobId, phase: Size }
@@ -41,6 +46,11 @@ pub unique type Executive<M: Memory + Owned> {
   stage: Stage,
   slots: Slots,
   dispatcher: Dispatcher,
+  levels: List<Level>,
+  // The optional jobs that restarts have dropped, and that haven't come back yet.
+  pub readonly shed: JobSet = JobSet(),
+  // The time of the last restart, or of the last return of a shed level.
+  calm_since: Tick = 0,
 }
 
 // Starts afresh, with no job under way and every result at 0. It erases what the memory held.
@@ -53,12 +63,12 @@ pub fn start<M: Memory + Owned>(take plan: Plan, take memory: M) -> Executive<M>
 
 // Restarts after a reset, from nothing but the memory. The reset may have come at any point, even
 // partway through a commit or another restart.
-pub fn resume<M: Memory + Owned>(take plan: Plan, take memory: M) -> Executive<M>
+pub fn resume<M: Memory + Owned>(take plan: Plan, take memory: M, now: Tick) -> Executive<M>
     fails PlanError | MemoryError {
   plan.validate()
   saved = SavedState<M>.recover(memory, plan.layout(), plan.signature())
   var executive = Executive<M>.new(plan, saved)
-  executive.restart()
+  executive.restart(now)
   executive
 }
 
@@ -71,15 +81,19 @@ fn Executive.new(take plan: Plan, take saved: SavedState<M>) -> Executive<M> {
     stage: Stage(plan.jobs.size, List.filled_by(plan.results, index => saved.result(index))),
     slots: Slots(plan.slots),
     dispatcher: Dispatcher(contenders, plan.patience),
+    levels: plan.jobs.map(job => job.importance.level()),
     plan,
     saved,
   }
 }
 
-// Asks for a run of a job. Its phases find `input` in their stage's trigger.
-pub fn Executive.request(edit self, job: JobId, input: u32 = 0) -> Admission {
-  require job < @job_count(), @free_slots() > 0
+// Asks for a run of a job. Its phases find `input` in their stage's trigger. If the slots are
+// full, it restarts the executive to make room.
+pub fn Executive.request(edit self, job: JobId, now: Tick, input: u32 = 0) -> Admission
+    fails MemoryError {
+  require job < @job_count()
 
+  if not @make_room(job, now) { return :shed }
   if @slots.running.has(job) {
     @slots.enqueue(job, input)
     return :queued
@@ -90,7 +104,9 @@ pub fn Executive.request(edit self, job: JobId, input: u32 = 0) -> Admission {
 }
 
 // Runs and commits one phase of the most urgent job. Returns none if there's nothing to run.
-pub fn Executive.step(edit self, now: Tick) -> Finished? {
+pub fn Executive.step(edit self, now: Tick) -> Finished? fails MemoryError {
+  if not @shed.is_empty() and now - @calm_since >= @plan.calm_period { @readmit(now) }
+
   job = try @dispatcher.choose(@slots.running)
   run = @slots.run(job) else panic("the dispatcher chooses among the running jobs")
   phases = @plan.jobs[job].phases
@@ -132,11 +148,53 @@ fn Executive.start_next_run(edit self, job: JobId) {
   if @slots.dequeue(job) is some(input) { @start_run(job, :request(input)) }
 }
 
-fn Executive.restart(edit self) { @rebuild(@saved.table()) }
+// Restarts until a slot is free or the job is shed, and returns false in the second case. That
+// takes at most one restart for each level, since essential jobs alone can't fill the slots.
+fn Executive.make_room(edit self, job: JobId, now: Tick) -> Bool {
+  while not @shed.has(job) {
+    if @slots.free() > 0 { return true }
+    @restart(now)
+  }
 
-fn Executive.rebuild(edit self, table: PhaseTable) {
+  false
+}
+
+// Wipes the slots, sheds one more level, and rebuilds the rest from the phase table.
+fn Executive.restart(edit self, now: Tick) {
+  var table = @saved.table()
+  table.restart_count += 1
+  table.cutoff = shedding.raised_cutoff(@levels, table.cutoff)
+  shed = shedding.shed_jobs(@levels, table.cutoff)
+  kept = JobSet.first(@job_count()).without(shed)
+  if not @plan.can_hold(table, kept) { fail MemoryError.damaged }
+
+  @saved.stage_table(table)
+  @saved.commit()
+
   @slots.wipe()
-  for job, row in table.rows[..@job_count()] {
-    if row.run is some(run) { @slots.start(job, run) }
+  @restore(table, kept)
+  @shed = shed
+  @calm_since = now
+}
+
+// Brings back the most important shed level, unless there's no room yet for its unfinished runs.
+fn Executive.readmit(edit self, now: Tick) {
+  var table = @saved.table()
+  table.cutoff = shedding.lowered_cutoff(@levels, table.cutoff)
+  shed = shedding.shed_jobs(@levels, table.cutoff)
+  returning = @shed.without(shed)
+  if table.with_runs(returning).size() > @slots.free() { return }
+
+  @saved.stage_table(table)
+  @saved.commit()
+
+  @restore(table, returning)
+  @shed = shed
+  @calm_since = now
+}
+
+fn Executive.restore(edit self, table: PhaseTable, restored: JobSet) {
+  for job in restored.iter() {
+    if table.rows[job].run is some(run) { @slots.start(job, run) }
   }
 }

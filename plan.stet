@@ -1,12 +1,21 @@
 // What a program declares about its jobs.
 
 import ./core/checked_word { Value }
-import ./core/jobs { JobId, max_jobs }
+import ./core/jobs { JobId, JobSet, Tick, max_jobs }
+import ./core/phase_table { PhaseTable }
 import ./core/saved_state { Layout }
+import ./core/shedding { Level, essential_level }
 import ./stage { Stage }
 
 // Restarts shed optional jobs from the lowest number up, and never shed an essential one.
 pub type Importance = essential | optional(u8)
+
+internal fn Importance.level(self) -> Level {
+  match self {
+    :essential => essential_level
+    :optional(level) => level
+  }
+}
 
 pub data Job {
   name: Text,
@@ -25,6 +34,8 @@ pub data Plan {
   slots: Size,
   // How many Ints the jobs share for their results. They all start at 0.
   results: Size,
+  // How long the executive has to go without a restart before each shed level comes back.
+  calm_period: Tick,
   // How many steps in a row an essential job may be passed over before it outranks every priority.
   patience: Size = 8,
 }
@@ -56,6 +67,16 @@ internal fn Plan.validate(self) {
   // With a spare, shedding can always make room for the request that found the slots full.
   needed = @jobs.count(job => job.importance is :essential) + 1
   if @slots < needed { fail PlanError.too_few_slots(needed) }
+}
+
+// Whether a table's runs are at phases that exist, and those that are kept fit in the slots. Only
+// damage that got past the checksums could make this false.
+internal fn Plan.can_hold(self, table: PhaseTable, kept: JobSet) -> Bool {
+  for id, job in @jobs {
+    if table.rows[id].run is some(run) and run.phase >= job.phases.size { return false }
+  }
+
+  table.with_runs(kept).size() <= @slots
 }
 
 // A hash (FNV-1a) of all that gives the saved state its meaning, so that no other plan resumes it.

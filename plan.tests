@@ -4,7 +4,9 @@ fn job(importance: Importance) -> Job {
   Job { name: "job", priority: 1, importance, phases: [rest] }
 }
 
-fn plan_of(jobs: [Job], slots: Size = 3) -> Plan { Plan { jobs, slots, results: 1 } }
+fn plan_of(jobs: [Job], slots: Size = 3) -> Plan {
+  Plan { jobs, slots, results: 1, calm_period: 100 }
+}
 
 test "a plan needs a slot for each essential job, and a spare" {
   jobs = [job(:essential), job(:essential), job(:optional(1))]
@@ -34,4 +36,17 @@ test "the signature follows a plan's shape, but not its priorities" {
     Plan { ..plan_of([usual]), results: 2 },
   )
   expect other.signature() != signature
+}
+
+test "a table with an unknown phase, or more runs than slots, isn't the plan's" {
+  plan = plan_of([job(:optional(1)), job(:optional(2))], slots: 1)
+  var table = PhaseTable {}
+  for id in 0..2 {
+    table.rows[id].run = jobs.Run { phase: 0, trigger: :request(0) }
+  }
+
+  expect plan.can_hold(table, JobSet(0b10)) and not plan.can_hold(table, JobSet(0b11))
+
+  table.rows[0].run = jobs.Run { phase: 1, trigger: :request(0) }
+  expect not plan.can_hold(table, JobSet(0b10))
 }

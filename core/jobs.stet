@@ -21,12 +21,28 @@ pub type JobSet { pub readonly bits: u32 }
 JobSet is Equal
 
 pub fn JobSet.new(bits: u32 = 0) -> JobSet { JobSet { bits } }
+
+pub fn JobSet.first(count: Size) -> JobSet {
+  require count <= max_jobs
+
+  JobSet { bits: u32((1 << count) - 1) }
+}
+
 pub fn JobSet.has(self, job: JobId) -> Bool { (@bits & bit(job)) != 0 }
 pub fn JobSet.size(self) -> Size { @bits.count_ones() }
 pub fn JobSet.is_empty(self) -> Bool { @bits == 0 }
 pub fn JobSet.add(edit self, job: JobId) { @bits |= bit(job) }
 pub fn JobSet.remove(edit self, job: JobId) { @bits &= ~bit(job) }
 pub fn JobSet.without(self, other: JobSet) -> JobSet { JobSet { bits: @bits & ~other.bits } }
+
+pub fn JobSet.filter(self, keep: fn(JobId) -> Bool) -> JobSet {
+  var kept = JobSet()
+  for job in @iter() {
+    if keep(job) { kept.add(job) }
+  }
+
+  kept
+}
 
 // Goes through the jobs in the plan's order.
 pub fn JobSet.iter(self) -> Members { Members { bits: @bits } }

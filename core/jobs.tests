@@ -11,3 +11,5 @@ test "a JobSet agrees with a Set" (added: List<JobId>, removed: List<JobId>) {
   expect jobs.is_empty() == expected.is_empty()
   for job in 0..max_jobs { expect jobs.has(job) == expected.has(job) }
 }
+
+expect JobSet.first(0).is_empty() and JobSet.first(max_jobs).size() == max_jobs

@@ -5,15 +5,21 @@
 //     restart count | cutoff | phase, trigger and timed call of job 0 | the same of job 1 | …
 
 import ./checked_word { Value }
-import ./jobs { JobId, Run, Tick, Trigger, max_jobs }
+import ./jobs { JobId, JobSet, Run, Tick, Trigger, max_jobs }
+import ./shedding { Level }
 
 pub data Row { run: Run? = none, call_due: Tick? = none }
 
 pub data PhaseTable {
   restart_count: Value = 0,
   // The optional jobs that are less important than this are shed.
-  cutoff: Value = 0,
+  cutoff: Level = 0,
   rows: [Row; max_jobs] = [Row {}; max_jobs],
+}
+
+// Returns those of the jobs that are under way.
+pub fn PhaseTable.with_runs(self, among: JobSet) -> JobSet {
+  among.filter(job => @rows[job].run is not none)
 }
 
 pub type Cell = restart_count | cutoff | phase(JobId) | trigger(JobId) | call(JobId)

@@ -8,6 +8,7 @@ import ./jobs { JobId, Run, Tick, Trigger }
 import ./journal { Journal }
 import ./memory { Memory, MemoryError }
 import ./phase_table { Cell, PhaseTable, Row, decode_optional, encode_optional }
+import ./shedding { Level }
 
 pub type Layout { job_count: Size, results_at: Size, second_table_at: Size }
 
@@ -91,7 +92,8 @@ fn SavedState.stage_cell(edit self, cell: Cell, value: Value) {
 
 // Fails if a cell that it needs has no copy that can be believed.
 pub fn SavedState.table(self) -> PhaseTable {
-  var table = PhaseTable { restart_count: @cell(:restart_count), cutoff: @cell(:cutoff) }
+  cutoff = Level.of(@cell(:cutoff)) else fail MemoryError.damaged
+  var table = PhaseTable { restart_count: @cell(:restart_count), cutoff }
   for job in 0..@layout.job_count {
     table.rows[job] = Row { run: @run(job), call_due: decode_optional(@cell(:call(job))) }
   }

@@ -2,6 +2,10 @@ import executive { Executive, Importance, Job, JobId, Plan, Ram, RecordingRam, S
 
 pub type TestExecutive = Executive<RecordingRam>
 
+pub fn plan_of(jobs: [Job], slots: Size = 4) -> Plan {
+  Plan { jobs, slots, results: 1, calm_period: 1000 }
+}
+
 pub fn started(plan: Plan) -> TestExecutive {
   executive.start(plan, RecordingRam(Ram(plan.memory_size())))
 }
@@ -17,9 +21,15 @@ pub fn appender(digits: [Int], priority: u8 = 1, importance: Importance = :essen
 }
 
 pub fn request_all(edit system: TestExecutive, jobs: [JobId]) {
-  for job in jobs { _ = system.request(job) }
+  for job in jobs { _ = system.request(job, now: 0) }
 }
 
 pub fn run_until_idle(edit system: TestExecutive, now: Tick = 0) {
   while system.step(now) is not none {}
+}
+
+// Requests a job until the slots overflow, and returns what became of the last request.
+pub fn overflow(edit system: TestExecutive, job: JobId, now: Tick = 0) -> executive.Admission {
+  for _ in 0..system.free_slots() { _ = system.request(job, now) }
+  system.request(job, now)
 }

@@ -1,7 +1,5 @@
 import executive { Finished, Job, Plan, Ram, RecordingRam, Run, Stage }
-import ./helpers { append, appender, request_all, run_until_idle, started }
-
-fn plan_of(jobs: [Job]) -> Plan { Plan { jobs, slots: 4, results: 1 } }
+import ./helpers { append, appender, plan_of, request_all, run_until_idle, started }
 
 fn append_input(edit stage: Stage) {
   if stage.trigger is :request(input) { append(edit stage, input) }
@@ -19,9 +17,9 @@ test "an urgent job cuts in between another's phases" {
 
 test "requests for a busy job run one after another, each with its own input" {
   var system = started(plan_of([Job { ..appender([1]), phases: [append_input, append_input] }]))
-  expect system.request(0, input: 4) == :started
-  expect system.request(0, input: 5) == :queued
-  expect system.request(0, input: 6) == :queued
+  expect system.request(0, now: 0, input: 4) == :started
+  expect system.request(0, now: 0, input: 5) == :queued
+  expect system.request(0, now: 0, input: 6) == :queued
   expect system.run_of(0) == Run { phase: 0, trigger: :request(4) } and system.free_slots() == 1
 
   run_until_idle(edit system)
@@ -36,10 +34,10 @@ test "each phase takes effect once, with a reset at any write and another at any
   run_until_idle(edit system)
 
   for ram in system.memory().history(from: requested) {
-    var second = executive.resume(plan, RecordingRam(ram))
+    var second = executive.resume(plan, RecordingRam(ram), now: 0)
     run_until_idle(edit second)
     for ram_again in second.memory().history() {
-      var third = executive.resume(plan, RecordingRam(ram_again))
+      var third = executive.resume(plan, RecordingRam(ram_again), now: 0)
       run_until_idle(edit third)
       expect third.result(0) == 12345
     }
@@ -52,7 +50,7 @@ test "a phase that has finished isn't run again after a reset" {
   request_all(edit system, [0])
   _ = system.step(0)
 
-  var resumed = executive.resume(plan, system.memory().latest)
+  var resumed = executive.resume(plan, system.memory().latest, now: 0)
   expect resumed.result(0) == 1
   expect resumed.step(0) == Finished { job: 0, phase: 1 }
 }
@@ -62,8 +60,8 @@ test "a plan or a memory that can't be used is refused" {
   size = plan.memory_size()
   expect executive.start(Plan { ..plan, slots: 1 }, Ram(size)) fails :too_few_slots(2)
   expect executive.start(plan, Ram(size - 1)) fails :too_small(_)
-  expect executive.resume(plan, Ram(size)) fails :not_formatted
+  expect executive.resume(plan, Ram(size), now: 0) fails :not_formatted
 
   other = started(plan_of([appender([1, 2])]))
-  expect executive.resume(plan, other.memory().latest) fails :not_formatted
+  expect executive.resume(plan, other.memory().latest, now: 0) fails :not_formatted
 }

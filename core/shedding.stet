@@ -1,0 +1,61 @@
+// Decides which jobs are shed. Each job has a level of importance, and one number, the cutoff, says
+// how far the shedding has gone.
+
+import ./jobs { JobSet }
+
+pub const essential_level = 256
+
+pub type Level = Int where 0 <= it <= essential_level
+
+pub fn is_shed(level: Level, cutoff: Level) -> Bool {
+  claim if level == essential_level { not result }
+
+  level < cutoff
+}
+
+pub proof fn less_important_work_goes_first(lesser: Level, greater: Level, cutoff: Level) {
+  require lesser <= greater
+
+  claim if is_shed(greater, cutoff) { is_shed(lesser, cutoff) }
+}
+
+// Returns the cutoff that also sheds the least important optional jobs that are left.
+pub fn raised_cutoff(levels: [Level], cutoff: Level) -> Level {
+  claim every level in levels {
+    is_shed(level, result) == (is_shed(level, cutoff) or is_next_to_go(level, levels, cutoff))
+  }
+
+  var least: Level = essential_level
+  for level in levels {
+    if cutoff <= level < least { least = level }
+  }
+
+  if least == essential_level { cutoff } else { least + 1 }
+}
+
+// Returns the cutoff that brings back the most important of the shed jobs.
+pub fn lowered_cutoff(levels: [Level], cutoff: Level) -> Level {
+  claim every level in levels {
+    is_shed(level, result) == any other in levels { is_shed(other, cutoff) and other > level }
+  }
+
+  var most: Level = 0
+  for level in levels {
+    if most < level < cutoff { most = level }
+  }
+
+  most
+}
+
+pub fn shed_jobs(levels: [Level], cutoff: Level) -> JobSet {
+  var shed = JobSet()
+  for job, level in levels {
+    if is_shed(level, cutoff) { shed.add(job) }
+  }
+
+  shed
+}
+
+spec fn is_next_to_go(level: Level, levels: [Level], cutoff: Level) -> Bool {
+  level != essential_level and every other in levels { is_shed(other, cutoff) or level <= other }
+}
