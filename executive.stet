@@ -9,6 +9,7 @@ import ./core/phase_table { PhaseTable }
 import ./core/saved_state { SavedState }
 import ./core/shedding { Level }
 import ./core/slots { Slots }
+import ./core/timers { Timers }
 import ./plan as plans
 import ./stage as stages
 
@@ -45,6 +46,7 @@ pub unique type Executive<M: Memory + Owned> {
   saved: SavedState<M>,
   stage: Stage,
   slots: Slots,
+  timers: Timers = Timers(),
   dispatcher: Dispatcher,
   levels: List<Level>,
   // The optional jobs that restarts have dropped, and that haven't come back yet.
@@ -103,9 +105,11 @@ pub fn Executive.request(edit self, job: JobId, now: Tick, input: u32 = 0) -> Ad
   :started
 }
 
-// Runs and commits one phase of the most urgent job. Returns none if there's nothing to run.
+// Starts the jobs whose timed calls are due, and then runs and commits one phase of the most urgent
+// job. Returns none if there's nothing to run.
 pub fn Executive.step(edit self, now: Tick) -> Finished? fails MemoryError {
   if not @shed.is_empty() and now - @calm_since >= @plan.calm_period { @readmit(now) }
+  @start_due_calls(now)
 
   job = try @dispatcher.choose(@slots.running)
   run = @slots.run(job) else panic("the dispatcher chooses among the running jobs")
@@ -114,8 +118,17 @@ pub fn Executive.step(edit self, now: Tick) -> Finished? fails MemoryError {
   phases[run.phase](edit @stage)
   @commit_phase(job)
 
-  if not @slots.running.has(job) { @start_next_run(job) }
+  if not @slots.running.has(job) { @start_next_run(job, now) }
   Finished { job, phase: run.phase }
+}
+
+// After `step` has returned none, this is when it will next have work, unless a request comes.
+pub fn Executive.next_wake(self) -> Tick? {
+  call = @timers.earliest(excluded: @slots.running)?.due
+  if @shed.is_empty() { return call }
+
+  calm = Tick.of(@calm_since + @plan.calm_period) else return call
+  min(calm, call else calm)
 }
 
 // Returns a result as it was last committed.
@@ -124,28 +137,56 @@ pub fn Executive.result(self, index: Size) -> Int { @saved.result(index) }
 // Returns a job's run, if it has one in a slot.
 pub fn Executive.run_of(self, job: JobId) -> Run? { @slots.run(job) }
 
+// Returns when a job's timed call is due, if it has one and isn't shed.
+pub fn Executive.call_due(self, job: JobId) -> Tick? { @timers.get(job) }
+
 pub fn Executive.free_slots(self) -> Size { @slots.free() }
 pub fn Executive.job_count(self) -> Size { @plan.jobs.size }
 pub fn Executive.memory(self) -> read M { @saved.memory }
 
-// The results and the move to the next phase are one commit, so neither can happen alone.
+// Drops everything but the memory, as a reset does.
+pub fn Executive.into_memory(take self) -> M { @saved.into_memory() }
+
+// The results, the timed calls and the move to the next phase are one commit, so that none of them
+// can happen alone.
 fn Executive.commit_phase(edit self, job: JobId) {
   following = @stage.following_phase()
   @stage.each_changed_result((index, value) => @saved.stage_result(index, value))
+  @stage.each_changed_call((called, due) => @saved.stage_call(called, due))
   @saved.stage_phase(job, following)
   @saved.commit()
+
+  @stage.each_changed_call((called, due) => @timers.set(called, due))
   @slots.set_phase(job, following)
 }
 
+// A call whose job is still running stays in the table, and takes no slot, until that run ends.
+fn Executive.start_due_calls(edit self, now: Tick) {
+  while @timers.earliest(excluded: @slots.running) is some(call) and call.due <= now {
+    if @make_room(call.job, now) { @start_run(call.job, :timed_call(call.due)) }
+  }
+}
+
+// A timed call is used up in the commit that starts its run, so it starts exactly one.
 fn Executive.start_run(edit self, job: JobId, trigger: Trigger) {
+  if trigger is :timed_call(_) {
+    @saved.stage_call(job, none)
+    @timers.set(job, none)
+  }
+
   @saved.stage_phase(job, 0)
   @saved.stage_trigger(job, trigger)
   @saved.commit()
   @slots.start(job, Run { phase: 0, trigger })
 }
 
-fn Executive.start_next_run(edit self, job: JobId) {
-  if @slots.dequeue(job) is some(input) { @start_run(job, :request(input)) }
+// A call that's due goes ahead of the queue, or a stream of requests could put it off forever.
+fn Executive.start_next_run(edit self, job: JobId, now: Tick) {
+  if @timers.get(job) is some(due) and due <= now {
+    @start_run(job, :timed_call(due))
+  } else if @slots.dequeue(job) is some(input) {
+    @start_run(job, :request(input))
+  }
 }
 
 // Restarts until a slot is free or the job is shed, and returns false in the second case. That
@@ -172,6 +213,7 @@ fn Executive.restart(edit self, now: Tick) {
   @saved.commit()
 
   @slots.wipe()
+  @timers.wipe()
   @restore(table, kept)
   @shed = shed
   @calm_since = now
@@ -196,5 +238,6 @@ fn Executive.readmit(edit self, now: Tick) {
 fn Executive.restore(edit self, table: PhaseTable, restored: JobSet) {
   for job in restored.iter() {
     if table.rows[job].run is some(run) { @slots.start(job, run) }
+    @timers.set(job, table.rows[job].call_due)
   }
 }

@@ -46,6 +46,8 @@ pub fn SavedState.recover(take memory: M, layout: Layout, signature: Value) -> S
   SavedState { memory, layout, journal }
 }
 
+pub fn SavedState.into_memory(take self) -> M { @memory }
+
 pub fn SavedState.commit(edit self) { @journal.commit(edit @memory) }
 
 pub fn SavedState.result(self, index: Size) -> Int {

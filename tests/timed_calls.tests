@@ -1,0 +1,100 @@
+import executive { Importance, Job, JobId, Plan, RecordingRam, Stage, Tick }
+import ./helpers {
+  TestExecutive, appender, overflow, plan_of, request_all, run_until_idle, started,
+}
+
+fn call(edit stage: Stage, job: JobId, due: Tick) { stage.call_at(job, due) }
+fn cancel(edit stage: Stage, job: JobId) { stage.cancel_call(job) }
+fn repeat(edit stage: Stage) { stage.repeat_every(100) }
+
+// Appends three digits to result 0: the run's due time, or 999 if a request started it.
+fn append_due(edit stage: Stage) {
+  stage.set(0, stage.get(0) * 1000 + if stage.trigger is :timed_call(due) { due } else { 999 })
+}
+
+fn called_job(importance: Importance = :essential) -> Job {
+  Job { name: "called", priority: 1, importance, phases: [append_due] }
+}
+
+// Job 0 sets a timed call for each of the others.
+fn calling_plan(called: [(Job, Tick)], slots: Size = 4) -> Plan {
+  var caller = Job { name: "caller", priority: 9, importance: :essential, phases: [] }
+  for index, (_, due) in called { caller.phases.push(call(_, index + 1, due)) }
+  plan_of([caller] + called.map(((job, _)) => job), slots)
+}
+
+fn with_calls_set(plan: Plan) -> TestExecutive {
+  var system = started(plan)
+  request_all(edit system, [0])
+  run_until_idle(edit system)
+  system
+}
+
+test "a timed call starts its job at its due time, and not before" {
+  var system = with_calls_set(calling_plan([(called_job(), 500), (called_job(), 300)]))
+  expect system.step(299) is none
+  expect system.next_wake() == 300
+
+  run_until_idle(edit system, 300)
+  expect system.result(0) == 300 and system.next_wake() == 500
+  run_until_idle(edit system, 800)
+  expect system.result(0) == 300_500 and system.next_wake() is none
+}
+
+test "a timed call keeps its due time through an overflow and a reset" {
+  plan = calling_plan([(called_job(), 500)])
+  var system = with_calls_set(plan)
+  _ = overflow(edit system, 1, now: 200)
+  expect system.call_due(1) == 500
+  expect executive.resume(plan, system.into_memory(), now: each(400, 900)).call_due(1) == 500
+}
+
+test "a timed call is set once and runs once, with a reset at any write" {
+  plan = calling_plan([(called_job(), 500)])
+  var system = started(plan)
+  request_all(edit system, [0])
+  requested = system.memory().write_count()
+  run_until_idle(edit system, 600)
+
+  for ram in system.memory().history(from: requested) {
+    var resumed = executive.resume(plan, RecordingRam(ram), 700)
+    run_until_idle(edit resumed, 700)
+    expect resumed.result(0) == 500
+  }
+}
+
+test "a canceled call doesn't come back after a reset" {
+  var plan = calling_plan([(called_job(), 500)])
+  plan.jobs[0].phases.push(cancel(_, 1))
+  system = with_calls_set(plan)
+  expect system.call_due(1) is none
+  expect executive.resume(plan, system.into_memory(), 0).call_due(1) is none
+}
+
+test "a call for a busy job waits for its run, and then goes ahead of the queue" {
+  var system = with_calls_set(calling_plan([(called_job(), 500)]))
+  request_all(edit system, [1, 1])
+  run_until_idle(edit system, 500)
+  expect system.result(0) == 999_500_999
+}
+
+test "a call that finds the slots full restarts the executive, and isn't lost" {
+  plan = calling_plan([(called_job(), 500), (called_job(:optional(1)), 900)])
+  var system = with_calls_set(plan)
+  request_all(edit system, [2, 2, 2, 2])
+  run_until_idle(edit system, 500)
+  expect system.result(0) == 500 and system.shed.has(2)
+}
+
+test "a periodic job that was shed comes back on its original beat" {
+  periodic = Job { ..called_job(:optional(1)), phases: [append_due, repeat] }
+  var plan = calling_plan([(periodic, 130)])
+  plan.jobs.push(appender([0]))
+  var system = with_calls_set(plan)
+  _ = overflow(edit system, 2, now: 50)
+  run_until_idle(edit system, 1049)
+  expect system.result(0) == 0 and system.next_wake() == 1050
+
+  run_until_idle(edit system, 1050)
+  expect system.result(0) == 130 and system.next_wake() == 1130
+}
