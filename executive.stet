@@ -6,12 +6,16 @@ import ./core/dispatcher { Contender, Dispatcher }
 import ./core/jobs
 import ./core/memory as memories
 import ./core/phase_table { PhaseTable }
+import ./core/restart_log
 import ./core/saved_state { SavedState }
 import ./core/shedding { Level }
 import ./core/slots { Slots }
 import ./core/timers { Timers }
 import ./plan as plans
 import ./stage as stages
+import ./core/checked_word
+
+pub type Value = checked_word.Value
 
 pub type Members = jobs.Members
 
@@ -26,6 +30,10 @@ pub type JobSet = jobs.JobSet
 pub type Run = jobs.Run
 pub type Tick = jobs.Tick
 pub type Trigger = jobs.Trigger
+
+pub type Restart = restart_log.Restart
+pub type Cause = restart_log.Cause
+pub type Discarded = restart_log.Discarded
 
 pub trait Memory = memories.Memory
 pub type MemoryError = memories.MemoryError
@@ -49,6 +57,8 @@ pub unique type Executive<M: Memory + Owned> {
   timers: Timers = Timers(),
   dispatcher: Dispatcher,
   levels: List<Level>,
+  // How many restarts there have been since `start`, including resets.
+  pub readonly restart_count: Size = 0,
   // The optional jobs that restarts have dropped, and that haven't come back yet.
   pub readonly shed: JobSet = JobSet(),
   // The time of the last restart, or of the last return of a shed level.
@@ -70,7 +80,7 @@ pub fn resume<M: Memory + Owned>(take plan: Plan, take memory: M, now: Tick) -> 
   plan.validate()
   saved = SavedState<M>.recover(memory, plan.layout(), plan.signature())
   var executive = Executive<M>.new(plan, saved)
-  executive.restart(now)
+  executive.restart(:reset, now)
   executive
 }
 
@@ -95,7 +105,7 @@ pub fn Executive.request(edit self, job: JobId, now: Tick, input: u32 = 0) -> Ad
     fails MemoryError {
   require job < @job_count()
 
-  if not @make_room(job, now) { return :shed }
+  if not @make_room(job, :request(job), now) { return :shed }
   if @slots.running.has(job) {
     @slots.enqueue(job, input)
     return :queued
@@ -140,6 +150,16 @@ pub fn Executive.run_of(self, job: JobId) -> Run? { @slots.run(job) }
 // Returns when a job's timed call is due, if it has one and isn't shed.
 pub fn Executive.call_due(self, job: JobId) -> Tick? { @timers.get(job) }
 
+// Returns the record of a restart, from 1 to `restart_count`. It's none if `log_size` later
+// restarts have pushed it out, or if it's damaged.
+pub fn Executive.logged_restart(self, number: Size) -> Restart? { @saved.logged_restart(number) }
+
+// Says in one line why a restart happened and what it did.
+pub fn Executive.explain(self, number: Size) -> Text {
+  restart = @logged_restart(number) else return "Restart {number} isn't in the log."
+  restart_log.explain(restart, @plan.jobs.map(job => job.name))
+}
+
 pub fn Executive.free_slots(self) -> Size { @slots.free() }
 pub fn Executive.job_count(self) -> Size { @plan.jobs.size }
 pub fn Executive.memory(self) -> read M { @saved.memory }
@@ -163,7 +183,9 @@ fn Executive.commit_phase(edit self, job: JobId) {
 // A call whose job is still running stays in the table, and takes no slot, until that run ends.
 fn Executive.start_due_calls(edit self, now: Tick) {
   while @timers.earliest(excluded: @slots.running) is some(call) and call.due <= now {
-    if @make_room(call.job, now) { @start_run(call.job, :timed_call(call.due)) }
+    if @make_room(call.job, :timed_call(call.job), now) {
+      @start_run(call.job, :timed_call(call.due))
+    }
   }
 }
 
@@ -191,23 +213,37 @@ fn Executive.start_next_run(edit self, job: JobId, now: Tick) {
 
 // Restarts until a slot is free or the job is shed, and returns false in the second case. That
 // takes at most one restart for each level, since essential jobs alone can't fill the slots.
-fn Executive.make_room(edit self, job: JobId, now: Tick) -> Bool {
+fn Executive.make_room(edit self, job: JobId, cause: Cause, now: Tick) -> Bool {
   while not @shed.has(job) {
     if @slots.free() > 0 { return true }
-    @restart(now)
+    @restart(cause, now)
   }
 
   false
 }
 
-// Wipes the slots, sheds one more level, and rebuilds the rest from the phase table.
-fn Executive.restart(edit self, now: Tick) {
+// Wipes the slots and the timers, sheds one more level, and rebuilds the rest from the phase table.
+fn Executive.restart(edit self, cause: Cause, now: Tick) {
   var table = @saved.table()
+  already_shed = shedding.shed_jobs(@levels, table.cutoff)
   table.restart_count += 1
   table.cutoff = shedding.raised_cutoff(@levels, table.cutoff)
   shed = shedding.shed_jobs(@levels, table.cutoff)
   kept = JobSet.first(@job_count()).without(shed)
   if not @plan.can_hold(table, kept) { fail MemoryError.damaged }
+
+  // The record is in the same commit, so no restart takes effect without one.
+  @saved.stage_restart(Restart {
+    number: table.restart_count,
+    at: now,
+    cause,
+    discarded: @slots.backlog(),
+    newly_shed: shed.without(already_shed),
+    already_shed,
+    resumed: table.with_runs(kept),
+    restored_calls: table.with_calls(kept),
+    mended_cells: @saved.cells_to_mend(),
+  })
 
   @saved.stage_table(table)
   @saved.commit()
@@ -215,6 +251,7 @@ fn Executive.restart(edit self, now: Tick) {
   @slots.wipe()
   @timers.wipe()
   @restore(table, kept)
+  @restart_count = table.restart_count
   @shed = shed
   @calm_since = now
 }

@@ -38,11 +38,14 @@ pub data Plan {
   calm_period: Tick,
   // How many steps in a row an essential job may be passed over before it outranks every priority.
   patience: Size = 8,
+  // How many of the latest restarts the log keeps.
+  log_size: Size = 16,
 }
 
 pub type PlanError =
   | too_many_jobs
   | no_phases(JobId)
+  | no_log
   | too_few_slots(Size)  // It holds the number that are needed.
 
 PlanError is Shown {
@@ -50,6 +53,7 @@ PlanError is Shown {
     match self {
       :too_many_jobs => "a plan can have at most {max_jobs} jobs"
       :no_phases(job) => "job {job} has no phases"
+      :no_log => "the log needs room for at least one restart"
       :too_few_slots(needed) => "the plan needs {needed} slots: one per essential job, and a spare"
     }
   }
@@ -58,10 +62,11 @@ PlanError is Shown {
 // How many words of Memory an executive needs for this plan.
 pub fn Plan.memory_size(self) -> Size { @layout().memory_size() }
 
-internal fn Plan.layout(self) -> Layout { Layout(@jobs.size, @results) }
+internal fn Plan.layout(self) -> Layout { Layout(@jobs.size, @results, @log_size) }
 
 internal fn Plan.validate(self) {
   if @jobs.size > max_jobs { fail PlanError.too_many_jobs }
+  if @log_size == 0 { fail PlanError.no_log }
   if @jobs.find_where(job => job.phases.is_empty()) is some(job) { fail PlanError.no_phases(job) }
 
   // With a spare, shedding can always make room for the request that found the slots full.
@@ -83,6 +88,9 @@ internal fn Plan.can_hold(self, table: PhaseTable, kept: JobSet) -> Bool {
 internal fn Plan.signature(self) -> Value {
   shape = @jobs.map(job => (job.name, job.importance, job.phases.size))
   var hash: u64 = 0xcbf2_9ce4_8422_2325
-  for byte in "{@slots} {@results} {shape}".bytes { hash = (hash ^ u64(byte)) *% 0x100_0000_01b3 }
+  for byte in "{@slots} {@results} {@log_size} {shape}".bytes {
+    hash = (hash ^ u64(byte)) *% 0x100_0000_01b3
+  }
+
   Int((hash ^ (hash >> 48)) & 0xffff_ffff_ffff)
 }

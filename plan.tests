@@ -22,6 +22,8 @@ test "a plan has at most 32 jobs, and each has a phase" {
   expect plan_of([job(:essential), empty]).validate() fails :no_phases(1)
 }
 
+expect Plan { ..plan_of([]), log_size: 0 }.validate() fails :no_log
+
 test "the signature follows a plan's shape, but not its priorities" {
   usual = job(:essential)
   signature = plan_of([usual]).signature()
@@ -34,6 +36,7 @@ test "the signature follows a plan's shape, but not its priorities" {
     plan_of([Job { ..usual, name: "other" }]),
     plan_of([Job { ..usual, phases: [rest, rest] }]),
     Plan { ..plan_of([usual]), results: 2 },
+    Plan { ..plan_of([usual]), log_size: 2 },
   )
   expect other.signature() != signature
 }

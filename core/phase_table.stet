@@ -22,6 +22,10 @@ pub fn PhaseTable.with_runs(self, among: JobSet) -> JobSet {
   among.filter(job => @rows[job].run is not none)
 }
 
+pub fn PhaseTable.with_calls(self, among: JobSet) -> JobSet {
+  among.filter(job => @rows[job].call_due is not none)
+}
+
 pub type Cell = restart_count | cutoff | phase(JobId) | trigger(JobId) | call(JobId)
 
 pub fn cell_count(job_count: Size) -> Size { 2 + 3 * job_count }

@@ -1,36 +1,49 @@
 // Everything that outlives a restart, laid out in the journal's data. The table's copies are at
 // opposite ends, so that one patch of damage is unlikely to reach both.
 //
-//     phase table | results | phase table again
+//     phase table | results | restart log | phase table again
 
 import ./checked_word { Value }
 import ./jobs { JobId, Run, Tick, Trigger }
 import ./journal { Journal }
 import ./memory { Memory, MemoryError }
 import ./phase_table { Cell, PhaseTable, Row, decode_optional, encode_optional }
+import ./restart_log { Record, Restart, record_size }
 import ./shedding { Level }
 
-pub type Layout { job_count: Size, results_at: Size, second_table_at: Size }
+pub type Layout {
+  job_count: Size,
+  log_size: Size,
+  results_at: Size,
+  log_at: Size,
+  second_table_at: Size,
+}
 
-pub fn Layout.new(job_count: Size, result_count: Size) -> Layout {
+pub fn Layout.new(job_count: Size, result_count: Size, log_size: Size) -> Layout {
   results_at = phase_table.cell_count(job_count)
-  Layout { job_count, results_at, second_table_at: results_at + result_count }
+  log_at = results_at + result_count
+  second_table_at = log_at + log_size * record_size
+  Layout { job_count, log_size, results_at, log_at, second_table_at }
 }
 
 pub fn Layout.memory_size(self) -> Size { @journal().memory_size() }
 
-fn Layout.result_count(self) -> Size { @second_table_at - @results_at }
+fn Layout.cell_count(self) -> Size { phase_table.cell_count(@job_count) }
+fn Layout.result_count(self) -> Size { @log_at - @results_at }
 
-// One commit can change every result and the whole table, so no phase can run out of room.
+// The log is a ring, in which each record replaces the oldest.
+fn Layout.record_at(self, number: Size) -> Size { @log_at + (number % @log_size) * record_size }
+
+// One commit can change every result, the whole table and a record, so none can run out of room.
 fn Layout.journal(self) -> Journal {
-  cells = phase_table.cell_count(@job_count)
-  Journal(capacity: 2 * cells + @result_count(), data_size: @second_table_at + cells)
+  capacity = 2 * @cell_count() + @result_count() + record_size
+  Journal(capacity, data_size: @second_table_at + @cell_count())
 }
 
 // What's staged takes effect together at the next `commit`. Until then, reads don't see it.
 pub type SavedState<M: Memory + Owned> { pub readonly memory: M, layout: Layout, journal: Journal }
 
-// Starts with an empty table, and every result at 0.
+// Starts with an empty table and log, and every result at 0.
 pub fn SavedState.format(take memory: M, layout: Layout, signature: Value) -> SavedState<M> {
   journal = layout.journal()
   journal.format(edit memory, signature, address => {
@@ -90,6 +103,35 @@ fn SavedState.stage_cell(edit self, cell: Cell, value: Value) {
   word = checked_word.encode(value)
   @journal.stage(edit @memory, cell.position(), word)
   @journal.stage(edit @memory, @layout.second_table_at + cell.position(), word)
+}
+
+pub fn SavedState.stage_restart(edit self, restart: Restart) {
+  record_at = @layout.record_at(restart.number)
+  for offset, value in restart_log.encode(restart) {
+    @journal.stage(edit @memory, record_at + offset, checked_word.encode(value))
+  }
+}
+
+// Returns none if the record was never written, has been replaced or is damaged.
+pub fn SavedState.logged_restart(self, number: Size) -> Restart? {
+  record_at = @layout.record_at(number)
+  var record: Record = [0; record_size]
+  for offset in 0..record_size {
+    record[offset] = try checked_word.decode(@journal.load(@memory, record_at + offset))
+  }
+
+  restart = try restart_log.decode(record)
+  if restart.number == number { restart } else { none }
+}
+
+pub fn SavedState.cells_to_mend(self) -> Size {
+  var count = 0
+  for position in 0..@layout.cell_count() {
+    (first, second) = @copies(position)
+    count += Int(first != second)
+  }
+
+  count
 }
 
 // Fails if a cell that it needs has no copy that can be believed.

@@ -1,7 +1,7 @@
 import ./memory { Ram }
 
 const signature = 5
-const layout = Layout(job_count: 2, result_count: 2)
+const layout = Layout(job_count: 2, result_count: 2, log_size: 1)
 
 fn formatted() -> SavedState<Ram> {
   SavedState<Ram>.format(Ram(layout.memory_size()), layout, signature)
@@ -60,7 +60,7 @@ test "a cell survives damage to either copy, but not to both" {
   one = each(0, layout.second_table_at)
   var saved = busy()
   flip_bit(edit saved, one, position)
-  expect saved.table() == busy_table()
+  expect saved.table() == busy_table() and saved.cells_to_mend() == 1
 
   flip_bit(edit saved, layout.second_table_at - one, position)
   expect saved.table() fails :damaged

@@ -1,6 +1,7 @@
 // The job slots. Each holds either a run, or a request that's queued behind its job's run.
 
 import ./jobs { JobId, JobSet, Run, max_jobs }
+import ./restart_log { Discarded }
 
 data Request { job: JobId, input: u32 }
 
@@ -11,7 +12,7 @@ pub type Slots {
   runs: [Run; max_jobs] = [Run { phase: 0, trigger: :request(0) }; max_jobs],
   // The first `queued` items are in use, oldest first.
   queue: List<Request>,
-  pub readonly queued: Size = 0,
+  queued: Size = 0,
 }
 
 pub fn Slots.new(capacity: Size) -> Slots {
@@ -50,6 +51,21 @@ pub fn Slots.dequeue(edit self, job: JobId) -> u32? {
   @queued -= 1
   for index in found..@queued { @queue[index] = @queue[index + 1] }
   input
+}
+
+// Sums up the requests that a wipe would discard. A tie for the busiest job goes to the first.
+pub fn Slots.backlog(self) -> Discarded? {
+  if @queued == 0 { return none }
+
+  var counts = [0; max_jobs]
+  for request in @queue[..@queued] { counts[request.job] += 1 }
+
+  var busiest_job: JobId = 0
+  for job in @running.iter() {
+    if counts[job] > counts[busiest_job] { busiest_job = job }
+  }
+
+  Discarded { total: @queued, busiest_job, for_busiest_job: counts[busiest_job] }
 }
 
 pub fn Slots.wipe(edit self) {

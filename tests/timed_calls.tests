@@ -79,11 +79,15 @@ test "a call for a busy job waits for its run, and then goes ahead of the queue"
 }
 
 test "a call that finds the slots full restarts the executive, and isn't lost" {
-  plan = calling_plan([(called_job(), 500), (called_job(:optional(1)), 900)])
+  spare = Job { ..called_job(:optional(1)), name: "spare" }
+  plan = calling_plan([(called_job(), 500), (spare, 900)])
   var system = with_calls_set(plan)
   request_all(edit system, [2, 2, 2, 2])
   run_until_idle(edit system, 500)
   expect system.result(0) == 500 and system.shed.has(2)
+  expect system.explain(1)
+    == "Restart 1 at 500: no slot was free for the timed call of called. "
+      + "Discarded 3 queued requests (3 for spare). Shed: spare. Timed calls restored: called."
 }
 
 test "a periodic job that was shed comes back on its original beat" {
