@@ -13,9 +13,6 @@ import ./core/slots { Slots }
 import ./core/timers { Timers }
 import ./plan as plans
 import ./stage as stages
-import ./core/checked_word
-
-pub type Value = checked_word.Value
 
 pub type Members = jobs.Members
 

@@ -8,11 +8,11 @@ pub type Cause = reset | request(JobId) | timed_call(JobId)
 
 // The queued requests that a restart threw away. The job that had most of them is the likely source
 // of a flood, and needn't be the one that found the slots full.
-pub data Discarded { total: Value, busiest_job: JobId, for_busiest_job: Value } where total > 0
+pub data Discarded { total: Size, busiest_job: JobId, for_busiest_job: Size } where total > 0
 
 pub data Restart {
   // The first restart is number 1.
-  number: Value,
+  number: Size,
   at: Tick,
   cause: Cause,
   // This is none if nothing was queued, or after a reset, which leaves no trace of the queue.
@@ -22,7 +22,7 @@ pub data Restart {
   resumed: JobSet,
   restored_calls: JobSet,
   // How many of the table's cells had one copy damaged, and were mended from the other.
-  mended_cells: Value,
+  mended_cells: Size,
 }
 
 pub const record_size = 11
