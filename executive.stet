@@ -173,7 +173,8 @@ fn Executive.commit_phase(edit self, job: JobId) {
   @saved.stage_phase(job, following)
   @saved.commit()
 
-  @stage.each_changed_call((called, due) => @timers.set(called, due))
+  // A shed job's call is kept only in the table, until the job comes back.
+  @stage.each_changed_call((called, due) => if not @shed.has(called) { @timers.set(called, due) })
   @slots.set_phase(job, following)
 }
 

@@ -102,3 +102,14 @@ test "a periodic job that was shed comes back on its original beat" {
   run_until_idle(edit system, 1050)
   expect system.result(0) == 130 and system.next_wake() == 1130
 }
+
+test "a call that's set for a job that's already shed waits until the job comes back" {
+  var plan = calling_plan([(called_job(:optional(1)), 130)])
+  var system = executive.resume(plan, started(plan).into_memory(), now: 0)
+  request_all(edit system, [0])
+  run_until_idle(edit system, 999)
+  expect system.result(0) == 0 and system.call_due(1) is none
+
+  run_until_idle(edit system, 1000)
+  expect system.result(0) == 130
+}
