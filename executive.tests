@@ -1,0 +1,157 @@
+// Runs the executive beside a plain model, on random plans, through floods and resets.
+
+import random { Rng }
+import ./tests/model as models { Durable, Effect, Entry, Model, Script, ScriptedJob, Setup }
+
+fn random_script(edit rng: Rng, job_count: Size, phase_count: Size) -> Script {
+  effect: Effect = match rng.below(12) {
+    0..=3 => :call(rng.below(job_count), rng.below(30))
+    4 => :cancel(rng.below(job_count))
+    5 => :go_to(rng.below(phase_count))
+    6 => :finish
+    else => :nothing
+  }
+
+  results = models.result_count
+  Script { from: rng.below(results), to: rng.below(results), salt: rng.below(1000), effect }
+}
+
+fn random_job(edit rng: Rng, job_count: Size) -> ScriptedJob {
+  numbers = [u8(0), 1, 2, 255]
+  phase_count = 1 + rng.below(3)
+  ScriptedJob {
+    priority: numbers[rng.below(4)],
+    importance: if rng.below(3) == 0 { :essential } else { :optional(numbers[rng.below(4)]) },
+    scripts: List.filled_by(phase_count, _ => random_script(edit rng, job_count, phase_count)),
+  }
+}
+
+fn random_setup(edit rng: Rng, job_count: Size) -> Setup {
+  declared = List.filled_by(job_count, _ => random_job(edit rng, job_count))
+  Setup {
+    slots: declared.count(job => job.importance is :essential) + 1 + rng.below(3),
+    jobs: declared,
+    patience: rng.below(6),
+    calm_period: rng.below(20),
+  }
+}
+
+fn play(edit stage: Stage, script: Script) {
+  value = models.stirred(script, stage.get(script.from), stage.get(script.to), stage.trigger)
+  stage.set(script.to, value)
+  stage.add(script.from, 1)
+  match script.effect {
+    :nothing => {}
+    :call(job, delay) => stage.call_at(job, stage.now + delay)
+    :cancel(job) => stage.cancel_call(job)
+    :go_to(phase) => stage.go_to(phase)
+    :finish => stage.finish()
+  }
+}
+
+fn plan_for(setup: Setup) -> Plan {
+  Plan {
+    jobs: setup.jobs.map(scripted => {
+      var job = Job {
+        name: "job",
+        priority: scripted.priority,
+        importance: scripted.importance,
+        phases: [],
+      }
+
+      for script in scripted.scripts { job.phases.push(play(_, script)) }
+      job
+    }),
+    slots: setup.slots,
+    results: models.result_count,
+    calm_period: setup.calm_period,
+    patience: setup.patience,
+    log_size: 6,
+  }
+}
+
+fn durable_state(system: Executive<RecordingRam>, ram: Ram, signature: Int) -> Durable {
+  saved = SavedState<Ram>.recover(ram, system.plan.layout(), signature)
+  table = saved.table()
+  rows = table.rows[..system.job_count()]
+  Durable {
+    runs: rows.map(row => row.run),
+    calls: rows.map(row => row.call_due),
+    results: List.filled_by(models.result_count, index => saved.result(index)),
+    shed: shedding.shed_jobs(system.levels, table.cutoff).iter().list(),
+    restart_count: table.restart_count,
+  }
+}
+
+fn entry_of(restart: Restart) -> Entry {
+  Entry {
+    at: restart.at,
+    cause: restart.cause,
+    discarded: restart.discarded?.total else 0,
+    newly_shed: restart.newly_shed.iter().list(),
+    resumed: restart.resumed.iter().list(),
+    restored_calls: restart.restored_calls.iter().list(),
+  }
+}
+
+fn expect_agreement(system: Executive<RecordingRam>, model: Model) {
+  expect system.free_slots() == model.free_slots()
+  expect system.shed.iter().list() == model.durable.shed
+  expect system.restart_count == model.durable.restart_count
+  for index, value in model.durable.results { expect system.result(index) == value }
+  for job in 0..system.job_count() {
+    expect system.run_of(job) == if model.is_shed(job) { none } else { model.durable.runs[job] }
+    expect system.call_due(job) == if model.is_shed(job) { none } else { model.durable.calls[job] }
+  }
+
+  for age, entry in model.log.last_items(system.plan.log_size).reversed() {
+    expect system.logged_restart(system.restart_count - age).map(entry_of) == entry
+  }
+}
+
+fn compare_with_model(seed: Int, job_count: Size, actions: Size) {
+  var rng = random.new(seed)
+  setup = random_setup(edit rng, job_count)
+  plan = plan_for(setup)
+  var system = start(plan, RecordingRam(Ram(plan.memory_size()))), model = models.start(setup)
+  var now: Tick = 0
+  for action in 0..actions {
+    first_write = system.memory().write_count()
+    model.checkpoints = [model.durable]
+    now += rng.below(3)
+
+    is_flooded = action % 60 < 20
+    if rng.below(10) < if is_flooded { 7 } else { 1 } {
+      (job, input) = (rng.below(job_count), u32(rng.below(1 << 32)))
+      expect system.request(job, now, input) == model.request(job, now, input)
+    } else {
+      expect system.step(now) == model.step(now)
+    }
+
+    expect_agreement(system, model)
+    if rng.below(15) > 0 { continue }
+
+    // Resets at each of that action's writes leave just the model's checkpoints, in order.
+    history = system.memory().history(from: first_write)
+    signature = plan.signature()
+    var states = history.map(ram => durable_state(system, ram, signature))
+    cut = rng.below(history.size)
+    resumed = models.resume(setup, states[cut], now)
+    states.dedup()
+    model.checkpoints.dedup()
+    expect states == model.checkpoints
+
+    // Both then carry on from one of those resets.
+    system = resume(plan, RecordingRam(history[cut]), now)
+    model = resumed
+    expect_agreement(system, model)
+  }
+}
+
+test "the executive agrees with the model" (seed: u32) {
+  compare_with_model(seed, job_count: 1 + seed % 6, actions: 240)
+}
+
+test "the executive agrees with the model, with as many jobs as there can be" {
+  compare_with_model(seed: each(0..4), job_count: 32, actions: 600)
+}

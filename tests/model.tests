@@ -1,0 +1,194 @@
+// A plain, slow executive, written from the spec and NOTES.md. It shares only types with the real
+// one, and keeps its state in ordinary lists.
+
+import executive { Admission, Cause, Finished, Importance, JobId, Run, Tick, Trigger }
+
+pub type Effect = nothing | call(JobId, Tick) | cancel(JobId) | go_to(Size) | finish
+
+// Each phase stirs one result into another, so a phase that's lost, repeated or moved will show.
+pub data Script { from: Size, to: Size, salt: Int, effect: Effect }
+
+pub data ScriptedJob { priority: u8, importance: Importance, scripts: List<Script> }
+pub data Setup { jobs: List<ScriptedJob>, slots: Size, patience: Size, calm_period: Tick }
+
+pub const result_count = 3
+
+pub fn stirred(script: Script, from: Int, to: Int, trigger: Trigger) -> Int {
+  number = match trigger {
+    :request(input) => Int(input)
+    :timed_call(due) => due + 7
+  }
+
+  (to * 31 + from + script.salt + number) % 1_000_003
+}
+
+// What has to survive a reset.
+pub data Durable {
+  runs: List<Run?>,
+  calls: List<Tick?>,
+  results: List<Int>,
+  shed: List<JobId> = [],
+  restart_count: Size = 0,
+}
+
+pub data Entry {
+  at: Tick,
+  cause: Cause,
+  discarded: Size,
+  newly_shed: List<JobId>,
+  resumed: List<JobId>,
+  restored_calls: List<JobId>,
+}
+
+pub data Model {
+  setup: Setup,
+  durable: Durable,
+  passed_over: List<Int>,
+  queue: List<(JobId, u32)> = [],
+  calm_since: Tick = 0,
+  log: List<Entry> = [],
+  // Every state that a reset may leave behind, in order.
+  checkpoints: List<Durable> = [],
+}
+
+pub fn start(setup: Setup) -> Model {
+  durable = Durable {
+    runs: List<Run?>.filled(setup.jobs.size, none),
+    calls: List<Tick?>.filled(setup.jobs.size, none),
+    results: List.filled(result_count, 0),
+  }
+
+  Model { setup, durable, passed_over: List.filled(setup.jobs.size, 0) }
+}
+
+pub fn resume(setup: Setup, durable: Durable, now: Tick) -> Model {
+  var model = Model { ..start(setup), durable }
+  model.restart(:reset, now)
+  model
+}
+
+pub fn Model.request(edit self, job: JobId, now: Tick, input: u32) -> Admission {
+  while not @is_shed(job) and @free_slots() == 0 { @restart(:request(job), now) }
+  if @is_shed(job) { return :shed }
+  if @has_run(job) {
+    @queue.push((job, input))
+    return :queued
+  }
+
+  @begin(job, :request(input))
+  :started
+}
+
+pub fn Model.step(edit self, now: Tick) -> Finished? {
+  if now >= @calm_since + @setup.calm_period { @readmit(now) }
+
+  due_jobs = @kept().filter(job => @is_due(job, now) and not @has_run(job))
+  for job in due_jobs.sorted_by(job => @due(job)) {
+    while not @is_shed(job) and @free_slots() == 0 { @restart(:timed_call(job), now) }
+    if not @is_shed(job) { @begin(job, :timed_call(@due(job))) }
+  }
+
+  ready = @kept().filter(job => @has_run(job))
+  chosen = try ready.max_by(job => (@urgency(job), @passed_over[job], 0 - job))
+  for job in ready {
+    @passed_over[job] = if job == chosen { 0 } else { @passed_over[job] + 1 }
+  }
+
+  finished = @run_phase(chosen, now)
+  if not @has_run(chosen) { @begin_next(chosen, now) }
+  finished
+}
+
+pub fn Model.is_shed(self, job: JobId) -> Bool { @durable.shed.has(job) }
+
+pub fn Model.free_slots(self) -> Int {
+  @setup.slots - @queue.size - @kept().count(job => @has_run(job))
+}
+
+fn Model.run_phase(edit self, job: JobId, now: Tick) -> Finished {
+  Run { phase, trigger } = @durable.runs[job] else panic("the job is under way")
+  scripts = @setup.jobs[job].scripts
+  script = scripts[phase]
+  edit results = @durable.results
+  results[script.to] = stirred(script, results[script.from], results[script.to], trigger)
+  results[script.from] += 1
+
+  var next = phase + 1
+  match script.effect {
+    :nothing => {}
+    :call(called, delay) => @durable.calls[called] = now + delay
+    :cancel(called) => @durable.calls[called] = none
+    :go_to(target) => next = target
+    :finish => next = scripts.size
+  }
+
+  @durable.runs[job] = if next < scripts.size { Run { phase: next, trigger } } else { none }
+  @checkpoints.push(@durable)
+  Finished { job, phase }
+}
+
+fn Model.begin_next(edit self, job: JobId, now: Tick) {
+  if @is_due(job, now) {
+    @begin(job, :timed_call(@due(job)))
+  } else if @queue.find_where(request => request.0 == job) is some(at) {
+    @begin(job, :request(@queue[at].1))
+    @queue.remove(at)
+  }
+}
+
+fn Model.begin(edit self, job: JobId, trigger: Trigger) {
+  if trigger is :timed_call(_) { @durable.calls[job] = none }
+  @durable.runs[job] = Run { phase: 0, trigger }
+  @checkpoints.push(@durable)
+}
+
+fn Model.restart(edit self, cause: Cause, now: Tick) {
+  optional = @kept().filter(job => @setup.jobs[job].importance is :optional(_))
+  newly_shed = optional.filter(job => optional.all(other => @worth(job) <= @worth(other)))
+  @durable.shed = (@durable.shed + newly_shed).sorted()
+  @durable.restart_count += 1
+  @log.push(Entry {
+    at: now,
+    cause,
+    discarded: @queue.size,
+    newly_shed,
+    resumed: @kept().filter(job => @has_run(job)),
+    restored_calls: @kept().filter(job => @durable.calls[job] is not none),
+  })
+
+  @queue.clear()
+  @calm_since = now
+  @checkpoints.push(@durable)
+}
+
+fn Model.readmit(edit self, now: Tick) {
+  shed = @durable.shed
+  returning = shed.filter(job => shed.all(other => @worth(job) >= @worth(other)))
+  if returning.is_empty() or returning.count(job => @has_run(job)) > @free_slots() { return }
+
+  @durable.shed.retain(job => not returning.has(job))
+  @calm_since = now
+  @checkpoints.push(@durable)
+}
+
+fn Model.kept(self) -> List<JobId> {
+  List<JobId>.filled_by(@setup.jobs.size, job => job).filter(job => not @is_shed(job))
+}
+
+fn Model.has_run(self, job: JobId) -> Bool { @durable.runs[job] is not none }
+fn Model.due(self, job: JobId) -> Tick { @durable.calls[job] else panic("the job has a call") }
+
+fn Model.is_due(self, job: JobId, now: Tick) -> Bool {
+  @durable.calls[job] is some(due) and due <= now
+}
+
+fn Model.worth(self, job: JobId) -> Int {
+  :optional(level) = @setup.jobs[job].importance else panic("the job is optional")
+  level
+}
+
+fn Model.urgency(self, job: JobId) -> Int {
+  declared = @setup.jobs[job]
+  is_overdue = declared.importance is :essential and @passed_over[job] >= @setup.patience
+  if is_overdue { 1000 } else { declared.priority }
+}
