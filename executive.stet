@@ -66,8 +66,11 @@ pub unique type Executive<M: Memory + Owned> {
 pub fn start<M: Memory + Owned>(take plan: Plan, take memory: M) -> Executive<M>
     fails PlanError | MemoryError {
   plan.validate()
-  saved = SavedState<M>.format(memory, plan.layout(), plan.signature())
-  Executive<M>.new(plan, saved)
+  table = plan.first_table()
+  saved = SavedState<M>.format(memory, plan.layout(), plan.signature(), table)
+  var executive = Executive<M>.new(plan, saved)
+  executive.restore(table, JobSet.first(executive.job_count()))
+  executive
 }
 
 // Restarts after a reset, from nothing but the memory. The reset may have come at any point, even

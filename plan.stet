@@ -25,6 +25,8 @@ pub data Job {
   // A stored function can use no port, so a phase has no effects apart from those that it stages.
   // That's why it's always safe to begin one again.
   phases: List<fn(edit Stage)>,
+  // A timed call that's there from the start, so that no reset can come before it's set.
+  first_call: Tick? = none,
 }
 
 pub data Plan {
@@ -72,6 +74,12 @@ internal fn Plan.validate(self) {
   // With a spare, shedding can always make room for the request that found the slots full.
   needed = @jobs.count(job => job.importance is :essential) + 1
   if @slots < needed { fail PlanError.too_few_slots(needed) }
+}
+
+internal fn Plan.first_table(self) -> PhaseTable {
+  var table = PhaseTable {}
+  for id, job in @jobs { table.rows[id].call_due = job.first_call }
+  table
 }
 
 // Whether a table's runs are at phases that exist, and those that are kept fit in the slots. Only

@@ -24,15 +24,18 @@ fn Journal.data_at(self) -> Size { entry_at(@capacity) }
 
 fn entry_at(index: Size) -> Size { entries_at + 2 * index }
 
-// Discards what the memory held. The signature is erased first and written last, so that `recover`
-// refuses a memory whose formatting was cut short.
-pub fn Journal.format(self, edit memory: any Memory, signature: Value, word_at: fn(Size) -> u64) {
+// Sets all of the data to 0. From here until `sign` is called, `recover` refuses the memory, so a
+// reset can't leave one that's half set up.
+pub fn Journal.erase(self, edit memory: any Memory) {
   if memory.size() < @memory_size() { fail MemoryError.too_small(@memory_size()) }
 
   memory.store(signature_at, 0)
   memory.store(signature_at + 1, 0)
   store_twice(edit memory, mark_at, 0)
-  for address in 0..@data_size { memory.store(@data_at() + address, word_at(address)) }
+  for address in @data_at()..@memory_size() { memory.store(address, 0) }
+}
+
+pub fn sign(edit memory: any Memory, signature: Value) {
   store_twice(edit memory, signature_at, signature)
 }
 
@@ -81,6 +84,7 @@ pub fn Journal.recover(edit self, edit memory: any Memory, signature: Value) {
     if memory.load(entry_at(index)) >= u64(@data_size) { fail MemoryError.damaged }
   }
 
+  sign(edit memory, signature)  // This mends a damaged copy, as the commit does for the mark.
   @staged = count
   @commit(edit memory)
 }

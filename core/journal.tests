@@ -3,13 +3,21 @@ import ../executive { Ram, RecordingRam }
 const signature = 77
 
 type Address = Int where 0 <= it < 4
-type Changes = List<(Address, u64)> where it.size <= 3
+type Changes = List<(Address, u64)> where it.size <= 4
 
-fn new_journal() -> Journal { Journal(capacity: 3, data_size: 4) }
+fn new_journal() -> Journal { Journal(capacity: 4, data_size: 4) }
+
+fn format(edit memory: any Memory, words: [u64]) {
+  var journal = new_journal()
+  journal.erase(edit memory)
+  for address, word in words { journal.stage(edit memory, address, word) }
+  journal.commit(edit memory)
+  sign(edit memory, signature)
+}
 
 fn formatted() -> Ram {
   var ram = Ram(new_journal().memory_size())
-  new_journal().format(edit ram, signature, address => u64(address))
+  format(edit ram, [0, 1, 2, 3])
   ram
 }
 
@@ -53,23 +61,23 @@ test "a commit is all or nothing with one copy of the signature or the mark dama
 
 test "formatting that's cut short leaves the old data or the new, or is refused" {
   var ram = RecordingRam(formatted())
-  new_journal().format(edit ram, signature, _ => 5)
+  format(edit ram, [5, 5, 5, 5])
   var outcomes = ram.history().map(cut => recovered_data(cut) catch :not_formatted { [] })
   outcomes.dedup()
   expect outcomes == [[0, 1, 2, 3], [], [5, 5, 5, 5]]
 }
 
 test "a memory that's blank or too small is refused" {
-  expect recovered_data(Ram(14)) fails :not_formatted
-  expect recovered_data(Ram(13)) fails :too_small(14)
+  expect recovered_data(Ram(16)) fails :not_formatted
+  expect recovered_data(Ram(15)) fails :too_small(16)
 
-  var small = Ram(13)
-  expect new_journal().format(edit small, signature, _ => 0) fails :too_small(14)
+  var small = Ram(15)
+  expect new_journal().erase(edit small) fails :too_small(16)
 }
 
 test "a journal that makes no sense is refused" {
   one = checked_word.encode(1)
-  too_many = checked_word.encode(4)
+  too_many = checked_word.encode(5)
   (mark, address) = each((u64(0), 0), (too_many, 0), (one, 4))
 
   var ram = formatted()

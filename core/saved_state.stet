@@ -5,7 +5,7 @@
 
 import ./checked_word { Value }
 import ./jobs { JobId, Run, Tick, Trigger }
-import ./journal { Journal }
+import ./journal { Journal, sign }
 import ./memory { Memory, MemoryError }
 import ./phase_table { Cell, PhaseTable, Row, decode_optional, encode_optional }
 import ./restart_log { Record, Restart, record_size }
@@ -43,14 +43,19 @@ fn Layout.journal(self) -> Journal {
 // What's staged takes effect together at the next `commit`. Until then, reads don't see it.
 pub type SavedState<M: Memory + Owned> { pub readonly memory: M, layout: Layout, journal: Journal }
 
-// Starts with an empty table and log, and every result at 0.
-pub fn SavedState.format(take memory: M, layout: Layout, signature: Value) -> SavedState<M> {
-  journal = layout.journal()
-  journal.format(edit memory, signature, address => {
-    if layout.results_at <= address < layout.second_table_at { 0 } else { checked_word.encode(0) }
-  })
-
-  SavedState { memory, layout, journal }
+// Starts with the given table, an empty log, and every result at 0.
+pub fn SavedState.format(
+  take memory: M,
+  layout: Layout,
+  signature: Value,
+  table: PhaseTable,
+) -> SavedState<M> {
+  var saved = SavedState { memory, layout, journal: layout.journal() }
+  saved.journal.erase(edit saved.memory)
+  saved.stage_table(table)
+  saved.commit()
+  sign(edit saved.memory, signature)
+  saved
 }
 
 pub fn SavedState.recover(take memory: M, layout: Layout, signature: Value) -> SavedState<M> {

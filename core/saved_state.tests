@@ -4,7 +4,7 @@ const signature = 5
 const layout = Layout(job_count: 2, result_count: 2, log_size: 1)
 
 fn formatted() -> SavedState<Ram> {
-  SavedState<Ram>.format(Ram(layout.memory_size()), layout, signature)
+  SavedState<Ram>.format(Ram(layout.memory_size()), layout, signature, PhaseTable {})
 }
 
 fn busy_table() -> PhaseTable {

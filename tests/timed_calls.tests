@@ -104,7 +104,7 @@ test "a periodic job that was shed comes back on its original beat" {
 }
 
 test "a call that's set for a job that's already shed waits until the job comes back" {
-  var plan = calling_plan([(called_job(:optional(1)), 130)])
+  plan = calling_plan([(called_job(:optional(1)), 130)])
   var system = executive.resume(plan, started(plan).into_memory(), now: 0)
   request_all(edit system, [0])
   run_until_idle(edit system, 999)
@@ -112,4 +112,14 @@ test "a call that's set for a job that's already shed waits until the job comes 
 
   run_until_idle(edit system, 1000)
   expect system.result(0) == 130
+}
+
+test "a start that's cut short at any write is either refused, or has its first calls" {
+  plan = plan_of([Job { ..called_job(), first_call: 40 }])
+  system = started(plan)
+  expect system.call_due(0) == 40
+  for ram in system.memory().history() {
+    resumed = executive.resume(plan, ram, now: 0) catch :not_formatted { continue }
+    expect resumed.call_due(0) == 40
+  }
 }
