@@ -14,8 +14,6 @@ import ./core/timers { Timers }
 import ./plan as plans
 import ./stage as stages
 
-pub type Members = jobs.Members
-
 pub type Plan = plans.Plan
 pub type PlanError = plans.PlanError
 pub type Job = plans.Job
@@ -24,6 +22,7 @@ pub type Stage = stages.Stage
 
 pub type JobId = jobs.JobId
 pub type JobSet = jobs.JobSet
+pub type Members = jobs.Members
 pub type Run = jobs.Run
 pub type Tick = jobs.Tick
 pub type Trigger = jobs.Trigger
@@ -104,6 +103,13 @@ fn Executive.new(take plan: Plan, take saved: SavedState<M>) -> Executive<M> {
 pub fn Executive.request(edit self, job: JobId, now: Tick, input: u32 = 0) -> Admission
     fails MemoryError {
   require job < @job_count()
+
+  // A request is refused only if its job is shed, and otherwise the job is under way.
+  claim if succeeds {
+    if @shed.has(job) { result is :shed } else { result is not :shed and @run_of(job) is not none }
+  }
+
+  claim never allocates
 
   if not @make_room(job, :request(job), now) { return :shed }
   if @slots.running.has(job) {

@@ -31,7 +31,13 @@ pub fn JobSet.first(count: Size) -> JobSet {
 pub fn JobSet.has(self, job: JobId) -> Bool { (@bits & bit(job)) != 0 }
 pub fn JobSet.size(self) -> Size { @bits.count_ones() }
 pub fn JobSet.is_empty(self) -> Bool { @bits == 0 }
-pub fn JobSet.add(edit self, job: JobId) { @bits |= bit(job) }
+
+pub fn JobSet.add(edit self, job: JobId) {
+  claim every other: JobId { @has(other) == (other == job or (old self).has(other)) }
+
+  @bits |= bit(job)
+}
+
 pub fn JobSet.remove(edit self, job: JobId) { @bits &= ~bit(job) }
 pub fn JobSet.without(self, other: JobSet) -> JobSet { JobSet { bits: @bits & ~other.bits } }
 

@@ -1,7 +1,7 @@
 // Decides which jobs are shed. Each job has a level of importance, and one number, the cutoff, says
 // how far the shedding has gone.
 
-import ./jobs { JobSet }
+import ./jobs { JobId, JobSet }
 
 pub const essential_level = 256
 
@@ -48,8 +48,16 @@ pub fn lowered_cutoff(levels: [Level], cutoff: Level) -> Level {
 }
 
 pub fn shed_jobs(levels: [Level], cutoff: Level) -> JobSet {
+  claim every job: JobId {
+    result.has(job) == (job < levels.size and is_shed(levels[job], cutoff))
+  }
+
   var shed = JobSet()
   for job, level in levels {
+    invariant every other: JobId {
+      shed.has(other) == (other < job and is_shed(levels[other], cutoff))
+    }
+
     if is_shed(level, cutoff) { shed.add(job) }
   }
 
