@@ -25,6 +25,14 @@ pub data Restart {
   mended_cells: Size,
 }
 
+// Only damage that got past the checksums could make this false of a record.
+internal fn Restart.names_only(self, known: JobSet) -> Bool {
+  var named = JobSet(@newly_shed.bits | @already_shed.bits | @resumed.bits | @restored_calls.bits)
+  if @cause is :request(job) | :timed_call(job) { named.add(job) }
+  if @discarded is some(queue) { named.add(queue.busiest_job) }
+  named.without(known).is_empty()
+}
+
 pub const record_size = 11
 
 pub type Record = [Value; record_size]

@@ -4,7 +4,7 @@
 //     phase table | results | restart log | phase table again
 
 import ./checked_word { Value }
-import ./jobs { JobId, Run, Tick, Trigger }
+import ./jobs { JobId, JobSet, Run, Tick, Trigger }
 import ./journal { Journal, sign }
 import ./memory { Memory, MemoryError }
 import ./phase_table { Cell, PhaseTable, Row, decode_optional, encode_optional }
@@ -126,6 +126,7 @@ pub fn SavedState.logged_restart(self, number: Size) -> Restart? {
   }
 
   restart = try restart_log.decode(record)
+  if not restart.names_only(JobSet.first(@layout.job_count)) { return none }
   if restart.number == number { restart } else { none }
 }
 
