@@ -17,3 +17,27 @@
 4. A timed call keeps its due time through any restart, and starts its job once, never early.
 5. No flood of requests freezes an essential job.
 6. Every restart is explained in the log.
+
+## Other rules
+- A plan has at most 32 jobs, since a set of jobs is one word. It needs a slot for each essential job
+  and one spare, so that restarts can always make room for an essential request.
+- A job has one run at a time. Its further requests each hold a slot, and start in order.
+- A job is interrupted only between phases. Among equal priorities, the job that has waited longest
+  goes first, and then the one that's first in the plan.
+- An essential job that's passed over `patience` steps in a row outranks every priority. So it runs
+  within `patience` steps, plus one for each essential job. A reset starts that count again.
+- The request or timed call that finds the slots full causes as many restarts as it takes to free a
+  slot or to shed its own job.
+- A job has one timed call, and setting it again replaces it. Until it starts a run it holds no slot.
+- Calls that are due start in order of due time. One whose job is busy waits for that run to end, and
+  then goes ahead of the job's queued requests.
+- A shed job's timed call is kept, and runs late, with its original due time, when the job comes back.
+  `repeat_every` then skips the beats that were missed.
+- One shed level comes back after each `calm_period` without a restart, the most important first. It
+  waits until there are slots for its unfinished runs.
+- The log keeps the last `log_size` restarts. One that's cut short by a reset before it commits has
+  no effect and no record, and the reset is logged in its place.
+- `resume` fails with `:not_formatted` if `start` never finished, or if the plan's sizes, or its jobs'
+  names, importance or numbers of phases, have changed.
+- If neither copy of a cell can be believed, the call that needs the table fails with `:damaged`. The
+  executive never guesses, and the caller decides whether to `start` afresh.

@@ -1,4 +1,8 @@
 // A priority executive that survives overload by restarting.
+//
+// Declare your jobs in a Plan, `start` it on some Memory, and call `step` in a loop. When the job
+// slots run out, the executive wipes them, sheds the least important jobs, and rebuilds the rest
+// from its phase table. After a reset of the processor, `resume` does the same.
 
 pub module
 
