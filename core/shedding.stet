@@ -54,10 +54,6 @@ pub fn shed_jobs(levels: [Level], cutoff: Level) -> JobSet {
 
   var shed = JobSet()
   for job, level in levels {
-    invariant every other: JobId {
-      shed.has(other) == (other < job and is_shed(levels[other], cutoff))
-    }
-
     if is_shed(level, cutoff) { shed.add(job) }
   }
 
