@@ -83,8 +83,8 @@ about 50 ns for a step and 0.4 µs for a restart. With 32, the most that a plan 
 - The rule for shedding never picks an essential job, or one that's more important than a job that it
   keeps. It sheds, or brings back, exactly one level at a time while there is one. That restarts
   follow the rule is only tested.
-- A request is refused only if its job is shed, and otherwise that job is under way. With `Ram`, a
-  request never allocates, even if it causes restarts.
+- A request that returns is refused only if its job is shed, and otherwise that job is under way. With
+  `Ram`, a request never allocates, even if it causes restarts.
 - Damage within any 16 neighboring bits of a table's word is noticed, and that cell's other copy is
   then read correctly. No damage to just one copy makes a cell read as a wrong value.
 - Phases, triggers, due times and log records decode to just what was encoded.
@@ -94,7 +94,8 @@ about 50 ns for a step and 0.4 µs for a restart. With 32, the most that a plan 
 - No phase is applied twice, applied in part or lost, timed calls keep their due times and run once,
   and each restart is logged. The tests reset at every write of a run, and again at every write of the
   recovery. They also compare the executive with a plain model, on random plans, floods and resets.
-- No flood freezes an essential job, and `request` and `step` always return if the phases do.
+- No flood freezes an essential job, and `request` and `step` always return if the phases do
+  and the memory is sound.
 
 **Checked as it runs:** a job, a phase or a result that isn't in the plan, a time beyond 2^47 and a
 sum that overflows all panic. If a phase panics, nothing of it is committed.
