@@ -1,14 +1,20 @@
 // Runs the executive beside a plain model, on random plans, through floods and resets.
 
 import random { Rng }
-import ./tests/model as models { Durable, Effect, Entry, Model, Script, ScriptedJob, Setup }
+import ./tests/model as models {
+  Durable, Effect, Entry, Model, Script, ScriptedJob, Setup, delayed, last_tick, longest_delay,
+}
+
+// One in four is in the past.
+fn random_delay(edit rng: Rng) -> Int { longest_delay - rng.below(longest_delay * 4 / 3) }
 
 fn random_script(edit rng: Rng, job_count: Size, phase_count: Size) -> Script {
-  effect: Effect = match rng.below(12) {
-    0..=3 => :call(rng.below(job_count), rng.below(30))
+  effect: Effect = match rng.below(14) {
+    0..=3 => :call(rng.below(job_count), random_delay(edit rng))
     4 => :cancel(rng.below(job_count))
     5 => :go_to(rng.below(phase_count))
     6 => :finish
+    7..=8 => :repeat(1 + rng.below(longest_delay))
     else => :nothing
   }
 
@@ -16,18 +22,19 @@ fn random_script(edit rng: Rng, job_count: Size, phase_count: Size) -> Script {
   Script { from: rng.below(results), to: rng.below(results), salt: rng.below(1000), effect }
 }
 
-fn random_job(edit rng: Rng, job_count: Size) -> ScriptedJob {
+fn random_job(edit rng: Rng, job_count: Size, now: Tick) -> ScriptedJob {
   numbers = [u8(0), 1, 2, 255]
   phase_count = 1 + rng.below(3)
   ScriptedJob {
     priority: numbers[rng.below(4)],
     importance: if rng.below(3) == 0 { :essential } else { :optional(numbers[rng.below(4)]) },
     scripts: List.filled_by(phase_count, _ => random_script(edit rng, job_count, phase_count)),
+    first_call: if rng.below(3) == 0 { delayed(now, random_delay(edit rng)) } else { none },
   }
 }
 
-fn random_setup(edit rng: Rng, job_count: Size) -> Setup {
-  declared = List.filled_by(job_count, _ => random_job(edit rng, job_count))
+fn random_setup(edit rng: Rng, job_count: Size, now: Tick) -> Setup {
+  declared = List.filled_by(job_count, _ => random_job(edit rng, job_count, now))
   Setup {
     slots: declared.count(job => job.importance is :essential) + 1 + rng.below(3),
     jobs: declared,
@@ -42,8 +49,9 @@ fn play(edit stage: Stage, script: Script) {
   stage.add(script.from, 1)
   match script.effect {
     :nothing => {}
-    :call(job, delay) => stage.call_at(job, stage.now + delay)
+    :call(job, delay) => stage.call_at(job, delayed(stage.now, delay))
     :cancel(job) => stage.cancel_call(job)
+    :repeat(period) => if stage.now + period <= last_tick { stage.repeat_every(period) }
     :go_to(phase) => stage.go_to(phase)
     :finish => stage.finish()
   }
@@ -57,6 +65,7 @@ fn plan_for(setup: Setup) -> Plan {
         priority: scripted.priority,
         importance: scripted.importance,
         phases: [],
+        first_call: scripted.first_call,
       }
 
       for script in scripted.scripts { job.phases.push(play(_, script)) }
@@ -87,8 +96,9 @@ fn entry_of(restart: Restart) -> Entry {
   Entry {
     at: restart.at,
     cause: restart.cause,
-    discarded: restart.discarded?.total else 0,
+    discarded: restart.discarded,
     newly_shed: restart.newly_shed.iter().list(),
+    already_shed: restart.already_shed.iter().list(),
     resumed: restart.resumed.iter().list(),
     restored_calls: restart.restored_calls.iter().list(),
   }
@@ -109,49 +119,71 @@ fn expect_agreement(system: Executive<RecordingRam>, model: Model) {
   }
 }
 
-fn compare_with_model(seed: Int, job_count: Size, actions: Size) {
-  var rng = random.new(seed)
-  setup = random_setup(edit rng, job_count)
+// Expects resets at each of the writes since `first_write` to leave just the model's checkpoints,
+// in order. Returns what one of those resets leaves.
+fn reset_at_any_write(
+  edit rng: Rng,
+  system: Executive<RecordingRam>,
+  model: Model,
+  first_write: Size,
+) -> (Ram, Durable) {
+  history = system.memory().history(from: first_write)
+  signature = system.plan.signature()
+  var states = history.map(ram => durable_state(system, ram, signature))
+  cut = rng.below(history.size)
+  left = (history[cut], states[cut])
+
+  var checkpoints = copy model.checkpoints
+  states.dedup()
+  checkpoints.dedup()
+  expect states == checkpoints
+  left
+}
+
+fn compare_with_model(seed: Int, job_count: Size, actions: Size, began: Tick) {
+  var rng = random.new(seed), now = began
+  setup = random_setup(edit rng, job_count, now)
   plan = plan_for(setup)
   var system = start(plan, RecordingRam(Ram(plan.memory_size()))), model = models.start(setup)
-  var now: Tick = 0
+  expect_agreement(system, model)
   for action in 0..actions {
-    first_write = system.memory().write_count()
+    var first_write = system.memory().write_count()
     model.checkpoints = [model.durable]
-    now += rng.below(3)
+    now = delayed(now, rng.below(3))
 
     is_flooded = action % 60 < 20
     if rng.below(10) < if is_flooded { 7 } else { 1 } {
       (job, input) = (rng.below(job_count), u32(rng.below(1 << 32)))
       expect system.request(job, now, input) == model.request(job, now, input)
     } else {
-      expect system.step(now) == model.step(now)
+      finished = system.step(now)
+      expect finished == model.step(now)
+      if finished is none { expect system.next_wake() == model.next_wake(now) }
     }
 
     expect_agreement(system, model)
-    if rng.below(15) > 0 { continue }
 
-    // Resets at each of that action's writes leave just the model's checkpoints, in order.
-    history = system.memory().history(from: first_write)
-    signature = plan.signature()
-    var states = history.map(ram => durable_state(system, ram, signature))
-    cut = rng.below(history.size)
-    resumed = models.resume(setup, states[cut], now)
-    states.dedup()
-    model.checkpoints.dedup()
-    expect states == model.checkpoints
-
-    // Both then carry on from one of those resets.
-    system = resume(plan, RecordingRam(history[cut]), now)
-    model = resumed
-    expect_agreement(system, model)
+    // Both carry on from a reset now and then, and another may cut that `resume` short.
+    var is_reset = rng.below(15) == 0
+    while is_reset {
+      (ram, durable) = reset_at_any_write(edit rng, system, model, first_write)
+      system = resume(plan, RecordingRam(ram), now)
+      model = models.resume(setup, durable, now)
+      expect_agreement(system, model)
+      first_write = 0
+      is_reset = rng.below(4) == 0
+    }
   }
 }
 
 test "the executive agrees with the model" (seed: u32) {
-  compare_with_model(seed, job_count: 1 + seed % 6, actions: 240)
+  compare_with_model(seed, job_count: 1 + seed % 6, actions: 240, began: 0)
+}
+
+test "the executive agrees with the model, up to the clock's last tick" (seed: u32) {
+  compare_with_model(seed, job_count: 1 + seed % 6, actions: 120, began: last_tick - 80)
 }
 
 test "the executive agrees with the model, with as many jobs as there can be" {
-  compare_with_model(seed: each(0..4), job_count: 32, actions: 600)
+  compare_with_model(seed: each(0..4), job_count: 32, actions: 600, began: 0)
 }

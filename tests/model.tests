@@ -1,14 +1,31 @@
 // A plain, slow executive, written from the spec and NOTES.md. It shares only types with the real
 // one, and keeps its state in ordinary lists.
 
-import executive { Admission, Cause, Finished, Importance, JobId, Run, Tick, Trigger }
+import executive { Admission, Cause, Discarded, Finished, Importance, JobId, Run, Tick, Trigger }
 
-pub type Effect = nothing | call(JobId, Tick) | cancel(JobId) | go_to(Size) | finish
+pub const last_tick: Tick = (1 << 47) - 1
+
+// No test sets a call, a period or a calm period that's longer than this.
+pub const longest_delay = 30
+
+pub type Effect =
+  | nothing
+  | call(JobId, Int)  // It holds the delay, which may be negative.
+  | cancel(JobId)
+  | repeat(Tick)
+  | go_to(Size)
+  | finish
 
 // Each phase stirs one result into another, so a phase that's lost, repeated or moved will show.
 pub data Script { from: Size, to: Size, salt: Int, effect: Effect }
 
-pub data ScriptedJob { priority: u8, importance: Importance, scripts: List<Script> }
+pub data ScriptedJob {
+  priority: u8,
+  importance: Importance,
+  scripts: List<Script>,
+  first_call: Tick?,
+}
+
 pub data Setup { jobs: List<ScriptedJob>, slots: Size, patience: Size, calm_period: Tick }
 
 pub const result_count = 3
@@ -22,6 +39,9 @@ pub fn stirred(script: Script, from: Int, to: Int, trigger: Trigger) -> Int {
   (to * 31 + from + script.salt + number) % 1_000_003
 }
 
+// A script's calls stop at the ends of the clock's range.
+pub fn delayed(now: Tick, delay: Int) -> Tick { (now + delay).clamp(0, last_tick) }
+
 // What has to survive a reset.
 pub data Durable {
   runs: List<Run?>,
@@ -34,8 +54,9 @@ pub data Durable {
 pub data Entry {
   at: Tick,
   cause: Cause,
-  discarded: Size,
+  discarded: Discarded?,
   newly_shed: List<JobId>,
+  already_shed: List<JobId>,
   resumed: List<JobId>,
   restored_calls: List<JobId>,
 }
@@ -54,7 +75,7 @@ pub data Model {
 pub fn start(setup: Setup) -> Model {
   durable = Durable {
     runs: List<Run?>.filled(setup.jobs.size, none),
-    calls: List<Tick?>.filled(setup.jobs.size, none),
+    calls: setup.jobs.map(job => job.first_call),
     results: List.filled(result_count, 0),
   }
 
@@ -62,7 +83,7 @@ pub fn start(setup: Setup) -> Model {
 }
 
 pub fn resume(setup: Setup, durable: Durable, now: Tick) -> Model {
-  var model = Model { ..start(setup), durable }
+  var model = Model { ..start(setup), durable, checkpoints: [durable] }
   model.restart(:reset, now)
   model
 }
@@ -99,6 +120,17 @@ pub fn Model.step(edit self, now: Tick) -> Finished? {
   finished
 }
 
+// Tries each tick in turn, until a call is due or a shed level may come back.
+pub fn Model.next_wake(self, now: Tick) -> Tick? {
+  kept = @kept()
+  for tick in now..=delayed(now, longest_delay) {
+    if kept.any(job => @is_due(job, tick)) { return tick }
+    if not @durable.shed.is_empty() and tick >= @calm_since + @setup.calm_period { return tick }
+  }
+
+  none
+}
+
 pub fn Model.is_shed(self, job: JobId) -> Bool { @durable.shed.has(job) }
 
 pub fn Model.free_slots(self) -> Int {
@@ -116,8 +148,14 @@ fn Model.run_phase(edit self, job: JobId, now: Tick) -> Finished {
   var next = phase + 1
   match script.effect {
     :nothing => {}
-    :call(called, delay) => @durable.calls[called] = now + delay
+    :call(called, delay) => @durable.calls[called] = delayed(now, delay)
     :cancel(called) => @durable.calls[called] = none
+    :repeat(period) => if now + period <= last_tick {
+      first_beat = if trigger is :timed_call(due) { due } else { now }
+      var beat = now + 1
+      while (beat - first_beat) % period != 0 { beat += 1 }
+      @durable.calls[job] = beat
+    }
     :go_to(target) => next = target
     :finish => next = scripts.size
   }
@@ -145,13 +183,15 @@ fn Model.begin(edit self, job: JobId, trigger: Trigger) {
 fn Model.restart(edit self, cause: Cause, now: Tick) {
   optional = @kept().filter(job => @setup.jobs[job].importance is :optional(_))
   newly_shed = optional.filter(job => optional.all(other => @worth(job) <= @worth(other)))
-  @durable.shed = (@durable.shed + newly_shed).sorted()
+  already_shed = copy @durable.shed
+  @durable.shed = (already_shed + newly_shed).sorted()
   @durable.restart_count += 1
   @log.push(Entry {
     at: now,
     cause,
-    discarded: @queue.size,
+    discarded: @discarded(),
     newly_shed,
+    already_shed,
     resumed: @kept().filter(job => @has_run(job)),
     restored_calls: @kept().filter(job => @durable.calls[job] is not none),
   })
@@ -159,6 +199,13 @@ fn Model.restart(edit self, cause: Cause, now: Tick) {
   @queue.clear()
   @calm_since = now
   @checkpoints.push(@durable)
+}
+
+fn Model.discarded(self) -> Discarded? {
+  requested = @queue.map(request => request.0)
+  busiest_job = try requested.max_by(job => (requested.count(other => other == job), 0 - job))
+  for_busiest_job = requested.count(job => job == busiest_job)
+  Discarded { total: requested.size, busiest_job, for_busiest_job }
 }
 
 fn Model.readmit(edit self, now: Tick) {
