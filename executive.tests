@@ -187,3 +187,25 @@ test "the executive agrees with the model, up to the clock's last tick" (seed: u
 test "the executive agrees with the model, with as many jobs as there can be" {
   compare_with_model(seed: each(0..4), job_count: 32, actions: 600, began: 0)
 }
+
+test "an essential job waits no longer than promised, in any plan and any flood" (seed: u32) {
+  var rng = random.new(seed)
+  setup = random_setup(edit rng, job_count: 1 + seed % 12, now: 0)
+  plan = plan_for(setup)
+  essential = JobSet.first(plan.jobs.size).filter(job => plan.jobs[job].importance is :essential)
+  var system = start(plan, Ram(plan.memory_size())), waited = [0; jobs.max_jobs]
+  for now in 0..400 {
+    // The flood changes its rate now and then, since a slow one may never cause a restart.
+    for _ in 0..rng.below(1 + now / 50 % 4) { _ = system.request(rng.below(plan.jobs.size), now) }
+
+    waiting = essential.filter(job => {
+      system.run_of(job) is not none or (system.call_due(job) is some(due) and due <= now)
+    })
+
+    chosen = system.step(now)?.job
+    for job in essential.iter() {
+      waited[job] = if waiting.has(job) and chosen != job { waited[job] + 1 } else { 0 }
+      expect waited[job] < plan.patience + essential.size()
+    }
+  }
+}

@@ -1,3 +1,4 @@
+import random
 import ../executive { Ram, RecordingRam }
 
 const signature = 77
@@ -21,10 +22,10 @@ fn formatted() -> Ram {
   ram
 }
 
-fn recovered_data(take ram: Ram) -> List<u64> {
-  var journal = new_journal()
+fn recovered_data(take ram: Ram, blank: Journal = new_journal()) -> List<u64> {
+  var journal = copy blank
   journal.recover(edit ram, signature)
-  List.filled_by(4, address => journal.load(ram, address))
+  List.filled_by(journal.data_size, address => journal.load(ram, address))
 }
 
 fn history_of_commit(changes: Changes) -> List<Ram> {
@@ -44,6 +45,33 @@ test "a commit is all or nothing, even if its recovery is interrupted too" (chan
     var journal = new_journal(), ram = RecordingRam(interrupted)
     journal.recover(edit ram, signature)
     for interrupted_again in ram.history() { expect recovered_data(interrupted_again) == expected }
+  }
+}
+
+// A journal's capacity and its data's size differ here, so that mixing them up would show.
+test "commits of any size are all or nothing, one after another" (seed: u32) {
+  var rng = random.new(seed)
+  (capacity, size) = (1 + rng.below(40), 1 + rng.below(40))
+  blank = Journal(capacity, data_size: size)
+  var journal = copy blank, memory = Ram(blank.memory_size()), before = List.filled(size, u64(0))
+  journal.erase(edit memory)
+  sign(edit memory, signature)
+
+  for count in [capacity, rng.below(capacity), 0, rng.below(capacity)] {
+    var ram = RecordingRam(memory), after = copy before
+    for _ in 0..count {
+      (address, word) = (rng.below(size), u64(rng.below(1 << 62)))
+      journal.stage(edit ram, address, word)
+      after[address] = word
+    }
+
+    journal.commit(edit ram)
+    for writes, interrupted in ram.history() {
+      expect recovered_data(interrupted, blank) == if writes > 2 * count { after } else { before }
+    }
+
+    memory = ram.latest
+    before = after
   }
 }
 
