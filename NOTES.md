@@ -27,14 +27,16 @@
 - An essential job that's passed over `patience` steps in a row outranks every priority. So it runs
   within `patience` steps, plus one for each essential job. A reset starts that count again.
 - The request or timed call that finds the slots full causes as many restarts as it takes to free a
-  slot or to shed its own job.
+  slot or to shed its own job. A missed call, below, is the exception.
 - A job has one timed call, and setting it again replaces it. Until it starts a run it holds no slot.
 - Calls that are due start in order of due time. One whose job is busy waits for that run to end, and
   then goes ahead of the job's queued requests.
 - A shed job's timed call is kept, and runs late, with its original due time, when the job comes back.
   `repeat_every` then skips the beats that were missed.
+- A call that came due while its job was shed is *missed*, until it starts or there's another restart.
+  It goes after the other due calls, and waits for a free slot, so it never causes a restart.
 - One shed level comes back after each `calm_period` without a restart, the most important first. It
-  waits until there are slots for its unfinished runs.
+  waits until there are slots for its unfinished runs, after the calls that are due have taken theirs.
 - The log keeps the last `log_size` restarts. One that's cut short by a reset before it commits has
   no effect and no record, and the reset is logged in its place.
 - `resume` fails with `:not_formatted` if `start` never finished, or if the plan's sizes, or its jobs'

@@ -128,8 +128,11 @@ pub fn Executive.request(edit self, job: JobId, now: Tick, input: u32 = 0) -> Ad
 // Starts the jobs whose timed calls are due, and then runs and commits one phase of the most urgent
 // job. Returns none if there's nothing to run.
 pub fn Executive.step(edit self, now: Tick) -> Finished? fails MemoryError {
-  if not @shed.is_empty() and now - @calm_since >= @plan.calm_period { @readmit(now) }
+  // A shed level gets only the slots that are left after the due calls. If it could cause a restart
+  // here, it would be shed again before it had run, after every calm period.
   @start_due_calls(now)
+  if not @shed.is_empty() and now - @calm_since >= @plan.calm_period { @readmit(now) }
+  @start_missed_calls(now)
 
   job = try @dispatcher.choose(@slots.running)
   run = @slots.run(job) else panic("the dispatcher chooses among the running jobs")
@@ -144,7 +147,7 @@ pub fn Executive.step(edit self, now: Tick) -> Finished? fails MemoryError {
 
 // After `step` has returned none, this is when it will next have work, unless a request comes.
 pub fn Executive.next_wake(self) -> Tick? {
-  call = @timers.earliest(excluded: @slots.running)?.due
+  call = @timers.earliest(among: @timers.armed.without(@slots.running))?.due
   if @shed.is_empty() { return call }
 
   calm = Tick.of(@calm_since + @plan.calm_period) else return call
@@ -193,10 +196,20 @@ fn Executive.commit_phase(edit self, job: JobId) {
 
 // A call whose job is still running stays in the table, and takes no slot, until that run ends.
 fn Executive.start_due_calls(edit self, now: Tick) {
-  while @timers.earliest(excluded: @slots.running) is some(call) and call.due <= now {
+  while @timers.earliest(among: @timers.on_time().without(@slots.running)) is some(call)
+      and call.due <= now {
     if @make_room(call.job, :timed_call(call.job), now) {
       @start_run(call.job, :timed_call(call.due))
     }
+  }
+}
+
+// A call that came due while its job was shed waits for a free slot.
+fn Executive.start_missed_calls(edit self, now: Tick) {
+  while @timers.earliest(among: @timers.missed.without(@slots.running)) is some(call)
+      and call.due <= now
+      and @slots.free() > 0 {
+    @start_run(call.job, :timed_call(call.due))
   }
 }
 
@@ -279,6 +292,7 @@ fn Executive.readmit(edit self, now: Tick) {
   @saved.commit()
 
   @restore(table, returning)
+  @timers.mark_missed(returning, now)
   @shed = shed
   @calm_since = now
 }

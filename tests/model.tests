@@ -66,6 +66,8 @@ pub data Model {
   durable: Durable,
   passed_over: List<Int>,
   queue: List<(JobId, u32)> = [],
+  // The jobs whose calls came due while they were shed.
+  missed: List<JobId> = [],
   calm_since: Tick = 0,
   log: List<Entry> = [],
   // Every state that a reset may leave behind, in order.
@@ -101,12 +103,14 @@ pub fn Model.request(edit self, job: JobId, now: Tick, input: u32) -> Admission 
 }
 
 pub fn Model.step(edit self, now: Tick) -> Finished? {
-  if now >= @calm_since + @setup.calm_period { @readmit(now) }
-
-  due_jobs = @kept().filter(job => @is_due(job, now) and not @has_run(job))
-  for job in due_jobs.sorted_by(job => @due(job)) {
+  while @first_due(now, is_missed: false) is some(job) {
     while not @is_shed(job) and @free_slots() == 0 { @restart(:timed_call(job), now) }
     if not @is_shed(job) { @begin(job, :timed_call(@due(job))) }
+  }
+
+  if now >= @calm_since + @setup.calm_period { @readmit(now) }
+  while @free_slots() > 0 and @first_due(now, is_missed: true) is some(job) {
+    @begin(job, :timed_call(@due(job)))
   }
 
   ready = @kept().filter(job => @has_run(job))
@@ -148,13 +152,13 @@ fn Model.run_phase(edit self, job: JobId, now: Tick) -> Finished {
   var next = phase + 1
   match script.effect {
     :nothing => {}
-    :call(called, delay) => @durable.calls[called] = delayed(now, delay)
-    :cancel(called) => @durable.calls[called] = none
+    :call(called, delay) => @set_call(called, delayed(now, delay))
+    :cancel(called) => @set_call(called, none)
     :repeat(period) => if now + period <= last_tick {
       first_beat = if trigger is :timed_call(due) { due } else { now }
       var beat = now + 1
       while (beat - first_beat) % period != 0 { beat += 1 }
-      @durable.calls[job] = beat
+      @set_call(job, beat)
     }
     :go_to(target) => next = target
     :finish => next = scripts.size
@@ -175,9 +179,14 @@ fn Model.begin_next(edit self, job: JobId, now: Tick) {
 }
 
 fn Model.begin(edit self, job: JobId, trigger: Trigger) {
-  if trigger is :timed_call(_) { @durable.calls[job] = none }
+  if trigger is :timed_call(_) { @set_call(job, none) }
   @durable.runs[job] = Run { phase: 0, trigger }
   @checkpoints.push(@durable)
+}
+
+fn Model.set_call(edit self, job: JobId, due: Tick?) {
+  @durable.calls[job] = due
+  @missed.retain(other => other != job)
 }
 
 fn Model.restart(edit self, cause: Cause, now: Tick) {
@@ -197,6 +206,7 @@ fn Model.restart(edit self, cause: Cause, now: Tick) {
   })
 
   @queue.clear()
+  @missed.clear()
   @calm_since = now
   @checkpoints.push(@durable)
 }
@@ -214,6 +224,7 @@ fn Model.readmit(edit self, now: Tick) {
   if returning.is_empty() or returning.count(job => @has_run(job)) > @free_slots() { return }
 
   @durable.shed.retain(job => not returning.has(job))
+  @missed.extend(returning.filter(job => @is_due(job, now)))
   @calm_since = now
   @checkpoints.push(@durable)
 }
@@ -227,6 +238,11 @@ fn Model.due(self, job: JobId) -> Tick { @durable.calls[job] else panic("the job
 
 fn Model.is_due(self, job: JobId, now: Tick) -> Bool {
   @durable.calls[job] is some(due) and due <= now
+}
+
+fn Model.first_due(self, now: Tick, is_missed: Bool) -> JobId? {
+  due_jobs = @kept().filter(job => @is_due(job, now) and not @has_run(job))
+  due_jobs.filter(job => @missed.has(job) == is_missed).min_by(job => (@due(job), job))
 }
 
 fn Model.worth(self, job: JobId) -> Int {

@@ -123,3 +123,32 @@ test "a start that's cut short at any write is either refused, or has its first 
     expect resumed.call_due(0) == 40
   }
 }
+
+fn count_and_repeat(edit stage: Stage) {
+  stage.add(0, 1)
+  stage.repeat_every(100)
+}
+
+test "a shed level comes back for good, even if it missed more calls than there are slots" {
+  // Their beats are staggered, so they need only one slot between them.
+  periodic = List.filled_by(5, index => {
+    Job { ..called_job(:optional(1)), phases: [count_and_repeat], first_call: 10 * index + 10 }
+  })
+
+  plan = plan_of(periodic, slots: 4)
+  var system = executive.resume(plan, started(plan).into_memory(), now: 0)
+  run_until_idle(edit system, 1000)
+  expect system.result(0) == 5
+
+  for now in 1001..2000 { run_until_idle(edit system, now) }
+  expect system.result(0) == 55 and system.restart_count == 1
+}
+
+test "a shed level comes back, even if its calm period always ends on an essential job's beat" {
+  beating = Job { ..called_job(), phases: [repeat], first_call: 0 }
+  optional = [1, 2].map(digit => appender([digit], importance: :optional(1)))
+  var system = started(plan_of([beating] + optional, slots: 2))
+  request_all(edit system, [1, 2])
+  for now in 0..=1000 by 100 { run_until_idle(edit system, now) }
+  expect system.result(0) == 12 and system.restart_count == 1
+}
