@@ -5,6 +5,7 @@ pub type RecordingRam { first: Ram, pub readonly latest: Ram, writes: List<(Size
 pub fn RecordingRam.new(ram: Ram) -> RecordingRam { RecordingRam { first: ram, latest: ram } }
 
 pub RecordingRam is Memory {
+  spec fn contents(self) -> [u64] { @latest.words }
   fn size(self) -> Size { @latest.words.size }
   fn load(self, address: Size) -> u64 { @latest.words[address] }
 

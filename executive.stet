@@ -175,7 +175,7 @@ pub fn Executive.explain(self, number: Size) -> Text {
 
 pub fn Executive.free_slots(self) -> Size { @slots.free() }
 pub fn Executive.job_count(self) -> Size { @plan.jobs.size }
-pub fn Executive.memory(self) -> read M { @saved.memory }
+pub fn Executive.memory(self) -> read M { @saved.memory() }
 
 // Drops everything but the memory, as a reset does.
 pub fn Executive.into_memory(take self) -> M { @saved.into_memory() }

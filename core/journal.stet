@@ -4,97 +4,266 @@
 // entries there are, and only after that are they copied to their places. An entry holds the new
 // word and not a difference, so recovery can copy it again however far the last attempt got.
 //
-//     signature (twice) | commit mark (twice) | entries (address, word) | data
+// That's proved a write at a time (watched_memory.stet): a commit has at most one turning point,
+// staging and recovery have none, and recovery produces just what `outcome` says that it will.
 
 import ./checked_word { Value }
+import ./journal_layout {
+  Shape, copying_is_unseen, header_is_apart, is_same_past_header, staging_is_unseen, entries, entry,
+  entry_at, is_signed, mark_at, marked_count, replayed, signature_at,
+}
 import ./memory { Memory, MemoryError }
+import ./watched_memory { WatchedMemory }
 
-const signature_at = 0
-const mark_at = 2
-const entries_at = 4
-
-// Its methods take addresses within the data. One commit may have up to `capacity` entries.
-pub type Journal { capacity: Size, data_size: Size, staged: Size = 0 }
-
-pub fn Journal.new(capacity: Size, data_size: Size) -> Journal { Journal { capacity, data_size } }
-
-pub fn Journal.memory_size(self) -> Size { @data_at() + @data_size }
-
-fn Journal.data_at(self) -> Size { entry_at(@capacity) }
-
-fn entry_at(index: Size) -> Size { entries_at + 2 * index }
+// Its methods take addresses within the data.
+pub type Journal<M: Memory + Owned> { memory: WatchedMemory<M>, pub readonly staged: Size = 0 }
+  claim every pub method {
+    if (old self).is_valid() { @is_valid() and @shape() == (old self).shape() }
+  }
 
 // Sets all of the data to 0. From here until `sign` is called, `recover` refuses the memory, so a
 // reset can't leave one that's half set up.
-pub fn Journal.erase(self, edit memory: any Memory) {
-  if memory.size() < @memory_size() { fail MemoryError.too_small(@memory_size()) }
+pub fn Journal.erase(take inner: M, shape: Shape, signature: Value) -> Journal<M> {
+  spec fits = shape.fits((old inner).contents())
 
+  claim if fits {
+    succeeds and result.is_valid() and result.shape() == shape and result.staged == 0
+  }
+
+  claim if fits and succeeds {
+    every word in result.committed() { word == 0 }
+  }
+
+  if inner.size() < shape.memory_size() { fail MemoryError.too_small(shape.memory_size()) }
+
+  var memory = WatchedMemory<M>.new(inner, shape, signature)
   memory.store(signature_at, 0)
   memory.store(signature_at + 1, 0)
   store_twice(edit memory, mark_at, 0)
-  for address in @data_at()..@memory_size() { memory.store(address, 0) }
-}
+  for address in shape.data_at()..shape.memory_size() {
+    invariant if fits { memory.shape == shape and shape.is_idle(memory.words(), 0) }
+    invariant if fits {
+      every done in shape.data_at()..address { memory.words()[done] == 0 }
+    }
 
-pub fn sign(edit memory: any Memory, signature: Value) {
-  store_twice(edit memory, signature_at, signature)
-}
-
-// Returns the committed word, whatever has been staged since.
-pub fn Journal.load(self, memory: any Memory, address: Size) -> u64 {
-  require address < @data_size
-
-  memory.load(@data_at() + address)
-}
-
-pub fn Journal.stage(edit self, edit memory: any Memory, address: Size, word: u64) {
-  require address < @data_size, @staged < @capacity
-
-  memory.store(entry_at(@staged), u64(address))
-  memory.store(entry_at(@staged) + 1, word)
-  @staged += 1
-}
-
-// The staged words count as changed from the first write that this makes.
-pub fn Journal.commit(edit self, edit memory: any Memory) {
-  store_twice(edit memory, mark_at, @staged)
-  for index in 0..@staged {
-    address = Size(memory.load(entry_at(index)))
-    word = memory.load(entry_at(index) + 1)
-    memory.store(@data_at() + address, word)
+    memory.store(address, 0)
   }
 
-  store_twice(edit memory, mark_at, 0)
-  @staged = 0
+  Journal { memory }
+}
+
+pub fn Journal.sign(edit self) {
+  claim if (old self).is_valid() { @is_resumable() and @committed() == (old self).committed() }
+  claim @staged == old @staged
+
+  store_twice(edit @memory, signature_at, @memory.signature)
 }
 
 // Finishes the commit that a reset interrupted, if there was one. It writes nothing if it fails.
-pub fn Journal.recover(edit self, edit memory: any Memory, signature: Value) {
-  if memory.size() < @memory_size() { fail MemoryError.too_small(@memory_size()) }
-  if load_value(memory, signature_at) != signature
-      and load_value(memory, signature_at + 1) != signature {
+pub fn Journal.recover(take inner: M, shape: Shape, signature: Value) -> Journal<M> {
+  spec found = (old inner).contents()
+  spec fits = shape.fits(found)
+  spec outcome = shape.outcome(found, signature)
+
+  claim if fits { succeeds == (outcome is not none) }
+  claim if fits and succeeds {
+    result.is_valid() and result.is_resumable() and result.shape() == shape and result.staged == 0
+  }
+
+  claim if fits and succeeds {
+    outcome == result.committed() and result.turning_points() == 0
+  }
+
+  if inner.size() < shape.memory_size() { fail MemoryError.too_small(shape.memory_size()) }
+  if load_value(inner, signature_at) != signature
+      and load_value(inner, signature_at + 1) != signature {
     fail MemoryError.not_formatted
   }
 
   // The mark's copies differ only before the first entry is copied or after the last one is, so
   // either copy leads to a whole state.
-  mark = load_value(memory, mark_at) else load_value(memory, mark_at + 1)
+  mark = load_value(inner, mark_at) else load_value(inner, mark_at + 1)
   count = mark else fail MemoryError.damaged
-  if count > @capacity { fail MemoryError.damaged }
+  if count > shape.capacity { fail MemoryError.damaged }
   for index in 0..count {
-    if memory.load(entry_at(index)) >= u64(@data_size) { fail MemoryError.damaged }
+    invariant if fits { shape.are_in_range(found, index) }
+
+    prove if fits { entry(found, index).address == found[entry_at(index)] }
+    if inner.load(entry_at(index)) >= u64(shape.data_size) { fail MemoryError.damaged }
   }
 
-  sign(edit memory, signature)  // This mends a damaged copy, as the commit does for the mark.
-  @staged = count
-  @commit(edit memory)
+  // These mend any damaged copies.
+  var memory = WatchedMemory<M>.new(inner, shape, signature)
+  prove if fits {
+    shape.outcome(found, signature) is not none and marked_count(found) == count
+  }
+
+  store_twice(edit memory, signature_at, signature)
+  store_twice(edit memory, mark_at, count)
+  prove if fits { memory.turning_points() == 0 and memory.outcome() == outcome }
+  finish_commit(edit memory, count)
+  Journal { memory }
+}
+
+pub fn Journal.inner(self) -> read M { @memory.inner }
+pub fn Journal.into_memory(take self) -> M { @memory.into_inner() }
+
+// Returns the committed word, whatever has been staged since.
+pub fn Journal.load(self, address: Size) -> u64 {
+  require address < @memory.shape.data_size
+
+  claim if @is_valid() { result == @committed()[address] }
+
+  @memory.inner.load(@memory.shape.data_at() + address)
+}
+
+pub fn Journal.stage(edit self, address: Size, word: u64) {
+  require address < @memory.shape.data_size, @staged < @memory.shape.capacity
+
+  spec was = old self
+
+  claim if was.is_valid() {
+    @pending() == was.pending().with_item_at(address, word)
+      and @committed() == was.committed()
+      and @is_resumable() == was.is_resumable()
+      and @turning_points() == was.turning_points()
+  }
+
+  proof if was.is_valid() {
+    staging_is_unseen(@memory.shape, @memory.words(), @staged, address, word)
+  }
+
+  @memory.store(entry_at(@staged), u64(address))
+  @memory.store(entry_at(@staged) + 1, word)
+  @staged += 1
+}
+
+// The staged words count as changed from the first write that this makes.
+pub fn Journal.commit(edit self) {
+  spec was = old self
+
+  claim @staged == 0
+  claim if was.is_valid() {
+    @committed() == was.pending()
+      and @is_resumable() == was.is_resumable()
+      and @turning_points() <= was.turning_points() + 1
+  }
+
+  store_twice(edit @memory, mark_at, @staged)
+  prove if was.is_valid() {
+    @memory.shape.is_recoverable(@memory.words())
+      and @memory.shape.recovered(@memory.words()) == was.pending()
+  }
+
+  finish_commit(edit @memory, @staged)
+  @staged = 0
+}
+
+// Copies the entries that the mark counts to their places, and then clears it.
+fn finish_commit<M: Memory + Owned>(edit memory: WatchedMemory<M>, count: Size) {
+  spec shape = (old memory).shape
+  spec found = (old memory).words()
+  spec is_marked = shape.is_recoverable(found) and checked_word.decode(found[mark_at]) == count
+
+  claim if is_marked {
+    looks_the_same(memory, old memory) and shape.is_idle(memory.words(), 0)
+  }
+
+  claim if is_marked { shape.data(memory.words()) == shape.recovered(found) }
+
+  for index in 0..count {
+    invariant if is_marked { looks_the_same(memory, old memory) }
+    invariant if is_marked {
+      every at in 0..shape.data_at() { memory.words()[at] == found[at] }
+    }
+
+    invariant if is_marked {
+      shape.data(memory.words()) == replayed(shape.data(found), entries(found, index))
+    }
+
+    address = Size(memory.inner.load(entry_at(index)))
+    word = memory.inner.load(entry_at(index) + 1)
+    proof if is_marked { copying_is_unseen(shape, memory.words(), count, index, word) }
+    memory.store(memory.shape.data_at() + address, word)
+  }
+
+  store_twice(edit memory, mark_at, 0)
 }
 
 fn load_value(memory: any Memory, address: Size) -> Value? {
   checked_word.decode(memory.load(address))
 }
 
-fn store_twice(edit memory: any Memory, address: Size, value: Value) {
-  word = checked_word.encode(value)
-  memory.store(address, word)
-  memory.store(address + 1, word)
+fn store_twice<M: Memory + Owned>(edit memory: WatchedMemory<M>, address: Size, value: Value) {
+  spec was = old memory
+  spec word = checked_word.encode(value)
+  spec is_header = (address == signature_at or address == mark_at) and was.shape.fits(was.words())
+
+  claim if is_header { is_same_past_header(was.shape, memory.words(), was.words()) }
+
+  claim memory.shape == was.shape and memory.signature == was.signature
+  claim if is_header {
+    memory.words() == was.words().with_item_at(address, word).with_item_at(address + 1, word)
+  }
+
+  // Only the first of the writes can be a turning point.
+  claim if is_header and (address == mark_at or value == was.signature) {
+    memory.turning_points() == was.turning_points() + Int(memory.outcome() != was.outcome())
+  }
+
+  memory.store(address, checked_word.encode(value))
+  proof if is_header { header_is_apart(memory.shape, was.words(), address, word) }
+  proof if is_header {
+    header_is_apart(memory.shape, memory.words(), address + 1, word)
+  }
+
+  memory.store(address + 1, checked_word.encode(value))
+}
+
+// The claims above are written in these terms.
+
+pub spec fn Journal.shape(self) -> Shape { @memory.shape }
+pub spec fn Journal.turning_points(self) -> Int { @memory.turning_points() }
+
+// Between calls, no commit is in progress.
+pub spec fn Journal.is_valid(self) -> Bool { @shape().is_idle(@memory.words(), @staged) }
+
+// The data that `load` reads.
+pub spec fn Journal.committed(self) -> [u64] {
+  require @is_valid()
+
+  claim result.size == @shape().data_size
+
+  @shape().data(@memory.words())
+}
+
+// The data with the staged words.
+pub spec fn Journal.pending(self) -> [u64] {
+  require @is_valid()
+
+  claim result.size == @shape().data_size
+  claim if @staged == 0 { result == @committed() }
+
+  replayed(@committed(), entries(@memory.words(), @staged))
+}
+
+// A reset now would lead to just what's committed.
+pub spec fn Journal.is_resumable(self) -> Bool {
+  claim if @is_valid() { result == (@memory.outcome() == @committed()) }
+
+  is_signed(@memory.words(), @memory.signature)
+}
+
+// None of the writes since `earlier` has changed what a reset would lead to.
+spec fn looks_the_same<M: Memory + Owned>(
+  memory: WatchedMemory<M>,
+  earlier: WatchedMemory<M>,
+) -> Bool {
+  memory.turning_points() == earlier.turning_points()
+    and memory.shape == earlier.shape
+    and memory.signature == earlier.signature
+    and is_signed(memory.words(), memory.signature) == is_signed(earlier.words(), memory.signature)
+    and memory.shape.is_recoverable(memory.words())
+    and memory.shape.is_recoverable(earlier.words())
+    and memory.shape.recovered(memory.words()) == memory.shape.recovered(earlier.words())
 }

@@ -1,38 +1,39 @@
 import random
 import ../executive { Ram, RecordingRam }
+import ./journal_layout { entries_at }
 
 const signature = 77
 
 type Address = Int where 0 <= it < 4
 type Changes = List<(Address, u64)> where it.size <= 4
 
-fn new_journal() -> Journal { Journal(capacity: 4, data_size: 4) }
+const small = Shape { capacity: 4, data_size: 4 }
 
-fn format(edit memory: any Memory, words: [u64]) {
-  var journal = new_journal()
-  journal.erase(edit memory)
-  for address, word in words { journal.stage(edit memory, address, word) }
-  journal.commit(edit memory)
-  sign(edit memory, signature)
+fn format(ram: Ram, words: [u64], shape: Shape = small) -> RecordingRam {
+  var journal = Journal<RecordingRam>.erase(RecordingRam(ram), shape, signature)
+  for address, word in words { journal.stage(address, word) }
+  journal.commit()
+  journal.sign()
+  journal.into_memory()
 }
 
-fn formatted() -> Ram {
-  var ram = Ram(new_journal().memory_size())
-  format(edit ram, [0, 1, 2, 3])
-  ram
+fn formatted() -> Ram { format(Ram(small.memory_size()), [0, 1, 2, 3]).latest }
+
+fn recovered_data(take ram: Ram, shape: Shape = small) -> List<u64> {
+  journal = Journal<Ram>.recover(ram, shape, signature)
+  List.filled_by(shape.data_size, address => journal.load(address))
 }
 
-fn recovered_data(take ram: Ram, blank: Journal = new_journal()) -> List<u64> {
-  var journal = copy blank
-  journal.recover(edit ram, signature)
-  List.filled_by(journal.data_size, address => journal.load(ram, address))
+// This makes no writes, where `recover` would.
+fn opened(ram: Ram, shape: Shape) -> Journal<RecordingRam> {
+  Journal { memory: WatchedMemory<RecordingRam>.new(RecordingRam(ram), shape, signature) }
 }
 
 fn history_of_commit(changes: Changes) -> List<Ram> {
-  var journal = new_journal(), ram = RecordingRam(formatted())
-  for (address, word) in changes { journal.stage(edit ram, address, word) }
-  journal.commit(edit ram)
-  ram.history()
+  var journal = opened(formatted(), small)
+  for (address, word) in changes { journal.stage(address, word) }
+  journal.commit()
+  journal.inner().history()
 }
 
 test "a commit is all or nothing, even if its recovery is interrupted too" (changes: Changes) {
@@ -42,8 +43,7 @@ test "a commit is all or nothing, even if its recovery is interrupted too" (chan
 
   for writes, interrupted in history_of_commit(changes) {
     expected = if writes > 2 * changes.size { after } else { before }
-    var journal = new_journal(), ram = RecordingRam(interrupted)
-    journal.recover(edit ram, signature)
+    ram = Journal<RecordingRam>.recover(RecordingRam(interrupted), small, signature).into_memory()
     for interrupted_again in ram.history() { expect recovered_data(interrupted_again) == expected }
   }
 }
@@ -52,25 +52,23 @@ test "a commit is all or nothing, even if its recovery is interrupted too" (chan
 test "commits of any size are all or nothing, one after another" (seed: u32) {
   var rng = random.new(seed)
   (capacity, size) = (1 + rng.below(40), 1 + rng.below(40))
-  blank = Journal(capacity, data_size: size)
-  var journal = copy blank, memory = Ram(blank.memory_size()), before = List.filled(size, u64(0))
-  journal.erase(edit memory)
-  sign(edit memory, signature)
+  shape = Shape { capacity, data_size: size }
+  var ram = format(Ram(shape.memory_size()), [], shape).latest, before = List.filled(size, u64(0))
 
   for count in [capacity, rng.below(capacity), 0, rng.below(capacity)] {
-    var ram = RecordingRam(memory), after = copy before
+    var journal = opened(ram, shape), after = copy before
     for _ in 0..count {
       (address, word) = (rng.below(size), u64(rng.below(1 << 62)))
-      journal.stage(edit ram, address, word)
+      journal.stage(address, word)
       after[address] = word
     }
 
-    journal.commit(edit ram)
-    for writes, interrupted in ram.history() {
-      expect recovered_data(interrupted, blank) == if writes > 2 * count { after } else { before }
+    journal.commit()
+    for writes, interrupted in journal.inner().history() {
+      expect recovered_data(interrupted, shape) == if writes > 2 * count { after } else { before }
     }
 
-    memory = ram.latest
+    ram = journal.inner().latest
     before = after
   }
 }
@@ -88,8 +86,7 @@ test "a commit is all or nothing with one copy of the signature or the mark dama
 }
 
 test "formatting that's cut short leaves the old data or the new, or is refused" {
-  var ram = RecordingRam(formatted())
-  format(edit ram, [5, 5, 5, 5])
+  ram = format(formatted(), [5, 5, 5, 5])
   var outcomes = ram.history().map(cut => recovered_data(cut) catch :not_formatted { [] })
   outcomes.dedup()
   expect outcomes == [[0, 1, 2, 3], [], [5, 5, 5, 5]]
@@ -98,9 +95,7 @@ test "formatting that's cut short leaves the old data or the new, or is refused"
 test "a memory that's blank or too small is refused" {
   expect recovered_data(Ram(16)) fails :not_formatted
   expect recovered_data(Ram(15)) fails :too_small(16)
-
-  var small = Ram(15)
-  expect new_journal().erase(edit small) fails :too_small(16)
+  expect Journal<Ram>.erase(Ram(15), small, signature) fails :too_small(16)
 }
 
 test "a journal that makes no sense is refused" {

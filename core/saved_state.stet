@@ -5,7 +5,8 @@
 
 import ./checked_word { Value }
 import ./jobs { JobId, JobSet, Run, Tick, Trigger }
-import ./journal { Journal, sign }
+import ./journal { Journal }
+import ./journal_layout { Shape }
 import ./memory { Memory, MemoryError }
 import ./phase_table { Cell, PhaseTable, Row, decode_optional, encode_optional }
 import ./restart_log { Record, Restart, record_size }
@@ -26,7 +27,7 @@ pub fn Layout.new(job_count: Size, result_count: Size, log_size: Size) -> Layout
   Layout { job_count, log_size, results_at, log_at, second_table_at }
 }
 
-pub fn Layout.memory_size(self) -> Size { @journal().memory_size() }
+pub fn Layout.memory_size(self) -> Size { @shape().memory_size() }
 
 fn Layout.cell_count(self) -> Size { phase_table.cell_count(@job_count) }
 fn Layout.result_count(self) -> Size { @log_at - @results_at }
@@ -35,13 +36,13 @@ fn Layout.result_count(self) -> Size { @log_at - @results_at }
 fn Layout.record_at(self, number: Size) -> Size { @log_at + (number % @log_size) * record_size }
 
 // One commit can change every result, the whole table and a record, so none can run out of room.
-fn Layout.journal(self) -> Journal {
+fn Layout.shape(self) -> Shape {
   capacity = 2 * @cell_count() + @result_count() + record_size
-  Journal(capacity, data_size: @second_table_at + @cell_count())
+  Shape { capacity, data_size: @second_table_at + @cell_count() }
 }
 
 // What's staged takes effect together at the next `commit`. Until then, reads don't see it.
-pub type SavedState<M: Memory + Owned> { pub readonly memory: M, layout: Layout, journal: Journal }
+pub type SavedState<M: Memory + Owned> { layout: Layout, journal: Journal<M> }
 
 // Starts with the given table, an empty log, and every result at 0.
 pub fn SavedState.format(
@@ -50,34 +51,32 @@ pub fn SavedState.format(
   signature: Value,
   table: PhaseTable,
 ) -> SavedState<M> {
-  var saved = SavedState { memory, layout, journal: layout.journal() }
-  saved.journal.erase(edit saved.memory)
+  var saved = SavedState { layout, journal: Journal<M>.erase(memory, layout.shape(), signature) }
   saved.stage_table(table)
   saved.commit()
-  sign(edit saved.memory, signature)
+  saved.journal.sign()
   saved
 }
 
 pub fn SavedState.recover(take memory: M, layout: Layout, signature: Value) -> SavedState<M> {
-  var journal = layout.journal()
-  journal.recover(edit memory, signature)
-  SavedState { memory, layout, journal }
+  SavedState { layout, journal: Journal<M>.recover(memory, layout.shape(), signature) }
 }
 
-pub fn SavedState.into_memory(take self) -> M { @memory }
+pub fn SavedState.memory(self) -> read M { @journal.inner() }
+pub fn SavedState.into_memory(take self) -> M { @journal.into_memory() }
 
-pub fn SavedState.commit(edit self) { @journal.commit(edit @memory) }
+pub fn SavedState.commit(edit self) { @journal.commit() }
 
 pub fn SavedState.result(self, index: Size) -> Int {
   require index < @layout.result_count()
 
-  Int.wrap(@journal.load(@memory, @layout.results_at + index))
+  Int.wrap(@journal.load(@layout.results_at + index))
 }
 
 pub fn SavedState.stage_result(edit self, index: Size, value: Int) {
   require index < @layout.result_count()
 
-  @journal.stage(edit @memory, @layout.results_at + index, u64.wrap(value))
+  @journal.stage(@layout.results_at + index, u64.wrap(value))
 }
 
 // With none, the job's run has ended.
@@ -106,14 +105,14 @@ pub fn SavedState.stage_table(edit self, table: PhaseTable) {
 
 fn SavedState.stage_cell(edit self, cell: Cell, value: Value) {
   word = checked_word.encode(value)
-  @journal.stage(edit @memory, cell.position(), word)
-  @journal.stage(edit @memory, @layout.second_table_at + cell.position(), word)
+  @journal.stage(cell.position(), word)
+  @journal.stage(@layout.second_table_at + cell.position(), word)
 }
 
 pub fn SavedState.stage_restart(edit self, restart: Restart) {
   record_at = @layout.record_at(restart.number)
   for offset, value in restart_log.encode(restart) {
-    @journal.stage(edit @memory, record_at + offset, checked_word.encode(value))
+    @journal.stage(record_at + offset, checked_word.encode(value))
   }
 }
 
@@ -122,7 +121,7 @@ pub fn SavedState.logged_restart(self, number: Size) -> Restart? {
   record_at = @layout.record_at(number)
   var record: Record = [0; record_size]
   for offset in 0..record_size {
-    record[offset] = try checked_word.decode(@journal.load(@memory, record_at + offset))
+    record[offset] = try checked_word.decode(@journal.load(record_at + offset))
   }
 
   restart = try restart_log.decode(record)
@@ -163,5 +162,5 @@ fn SavedState.cell(self, cell: Cell) -> Value {
 }
 
 fn SavedState.copies(self, position: Size) -> (u64, u64) {
-  (@journal.load(@memory, position), @journal.load(@memory, @layout.second_table_at + position))
+  (@journal.load(position), @journal.load(@layout.second_table_at + position))
 }

@@ -31,7 +31,9 @@ fn busy() -> SavedState<Ram> {
 // The table is the first thing in the data, and its second copy is the last thing in the memory.
 fn flip_bit(edit saved: SavedState<Ram>, table_at: Size, position: Size) {
   data_at = layout.memory_size() - layout.second_table_at - phase_table.cell_count(2)
-  saved.memory.words[data_at + table_at + position] ^= 1 << 20
+  var ram = copy saved.memory()
+  ram.words[data_at + table_at + position] ^= 1 << 20
+  saved = SavedState<Ram>.recover(ram, layout, signature)
 }
 
 test "a new memory has an empty table, and results of 0" {
@@ -50,7 +52,7 @@ test "nothing is seen until it's committed" {
 }
 
 test "the table and the results are recovered, with values at their limits" {
-  saved = SavedState<Ram>.recover(busy().memory, layout, signature)
+  saved = SavedState<Ram>.recover(busy().into_memory(), layout, signature)
   expect saved.table() == busy_table()
   expect saved.result(0) == Int.min_value() and saved.result(1) == Int.max_value()
 }
