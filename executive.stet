@@ -220,10 +220,10 @@ fn Executive.start_run(edit self, job: JobId, trigger: Trigger) {
     @timers.set(job, none)
   }
 
-  @saved.stage_phase(job, 0)
-  @saved.stage_trigger(job, trigger)
+  run = Run { phase: 0, trigger }
+  @saved.stage_run(job, run)
   @saved.commit()
-  @slots.start(job, Run { phase: 0, trigger })
+  @slots.start(job, run)
 }
 
 // A call that's due goes ahead of the queue, or a stream of requests could put it off forever.

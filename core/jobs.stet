@@ -16,6 +16,9 @@ pub type Trigger = request(u32) | timed_call(Tick)
 // A job that's under way, and the position of the phase that it will run next.
 pub data Run { phase: Size, trigger: Trigger }
 
+// With none, the run has ended.
+pub spec fn Run.moved_to(self, phase: Size?) -> Run? { Run { ..self, phase: try phase } }
+
 pub type JobSet { pub readonly bits: u32 }
 
 JobSet is Equal

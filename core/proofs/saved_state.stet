@@ -1,0 +1,55 @@
+// How the journal's data is read as a Snapshot.
+
+part of saved_state
+
+// It's none for a layout that's too large for any memory.
+spec fn Layout.exact_shape(self) -> Shape? {
+  capacity = try Size.of(@results_at + @log_at + record_size)
+  Shape { capacity, data_size: try Size.of(@second_table_at + @results_at) }
+}
+
+spec fn Layout.snapshot(self, data: [u64]) -> Snapshot {
+  require data.size == @second_table_at + @results_at
+
+  cells = @cells(data)
+  Snapshot {
+    restart_count: cells[0],
+    cutoff: if cells[1] is some(cutoff) { Level.of(cutoff) } else { none },
+    rows: rows_in(cells, @job_count),
+    results: @results(data),
+  }
+}
+
+spec fn SavedState.pending_cells(self) -> [Value?] {
+  require @is_valid()
+
+  @layout.cells(@journal.pending())
+}
+
+spec fn Layout.cells(self, data: [u64]) -> [Value?] {
+  require data.size == @second_table_at + @results_at
+
+  range_list(0, @results_at).map(at => {
+    checked_word.decode_copies(data[at], data[@second_table_at + at])
+  })
+}
+
+spec fn Layout.results(self, data: [u64]) -> [Int] {
+  require data.size == @second_table_at + @results_at
+
+  range_list(@results_at, @log_at).map(at => Int.wrap(data[at]))
+}
+
+spec fn rows_in(cells: [Value?], job_count: Int) -> [Row?] {
+  require job_count >= 0, cells.size == 2 + 3 * job_count
+
+  range_list(0, job_count)
+    .map(job => row_of(cells[2 + 3 * job], cells[3 + 3 * job], cells[4 + 3 * job]))
+}
+
+// The trigger's cell is only read if the job has a run.
+spec fn row_of(phase_cell: Value?, trigger_cell: Value?, call_cell: Value?) -> Row? {
+  call_due = decode_optional(try call_cell)
+  phase = decode_optional(try phase_cell) else return Row { call_due }
+  Row { run: Run { phase, trigger: try phase_table.decode_trigger(try trigger_cell) }, call_due }
+}
