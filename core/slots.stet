@@ -7,12 +7,12 @@ data Request { job: JobId, input: u32 }
 
 // Runs are stored by job, so that finding one takes no search, but they count against `capacity`.
 pub type Slots {
-  capacity: Size,
+  pub readonly capacity: Size,
   pub readonly running: JobSet = JobSet(),
   runs: [Run; max_jobs] = [Run { phase: 0, trigger: :request(0) }; max_jobs],
   // The first `queued` items are in use, oldest first.
   queue: List<Request>,
-  queued: Size = 0,
+  pub readonly queued: Size = 0,
 }
 
 pub fn Slots.new(capacity: Size) -> Slots {
@@ -28,12 +28,21 @@ pub fn Slots.run(self, job: JobId) -> Run? {
 pub fn Slots.start(edit self, job: JobId, run: Run) {
   require @free() > 0, not @running.has(job)
 
+  claim @capacity == old @capacity and @queued == old @queued
+  claim every other: JobId {
+    @run(other) == if other == job { run } else { (old self).run(other) }
+  }
+
   @running.add(job)
   @runs[job] = run
 }
 
 // With none, the run has ended and its slot is freed.
 pub fn Slots.set_phase(edit self, job: JobId, phase: Size?) {
+  claim @capacity == old @capacity
+  claim every other: JobId { other == job or @run(other) == (old self).run(other) }
+  claim if (old self).run(job) is some(run) { @run(job) == run.moved_to(phase) }
+
   if phase is some(next) { @runs[job].phase = next } else { @running.remove(job) }
 }
 

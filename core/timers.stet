@@ -17,8 +17,18 @@ pub fn Timers.get(self, job: JobId) -> Tick? {
   if @armed.has(job) { @due[job] } else { none }
 }
 
+pub fn Timers.is_due(self, job: JobId, now: Tick) -> Bool { @get(job) is some(due) and due <= now }
+
 // With none, the job's call is canceled.
 pub fn Timers.set(edit self, job: JobId, due: Tick?) {
+  claim every other: JobId {
+    @get(other) == if other == job { due } else { (old self).get(other) }
+  }
+
+  claim every other: JobId {
+    @missed.has(other) == (other != job and (old @missed).has(other))
+  }
+
   @missed.remove(job)
   if due is some(tick) {
     @armed.add(job)
@@ -29,8 +39,22 @@ pub fn Timers.set(edit self, job: JobId, due: Tick?) {
 }
 
 pub fn Timers.mark_missed(edit self, returning: JobSet, now: Tick) {
+  claim @armed == old @armed and @due == old @due
+  claim every job: JobId {
+    @missed.has(job) == ((old @missed).has(job) or (returning.has(job) and @is_due(job, now)))
+  }
+
   for job in returning.iter() {
-    if @get(job) is some(due) and due <= now { @missed.add(job) }
+    invariant every other: JobId {
+      if _rest.has(other) { returning.has(other) }
+    }
+
+    invariant every other: JobId {
+      is_done = returning.has(other) and not _rest.has(other)
+      @missed.has(other) == ((old @missed).has(other) or (is_done and @is_due(other, now)))
+    }
+
+    if @is_due(job, now) { @missed.add(job) }
   }
 }
 
@@ -38,8 +62,24 @@ pub fn Timers.on_time(self) -> JobSet { @armed.without(@missed) }
 
 // Each of the jobs has to have a call. A tie goes to the one that's first in the plan.
 pub fn Timers.earliest(self, among: JobSet) -> TimedCall? {
+  claim if result is some(call) { among.has(call.job) and call.due == @due[call.job] }
+  claim every job: JobId {
+    if among.has(job) { result is some(call) and call.due <= @due[job] }
+  }
+
   var earliest: TimedCall? = none
   for job in among.iter() {
+    invariant every other: JobId {
+      if _rest.has(other) { among.has(other) }
+    }
+
+    invariant if earliest is some(call) { among.has(call.job) and call.due == @due[call.job] }
+    invariant every other: JobId {
+      if among.has(other) and not _rest.has(other) {
+        earliest is some(call) and call.due <= @due[other]
+      }
+    }
+
     if earliest is some(call) and call.due <= @due[job] { continue }
     earliest = TimedCall { job, due: @due[job] }
   }
