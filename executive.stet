@@ -136,9 +136,7 @@ pub fn Executive.step(edit self, now: Tick) -> Finished? fails MemoryError {
 
   job = try @dispatcher.choose(@slots.running)
   run = @slots.run(job) else panic("the dispatcher chooses among the running jobs")
-  phases = @plan.jobs[job].phases
-  @stage.begin(job, run, phases.size, now)
-  phases[run.phase](edit @stage)
+  @stage.run(job, run, @plan.jobs[job].phases, now)
   @commit_phase(job)
 
   if not @slots.running.has(job) { @start_next_run(job, now) }
@@ -184,13 +182,16 @@ pub fn Executive.into_memory(take self) -> M { @saved.into_memory() }
 // can happen alone.
 fn Executive.commit_phase(edit self, job: JobId) {
   following = @stage.following_phase()
-  @stage.each_changed_result((index, value) => @saved.stage_result(index, value))
-  @stage.each_changed_call((called, due) => @saved.stage_call(called, due))
+  for index in @stage.changed_results() { @saved.stage_result(index, @stage.get(index)) }
+  for called in @stage.called_jobs().iter() { @saved.stage_call(called, @stage.call_for(called)) }
   @saved.stage_phase(job, following)
   @saved.commit()
 
   // A shed job's call is kept only in the table, until the job comes back.
-  @stage.each_changed_call((called, due) => if not @shed.has(called) { @timers.set(called, due) })
+  for called in @stage.called_jobs().without(@shed).iter() {
+    @timers.set(called, @stage.call_for(called))
+  }
+
   @slots.set_phase(job, following)
 }
 

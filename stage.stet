@@ -18,7 +18,12 @@ pub unique type Stage {
   changed_count: Size = 0,
   changed_calls: JobSet = JobSet(),
   calls: [Tick?; max_jobs] = [none; max_jobs],
+  has_followed: ProofOnly<Bool> = proof_only(true),
 }
+  // Whatever a phase does, each result that it changes is listed for the commit.
+  claim every pub method except [run, begin] {
+    if (old self).is_valid() { @follows(old self) }
+  }
 
 data WorkingResult { value: Int, is_changed: Bool = false }
 
@@ -26,6 +31,8 @@ data WorkingResult { value: Int, is_changed: Bool = false }
 pub fn Stage.get(self, index: Size) -> Int { @results[index].value }
 
 pub fn Stage.set(edit self, index: Size, value: Int) {
+  claim @values() == (old self).values().with_item_at(index, value)
+
   if not @results[index].is_changed {
     @changed[@changed_count] = index
     @changed_count += 1
@@ -81,6 +88,9 @@ fn Stage.set_call(edit self, job: JobId, due: Tick?) {
 }
 
 internal fn Stage.new(job_count: Size, results: [Int]) -> Stage {
+  claim result.is_valid() and result.is_original()
+  claim result.plan_size() == job_count and result.values() == results
+
   Stage {
     job_count,
     results: results.map(value => WorkingResult { value }),
@@ -88,9 +98,49 @@ internal fn Stage.new(job_count: Size, results: [Int]) -> Stage {
   }
 }
 
+// Runs a job's next phase, on the results that the phase before it left.
+internal fn Stage.run(edit self, job: JobId, run: Run, phases: [fn(edit Stage)], now: Tick) {
+  spec was = old self
+
+  claim if was.is_valid() and @is_original() {
+    @is_valid()
+      and @plan_size() == was.plan_size()
+      and @values().size == was.values().size
+      and (if @following_phase() is some(phase) { phase < phases.size })
+      and every index in 0..@values().size {
+        @listed().has(index) or @values()[index] == was.values()[index]
+      }
+  }
+
+  @begin(job, run, phases.size, now)
+  spec begun = self
+  phases[run.phase](edit self)
+  spec has_followed = @follows(begun)
+  @has_followed = proof_only(has_followed)
+}
+
 // Gets ready for a run's next phase. The changes of the one before must have been committed.
 internal fn Stage.begin(edit self, job: JobId, run: Run, phase_count: Size, now: Tick) {
-  for index in @changed[..@changed_count] { @results[index].is_changed = false }
+  spec was = old self
+
+  claim @values() == was.values() and @plan_size() == was.plan_size()
+  claim if was.is_valid() { @is_valid() }
+  claim @job == job and @trigger == run.trigger and @now == now
+  claim @listed().is_empty() and every called: JobId { not @sets_call(called) }
+  claim @following_phase() == if run.phase + 1 < phase_count { some(run.phase + 1) } else { none }
+
+  for done, index in @changed[..@changed_count] {
+    invariant @results.size == was.results.size
+    invariant every at in 0..@results.size {
+      @results[at].value == was.results[at].value
+        and if @results[at].is_changed {
+          was.results[at].is_changed and not @changed[..done].has(at)
+        }
+    }
+
+    @results[index].is_changed = false
+  }
+
   @changed_count = 0
   @changed_calls = JobSet()
 
@@ -106,10 +156,42 @@ internal fn Stage.following_phase(self) -> Size? {
   if @next_phase < @phase_count { @next_phase } else { none }
 }
 
-internal fn Stage.each_changed_result(self, visit: fn(Size, Int)) {
-  for index in @changed[..@changed_count] { visit(index, @results[index].value) }
+internal fn Stage.changed_results(self) -> [Size] { @changed[..@changed_count] }
+internal fn Stage.called_jobs(self) -> JobSet { @changed_calls }
+internal fn Stage.call_for(self, job: JobId) -> Tick? { @calls[job] }
+
+// The claims above are written in these terms.
+
+// Every result, as `get` would return it.
+internal spec fn Stage.values(self) -> [Int] { @results.map(working => working.value) }
+
+internal spec fn Stage.plan_size(self) -> Size { @job_count }
+internal spec fn Stage.sets_call(self, job: JobId) -> Bool { @changed_calls.has(job) }
+
+internal spec fn Stage.listed(self) -> [Size] { @changed[..min(@changed_count, @changed.size)] }
+
+internal spec fn Stage.is_valid(self) -> Bool {
+  @changed_count <= @changed.size
+    and (every index in 0..@results.size {
+      if @results[index].is_changed { @listed().has(index) }
+    })
+    and every job: JobId {
+      if @sets_call(job) { job < @job_count }
+    }
 }
 
-internal fn Stage.each_changed_call(self, visit: fn(JobId, Tick?)) {
-  for job in @changed_calls.iter() { visit(job, @calls[job]) }
+// The last phase changed this stage only by its methods. No phase can do otherwise, since it can't
+// make or reach another Stage to put in its place. But the prover allows for one that does, so the
+// claims about a step have this as a condition.
+internal spec fn Stage.is_original(self) -> Bool { @has_followed }
+
+// What's true of a stage after any calls that a phase can make.
+internal spec fn Stage.follows(self, was: Stage) -> Bool {
+  @is_valid()
+    and @job_count == was.job_count
+    and @phase_count == was.phase_count
+    and @results.size == was.results.size
+    and every index in 0..@results.size {
+      @results[index].is_changed or @results[index] == was.results[index]
+    }
 }

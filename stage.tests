@@ -5,15 +5,11 @@ fn begun(phase: Size = 0, trigger: Trigger = :request(0), now: Tick = 0) -> Stag
 }
 
 fn Stage.result_changes(self) -> List<(Size, Int)> {
-  var changes = List<(Size, Int)>()
-  @each_changed_result((index, value) => changes.push((index, value)))
-  changes
+  @changed_results().map(index => (index, @get(index)))
 }
 
 fn Stage.call_changes(self) -> List<(JobId, Tick?)> {
-  var changes = List<(JobId, Tick?)>()
-  @each_changed_call((job, due) => changes.push((job, due)))
-  changes
+  @called_jobs().iter().map(job => (job, @call_for(job)))
 }
 
 test "a phase reads its own results, and each is staged once however often it's set" {
