@@ -6,14 +6,17 @@
 
 pub module
 
+part rules
+
 import ./core/dispatcher { Contender, Dispatcher }
-import ./core/jobs
+import ./core/jobs { max_jobs, subset_is_smaller }
 import ./core/memory as memories
-import ./core/phase_table { PhaseTable }
+import ./core/phase_table { PhaseTable, Row }
 import ./core/restart_log
-import ./core/saved_state { SavedState }
+import ./core/saved_state { Layout, SavedState }
 import ./core/shedding { Level }
 import ./core/slots { Slots }
+import ./core/snapshot { Snapshot }
 import ./core/timers { Timers }
 import ./plan as plans
 import ./stage as stages
@@ -64,15 +67,32 @@ pub unique type Executive<M: Memory + Owned> {
   // The time of the last restart, or of the last return of a shed level.
   calm_since: Tick = 0,
 }
+  // rules.stet says what's valid. `start` and `resume` establish it.
+  claim every pub method {
+    if (old self).is_valid() and @stage.is_original() {
+      @is_valid() and identical(@plan, old @plan)
+    }
+  }
 
 // Starts afresh, with no job under way and every result at 0. It erases what the memory held.
 pub fn start<M: Memory + Owned>(take plan: Plan, take memory: M) -> Executive<M>
     fails PlanError | MemoryError {
+  claim if plan.is_valid() and plan.layout().fits(memory.contents()) {
+    succeeds
+      and result.is_valid()
+      and result.shed.is_empty()
+      and (every value in result.committed().results { value == 0 })
+      and every id, job in plan.jobs {
+        result.committed().row(id) == Row { call_due: job.first_call }
+      }
+  }
+
   plan.validate()
   table = plan.first_table()
   saved = SavedState<M>.format(memory, plan.layout(), plan.signature(), table)
   var executive = Executive<M>.new(plan, saved)
-  executive.restore(table, JobSet.first(executive.job_count()))
+  every_job = JobSet.first(executive.job_count())
+  restore(edit executive.slots, edit executive.timers, table, every_job)
   executive
 }
 
@@ -80,6 +100,14 @@ pub fn start<M: Memory + Owned>(take plan: Plan, take memory: M) -> Executive<M>
 // partway through a commit or another restart.
 pub fn resume<M: Memory + Owned>(take plan: Plan, take memory: M, now: Tick) -> Executive<M>
     fails PlanError | MemoryError {
+  // It carries on with just the work that the reset left, and a second reset can't tear that.
+  claim if succeeds and plan.layout().fits(memory.contents()) {
+    result.is_valid()
+      and plan.layout().outcome(memory.contents(), plan.signature()) is some(left)
+      and result.has_restarted_from(left)
+      and result.saved.turning_points() <= 1
+  }
+
   plan.validate()
   saved = SavedState<M>.recover(memory, plan.layout(), plan.signature())
   var executive = Executive<M>.new(plan, saved)
@@ -88,6 +116,12 @@ pub fn resume<M: Memory + Owned>(take plan: Plan, take memory: M, now: Tick) -> 
 }
 
 fn Executive.new(take plan: Plan, take saved: SavedState<M>) -> Executive<M> {
+  claim identical(result.plan, plan) and identical(result.saved, saved)
+  claim result.restart_count == 0 and result.shed.is_empty() and result.is_wiped()
+  claim if plan.is_valid() and saved.is_settled() and is_laid_out_for(saved.layout, plan) {
+    result.is_built()
+  }
+
   contenders = plan.jobs.map(job => {
     Contender { priority: job.priority, is_essential: job.importance is :essential }
   })
@@ -108,11 +142,27 @@ pub fn Executive.request(edit self, job: JobId, now: Tick, input: u32 = 0) -> Ad
     fails MemoryError {
   require job < @job_count()
 
+  spec was = old self
+
   // A request is refused only if its job is shed, and otherwise the job is under way.
   claim if succeeds {
     if @shed.has(job) { result is :shed } else { result is not :shed and @run_of(job) is not none }
   }
 
+  // However many restarts it causes, the only change to the work is the run that it starts.
+  claim if was.is_valid() {
+    succeeds
+      and @committed().results == was.committed().results
+      and @committed().rows
+        == if result is :started {
+          was.committed().with_run(job, Run { phase: 0, trigger: :request(input) }).rows
+        } else {
+          was.committed().rows
+        }
+  }
+
+  claim if was.is_valid() and succeeds and result is :started { was.committed().run(job) is none }
+  claim identical(@stage, was.stage)
   claim never allocates
 
   if not @make_room(job, :request(job), now) { return :shed }
@@ -128,16 +178,36 @@ pub fn Executive.request(edit self, job: JobId, now: Tick, input: u32 = 0) -> Ad
 // Starts the jobs whose timed calls are due, and then runs and commits one phase of the most urgent
 // job. Returns none if there's nothing to run.
 pub fn Executive.step(edit self, now: Tick) -> Finished? fails MemoryError {
+  spec was = old self
+
+  claim if was.is_valid() { succeeds }
+  claim if was.is_valid() and succeeds and result is none {
+    @committed().has_only_started_calls(was.committed(), now)
+  }
+
+  claim if was.is_valid() and @stage.is_original() and succeeds and result is some(finished) {
+    @has_run_just(finished, was.committed(), now)
+  }
+
   // A shed level gets only the slots that are left after the due calls. If it could cause a restart
   // here, it would be shed again before it had run, after every calm period.
   @start_due_calls(now)
   if not @shed.is_empty() and now - @calm_since >= @plan.calm_period { @readmit(now) }
   @start_missed_calls(now)
 
+  prove if was.is_valid() {
+    @follows(was) and @committed().has_only_started_calls(was.committed(), now)
+  }
+
   job = try @dispatcher.choose(@slots.running)
   run = @slots.run(job) else panic("the dispatcher chooses among the running jobs")
-  @stage.run(job, run, @plan.jobs[job].phases, now)
-  @commit_phase(job)
+  prove if was.is_valid() {
+    @follows(was) and @is_kept(job) and @committed().run(job) == run
+  }
+
+  @run_phase(job, run, now)
+  spec finished = Finished { job, phase: run.phase }
+  prove if was.is_valid() and @stage.is_original() { @has_run_just(finished, was.committed(), now) }
 
   if not @slots.running.has(job) { @start_next_run(job, now) }
   Finished { job, phase: run.phase }
@@ -153,13 +223,29 @@ pub fn Executive.next_wake(self) -> Tick? {
 }
 
 // Returns a result as it was last committed.
-pub fn Executive.result(self, index: Size) -> Int { @saved.result(index) }
+pub fn Executive.result(self, index: Size) -> Int {
+  claim if @is_valid() and index < @plan.results { result == @committed().results[index] }
+
+  @saved.result(index)
+}
 
 // Returns a job's run, if it has one in a slot.
-pub fn Executive.run_of(self, job: JobId) -> Run? { @slots.run(job) }
+pub fn Executive.run_of(self, job: JobId) -> Run? {
+  claim if @is_valid() {
+    result == if @shed.has(job) { none } else { @committed().run(job) }
+  }
+
+  @slots.run(job)
+}
 
 // Returns when a job's timed call is due, if it has one and isn't shed.
-pub fn Executive.call_due(self, job: JobId) -> Tick? { @timers.get(job) }
+pub fn Executive.call_due(self, job: JobId) -> Tick? {
+  claim if @is_valid() {
+    result == if @shed.has(job) { none } else { @committed().call(job) }
+  }
+
+  @timers.get(job)
+}
 
 // Returns the record of a restart, from 1 to `restart_count`. It's none if `log_size` later
 // restarts have pushed it out, or if it's damaged.
@@ -178,27 +264,111 @@ pub fn Executive.memory(self) -> read M { @saved.memory() }
 // Drops everything but the memory, as a reset does.
 pub fn Executive.into_memory(take self) -> M { @saved.into_memory() }
 
-// The results, the timed calls and the move to the next phase are one commit, so that none of them
-// can happen alone.
-fn Executive.commit_phase(edit self, job: JobId) {
-  following = @stage.following_phase()
-  for index in @stage.changed_results() { @saved.stage_result(index, @stage.get(index)) }
-  for called in @stage.called_jobs().iter() { @saved.stage_call(called, @stage.call_for(called)) }
-  @saved.stage_phase(job, following)
-  @saved.commit()
+fn Executive.run_phase(edit self, job: JobId, run: Run, now: Tick) {
+  spec was = old self
 
-  // A shed job's call is kept only in the table, until the job comes back.
-  for called in @stage.called_jobs().without(@shed).iter() {
-    @timers.set(called, @stage.call_for(called))
+  claim if was.is_valid() and was.slots.run(job) == run and @stage.is_original() {
+    @follows(was)
+      and @is_one_commit_after(was)
+      and is_phase_applied(@committed(), was.committed(), @stage, job)
   }
 
-  @slots.set_phase(job, following)
+  claim @shed == was.shed and identical(@dispatcher, was.dispatcher)
+
+  @stage.run(job, run, @plan.jobs[job].phases, now)
+  commit_phase(edit @saved, @stage, job)
+  arm_calls(edit @timers, @stage, @shed)
+  @slots.set_phase(job, @stage.following_phase())
+}
+
+// The results, the timed calls and the move to the next phase are one commit, so that none of them
+// can happen alone.
+fn commit_phase<M: Memory + Owned>(edit saved: SavedState<M>, stage: Stage, job: JobId) {
+  spec was = old saved
+  spec is_ready = was.is_settled() and lists_its_changes(stage, was.committed(), job)
+
+  claim saved.layout == was.layout
+  claim if is_ready {
+    saved.is_settled()
+      and saved.turning_points() <= was.turning_points() + 1
+      and is_phase_applied(saved.committed(), was.committed(), stage, job)
+  }
+
+  for done, index in stage.changed_results() {
+    invariant saved.layout == was.layout
+    invariant if is_ready {
+      saved.has_only_staged(was)
+        and saved.pending() == Snapshot { ..was.committed(), results: saved.pending().results }
+        and every at in 0..stage.values().size {
+          saved.pending().results[at] == stage.values()[at] or stage.listed()[done..].has(at)
+        }
+    }
+
+    saved.stage_result(index, stage.get(index))
+  }
+
+  prove if is_ready { saved.pending().results == stage.values() }
+  for called in stage.called_jobs().iter() {
+    invariant saved.layout == was.layout
+    invariant every other: JobId {
+      if _rest.has(other) { stage.sets_call(other) }
+    }
+
+    invariant if is_ready {
+      saved.has_only_staged(was)
+        and saved.pending()
+          == Snapshot { ..was.committed(), rows: saved.pending().rows, results: stage.values() }
+        and every other in 0..saved.layout.job_count {
+          is_done = stage.sets_call(other) and not _rest.has(other)
+          call_due = if is_done { stage.call_for(other) } else { was.committed().call(other) }
+          saved.pending().rows[other] == Row { run: was.committed().run(other), call_due }
+        }
+    }
+
+    saved.stage_call(called, stage.call_for(called))
+  }
+
+  saved.stage_phase(job, stage.following_phase())
+  saved.commit()
+}
+
+// A shed job's call is kept only in the table, until the job comes back.
+fn arm_calls(edit timers: Timers, stage: Stage, shed: JobSet) {
+  spec was = old timers
+
+  claim timers.missed.is_within(was.missed)
+  claim every job: JobId {
+    is_set = stage.sets_call(job) and not shed.has(job)
+    timers.get(job) == (if is_set { stage.call_for(job) } else { was.get(job) })
+      and not (is_set and timers.missed.has(job))
+  }
+
+  for called in stage.called_jobs().without(shed).iter() {
+    invariant timers.missed.is_within(was.missed)
+    invariant every job: JobId {
+      if _rest.has(job) { stage.sets_call(job) and not shed.has(job) }
+    }
+
+    invariant every job: JobId {
+      is_set = stage.sets_call(job) and not shed.has(job) and not _rest.has(job)
+      timers.get(job) == (if is_set { stage.call_for(job) } else { was.get(job) })
+        and not (is_set and timers.missed.has(job))
+    }
+
+    timers.set(called, stage.call_for(called))
+  }
 }
 
 // A call whose job is still running stays in the table, and takes no slot, until that run ends.
 fn Executive.start_due_calls(edit self, now: Tick) {
+  spec was = old self
+
+  claim if was.is_valid() { succeeds and @has_only_started_calls(was, now) }
+
   while @timers.earliest(among: @timers.on_time().without(@slots.running)) is some(call)
       and call.due <= now {
+    invariant if was.is_valid() { @has_only_started_calls(was, now) }
+
     if @make_room(call.job, :timed_call(call.job), now) {
       @start_run(call.job, :timed_call(call.due))
     }
@@ -207,15 +377,34 @@ fn Executive.start_due_calls(edit self, now: Tick) {
 
 // A call that came due while its job was shed waits for a free slot.
 fn Executive.start_missed_calls(edit self, now: Tick) {
+  spec was = old self
+
+  claim if was.is_valid() { @has_only_started_calls(was, now) }
+
   while @timers.earliest(among: @timers.missed.without(@slots.running)) is some(call)
       and call.due <= now
       and @slots.free() > 0 {
+    invariant if was.is_valid() { @has_only_started_calls(was, now) }
+
     @start_run(call.job, :timed_call(call.due))
   }
 }
 
 // A timed call is used up in the commit that starts its run, so it starts exactly one.
 fn Executive.start_run(edit self, job: JobId, trigger: Trigger) {
+  spec was = old self
+  spec first = Run { phase: 0, trigger }
+
+  claim if was.is_valid() and was.is_kept(job) {
+    call_due = if trigger is :timed_call(_) { none } else { was.committed().call(job) }
+    @follows(was)
+      and @is_one_commit_after(was)
+      and was.committed().run(job) is none
+      and @committed() == was.committed().with_row(job, Row { run: first, call_due })
+  }
+
+  claim @shed == was.shed and @has_same_turns(was) and @slots.run(job) == first
+
   if trigger is :timed_call(_) {
     @saved.stage_call(job, none)
     @timers.set(job, none)
@@ -225,10 +414,33 @@ fn Executive.start_run(edit self, job: JobId, trigger: Trigger) {
   @saved.stage_run(job, run)
   @saved.commit()
   @slots.start(job, run)
+  proof if was.is_valid() and was.is_kept(job) {
+    prove @is_built()
+    prove every other: JobId {
+      other == job or row_of(@slots, @timers, other) == row_of(was.slots, was.timers, other)
+    }
+
+    prove @committed().row(job) == row_of(@slots, @timers, job)
+    prove @mirrors_table()
+  }
 }
 
 // A call that's due goes ahead of the queue, or a stream of requests could put it off forever.
 fn Executive.start_next_run(edit self, job: JobId, now: Tick) {
+  spec was = old self
+
+  claim if was.is_valid() and was.is_kept(job) {
+    @follows(was)
+      and @is_one_commit_after(was)
+      and (@committed().has_only_started_calls(was.committed(), now)
+        or (@committed().run(job) is some(run)
+          and run.phase == 0
+          and run.trigger is :request(_)
+          and @committed() == was.committed().with_run(job, run)))
+  }
+
+  claim @shed == was.shed and @has_same_turns(was)
+
   if @timers.get(job) is some(due) and due <= now {
     @start_run(job, :timed_call(due))
   } else if @slots.dequeue(job) is some(input) {
@@ -239,7 +451,16 @@ fn Executive.start_next_run(edit self, job: JobId, now: Tick) {
 // Restarts until a slot is free or the job is shed, and returns false in the second case. That
 // takes at most one restart for each level, since essential jobs alone can't fill the slots.
 fn Executive.make_room(edit self, job: JobId, cause: Cause, now: Tick) -> Bool {
+  spec was = old self
+
+  claim if succeeds { result == not @shed.has(job) }
+  claim if was.is_valid() { succeeds and @has_same_work(was) }
+  claim @has_same_turns(was)
+
   while not @shed.has(job) {
+    invariant if was.is_valid() { @has_same_work(was) }
+    invariant @has_same_turns(was)
+
     if @slots.free() > 0 { return true }
     @restart(cause, now)
   }
@@ -249,13 +470,30 @@ fn Executive.make_room(edit self, job: JobId, cause: Cause, now: Tick) -> Bool {
 
 // Wipes the slots and the timers, sheds one more level, and rebuilds the rest from the phase table.
 fn Executive.restart(edit self, cause: Cause, now: Tick) {
+  spec was = old self
+
+  claim if was.is_built() and succeeds {
+    @follows(was) and @is_one_commit_after(was) and @has_restarted_from(was.committed())
+  }
+
+  claim if was.is_valid() and succeeds {
+    every job: JobId {
+      @shed.has(job) == (was.shed.has(job) or was.is_next_to_go(job))
+    }
+  }
+
+  claim if was.is_valid() and was.slots.running.size() <= was.slots.capacity { succeeds }
+  claim @has_same_turns(was)
+
   var table = @saved.table()
   already_shed = shedding.shed_jobs(@levels, table.cutoff)
   table.restart_count += 1
   table.cutoff = shedding.raised_cutoff(@levels, table.cutoff)
   shed = shedding.shed_jobs(@levels, table.cutoff)
   kept = JobSet.first(@job_count()).without(shed)
-  if not @plan.can_hold(table, kept) { fail MemoryError.damaged }
+  resumed = table.with_runs(kept)
+  proof if was.is_valid() { subset_is_smaller(resumed, was.slots.running, max_jobs) }
+  if not @plan.can_hold(table, resumed) { fail MemoryError.damaged }
 
   // The record is in the same commit, so no restart takes effect without one.
   @saved.stage_restart(Restart {
@@ -265,7 +503,7 @@ fn Executive.restart(edit self, cause: Cause, now: Tick) {
     discarded: @slots.backlog(),
     newly_shed: shed.without(already_shed),
     already_shed,
-    resumed: table.with_runs(kept),
+    resumed,
     restored_calls: table.with_calls(kept),
     mended_cells: @saved.cells_to_mend(),
   })
@@ -275,14 +513,38 @@ fn Executive.restart(edit self, cause: Cause, now: Tick) {
 
   @slots.wipe()
   @timers.wipe()
-  @restore(table, kept)
+  prove @is_wiped()
+  restore(edit @slots, edit @timers, table, kept)
   @restart_count = table.restart_count
   @shed = shed
   @calm_since = now
+  proof if was.is_built() {
+    prove @is_built()
+    prove @committed().has_same_work(was.committed())
+    prove every job: JobId {
+      row_of(@slots, @timers, job) == if kept.has(job) { table.rows[job] } else { Row {} }
+    }
+
+    prove @mirrors_table()
+  }
 }
 
 // Brings back the most important shed level, unless there's no room yet for its unfinished runs.
 fn Executive.readmit(edit self, now: Tick) {
+  spec was = old self
+
+  claim if was.is_valid() {
+    succeeds and @has_same_work(was) and @is_one_commit_after(was)
+  }
+
+  claim if was.is_valid() and @shed != was.shed {
+    every job: JobId {
+      @shed.has(job) == (was.shed.has(job) and not was.is_next_to_return(job))
+    }
+  }
+
+  claim @has_same_turns(was)
+
   var table = @saved.table()
   table.cutoff = shedding.lowered_cutoff(@levels, table.cutoff)
   shed = shedding.shed_jobs(@levels, table.cutoff)
@@ -292,15 +554,39 @@ fn Executive.readmit(edit self, now: Tick) {
   @saved.stage_table(table)
   @saved.commit()
 
-  @restore(table, returning)
+  restore(edit @slots, edit @timers, table, returning)
   @timers.mark_missed(returning, now)
   @shed = shed
   @calm_since = now
 }
 
-fn Executive.restore(edit self, table: PhaseTable, restored: JobSet) {
+fn restore(edit slots: Slots, edit timers: Timers, table: PhaseTable, restored: JobSet) {
+  spec was_slots = old slots
+  spec was_timers = old timers
+
+  claim slots.capacity == was_slots.capacity and slots.queued == was_slots.queued
+  claim timers.missed.is_within(was_timers.missed)
+  claim every job: JobId {
+    row = row_of(was_slots, was_timers, job)
+    row_of(slots, timers, job)
+      == if restored.has(job) { restored_row(row, table.rows[job]) } else { row }
+  }
+
   for job in restored.iter() {
-    if table.rows[job].run is some(run) { @slots.start(job, run) }
-    @timers.set(job, table.rows[job].call_due)
+    invariant slots.capacity == was_slots.capacity and slots.queued == was_slots.queued
+    invariant timers.missed.is_within(was_timers.missed)
+    invariant every other: JobId {
+      if _rest.has(other) { restored.has(other) }
+    }
+
+    invariant every other: JobId {
+      is_done = restored.has(other) and not _rest.has(other)
+      row = row_of(was_slots, was_timers, other)
+      row_of(slots, timers, other)
+        == if is_done { restored_row(row, table.rows[other]) } else { row }
+    }
+
+    if table.rows[job].run is some(run) { slots.start(job, run) }
+    timers.set(job, table.rows[job].call_due)
   }
 }

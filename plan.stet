@@ -2,7 +2,7 @@
 
 import ./core/checked_word { Value }
 import ./core/jobs { JobId, JobSet, Tick, max_jobs }
-import ./core/phase_table { PhaseTable }
+import ./core/phase_table { PhaseTable, Row }
 import ./core/saved_state { Layout }
 import ./core/shedding { Level, essential_level }
 import ./stage { Stage }
@@ -67,6 +67,8 @@ pub fn Plan.memory_size(self) -> Size { @layout().memory_size() }
 internal fn Plan.layout(self) -> Layout { Layout(@jobs.size, @results, @log_size) }
 
 internal fn Plan.validate(self) {
+  claim succeeds == @is_valid()
+
   if @jobs.size > max_jobs { fail PlanError.too_many_jobs }
   if @log_size == 0 { fail PlanError.no_log }
   if @jobs.find_where(job => job.phases.is_empty()) is some(job) { fail PlanError.no_phases(job) }
@@ -76,20 +78,43 @@ internal fn Plan.validate(self) {
   if @slots < needed { fail PlanError.too_few_slots(needed) }
 }
 
+internal spec fn Plan.is_valid(self) -> Bool {
+  @jobs.size <= max_jobs
+    and @log_size > 0
+    and (every job in @jobs { job.phases.size > 0 })
+    and @essential_count() < @slots
+}
+
+internal spec fn Plan.essential_count(self) -> Int {
+  @jobs.count(job => job.importance is :essential)
+}
+
 internal fn Plan.first_table(self) -> PhaseTable {
+  claim result.restart_count == 0 and result.cutoff == 0
+  claim every id, job in @jobs {
+    id < max_jobs and result.rows[id] == Row { call_due: job.first_call }
+  }
+
   var table = PhaseTable {}
   for id, job in @jobs { table.rows[id].call_due = job.first_call }
   table
 }
 
-// Whether a table's runs are at phases that exist, and those that are kept fit in the slots. Only
-// damage that got past the checksums could make this false.
-internal fn Plan.can_hold(self, table: PhaseTable, kept: JobSet) -> Bool {
+// Whether a table's runs are at phases that exist, and those that are resumed fit in the slots.
+// Only damage that got past the checksums could make this false.
+internal fn Plan.can_hold(self, table: PhaseTable, resumed: JobSet) -> Bool {
+  claim if @jobs.size <= max_jobs {
+    result
+      == (resumed.size() <= @slots and every id, job in @jobs {
+        if table.rows[id].run is some(run) { run.phase < job.phases.size }
+      })
+  }
+
   for id, job in @jobs {
     if table.rows[id].run is some(run) and run.phase >= job.phases.size { return false }
   }
 
-  table.with_runs(kept).size() <= @slots
+  resumed.size() <= @slots
 }
 
 // A hash (FNV-1a) of all that gives the saved state its meaning, so that no other plan resumes it.

@@ -19,6 +19,10 @@ pub data PhaseTable {
 
 // Returns those of the jobs that are under way.
 pub fn PhaseTable.with_runs(self, among: JobSet) -> JobSet {
+  claim every job: JobId {
+    result.has(job) == (among.has(job) and @rows[job].run is not none)
+  }
+
   among.filter(job => @rows[job].run is not none)
 }
 

@@ -297,6 +297,7 @@ fn SavedState.copies(self, position: Size) -> (u64, u64) {
 // The claims above are written in these terms.
 
 pub spec fn SavedState.is_valid(self) -> Bool {
+  opaque
   @journal.is_valid() and @journal.shape() == @layout.exact_shape()
 }
 
@@ -304,6 +305,8 @@ pub spec fn SavedState.is_valid(self) -> Bool {
 pub spec fn SavedState.is_resumable(self) -> Bool { @journal.is_resumable() }
 
 pub spec fn SavedState.is_settled(self) -> Bool {
+  opaque
+
   claim if result {
     @is_valid() and @is_resumable() and @pending() == @committed()
   }
@@ -314,6 +317,8 @@ pub spec fn SavedState.is_settled(self) -> Bool {
 pub spec fn SavedState.turning_points(self) -> Int { @journal.turning_points() }
 
 pub spec fn SavedState.committed(self) -> Snapshot {
+  opaque
+
   require @is_valid()
 
   claim result.rows.size == @layout.job_count and result.results.size == @layout.result_count()
@@ -323,6 +328,8 @@ pub spec fn SavedState.committed(self) -> Snapshot {
 
 // What the next commit will make it.
 pub spec fn SavedState.pending(self) -> Snapshot {
+  opaque
+
   require @is_valid()
 
   claim result.rows.size == @layout.job_count and result.results.size == @layout.result_count()

@@ -55,6 +55,8 @@ pub fn Slots.enqueue(edit self, job: JobId, input: u32) {
 
 // Frees the slot of a job's oldest queued request, and returns its input.
 pub fn Slots.dequeue(edit self, job: JobId) -> u32? {
+  claim @capacity == old @capacity and @running == old @running and @runs == old @runs
+
   found = try @queue[..@queued].find_where(request => request.job == job)
   input = @queue[found].input
   @queued -= 1

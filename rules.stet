@@ -1,0 +1,203 @@
+// The terms that the executive's claims are written in. None of this is compiled.
+
+part of executive
+
+// What holds between calls.
+spec fn Executive.is_valid(self) -> Bool {
+  // No job is shed while a less important one is kept, and an essential job is never shed.
+  claim if result {
+    every job: JobId {
+      if @shed.has(job) {
+        job < @plan.jobs.size
+          and @plan.jobs[job].importance is :optional(worth)
+          and every kept: JobId {
+            if @is_kept(kept) and @plan.jobs[kept].importance is :optional(other) { other > worth }
+          }
+      }
+    }
+  }
+
+  @is_built() and @committed().is_readable() and @sheds_by_cutoff() and @mirrors_table()
+}
+
+// What's in the memory, and what a reset now would lead to.
+spec fn Executive.committed(self) -> Snapshot {
+  require @saved.is_valid()
+
+  @saved.committed()
+}
+
+// Its parts are made for its plan, nothing is staged, and the next phase will read just the
+// committed results.
+spec fn Executive.is_built(self) -> Bool {
+  @plan.is_valid()
+    and @saved.is_settled()
+    and is_laid_out_for(@saved.layout, @plan)
+    and @slots.capacity == @plan.slots
+    and @levels.size == @plan.jobs.size
+    and (every id, job in @plan.jobs { @levels[id] == level_of(job.importance) })
+    and @stage.is_valid()
+    and @stage.is_original()
+    and @stage.plan_size() == @plan.jobs.size
+    and @stage.values() == @committed().results
+}
+
+spec fn is_laid_out_for(layout: Layout, plan: Plan) -> Bool {
+  layout.job_count == plan.jobs.size and layout.result_count() == plan.results
+}
+
+spec fn level_of(importance: Importance) -> Int {
+  if importance is :optional(worth) { worth } else { 256 }
+}
+
+spec fn Executive.sheds_by_cutoff(self) -> Bool {
+  require @is_built()
+
+  @committed().cutoff is some(cutoff) and every job: JobId {
+    @shed.has(job) == (job < @levels.size and @levels[job] < cutoff)
+  }
+}
+
+// The slots and the timers hold just the rows of the jobs that are kept.
+spec fn Executive.mirrors_table(self) -> Bool {
+  require @is_built()
+
+  @committed().restart_count == @restart_count
+    and (every job: JobId {
+      row = row_of(@slots, @timers, job)
+      if @is_kept(job) { @committed().row(job) == row } else { row == Row {} }
+    })
+    and (every id, job in @plan.jobs {
+      if @committed().run(id) is some(run) { run.phase < job.phases.size }
+    })
+    and every job: JobId {
+      if @timers.missed.has(job) { @timers.armed.has(job) and not @is_essential(job) }
+    }
+}
+
+spec fn row_of(slots: Slots, timers: Timers, job: JobId) -> Row {
+  Row { run: slots.run(job), call_due: timers.get(job) }
+}
+
+spec fn restored_row(held: Row, stored: Row) -> Row {
+  Row { run: stored.run else held.run, call_due: stored.call_due }
+}
+
+spec fn Executive.is_wiped(self) -> Bool {
+  every job: JobId {
+    row_of(@slots, @timers, job) == Row {} and not @timers.missed.has(job)
+  }
+}
+
+spec fn Executive.is_kept(self, job: JobId) -> Bool { job < @plan.jobs.size and not @shed.has(job) }
+
+spec fn Executive.is_essential(self, job: JobId) -> Bool {
+  job < @plan.jobs.size and @plan.jobs[job].importance is :essential
+}
+
+// It's optional, and no job that's kept is less important.
+spec fn Executive.is_next_to_go(self, job: JobId) -> Bool {
+  @is_kept(job) and not @is_essential(job) and every other: JobId {
+    if @is_kept(other) { @worth(job) <= @worth(other) }
+  }
+}
+
+// No job that's shed is more important.
+spec fn Executive.is_next_to_return(self, job: JobId) -> Bool {
+  every other: JobId {
+    if @shed.has(other) { @worth(other) <= @worth(job) }
+  }
+}
+
+spec fn Executive.worth(self, job: JobId) -> Int {
+  if job < @plan.jobs.size { level_of(@plan.jobs[job].importance) } else { 0 }
+}
+
+// The rest compare it with what it `was` earlier.
+
+spec fn Executive.follows(self, was: Executive<M>) -> Bool {
+  @is_valid() and identical(@plan, was.plan)
+}
+
+// A reset at any write in between would lead either to what it was or to what it is.
+spec fn Executive.is_one_commit_after(self, was: Executive<M>) -> Bool {
+  @saved.turning_points() <= was.saved.turning_points() + 1
+}
+
+// No phase has run, and no job has been passed over.
+spec fn Executive.has_same_turns(self, was: Executive<M>) -> Bool {
+  identical(@stage, was.stage) and identical(@dispatcher, was.dispatcher)
+}
+
+spec fn Executive.has_same_work(self, was: Executive<M>) -> Bool {
+  require was.is_valid()
+
+  @follows(was) and @committed().has_same_work(was.committed())
+}
+
+spec fn Executive.has_only_started_calls(self, was: Executive<M>, now: Tick) -> Bool {
+  require was.is_valid()
+
+  @follows(was)
+    and @has_same_turns(was)
+    and @committed().has_only_started_calls(was.committed(), now)
+}
+
+// It has the same work, has counted one more restart, and has shed one more level.
+spec fn Executive.has_restarted_from(self, was: Snapshot) -> Bool {
+  require @is_valid()
+
+  @committed().has_same_work(was)
+    and was.restart_count is some(count)
+    and @restart_count == count + 1
+    and was.cutoff is some(cutoff)
+    and @committed().cutoff == shedding.raised_cutoff(@levels, cutoff)
+}
+
+// The job is under way, and the stage differs from what's committed only where it says that it
+// does.
+spec fn lists_its_changes(stage: Stage, committed: Snapshot, job: JobId) -> Bool {
+  committed.is_readable()
+    and committed.run(job) is not none
+    and stage.is_valid()
+    and stage.plan_size() == committed.rows.size <= max_jobs
+    and stage.values().size == committed.results.size
+    and every index in 0..committed.results.size {
+      stage.listed().has(index) or stage.values()[index] == committed.results[index]
+    }
+}
+
+// All of a phase's results and calls have taken effect, its run has moved on, and nothing else has
+// changed.
+spec fn is_phase_applied(now: Snapshot, was: Snapshot, stage: Stage, job: JobId) -> Bool {
+  now == Snapshot { ..was, rows: now.rows, results: stage.values() }
+    and now.rows.size == was.rows.size <= max_jobs
+    and was.run(job) is some(run)
+    and every other in 0..now.rows.size {
+      now.rows[other] == Row {
+        run: if other == job { run.moved_to(stage.following_phase()) } else { was.run(other) },
+        call_due: if stage.sets_call(other) { stage.call_for(other) } else { was.call(other) },
+      }
+    }
+}
+
+// A step has run the phase that its job was at, or else the first phase of a call that was due.
+// The results are that phase's, its run has moved on, and every other run is where it was.
+spec fn Executive.has_run_just(self, finished: Finished, was: Snapshot, now: Tick) -> Bool {
+  job = finished.job
+  @is_valid()
+    and (if was.run(job) is some(run) {
+      finished.phase == run.phase
+    } else {
+      finished.phase == 0 and was.call(job) is some(due) and due <= now
+    })
+    and @committed().results == @stage.values()
+    and (if @stage.following_phase() is some(phase) {
+      @committed().run(job)?.phase == phase
+    } else {
+      (@committed().run(job)?.phase else 0) == 0
+    })
+    and every other: JobId {
+      if other != job and was.run(other) is not none { @committed().run(other) == was.run(other) }
+    }
+}
