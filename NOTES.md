@@ -43,3 +43,5 @@
   names, importance or numbers of phases, have changed.
 - If neither copy of a cell can be believed, the call that needs the table fails with `:damaged`. The
   executive never guesses, and the caller decides whether to `start` afresh.
+- A call also fails with `:damaged` if a restart neither frees a slot nor sheds a job, which can only
+  happen if the memory doesn't keep what's written to it.

@@ -100,6 +100,8 @@ pub fn start<M: Memory + Owned>(take plan: Plan, take memory: M) -> Executive<M>
 // partway through a commit or another restart.
 pub fn resume<M: Memory + Owned>(take plan: Plan, take memory: M, now: Tick) -> Executive<M>
     fails PlanError | MemoryError {
+  claim terminates
+
   // It carries on with just the work that the reset left, and a second reset can't tear that.
   claim if succeeds and plan.layout().fits(memory.contents()) {
     result.is_valid()
@@ -163,6 +165,7 @@ pub fn Executive.request(edit self, job: JobId, now: Tick, input: u32 = 0) -> Ad
 
   claim if was.is_valid() and succeeds and result is :started { was.committed().run(job) is none }
   claim identical(@stage, was.stage)
+  claim terminates
   claim never allocates
 
   if not @make_room(job, :request(job), now) { return :shed }
@@ -180,6 +183,7 @@ pub fn Executive.request(edit self, job: JobId, now: Tick, input: u32 = 0) -> Ad
 pub fn Executive.step(edit self, now: Tick) -> Finished? fails MemoryError {
   spec was = old self
 
+  claim terminates
   claim if was.is_valid() { succeeds }
   claim if was.is_valid() and succeeds and result is none {
     @committed().has_only_started_calls(was.committed(), now)
@@ -363,12 +367,33 @@ fn arm_calls(edit timers: Timers, stage: Stage, shed: JobSet) {
 fn Executive.start_due_calls(edit self, now: Tick) {
   spec was = old self
 
+  claim terminates
   claim if was.is_valid() { succeeds and @has_only_started_calls(was, now) }
 
-  while @timers.earliest(among: @timers.on_time().without(@slots.running)) is some(call)
-      and call.due <= now {
-    invariant if was.is_valid() { @has_only_started_calls(was, now) }
+  // No call is left waiting, unless it's missed or its job is busy.
+  claim if was.is_valid() {
+    every job: JobId {
+      if @timers.is_due(job, now) { @timers.missed.has(job) or @slots.running.has(job) }
+    }
+  }
 
+  // Each job gets one try, so that this ends even if a faulty memory restores a call that's used
+  // up.
+  var tried = JobSet()
+  while @timers.earliest(among: @timers.on_time().without(@slots.running).without(tried))
+        is some(call)
+      and call.due <= now {
+    decreases max_jobs - tried.size()
+    invariant if was.is_valid() { @has_only_started_calls(was, now) }
+    invariant if was.is_valid() {
+      every job: JobId {
+        if tried.has(job) { @shed.has(job) or @committed().run(job) is not none }
+      }
+    }
+
+    spec earlier = tried
+    tried.add(call.job)
+    proof subset_is_smaller(earlier, tried, max_jobs)
     if @make_room(call.job, :timed_call(call.job), now) {
       @start_run(call.job, :timed_call(call.due))
     }
@@ -379,14 +404,18 @@ fn Executive.start_due_calls(edit self, now: Tick) {
 fn Executive.start_missed_calls(edit self, now: Tick) {
   spec was = old self
 
+  claim terminates
   claim if was.is_valid() { @has_only_started_calls(was, now) }
 
   while @timers.earliest(among: @timers.missed.without(@slots.running)) is some(call)
       and call.due <= now
       and @slots.free() > 0 {
+    decreases @timers.missed.size()
     invariant if was.is_valid() { @has_only_started_calls(was, now) }
 
+    spec missed = @timers.missed
     @start_run(call.job, :timed_call(call.due))
+    proof subset_is_smaller(@timers.missed, missed, max_jobs)
   }
 }
 
@@ -404,6 +433,8 @@ fn Executive.start_run(edit self, job: JobId, trigger: Trigger) {
   }
 
   claim @shed == was.shed and @has_same_turns(was) and @slots.run(job) == first
+  claim @timers.missed.is_within(was.timers.missed)
+  claim if trigger is :timed_call(_) { not @timers.missed.has(job) }
 
   if trigger is :timed_call(_) {
     @saved.stage_call(job, none)
@@ -453,15 +484,27 @@ fn Executive.start_next_run(edit self, job: JobId, now: Tick) {
 fn Executive.make_room(edit self, job: JobId, cause: Cause, now: Tick) -> Bool {
   spec was = old self
 
+  claim terminates
   claim if succeeds { result == not @shed.has(job) }
-  claim if was.is_valid() { succeeds and @has_same_work(was) }
+  claim if was.is_valid() {
+    succeeds and @has_same_work(was) and was.shed.is_within(@shed)
+  }
+
   claim @has_same_turns(was)
 
+  var shed_count = -1
   while not @shed.has(job) {
-    invariant if was.is_valid() { @has_same_work(was) }
+    decreases max_jobs - shed_count
+    invariant if was.is_valid() { @has_same_work(was) and was.shed.is_within(@shed) }
+    invariant if was.is_valid() { @shed.size() > shed_count or @has_spare_slot() }
     invariant @has_same_turns(was)
 
     if @slots.free() > 0 { return true }
+
+    // Only a memory that doesn't keep what's written could make a restart free nothing and shed
+    // nothing.
+    if @shed.size() <= shed_count { fail MemoryError.damaged }
+    shed_count = @shed.size()
     @restart(cause, now)
   }
 
@@ -482,6 +525,7 @@ fn Executive.restart(edit self, cause: Cause, now: Tick) {
     }
   }
 
+  claim if was.is_valid() and succeeds { @shed.size() > was.shed.size() or @has_spare_slot() }
   claim if was.is_valid() and was.slots.running.size() <= was.slots.capacity { succeeds }
   claim @has_same_turns(was)
 
@@ -526,6 +570,11 @@ fn Executive.restart(edit self, cause: Cause, now: Tick) {
     }
 
     prove @mirrors_table()
+  }
+
+  proof if was.is_valid() {
+    subset_is_smaller(was.shed, @shed, max_jobs)
+    if @shed.size() <= was.shed.size() { essential_jobs_are_few(@plan, @slots.running, max_jobs) }
   }
 }
 

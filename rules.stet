@@ -89,6 +89,10 @@ spec fn Executive.is_wiped(self) -> Bool {
   }
 }
 
+spec fn Executive.has_spare_slot(self) -> Bool {
+  @slots.running.size() + @slots.queued < @slots.capacity
+}
+
 spec fn Executive.is_kept(self, job: JobId) -> Bool { job < @plan.jobs.size and not @shed.has(job) }
 
 spec fn Executive.is_essential(self, job: JobId) -> Bool {
@@ -200,4 +204,18 @@ spec fn Executive.has_run_just(self, finished: Finished, was: Snapshot, now: Tic
     and every other: JobId {
       if other != job and was.run(other) is not none { @committed().run(other) == was.run(other) }
     }
+}
+
+proof fn essential_jobs_are_few(plan: Plan, set: JobSet, limit: Int) {
+  require 0 <= limit <= max_jobs
+  require every job: JobId {
+    if set.has(job) {
+      job < plan.jobs.size and plan.jobs[job].importance is :essential
+    }
+  }
+
+  claim set.count_below(limit)
+    <= plan.jobs[..min(limit, plan.jobs.size)].count(job => job.importance is :essential)
+
+  if limit > 0 { essential_jobs_are_few(plan, set, limit - 1) }
 }

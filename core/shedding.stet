@@ -25,6 +25,10 @@ pub fn raised_cutoff(levels: [Level], cutoff: Level) -> Level {
     is_shed(level, result) == (is_shed(level, cutoff) or is_next_to_go(level, levels, cutoff))
   }
 
+  // It sheds something, unless only essential jobs are left.
+  claim (any level in levels { is_shed(level, result) and not is_shed(level, cutoff) })
+    or every level in levels { is_shed(level, result) or level == essential_level }
+
   var least: Level = essential_level
   for level in levels {
     if cutoff <= level < least { least = level }

@@ -1,6 +1,6 @@
-import executive { MemoryError, Plan, Ram }
+import executive { Job, Memory, MemoryError, Plan, Ram }
 import ../core/checked_word
-import ./helpers { appender, overflow, plan_of, started }
+import ./helpers { appender, overflow, plan_of, request_all, started }
 
 fn plan() -> Plan {
   Plan { ..plan_of([appender([1, 2]), appender([3], importance: :optional(1))]), log_size: 2 }
@@ -50,4 +50,33 @@ test "nonsense that passes the checksums may be refused, but never causes a pani
   }
 
   expect refusals > 0
+}
+
+// A memory that has stopped taking writes.
+type StuckRam { ram: Ram }
+
+StuckRam is Memory {
+  fn size(self) -> Size { @ram.words.size }
+  fn load(self, address: Size) -> u64 { @ram.words[address] }
+  fn store(edit self, _address: Size, _word: u64) {}
+}
+
+test "a memory that ignores writes makes a call fail, where it could restart forever" {
+  jobs = [
+    Job { ..appender([1]), first_call: 5 },
+    appender([2], importance: :optional(1)),
+    appender([3], importance: :optional(2)),
+    appender([4], importance: :optional(2)),
+  ]
+
+  // Each restart finds the same table, and sheds only job 1, which frees no slot.
+  crowded = plan_of(jobs, slots: 2)
+  var sound = started(crowded)
+  request_all(edit sound, [2, 3])
+  var system = executive.resume(crowded, StuckRam { ram: sound.memory().latest }, now: 0)
+  if each(true, false) {
+    expect system.request(0, now: 0) fails :damaged
+  } else {
+    expect system.step(5) fails :damaged
+  }
 }
