@@ -164,7 +164,9 @@ pub fn Executive.request(edit self, job: JobId, now: Tick, input: u32 = 0) -> Ad
   }
 
   claim if was.is_valid() and succeeds and result is :started { was.committed().run(job) is none }
-  claim identical(@stage, was.stage)
+
+  // No flood adds to a job's wait.
+  claim @has_same_turns(was)
   claim terminates
   claim never allocates
 
@@ -193,14 +195,37 @@ pub fn Executive.step(edit self, now: Tick) -> Finished? fails MemoryError {
     @has_run_just(finished, was.committed(), now)
   }
 
+  // An essential job that has work runs in this step, or has less left to wait afterward.
+  claim if was.is_valid() and @stage.is_original() and succeeds {
+    every job: JobId {
+      if was.is_essential(job) and was.has_work(job, now) {
+        result is some(finished)
+          and (finished.job == job
+            or (@slots.running.has(job) and @longest_wait(job) < was.longest_wait(job)))
+      }
+    }
+  }
+
   // A shed level gets only the slots that are left after the due calls. If it could cause a restart
   // here, it would be shed again before it had run, after every calm period.
   @start_due_calls(now)
+  prove if was.is_valid() {
+    every job: JobId {
+      if was.is_essential(job) and was.has_work(job, now) { @committed().run(job) is not none }
+    }
+  }
+
   if not @shed.is_empty() and now - @calm_since >= @plan.calm_period { @readmit(now) }
   @start_missed_calls(now)
 
   prove if was.is_valid() {
     @follows(was) and @committed().has_only_started_calls(was.committed(), now)
+  }
+
+  prove if was.is_valid() {
+    @has_same_turns(was) and every job: JobId {
+      if was.is_essential(job) and was.has_work(job, now) { @slots.running.has(job) }
+    }
   }
 
   job = try @dispatcher.choose(@slots.running)
@@ -574,7 +599,15 @@ fn Executive.restart(edit self, cause: Cause, now: Tick) {
 
   proof if was.is_valid() {
     subset_is_smaller(was.shed, @shed, max_jobs)
-    if @shed.size() <= was.shed.size() { essential_jobs_are_few(@plan, @slots.running, max_jobs) }
+    if @shed.size() <= was.shed.size() {
+      prove @shed.is_within(was.shed)
+      prove every job: JobId {
+        if kept.has(job) { @levels[job] == shedding.essential_level }
+      }
+
+      prove @slots.running.is_within(kept)
+      essential_jobs_are_few(@plan, @slots.running, max_jobs)
+    }
   }
 }
 

@@ -36,6 +36,7 @@ spec fn Executive.is_built(self) -> Bool {
     and @slots.capacity == @plan.slots
     and @levels.size == @plan.jobs.size
     and (every id, job in @plan.jobs { @levels[id] == level_of(job.importance) })
+    and is_dispatcher_for(@dispatcher, @plan)
     and @stage.is_valid()
     and @stage.is_original()
     and @stage.plan_size() == @plan.jobs.size
@@ -44,6 +45,14 @@ spec fn Executive.is_built(self) -> Bool {
 
 spec fn is_laid_out_for(layout: Layout, plan: Plan) -> Bool {
   layout.job_count == plan.jobs.size and layout.result_count() == plan.results
+}
+
+spec fn is_dispatcher_for(dispatcher: Dispatcher, plan: Plan) -> Bool {
+  dispatcher.patience == plan.patience
+    and dispatcher.contenders.size == plan.jobs.size
+    and every id, job in plan.jobs {
+      dispatcher.contenders[id].is_essential == (job.importance is :essential)
+    }
 }
 
 spec fn level_of(importance: Importance) -> Int {
@@ -97,6 +106,21 @@ spec fn Executive.is_kept(self, job: JobId) -> Bool { job < @plan.jobs.size and 
 
 spec fn Executive.is_essential(self, job: JobId) -> Bool {
   job < @plan.jobs.size and @plan.jobs[job].importance is :essential
+}
+
+spec fn Executive.has_work(self, job: JobId, now: Tick) -> Bool {
+  @slots.running.has(job) or @timers.is_due(job, now)
+}
+
+// The most steps that can go by before an essential job's turn.
+spec fn Executive.longest_wait(self, job: JobId) -> Int {
+  require @is_valid(), @is_essential(job)
+
+  claim 0 <= result < @plan.patience + @plan.essential_count() by {
+    essential_counts_agree(@dispatcher, @plan, @plan.jobs.size)
+  }
+
+  @dispatcher.longest_wait(job)
 }
 
 // It's optional, and no job that's kept is less important.
@@ -218,4 +242,13 @@ proof fn essential_jobs_are_few(plan: Plan, set: JobSet, limit: Int) {
     <= plan.jobs[..min(limit, plan.jobs.size)].count(job => job.importance is :essential)
 
   if limit > 0 { essential_jobs_are_few(plan, set, limit - 1) }
+}
+
+proof fn essential_counts_agree(dispatcher: Dispatcher, plan: Plan, limit: Int) {
+  require is_dispatcher_for(dispatcher, plan), 0 <= limit <= plan.jobs.size
+
+  claim dispatcher.contenders[..limit].count(contender => contender.is_essential)
+    == plan.jobs[..limit].count(job => job.importance is :essential)
+
+  if limit > 0 { essential_counts_agree(dispatcher, plan, limit - 1) }
 }
