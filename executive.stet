@@ -69,9 +69,7 @@ pub unique type Executive<M: Memory + Owned> {
 }
   // rules.stet says what's valid. `start` and `resume` establish it.
   claim every pub method {
-    if (old self).is_valid() and @stage.is_original() {
-      @is_valid() and identical(@plan, old @plan)
-    }
+    if (old self).is_valid() and @stage.is_original() { @follows(old self) }
   }
 
 // Starts afresh, with no job under way and every result at 0. It erases what the memory held.
@@ -80,6 +78,7 @@ pub fn start<M: Memory + Owned>(take plan: Plan, take memory: M) -> Executive<M>
   claim if plan.is_valid() and plan.layout().fits(memory.contents()) {
     succeeds
       and result.is_valid()
+      and result.is_for(plan)
       and result.shed.is_empty()
       and (every value in result.committed().results { value == 0 })
       and every id, job in plan.jobs {
@@ -105,6 +104,7 @@ pub fn resume<M: Memory + Owned>(take plan: Plan, take memory: M, now: Tick) -> 
   // It carries on with just the work that the reset left, and a second reset can't tear that.
   claim if succeeds and plan.layout().fits(memory.contents()) {
     result.is_valid()
+      and result.is_for(plan)
       and plan.layout().outcome(memory.contents(), plan.signature()) is some(left)
       and result.has_restarted_from(left)
       and result.saved.turning_points() <= 1
@@ -319,6 +319,7 @@ fn commit_phase<M: Memory + Owned>(edit saved: SavedState<M>, stage: Stage, job:
   claim saved.layout == was.layout
   claim if is_ready {
     saved.is_settled()
+      and saved.signature() == was.signature()
       and saved.turning_points() <= was.turning_points() + 1
       and is_phase_applied(saved.committed(), was.committed(), stage, job)
   }

@@ -4,6 +4,11 @@ part of executive
 
 // What holds between calls.
 spec fn Executive.is_valid(self) -> Bool {
+  // A reset now would lead to just what's committed.
+  claim if result {
+    @saved.layout.outcome(@memory().contents(), @saved.signature()) == @committed()
+  }
+
   // No job is shed while a less important one is kept, and an essential job is never shed.
   claim if result {
     every job: JobId {
@@ -20,7 +25,12 @@ spec fn Executive.is_valid(self) -> Bool {
   @is_built() and @committed().is_readable() and @sheds_by_cutoff() and @mirrors_table()
 }
 
-// What's in the memory, and what a reset now would lead to.
+// Its memory is laid out and signed as `resume` will expect for this plan.
+spec fn Executive.is_for(self, plan: Plan) -> Bool {
+  identical(@plan, plan) and @saved.is_formatted_as(plan.layout(), plan.signature())
+}
+
+// The phase table and the results.
 spec fn Executive.committed(self) -> Snapshot {
   require @saved.is_valid()
 
@@ -144,7 +154,9 @@ spec fn Executive.worth(self, job: JobId) -> Int {
 // The rest compare it with what it `was` earlier.
 
 spec fn Executive.follows(self, was: Executive<M>) -> Bool {
-  @is_valid() and identical(@plan, was.plan)
+  @is_valid()
+    and identical(@plan, was.plan)
+    and @saved.is_formatted_as(was.saved.layout, was.saved.signature())
 }
 
 // A reset at any write in between would lead either to what it was or to what it is.

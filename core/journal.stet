@@ -18,7 +18,9 @@ import ./watched_memory { WatchedMemory }
 // Its methods take addresses within the data.
 pub type Journal<M: Memory + Owned> { memory: WatchedMemory<M>, pub readonly staged: Size = 0 }
   claim every pub method {
-    if (old self).is_valid() { @is_valid() and @shape() == (old self).shape() }
+    if (old self).is_valid() {
+      @is_valid() and @shape() == (old self).shape() and @signature() == (old self).signature()
+    }
   }
 
 // Sets all of the data to 0. From here until `sign` is called, `recover` refuses the memory, so a
@@ -30,6 +32,7 @@ pub fn Journal.erase(take inner: M, shape: Shape, signature: Value) -> Journal<M
     succeeds and result.is_valid() and result.shape() == shape and result.staged == 0
   }
 
+  claim if fits and succeeds { result.signature() == signature }
   claim if fits and succeeds {
     every word in result.committed() { word == 0 }
   }
@@ -41,7 +44,8 @@ pub fn Journal.erase(take inner: M, shape: Shape, signature: Value) -> Journal<M
   memory.store(signature_at + 1, 0)
   store_twice(edit memory, mark_at, 0)
   for address in shape.data_at()..shape.memory_size() {
-    invariant if fits { memory.shape == shape and shape.is_idle(memory.words(), 0) }
+    invariant memory.shape == shape and memory.signature == signature
+    invariant if fits { shape.is_idle(memory.words(), 0) }
     invariant if fits {
       every done in shape.data_at()..address { memory.words()[done] == 0 }
     }
@@ -71,7 +75,9 @@ pub fn Journal.recover(take inner: M, shape: Shape, signature: Value) -> Journal
   }
 
   claim if fits and succeeds {
-    outcome == result.committed() and result.turning_points() == 0
+    outcome == result.committed()
+      and result.signature() == signature
+      and result.turning_points() == 0
   }
 
   if inner.size() < shape.memory_size() { fail MemoryError.too_small(shape.memory_size()) }
@@ -223,6 +229,7 @@ fn store_twice<M: Memory + Owned>(edit memory: WatchedMemory<M>, address: Size, 
 // The claims above are written in these terms.
 
 pub spec fn Journal.shape(self) -> Shape { @memory.shape }
+pub spec fn Journal.signature(self) -> Value { @memory.signature }
 pub spec fn Journal.turning_points(self) -> Int { @memory.turning_points() }
 
 // Between calls, no commit is in progress.

@@ -33,7 +33,11 @@ pub fn Layout.new(job_count: Size, result_count: Size, log_size: Size) -> Layout
   Layout { job_count, log_size, results_at, log_at, second_table_at }
 }
 
-pub fn Layout.memory_size(self) -> Size { @shape().memory_size() }
+pub fn Layout.memory_size(self) -> Size {
+  claim every words: List<u64> { @fits(words) == (words.size >= result) }
+
+  @shape().memory_size()
+}
 
 fn Layout.cell_count(self) -> Size { phase_table.cell_count(@job_count) }
 pub fn Layout.result_count(self) -> Size { @log_at - @results_at }
@@ -60,19 +64,40 @@ pub fn SavedState.format(
   signature: Value,
   table: PhaseTable,
 ) -> SavedState<M> {
-  claim if layout.fits(memory.contents()) {
-    succeeds and result.is_settled() and result.layout == layout and result.committed().holds(table)
+  spec fits = layout.fits((old memory).contents())
+
+  claim if fits {
+    succeeds
+      and result.is_settled()
+      and result.is_formatted_as(layout, signature)
+      and result.committed().holds(table)
   }
 
-  claim if layout.fits(memory.contents()) and succeeds {
+  claim if fits and succeeds {
     every value in result.committed().results { value == 0 }
   }
 
   var saved = SavedState { layout, journal: Journal<M>.erase(memory, layout.shape(), signature) }
+  prove if fits {
+    saved.is_valid() and every value in saved.pending().results { value == 0 }
+  }
+
   saved.stage_table(table)
   saved.commit()
-  saved.journal.sign()
+  saved.sign()
   saved
+}
+
+fn SavedState.sign(edit self) {
+  spec was = old self
+
+  claim if was.is_valid() and was.journal.staged == 0 {
+    @is_settled()
+      and @is_formatted_as(was.layout, was.signature())
+      and @committed() == was.committed()
+  }
+
+  @journal.sign()
 }
 
 pub fn SavedState.recover(take memory: M, layout: Layout, signature: Value) -> SavedState<M> {
@@ -82,7 +107,7 @@ pub fn SavedState.recover(take memory: M, layout: Layout, signature: Value) -> S
   claim if fits { succeeds == (outcome is not none) }
   claim if fits and succeeds {
     result.is_settled()
-      and result.layout == layout
+      and result.is_formatted_as(layout, signature)
       and result.turning_points() == 0
       and outcome == result.committed()
   }
@@ -96,8 +121,9 @@ pub fn SavedState.into_memory(take self) -> M { @journal.into_memory() }
 pub fn SavedState.commit(edit self) {
   spec was = old self
 
-  claim @layout == was.layout
+  claim @layout == was.layout and @journal.staged == 0
   claim if was.is_valid() { @is_valid() and @committed() == was.pending() }
+  claim if was.is_valid() { @signature() == was.signature() }
   claim if was.is_valid() { @is_settled() == was.is_resumable() }
   claim if was.is_valid() { @turning_points() <= was.turning_points() + 1 }
 
@@ -145,10 +171,8 @@ pub fn SavedState.stage_run(edit self, job: JobId, run: Run) {
 
   @stage_cell(:phase(job), encode_optional(run.phase))
   @stage_cell(:trigger(job), encode_trigger(run.trigger))
-  prove if was.is_valid() and was.pending().row(job) is some(row) {
-    @pending().rows[job] == Row { ..row, run } and every other in 0..@layout.job_count {
-      other == job or @pending().rows[other] == was.pending().rows[other]
-    }
+  proof if was.is_valid() and job < @layout.job_count {
+    one_row_changes(was.pending_cells(), @pending_cells(), @layout.job_count, job)
   }
 }
 
@@ -194,6 +218,10 @@ fn SavedState.stage_row(edit self, job: JobId, row: Row) {
   @stage_cell(:phase(job), encode_optional(row.run?.phase))
   @stage_cell(:trigger(job), encode_trigger(row.run?.trigger else :request(0)))
   @stage_cell(:call(job), encode_optional(row.call_due))
+  proof if was.is_valid() and job < @layout.job_count {
+    one_row_changes(was.pending_cells(), @pending_cells(), @layout.job_count, job)
+    prove row_of(@pending_cells(), job) == row
+  }
 }
 
 fn SavedState.stage_cell(edit self, cell: Cell, value: Value) {
@@ -304,6 +332,7 @@ pub spec fn SavedState.is_valid(self) -> Bool {
 // A reset now would lead to just what's committed.
 pub spec fn SavedState.is_resumable(self) -> Bool { @journal.is_resumable() }
 
+// Nothing is staged either.
 pub spec fn SavedState.is_settled(self) -> Bool {
   opaque
 
@@ -311,9 +340,18 @@ pub spec fn SavedState.is_settled(self) -> Bool {
     @is_valid() and @is_resumable() and @pending() == @committed()
   }
 
+  claim if result {
+    @layout.outcome(@memory().contents(), @signature()) == @committed()
+  }
+
   @is_valid() and @is_resumable() and @journal.staged == 0
 }
 
+pub spec fn SavedState.is_formatted_as(self, layout: Layout, signature: Value) -> Bool {
+  @layout == layout and @signature() == signature
+}
+
+pub spec fn SavedState.signature(self) -> Value { @journal.signature() }
 pub spec fn SavedState.turning_points(self) -> Int { @journal.turning_points() }
 
 pub spec fn SavedState.committed(self) -> Snapshot {
@@ -342,6 +380,7 @@ pub spec fn SavedState.has_only_staged(self, was: SavedState<M>) -> Bool {
   @is_valid()
     and was.is_valid()
     and @layout == was.layout
+    and @signature() == was.signature()
     and @committed() == was.committed()
     and @is_resumable() == was.is_resumable()
     and @turning_points() == was.turning_points()

@@ -43,13 +43,23 @@ spec fn Layout.results(self, data: [u64]) -> [Int] {
 spec fn rows_in(cells: [Value?], job_count: Int) -> [Row?] {
   require job_count >= 0, cells.size == 2 + 3 * job_count
 
-  range_list(0, job_count)
-    .map(job => row_of(cells[2 + 3 * job], cells[3 + 3 * job], cells[4 + 3 * job]))
+  range_list(0, job_count).map(job => row_of(cells, job))
 }
 
 // The trigger's cell is only read if the job has a run.
-spec fn row_of(phase_cell: Value?, trigger_cell: Value?, call_cell: Value?) -> Row? {
-  call_due = decode_optional(try call_cell)
-  phase = decode_optional(try phase_cell) else return Row { call_due }
-  Row { run: Run { phase, trigger: try phase_table.decode_trigger(try trigger_cell) }, call_due }
+spec fn row_of(cells: [Value?], job: Int) -> Row? {
+  require 0 <= job, 4 + 3 * job < cells.size
+
+  call_due = decode_optional(try cells[4 + 3 * job])
+  phase = decode_optional(try cells[2 + 3 * job]) else return Row { call_due }
+  trigger = try phase_table.decode_trigger(try cells[3 + 3 * job])
+  Row { run: Run { phase, trigger }, call_due }
+}
+
+proof fn one_row_changes(before: [Value?], after: [Value?], job_count: Int, job: Int) {
+  require 0 <= job < job_count, before.size == after.size == 2 + 3 * job_count
+  require every at in 0..before.size { 2 + 3 * job <= at <= 4 + 3 * job or before[at] == after[at] }
+
+  claim rows_in(after, job_count)
+    == rows_in(before, job_count).with_item_at(job, row_of(after, job))
 }
