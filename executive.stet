@@ -193,6 +193,13 @@ pub fn Executive.step(edit self, now: Tick) -> Finished? fails MemoryError {
 
   claim if was.is_valid() and @stage.is_original() and succeeds and result is some(finished) {
     @has_run_just(finished, was.committed(), now)
+      and @has_kept_calls(finished.job, was.committed(), now)
+  }
+
+  // It runs the phase that it reports, once, and no other.
+  claim if was.is_valid() and succeeds {
+    @stage.history
+      == was.stage.history + if result is some(ran) { [(ran.job, ran.phase)] } else { [] }
   }
 
   // An essential job that has work runs in this step, or has less left to wait afterward.
@@ -238,12 +245,19 @@ pub fn Executive.step(edit self, now: Tick) -> Finished? fails MemoryError {
   spec finished = Finished { job, phase: run.phase }
   prove if was.is_valid() and @stage.is_original() { @has_run_just(finished, was.committed(), now) }
 
+  prove if was.is_valid() and @stage.is_original() { @has_kept_calls(job, was.committed(), now) }
+
   if not @slots.running.has(job) { @start_next_run(job, now) }
   Finished { job, phase: run.phase }
 }
 
 // After `step` has returned none, this is when it will next have work, unless a request comes.
 pub fn Executive.next_wake(self) -> Tick? {
+  // A caller that sleeps until then is late for no idle job's call.
+  claim every job: JobId {
+    if @run_of(job) is none and @call_due(job) is some(due) { result is some(wake) and wake <= due }
+  }
+
   call = @timers.earliest(among: @timers.armed.without(@slots.running))?.due
   if @shed.is_empty() { return call }
 
@@ -303,6 +317,7 @@ fn Executive.run_phase(edit self, job: JobId, run: Run, now: Tick) {
   }
 
   claim @shed == was.shed and identical(@dispatcher, was.dispatcher)
+  claim @stage.history == was.stage.history + [(job, run.phase)]
 
   @stage.run(job, run, @plan.jobs[job].phases, now)
   commit_phase(edit @saved, @stage, job)

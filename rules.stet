@@ -242,6 +242,21 @@ spec fn Executive.has_run_just(self, finished: Finished, was: Snapshot, now: Tic
     }
 }
 
+// After a step, each call is as the phase set it, or else as it was, unless it was due and has
+// started its job. The job that ran may have started and finished such a run already.
+spec fn Executive.has_kept_calls(self, ran: JobId, was: Snapshot, now: Tick) -> Bool {
+  require @is_valid()
+
+  every job: JobId {
+    call = if @stage.sets_call(job) { @stage.call_for(job) } else { was.call(job) }
+    @committed().call(job) == call
+      or (@committed().call(job) is none
+        and call is some(due)
+        and due <= now
+        and (job == ran or @committed().run(job) == Run { phase: 0, trigger: :timed_call(due) }))
+  }
+}
+
 proof fn essential_jobs_are_few(plan: Plan, set: JobSet, limit: Int) {
   require 0 <= limit <= max_jobs
   require every job: JobId {

@@ -19,6 +19,8 @@ pub unique type Stage {
   changed_calls: JobSet = JobSet(),
   calls: [Tick?; max_jobs] = [none; max_jobs],
   has_followed: ProofOnly<Bool> = proof_only(true),
+  // Each phase that has been run here, by its job and its position.
+  internal readonly history: ProofOnly<List<(JobId, Size)>> = proof_only([]),
 }
   // Whatever a phase does, each result that it changes is listed for the commit.
   claim every pub method except [run, begin] {
@@ -112,11 +114,14 @@ internal fn Stage.run(edit self, job: JobId, run: Run, phases: [fn(edit Stage)],
       }
   }
 
+  claim @history == was.history + [(job, run.phase)]
+
   @begin(job, run, phases.size, now)
   spec begun = self
   phases[run.phase](edit self)
   spec has_followed = @follows(begun)
   @has_followed = proof_only(has_followed)
+  @history = proof_only(was.history + [(job, run.phase)])
 }
 
 // Gets ready for a run's next phase. The changes of the one before must have been committed.
