@@ -216,11 +216,6 @@ pub fn Executive.step(edit self, now: Tick) -> Finished? fails MemoryError {
   // A shed level gets only the slots that are left after the due calls. If it could cause a restart
   // here, it would be shed again before it had run, after every calm period.
   @start_due_calls(now)
-  prove if was.is_valid() {
-    every job: JobId {
-      if was.is_essential(job) and was.has_work(job, now) { @committed().run(job) is not none }
-    }
-  }
 
   if not @shed.is_empty() and now - @calm_since >= @plan.calm_period { @readmit(now) }
   @start_missed_calls(now)
@@ -248,6 +243,9 @@ pub fn Executive.step(edit self, now: Tick) -> Finished? fails MemoryError {
   prove if was.is_valid() and @stage.is_original() { @has_kept_calls(job, was.committed(), now) }
 
   if not @slots.running.has(job) { @start_next_run(job, now) }
+
+  // The job's next run, if one started, is all that has changed since the phase.
+  prove if was.is_valid() and @stage.is_original() { @has_run_just(finished, was.committed(), now) }
   Finished { job, phase: run.phase }
 }
 
@@ -340,7 +338,6 @@ fn commit_phase<M: Memory + Owned>(edit saved: SavedState<M>, stage: Stage, job:
   }
 
   for done, index in stage.changed_results() {
-    invariant saved.layout == was.layout
     invariant if is_ready {
       saved.has_only_staged(was)
         and saved.pending() == Snapshot { ..was.committed(), results: saved.pending().results }
@@ -352,9 +349,7 @@ fn commit_phase<M: Memory + Owned>(edit saved: SavedState<M>, stage: Stage, job:
     saved.stage_result(index, stage.get(index))
   }
 
-  prove if is_ready { saved.pending().results == stage.values() }
   for called in stage.called_jobs().iter() {
-    invariant saved.layout == was.layout
     invariant every other: JobId {
       if _rest.has(other) { stage.sets_call(other) }
     }
@@ -389,7 +384,6 @@ fn arm_calls(edit timers: Timers, stage: Stage, shed: JobSet) {
   }
 
   for called in stage.called_jobs().without(shed).iter() {
-    invariant timers.missed.is_within(was.missed)
     invariant every job: JobId {
       if _rest.has(job) { stage.sets_call(job) and not shed.has(job) }
     }
@@ -538,7 +532,6 @@ fn Executive.make_room(edit self, job: JobId, cause: Cause, now: Tick) -> Bool {
     decreases max_jobs - shed_count
     invariant if was.is_valid() { @has_same_work(was) and was.shed.is_within(@shed) }
     invariant if was.is_valid() { @shed.size() > shed_count or @has_spare_slot() }
-    invariant @has_same_turns(was)
 
     if @slots.free() > 0 { return true }
 
@@ -616,6 +609,7 @@ fn Executive.restart(edit self, cause: Cause, now: Tick) {
   proof if was.is_valid() {
     subset_is_smaller(was.shed, @shed, max_jobs)
     if @shed.size() <= was.shed.size() {
+      // Nothing more was shed, so only essential jobs are left, and they can't fill the slots.
       prove @shed.is_within(was.shed)
       prove every job: JobId {
         if kept.has(job) { @levels[job] == shedding.essential_level }
@@ -623,6 +617,10 @@ fn Executive.restart(edit self, cause: Cause, now: Tick) {
 
       prove @slots.running.is_within(kept)
       essential_jobs_are_few(@plan, @slots.running, max_jobs)
+
+      // The lemma counts every job, since a plan has no more than `max_jobs`.
+      prove @slots.running.size() <= @plan.essential_count() < @slots.capacity
+      prove @has_spare_slot()
     }
   }
 }
@@ -671,8 +669,6 @@ fn restore(edit slots: Slots, edit timers: Timers, table: PhaseTable, restored: 
   }
 
   for job in restored.iter() {
-    invariant slots.capacity == was_slots.capacity and slots.queued == was_slots.queued
-    invariant timers.missed.is_within(was_timers.missed)
     invariant every other: JobId {
       if _rest.has(other) { restored.has(other) }
     }

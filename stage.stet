@@ -135,7 +135,6 @@ internal fn Stage.begin(edit self, job: JobId, run: Run, phase_count: Size, now:
   claim @following_phase() == if run.phase + 1 < phase_count { some(run.phase + 1) } else { none }
 
   for done, index in @changed[..@changed_count] {
-    invariant @results.size == was.results.size
     invariant every at in 0..@results.size {
       @results[at].value == was.results[at].value
         and if @results[at].is_changed {

@@ -32,7 +32,6 @@ pub fn Dispatcher.choose(edit self, ready: JobSet) -> JobId? {
 
   var chosen: JobId? = none, best = (-1, 0)
   for job in ready.iter() {
-    invariant @has_same_jobs(was)
     invariant every other: JobId {
       if _rest.has(other) { ready.has(other) }
     }

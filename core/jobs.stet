@@ -43,7 +43,7 @@ pub fn JobSet.first(count: Size) -> JobSet {
 pub fn JobSet.has(self, job: JobId) -> Bool { (@bits & bit(job)) != 0 }
 
 pub fn JobSet.size(self) -> Size {
-  claim result == @count_below(max_jobs) by { ones_are_members(self, max_jobs) }
+  claim result == @count_below(max_jobs)
 
   @bits.count_ones()
 }
@@ -51,7 +51,6 @@ pub fn JobSet.size(self) -> Size {
 pub fn JobSet.is_empty(self) -> Bool {
   claim result == every job: JobId { not @has(job) }
 
-  prove if @bits != 0 { @has(@bits.trailing_zeros()) }
   @bits == 0
 }
 
@@ -136,29 +135,6 @@ pub spec fn JobSet.count_below(self, limit: Int) -> Int {
   claim 0 <= result <= limit
 
   if limit == 0 { 0 } else { @count_below(limit - 1) + Int(@has(limit - 1)) }
-}
-
-proof fn ones_are_members(set: JobSet, limit: Int) {
-  require 0 <= limit <= max_jobs
-
-  claim low_ones(set.bits, limit) == set.count_below(limit)
-
-  if limit > 0 {
-    ones_are_members(set, limit - 1)
-    one_more_bit(set.bits, limit - 1)
-  }
-}
-
-spec fn low_ones(bits: u32, limit: Int) -> Int {
-  require 0 <= limit <= max_jobs
-
-  (bits & u32((1 << limit) - 1)).count_ones()
-}
-
-proof fn one_more_bit(bits: u32, job: JobId) {
-  claim low_ones(bits, job + 1) == low_ones(bits, job) + Int((bits & bit(job)) != 0) by {
-    cases job
-  }
 }
 
 // A subset is no larger, and it's smaller if it lacks a job.

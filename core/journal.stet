@@ -44,7 +44,6 @@ pub fn Journal.erase(take inner: M, shape: Shape, signature: Value) -> Journal<M
   memory.store(signature_at + 1, 0)
   store_twice(edit memory, mark_at, 0)
   for address in shape.data_at()..shape.memory_size() {
-    invariant memory.shape == shape and memory.signature == signature
     invariant if fits { shape.is_idle(memory.words(), 0) }
     invariant if fits {
       every done in shape.data_at()..address { memory.words()[done] == 0 }
@@ -94,7 +93,6 @@ pub fn Journal.recover(take inner: M, shape: Shape, signature: Value) -> Journal
   for index in 0..count {
     invariant if fits { shape.are_in_range(found, index) }
 
-    prove if fits { entry(found, index).address == found[entry_at(index)] }
     if inner.load(entry_at(index)) >= u64(shape.data_size) { fail MemoryError.damaged }
   }
 
@@ -156,6 +154,8 @@ pub fn Journal.commit(edit self) {
   }
 
   store_twice(edit @memory, mark_at, @staged)
+
+  // That was the turning point: a reset from here on would finish the commit.
   prove if was.is_valid() {
     @memory.shape.is_recoverable(@memory.words())
       and @memory.shape.recovered(@memory.words()) == was.pending()

@@ -220,7 +220,6 @@ fn SavedState.stage_row(edit self, job: JobId, row: Row) {
   @stage_cell(:call(job), encode_optional(row.call_due))
   proof if was.is_valid() and job < @layout.job_count {
     one_row_changes(was.pending_cells(), @pending_cells(), @layout.job_count, job)
-    prove row_of(@pending_cells(), job) == row
   }
 }
 

@@ -73,7 +73,6 @@ pub fn Timers.earliest(self, among: JobSet) -> TimedCall? {
       if _rest.has(other) { among.has(other) }
     }
 
-    invariant if earliest is some(call) { among.has(call.job) and call.due == @due[call.job] }
     invariant every other: JobId {
       if among.has(other) and not _rest.has(other) {
         earliest is some(call) and call.due <= @due[other]

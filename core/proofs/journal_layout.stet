@@ -22,8 +22,6 @@ pub proof fn copying_is_unseen(shape: Shape, words: [u64], count: Int, index: In
   claim shape.is_recoverable(written) and shape.recovered(written) == shape.recovered(words)
 
   list = entries(words, count)
-  prove entries(written, count) == list
-  prove list[index] == entry(words, index)
   prove every address in 0..shape.data_size {
     replayed(shape.data(written), list)[address] == replayed(shape.data(words), list)[address]
   } by {
