@@ -9,6 +9,9 @@
   clears a flood. The caller is told which kind its request is, and the log counts the discarded ones.
 - **How much does a restart shed?** Here every restart, including the first and including a reset of
   the processor, sheds one more level of importance. Jobs of equal importance go together.
+- **Are the calls that a shed level missed an overload?** Here they aren't, and they wait for slots.
+  They're all due at once when it comes back, so if they could cause a restart, a level with more of
+  them than there are slots would be shed again each time, and never run.
 
 ## Rules that must always hold
 1. A phase's results are never applied twice, or in part, wherever a restart strikes.

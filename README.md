@@ -79,23 +79,53 @@ about 50 ns for a step and 0.4 µs for a restart. With 32, the most that a plan 
 
 ## What's proved, and what's tested
 
+rules.stet defines the terms that the executive's claims use. The proofs cover `Ram`, and any other
+`Memory` that lists its words in `contents`. One that doesn't, such as one in hardware, runs the same
+code, and is assumed to behave like `Ram`. They cover the calls that don't panic, and take it that
+nothing else changes the memory between a `start` or a `resume` and the next reset.
+
 **Proved**
-- The rule for shedding never picks an essential job, or one that's more important than a job that it
-  keeps. It sheds, or brings back, exactly one level at a time while there is one. That restarts
-  follow the rule is only tested.
-- A request that returns is refused only if its job is shed, and otherwise that job is under way. With
-  `Ram`, a request never allocates, even if it causes restarts.
+- **A reset at any write leaves all of a commit or none of it,** even if more resets strike during
+  the recovery. If `resume` returns, it has just the results, phases, triggers and due times that were
+  committed. That it does accept the memory is proved for the journal, and tested for the rest.
+- **A phase is never applied twice, in part, or lost.** Its results, its timed calls and its run's move
+  to the next phase are one commit, which is complete before `step` returns. A step runs at most one
+  phase, the one that its job was at, on the committed results, and nothing else changes a result.
+- **A restart, or a return from shedding, keeps every job's phase, trigger and due time,** whether or
+  not the job is shed. Between calls, `result`, `run_of` and `call_due` show just what's committed,
+  apart from hiding shed jobs.
+- **A timed call starts its job no earlier than it's due,** with its original due time, and is used up
+  in the same commit. `next_wake` is never later than the call of a job that's idle and isn't shed.
+- **`shed` never holds an essential job,** or an optional one that's as important as one that's kept.
+  A restart sheds exactly the least important level that's left, and a return brings back exactly the
+  most important one. When a level returns is only tested.
+- **No flood freezes an essential job.** Once it has a run or its call is due, it runs a phase within
+  `patience` steps plus one for each essential job, whatever requests and overflows come between. A
+  reset starts that count again.
+- **`request`, `step` and `resume` always end,** if the phases and the memory's own methods do, even
+  on a memory that's faulty. On a sound one, `request` and `step` never fail.
+- A request is refused only if its job is shed, and otherwise that job is under way. With `Ram`, a
+  request never allocates, even if it causes restarts.
 - Damage within any 16 neighboring bits of a table's word is noticed, and that cell's other copy is
   then read correctly. No damage to just one copy makes a cell read as a wrong value.
 - Phases, triggers, due times and log records decode to just what was encoded.
 - The beat that `repeat_every` works out is the first one after now.
 
+The proofs about `step` stop at the call of a phase. They suppose that it changes its stage only by
+the stage's methods, which is all that the compiler lets it do.
+
 **Only tested**
-- No phase is applied twice, applied in part or lost, timed calls keep their due times and run once,
-  and each restart is logged. The tests reset at every write of a run, and again at every write of the
-  recovery. They also compare the executive with a plain model, on random plans, floods and resets.
-- No flood freezes an essential job, and `request` and `step` always return if the phases do
-  and the memory is sound.
+- That the function which is called is the phase that the plan lists, and that `call_at`,
+  `cancel_call`, `repeat_every`, `go_to` and `finish` stage what they say.
+- That each restart is logged, and what its record and its explanation say.
+- The order of priorities and of queued requests, that a restart happens only when the slots are
+  full or after a reset, that shed jobs come back and catch up, and the exact time in `next_wake`.
+- That a `start` which is cut short leaves the old state, the new one or a memory that's refused,
+  and that `resume` refuses another plan's memory.
+- That no call panics on a plan that `start` accepted, apart from the cases below.
+
+The tests reset at every write of a run, and again at every write of the recovery. They also compare
+the executive with a plain model, on random plans, floods and resets, up to the clock's last tick.
 
 **Checked as it runs:** a job, a phase or a result that isn't in the plan, a time beyond 2^47 and a
 sum that overflows all panic. If a phase panics, nothing of it is committed.

@@ -1,4 +1,7 @@
 // The terms that the executive's claims are written in. None of this is compiled.
+//
+// Those claims say `if is_valid()`, in place of a claim on the type or a `proved require`. An
+// importer's release would have to prove either of those for its own Memory (test/importer.sh).
 
 part of executive
 
