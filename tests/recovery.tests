@@ -1,0 +1,67 @@
+// Once the trouble is over, the shed jobs come back, and the restarts stop.
+//
+// These tests take one step per tick, as a real caller does, so calls come due while others run.
+
+import executive { Importance, Job, JobId, Plan, Ram, Stage, Tick }
+
+fn rest(edit _stage: Stage) {}
+
+// Each job counts its beats in a result of its own. A requested run mustn't move the beat, or it
+// could put it on top of another job's, and that would be a real overload.
+fn beat(edit stage: Stage, period: Tick) {
+  if stage.trigger is :request(_) { return }
+  stage.add(stage.job, 1)
+  stage.repeat_every(period)
+}
+
+fn job_of(importance: Importance, priority: u8, phase_count: Size) -> Job {
+  var job = Job { name: "job", priority, importance, phases: [] }
+  for _ in 0..phase_count { job.phases.push(rest) }
+  job
+}
+
+fn periodic(take job: Job, first_call: Tick, period: Tick, in_phase: Size = 0) -> Job {
+  job.first_call = first_call
+  job.phases[in_phase] = beat(_, period)
+  job
+}
+
+// Makes the requests and then resets. Returns the executive after many calm periods.
+fn long_after_a_reset(plan: Plan, requested: [JobId]) -> executive.Executive<Ram> {
+  var system = executive.start(plan, Ram(plan.memory_size()))
+  for job in requested { _ = system.request(job, now: 0) }
+  system = executive.resume(plan, system.into_memory(), now: 0)
+  for now in 0..20_000 { _ = system.step(now) }
+  system
+}
+
+test "missed calls don't crowd out an essential job's next call" {
+  navigation = periodic(job_of(:essential, priority: 9, phase_count: 2), first_call: 0, period: 10)
+  gauges = List.filled_by(8, index => {
+    periodic(job_of(:optional(1), priority: 1, phase_count: 4), 20 * index + 3, 200, in_phase: 3)
+  })
+
+  plan = Plan { jobs: [navigation] + gauges, slots: 4, results: 9, calm_period: 500 }
+  system = long_after_a_reset(plan, requested: [])
+  expect system.restart_count == 1 and system.shed.is_empty()
+}
+
+test "unfinished runs come back, even if the calm period always ends at a busy moment" {
+  urgent = job_of(:essential, priority: 9, phase_count: 2)
+  beating = [periodic(urgent, first_call: 6, period: 7), periodic(urgent, first_call: 7, period: 7)]
+  optional = List.filled(3, job_of(:optional(1), priority: 1, phase_count: 1))
+  plan = Plan { jobs: beating + optional, slots: 4, results: 5, calm_period: 1000 }
+  system = long_after_a_reset(plan, requested: [2, 3, 4])
+  expect system.restart_count == 1 and system.shed.is_empty()
+}
+
+test "an unfinished run frees its slot, even if its job has missed a call" {
+  navigation = periodic(job_of(:essential, priority: 9, phase_count: 1), first_call: 0, period: 5)
+  gauges = List.filled_by(3, index => {
+    periodic(job_of(:optional(1), priority: 1, phase_count: 3), 20 * index + 1, period: 60)
+  })
+
+  plan = Plan { jobs: [navigation] + gauges, slots: 3, results: 4, calm_period: 500 }
+  system = long_after_a_reset(plan, requested: [1, 2, 3])
+  expect system.restart_count <= 2 and system.shed.is_empty()
+}
