@@ -9,9 +9,9 @@
   clears a flood. The caller is told which kind its request is, and the log counts the discarded ones.
 - **How much does a restart shed?** Here every restart, including the first and including a reset of
   the processor, sheds one more level of importance. Jobs of equal importance go together.
-- **Are the calls that a shed level missed an overload?** Here they aren't, and they wait for slots.
-  They're all due at once when it comes back, so if they could cause a restart, a level with more of
-  them than there are slots would be shed again each time, and never run.
+- **Is the work that a shed level missed an overload?** Here it isn't, and it's done a piece at a time,
+  in lulls. Otherwise it could fill the slots, and get its level shed again each time that it came
+  back. The price is that a busy executive takes longer to catch up.
 
 ## Rules that must always hold
 1. A phase's results are never applied twice, or in part, wherever a restart strikes.
@@ -37,9 +37,11 @@
 - A shed job's timed call is kept, and runs late, with its original due time, when the job comes back.
   `repeat_every` then skips the beats that were missed.
 - A call that came due while its job was shed is *missed*, until it starts or there's another restart.
-  It goes after the other due calls, and waits for a free slot, so it never causes a restart.
+  Missed calls start one at a time, each in a lull with a free slot, and other work goes ahead of them.
 - One shed level comes back after each `calm_period` without a restart, the most important first. It
-  waits until there are slots for its unfinished runs, after the calls that are due have taken theirs.
+  waits for a lull that has slots for all of its unfinished runs.
+- A *lull* is a step in which no run is under way, even after the due calls have started. If none
+  comes, one more run is allowed each time that the wait has lasted a step for every phase in the plan.
 - The log keeps the last `log_size` restarts. One that's cut short by a reset before it commits has
   no effect and no record, and the reset is logged in its place.
 - `resume` fails with `:not_formatted` if `start` never finished, or if the plan's sizes, or its jobs'

@@ -66,6 +66,8 @@ pub unique type Executive<M: Memory + Owned> {
   pub readonly shed: JobSet = JobSet(),
   // The time of the last restart, or of the last return of a shed level.
   calm_since: Tick = 0,
+  // How many steps the next shed level or missed call has waited for a lull.
+  lull_wait: Size = 0,
 }
   // rules.stet says what's valid. `start` and `resume` establish it.
   claim every pub method {
@@ -213,12 +215,8 @@ pub fn Executive.step(edit self, now: Tick) -> Finished? fails MemoryError {
     }
   }
 
-  // A shed level gets only the slots that are left after the due calls. If it could cause a restart
-  // here, it would be shed again before it had run, after every calm period.
   @start_due_calls(now)
-
-  if not @shed.is_empty() and now - @calm_since >= @plan.calm_period { @readmit(now) }
-  @start_missed_calls(now)
+  @catch_up(now)
 
   prove if was.is_valid() {
     @follows(was) and @committed().has_only_started_calls(was.committed(), now)
@@ -435,24 +433,34 @@ fn Executive.start_due_calls(edit self, now: Tick) {
   }
 }
 
-// A call that came due while its job was shed waits for a free slot.
-fn Executive.start_missed_calls(edit self, now: Tick) {
+// Brings back shed work a piece at a time, each in a lull. All at once, it could take the slots
+// that the next call needs, and be shed again for that after every calm period.
+fn Executive.catch_up(edit self, now: Tick) {
   spec was = old self
 
   claim terminates
-  claim if was.is_valid() { @has_only_started_calls(was, now) }
+  claim if was.is_valid() { succeeds and @has_only_started_calls(was, now) }
 
-  while @timers.earliest(among: @timers.missed.without(@slots.running)) is some(call)
+  if @is_return_due(now) and @is_lull() { @readmit(now) }
+
+  if @timers.earliest(among: @timers.missed.without(@slots.running)) is some(call)
       and call.due <= now
-      and @slots.free() > 0 {
-    decreases @timers.missed.size()
-    invariant if was.is_valid() { @has_only_started_calls(was, now) }
-
-    spec missed = @timers.missed
+      and @slots.free() > 0
+      and @is_lull() {
     @start_run(call.job, :timed_call(call.due))
-    proof subset_is_smaller(@timers.missed, missed, max_jobs)
   }
+
+  is_waiting = @is_return_due(now) or not @timers.missed.is_empty()
+  @lull_wait = if is_waiting { @lull_wait + 1 } else { 0 }
 }
+
+fn Executive.is_return_due(self, now: Tick) -> Bool {
+  not @shed.is_empty() and now - @calm_since >= @plan.calm_period
+}
+
+// At first a lull is a step with no run under way. But a run may loop, or a flood may never let up,
+// so one more is allowed each time that the wait has been long enough for every job to run once.
+fn Executive.is_lull(self) -> Bool { @slots.running.size() * @plan.phase_count() <= @lull_wait }
 
 // A timed call is used up in the commit that starts its run, so it starts exactly one.
 fn Executive.start_run(edit self, job: JobId, trigger: Trigger) {
@@ -472,6 +480,7 @@ fn Executive.start_run(edit self, job: JobId, trigger: Trigger) {
   claim if trigger is :timed_call(_) { not @timers.missed.has(job) }
 
   if trigger is :timed_call(_) {
+    if @timers.missed.has(job) { @lull_wait = 0 }
     @saved.stage_call(job, none)
     @timers.set(job, none)
   }
@@ -491,7 +500,8 @@ fn Executive.start_run(edit self, job: JobId, trigger: Trigger) {
   }
 }
 
-// A call that's due goes ahead of the queue, or a stream of requests could put it off forever.
+// A call that's due goes ahead of the queue, or a stream of requests could put it off forever. A
+// missed one does so only in a lull.
 fn Executive.start_next_run(edit self, job: JobId, now: Tick) {
   spec was = old self
 
@@ -507,7 +517,7 @@ fn Executive.start_next_run(edit self, job: JobId, now: Tick) {
 
   claim @shed == was.shed and @has_same_turns(was)
 
-  if @timers.get(job) is some(due) and due <= now {
+  if @timers.get(job) is some(due) and due <= now and (not @timers.missed.has(job) or @is_lull()) {
     @start_run(job, :timed_call(due))
   } else if @slots.dequeue(job) is some(input) {
     @start_run(job, :request(input))
@@ -654,6 +664,7 @@ fn Executive.readmit(edit self, now: Tick) {
   @timers.mark_missed(returning, now)
   @shed = shed
   @calm_since = now
+  @lull_wait = 0
 }
 
 fn restore(edit slots: Slots, edit timers: Timers, table: PhaseTable, restored: JobSet) {

@@ -66,6 +66,8 @@ pub fn Plan.memory_size(self) -> Size { @layout().memory_size() }
 
 internal fn Plan.layout(self) -> Layout { Layout(@jobs.size, @results, @log_size) }
 
+internal fn Plan.phase_count(self) -> Int { @jobs.sum(job => job.phases.size) }
+
 internal fn Plan.validate(self) {
   claim succeeds == @is_valid()
 

@@ -69,6 +69,7 @@ pub data Model {
   // The jobs whose calls came due while they were shed.
   missed: List<JobId> = [],
   calm_since: Tick = 0,
+  lull_wait: Int = 0,
   log: List<Entry> = [],
   // Every state that a reset may leave behind, in order.
   checkpoints: List<Durable> = [],
@@ -108,10 +109,12 @@ pub fn Model.step(edit self, now: Tick) -> Finished? {
     if not @is_shed(job) { @begin(job, :timed_call(@due(job))) }
   }
 
-  if now >= @calm_since + @setup.calm_period { @readmit(now) }
-  while @free_slots() > 0 and @first_due(now, is_missed: true) is some(job) {
+  if @may_return(now) and @is_lull() { @readmit(now) }
+  if @free_slots() > 0 and @is_lull() and @first_due(now, is_missed: true) is some(job) {
     @begin(job, :timed_call(@due(job)))
   }
+
+  if @may_return(now) or not @missed.is_empty() { @lull_wait += 1 } else { @lull_wait = 0 }
 
   ready = @kept().filter(job => @has_run(job))
   chosen = try ready.max_by(job => (@urgency(job), @passed_over[job], 0 - job))
@@ -129,7 +132,7 @@ pub fn Model.next_wake(self, now: Tick) -> Tick? {
   kept = @kept()
   for tick in now..=delayed(now, longest_delay) {
     if kept.any(job => @is_due(job, tick)) { return tick }
-    if not @durable.shed.is_empty() and tick >= @calm_since + @setup.calm_period { return tick }
+    if @may_return(tick) { return tick }
   }
 
   none
@@ -170,7 +173,7 @@ fn Model.run_phase(edit self, job: JobId, now: Tick) -> Finished {
 }
 
 fn Model.begin_next(edit self, job: JobId, now: Tick) {
-  if @is_due(job, now) {
+  if @is_due(job, now) and (@is_lull() or not @missed.has(job)) {
     @begin(job, :timed_call(@due(job)))
   } else if @queue.find_where(request => request.0 == job) is some(at) {
     @begin(job, :request(@queue[at].1))
@@ -179,6 +182,7 @@ fn Model.begin_next(edit self, job: JobId, now: Tick) {
 }
 
 fn Model.begin(edit self, job: JobId, trigger: Trigger) {
+  if trigger is :timed_call(_) and @missed.has(job) { @lull_wait = 0 }
   if trigger is :timed_call(_) { @set_call(job, none) }
   @durable.runs[job] = Run { phase: 0, trigger }
   @checkpoints.push(@durable)
@@ -221,12 +225,22 @@ fn Model.discarded(self) -> Discarded? {
 fn Model.readmit(edit self, now: Tick) {
   shed = @durable.shed
   returning = shed.filter(job => shed.all(other => @worth(job) >= @worth(other)))
-  if returning.is_empty() or returning.count(job => @has_run(job)) > @free_slots() { return }
+  if returning.count(job => @has_run(job)) > @free_slots() { return }
 
   @durable.shed.retain(job => not returning.has(job))
   @missed.extend(returning.filter(job => @is_due(job, now)))
   @calm_since = now
+  @lull_wait = 0
   @checkpoints.push(@durable)
+}
+
+fn Model.may_return(self, now: Tick) -> Bool {
+  not @durable.shed.is_empty() and now >= @calm_since + @setup.calm_period
+}
+
+fn Model.is_lull(self) -> Bool {
+  rounds_waited = @lull_wait / @setup.jobs.sum(job => job.scripts.size)
+  @kept().count(job => @has_run(job)) <= rounds_waited
 }
 
 fn Model.kept(self) -> List<JobId> {

@@ -1,4 +1,4 @@
-import executive { JobId, Plan, Run }
+import executive { JobId, Plan, Run, Stage }
 import ./helpers {
   TestExecutive, appender, overflow, plan_of, request_all, run_until_idle, started,
 }
@@ -83,7 +83,22 @@ test "a shed run waits for a free slot before it comes back" {
   _ = system.step(1000)
   expect system.free_slots() == 0 and shed(system) == [trivial]
   run_until_idle(edit system, 1000)
-  expect system.result(0) == 125612
+  expect system.result(0) == 121256
+}
+
+fn run_forever(edit stage: Stage) { stage.go_to(0) }
+
+test "a shed run comes back beside one that never ends, but only if it has a slot" {
+  slots = each(2, 3)
+  var plan = three_levels(slots)
+  plan.jobs[vital].phases = [run_forever]
+  var system = started(plan)
+  request_all(edit system, [trivial])
+
+  // One request is left in the queue, where it holds a slot for good.
+  _ = overflow(edit system, vital)
+  for now in 1000..1100 { _ = system.step(now) }
+  expect system.result(0) == if slots == 3 { 56 } else { 0 }
 }
 
 test "no rate of requests freezes an essential job, whichever job they're for" {

@@ -152,3 +152,22 @@ test "a shed level comes back, even if its calm period always ends on an essenti
   for now in 0..=1000 by 100 { run_until_idle(edit system, now) }
   expect system.result(0) == 12 and system.restart_count == 1
 }
+
+fn record_due(edit stage: Stage) {
+  if stage.trigger is :timed_call(due) { stage.set(0, due) }
+}
+
+test "a missed call runs, even if requests never let the executive be idle" {
+  busy = Job { ..called_job(), phases: [record_due] }
+  plan = plan_of([busy, Job { ..busy, importance: :optional(1), first_call: 130 }])
+  var system = executive.resume(plan, started(plan).into_memory(), now: 0)
+  for now in 1000..1020 {
+    for job in 0..2 {
+      if system.run_of(job) is none { _ = system.request(job, now) }
+    }
+
+    _ = system.step(now)
+  }
+
+  expect system.result(0) == 130 and system.restart_count == 1
+}
