@@ -1,5 +1,8 @@
 import executive { Job, Memory, MemoryError, Plan, Ram }
+import sim
+import tasks
 import ../core/checked_word
+import ../core/journal_layout
 import ./helpers { appender, overflow, plan_of, request_all, started }
 
 fn plan() -> Plan {
@@ -79,4 +82,37 @@ test "a memory that ignores writes makes a call fail, where it could restart for
   } else {
     expect system.step(5) fails :damaged
   }
+}
+
+// A memory with one bit that always reads as 1. Like hardware, it wouldn't refuse a stray write.
+type WornRam { ram: Ram, worn_address: Size, worn_bit: Int }
+
+WornRam is Memory {
+  fn size(self) -> Size { @ram.words.size }
+
+  fn load(self, address: Size) -> u64 {
+    @ram.words[address] | (u64(Int(address == @worn_address)) << @worn_bit)
+  }
+
+  fn store(edit self, address: Size, word: u64) {
+    expect address < @size()
+    @ram.words[address] = word
+  }
+}
+
+// Starts, runs, overflows and resumes. Any of that may be refused, or may panic.
+fn use_worn_memory(worn_address: Size, worn_bit: Int) {
+  sim.allow_panics(1)
+  tasks.isolated(() => {
+    memory = WornRam { ram: Ram(plan().memory_size()), worn_address, worn_bit }
+    var system = executive.start(plan(), memory)
+    for _ in 0..5 { _ = system.request(0, now: 0) }
+    _ = system.step(0)
+    system = executive.resume(plan(), system.into_memory(), now: 0)
+    _ = system.step(5000)
+  }) catch _ {}
+}
+
+test "a stuck bit in the journal doesn't send a write outside the memory" {
+  use_worn_memory(worn_address: journal_layout.entries_at, worn_bit: 10)
 }
