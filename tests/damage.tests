@@ -116,3 +116,7 @@ fn use_worn_memory(worn_address: Size, worn_bit: Int) {
 test "a stuck bit in the journal doesn't send a write outside the memory" {
   use_worn_memory(worn_address: journal_layout.entries_at, worn_bit: 10)
 }
+
+test "no stuck bit in any word sends a write outside the memory" {
+  use_worn_memory(each(0..plan().memory_size()), each(0, 1, 2, 3, 4, 5, 6, 16, 17, 40, 55, 63))
+}
