@@ -128,7 +128,8 @@ The tests reset at every write of a run, and again at every write of the recover
 the executive with a plain model, on random plans, floods and resets, up to the clock's last tick.
 
 **Checked as it runs:** a job, a phase or a result that isn't in the plan, a time beyond 2^47 and a
-sum that overflows all panic. If a phase panics, nothing of it is committed.
+sum that overflows all panic. If a phase panics, nothing of it is committed. A write that a faulty
+memory would send outside the plan's words panics too, before it's made.
 
 **Assumed:** each write of a word lands whole and in order. Only the phase table and the journal's
 header are kept twice, so damage to a result, or to a commit that's in progress, goes unnoticed.

@@ -1,4 +1,4 @@
-// A memory whose every write is seen by the proofs. It costs nothing at run time.
+// A memory whose every write is kept within its shape, and is seen by the proofs.
 //
 // A write is a *turning point* if a reset just after it would lead to something other than a reset
 // just before it would. So a call with no turning point can be cut short anywhere to no effect, and
@@ -22,6 +22,9 @@ pub fn WatchedMemory.new(take inner: M, shape: Shape, signature: Value) -> Watch
 }
 
 pub fn WatchedMemory.store(edit self, address: Size, word: u64) {
+  // A commit reads its addresses back from the memory, which may have damaged them.
+  require address < @shape.memory_size()
+
   spec before = @outcome()
   @inner.store(address, word)
   spec is_turning_point = @outcome() != before
