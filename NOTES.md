@@ -12,6 +12,17 @@
 - **Is the work that a shed level missed an overload?** Here it isn't, and it's done a piece at a time,
   in lulls. Otherwise it could fill the slots, and get its level shed again each time that it came
   back. The price is that a busy executive takes longer to catch up.
+- **Are the calls that came due during a power cut an overload?** Here they are, if there are more of
+  them than slots, so one reset can shed several levels. They could wait for lulls too.
+- **Should a level's unfinished runs come back one at a time?** Here they come back together. If a run
+  that never ends has taken one of their slots, that level and all below it stay shed for good.
+- **Should a request move a periodic job's beat?** Here it does: in a requested run, `repeat_every`
+  counts from now. So a flood can bunch staggered jobs together for good, and cause a restart on each
+  beat. It could keep the call that's already set. For now, a phase has to look at its `trigger`.
+- **Should results be protected from damage?** Here only the phase table is, so a flipped bit gives a
+  wrong result with no warning. Checked copies of the results would take more memory and more writes.
+- **Must the log hold all the restarts of one call?** Here it needn't. One request can cause a restart
+  for each level, so with more levels than `log_size`, the first is gone before anyone can read it.
 
 ## Rules that must always hold
 1. A phase's results are never applied twice, or in part, wherever a restart strikes.

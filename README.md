@@ -63,9 +63,11 @@ calls with `call_at`, `cancel_call` and `repeat_every`, and a jump with `go_to` 
 compiler lets it have no other effects, so it's always safe to begin again. Pass readings in with
 `request`, and drive outputs from `result`.
 
-The package reads no clock. You pass the time, in any unit, and it has to keep counting through a
-reset. To outlive a real reset, implement `Memory` for words that do, such as battery-backed RAM. Your
-tests can use `RecordingRam`, which shows what a reset at each write would have left behind.
+The package reads no clock. You pass the time, and it has to keep counting through a reset. Any unit
+will do in which it stays below 2^47, which is 4 years in microseconds, but 39 hours in nanoseconds.
+
+To outlive a real reset, implement `Memory` for words that do, such as battery-backed RAM. Your tests
+can use `RecordingRam`, which shows what a reset at each write would have left behind.
 
 ## The demo
 
@@ -117,6 +119,8 @@ the stage's methods, which is all that the compiler lets it do.
 **Only tested**
 - That the function which is called is the phase that the plan lists, and that `call_at`,
   `cancel_call`, `repeat_every`, `go_to` and `finish` stage what they say.
+- That the restarts stop once a flood or a reset is over, if the plan leaves a slot and the time for
+  one more run. A tighter plan can still be shed again each time that it catches up.
 - That each restart is logged, and what its record and its explanation say.
 - The order of priorities and of queued requests, that a restart happens only when the slots are
   full or after a reset, that shed jobs come back and catch up, and the exact time in `next_wake`.
@@ -127,9 +131,11 @@ the stage's methods, which is all that the compiler lets it do.
 The tests reset at every write of a run, and again at every write of the recovery. They also compare
 the executive with a plain model, on random plans, floods and resets, up to the clock's last tick.
 
-**Checked as it runs:** a job, a phase or a result that isn't in the plan, a time beyond 2^47 and a
-sum that overflows all panic. If a phase panics, nothing of it is committed. A write that a faulty
-memory would send outside the plan's words panics too, before it's made.
+**Checked as it runs:** a job, a phase or a result that isn't in the plan, a time from 2^47 on and a
+sum that overflows all panic, though `run_of` and `call_due` just return none for such a job. If a
+phase panics, nothing of it is committed. A write that a faulty memory would send outside the plan's
+words panics too, before it's made.
 
 **Assumed:** each write of a word lands whole and in order. Only the phase table and the journal's
-header are kept twice, so damage to a result, or to a commit that's in progress, goes unnoticed.
+header are kept twice. So one bad bit in a result, or in a commit that's in progress, can give a wrong
+result with no warning, and in a commit it can also make `resume` refuse the memory.
