@@ -1,0 +1,29 @@
+// Plans like a real flight's: navigation, and eight gauges whose beats are staggered.
+
+import executive { Executive, Job, Plan, Ram, Stage, Tick }
+
+// Each job counts its finished runs in a result of its own.
+fn count_and_repeat(edit stage: Stage, period: Tick) {
+  stage.add(stage.job, 1)
+  stage.repeat_every(period)
+}
+
+// Navigation is job 0, and the others follow it.
+pub fn navigation_with(others: [Job]) -> Plan {
+  navigation = Job {
+    name: "navigation",
+    priority: 9,
+    importance: :essential,
+    phases: [count_and_repeat(_, 10)],
+    first_call: 0,
+  }
+
+  Plan { jobs: [navigation] + others, slots: 4, results: others.size + 1, calm_period: 500 }
+}
+
+// Takes one step at each tick before `until`.
+pub fn flown(plan: Plan, until: Tick) -> Executive<Ram> {
+  var system = executive.start(plan, Ram(plan.memory_size()))
+  for now in 0..until { _ = system.step(now) }
+  system
+}
