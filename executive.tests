@@ -209,3 +209,30 @@ test "an essential job waits no longer than promised, in any plan and any flood"
     }
   }
 }
+
+test "no reset lets `resume` carry on at a time before the last commit" (seed: u32) {
+  var rng = random.new(seed), now = 0, changed_at = 0
+  plan = plan_for(random_setup(edit rng, job_count: 1 + seed % 6, now))
+  signature = plan.signature()
+  var system = start(plan, RecordingRam(Ram(plan.memory_size())))
+  for _ in 0..20 {
+    var first_write = system.memory().write_count()
+    before = durable_state(system, system.memory().latest, signature)
+    now += 1 + rng.below(9)
+    match rng.below(10) {
+      0 => {
+        system = resume(plan, RecordingRam(system.memory().latest), now)
+        first_write = 0
+      }
+      1..=4 => _ = system.request(rng.below(plan.jobs.size), now)
+      else => _ = system.step(now)
+    }
+
+    // A commit has taken effect once a reset would leave anything that it changed.
+    for ram in system.memory().history(from: first_write) {
+      if durable_state(system, ram, signature) != before { changed_at = now }
+      expect resume(plan, ram, changed_at) succeeds
+      if changed_at > 0 { expect resume(plan, ram, changed_at - 1) fails _ }
+    }
+  }
+}
