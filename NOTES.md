@@ -31,6 +31,7 @@
 4. A timed call keeps its due time through any restart, and starts its job once, never early.
 5. No flood of requests freezes an essential job.
 6. Every restart is explained in the log.
+7. `resume` never carries on at a time before its last commit, wherever the reset struck.
 
 ## Other rules
 - A plan has at most 32 jobs, since a set of jobs is one word. It needs a slot for each essential job
@@ -56,7 +57,11 @@
 - The log keeps the last `log_size` restarts. One that's cut short by a reset before it commits has
   no effect and no record, and the reset is logged in its place.
 - `resume` fails with `:not_formatted` if `start` never finished, or if the plan's sizes, or its jobs'
-  names, importance or numbers of phases, have changed.
+  names, importance or numbers of phases, have changed. So it does on memory in an earlier layout, or
+  with `:too_small` if that's also less than today's `memory_size`.
+- `start` commits at time 0. A queued request, and a step with nothing to do, commit nothing.
+- `resume` accepts a time equal to the last commit's. If it refuses a time, it logs no restart and
+  sheds nothing, so a later `resume` goes as if it hadn't happened.
 - If neither copy of a cell can be believed, the call that needs the table fails with `:damaged`. The
   executive never guesses, and the caller decides whether to `start` afresh.
 - A call also fails with `:damaged` if a restart neither frees a slot nor sheds a job, which can only

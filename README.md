@@ -52,7 +52,7 @@ Restart 1 at 1: no slot was free for a request for sensor. Discarded 2 queued re
 | Call | What it does |
 |-|-|
 | `start(plan, memory)` | Erases the memory and starts afresh. |
-| `resume(plan, memory, now)` | Restarts after a reset, from the memory alone. |
+| `resume(plan, memory, now)` | Restarts after a reset, from the memory alone. Refuses a time before the last commit's. |
 | `request(job, now, input)` | Asks for a run of a job. Returns `:started`, `:queued` (which a restart would discard) or `:shed`. |
 | `step(now)` | Starts the timed calls that are due, and runs one phase. Returns none if idle, and `next_wake()` then says when to call it again. |
 | `result(index)`, `run_of(job)`, `call_due(job)`, `shed` | Show the committed state. |
@@ -65,6 +65,9 @@ compiler lets it have no other effects, so it's always safe to begin again. Pass
 
 The package reads no clock. You pass the time, and it has to keep counting through a reset. Any unit
 will do in which it stays below 2^47, which is 4 years in microseconds, but 39 hours in nanoseconds.
+If your counter starts again from 0, `resume` fails with `ClockError.went_back(time)`, which holds the
+time of the last commit. Add that to your clock, and call `resume` again. A wrong clock that isn't
+earlier than the last commit can't be noticed.
 
 To outlive a real reset, implement `Memory` for words that do, such as battery-backed RAM. Your tests
 can use `RecordingRam`, which shows what a reset at each write would have left behind.

@@ -42,6 +42,17 @@ pub trait Memory = memories.Memory
 pub type MemoryError = memories.MemoryError
 pub type Ram = memories.Ram
 
+// The time that `resume` was given is earlier than the last commit's, which this holds.
+pub type ClockError = went_back(Tick)
+
+ClockError is Shown {
+  fn text(self) -> LogLine {
+    match self {
+      :went_back(committed_at) => "the clock has gone back: the last commit was at {committed_at}"
+    }
+  }
+}
+
 // What became of a request.
 pub type Admission =
   | started  // Its run is in the phase table, so no restart can lose it.
@@ -98,9 +109,10 @@ pub fn start<M: Memory + Owned>(take plan: Plan, take memory: M) -> Executive<M>
 }
 
 // Restarts after a reset, from nothing but the memory. The reset may have come at any point, even
-// partway through a commit or another restart.
+// partway through a commit or another restart. It refuses a time before the last commit's, since
+// every timed call would have to wait for the clock to catch up.
 pub fn resume<M: Memory + Owned>(take plan: Plan, take memory: M, now: Tick) -> Executive<M>
-    fails PlanError | MemoryError {
+    fails PlanError | MemoryError | ClockError {
   claim terminates
 
   // It carries on with just the work that the reset left, and a second reset can't tear that.
@@ -114,6 +126,9 @@ pub fn resume<M: Memory + Owned>(take plan: Plan, take memory: M, now: Tick) -> 
 
   plan.validate()
   saved = SavedState<M>.recover(memory, plan.layout(), plan.signature())
+  committed_at = saved.committed_at()
+  if now < committed_at { fail ClockError.went_back(committed_at) }
+
   var executive = Executive<M>.new(plan, saved)
   executive.restart(:reset, now)
   executive
@@ -178,7 +193,7 @@ pub fn Executive.request(edit self, job: JobId, now: Tick, input: u32 = 0) -> Ad
     return :queued
   }
 
-  @start_run(job, :request(input))
+  @start_run(job, :request(input), now)
   :started
 }
 
@@ -316,14 +331,14 @@ fn Executive.run_phase(edit self, job: JobId, run: Run, now: Tick) {
   claim @stage.history == was.stage.history + [(job, run.phase)]
 
   @stage.run(job, run, @plan.jobs[job].phases, now)
-  commit_phase(edit @saved, @stage, job)
+  commit_phase(edit @saved, @stage, job, now)
   arm_calls(edit @timers, @stage, @shed)
   @slots.set_phase(job, @stage.following_phase())
 }
 
 // The results, the timed calls and the move to the next phase are one commit, so that none of them
 // can happen alone.
-fn commit_phase<M: Memory + Owned>(edit saved: SavedState<M>, stage: Stage, job: JobId) {
+fn commit_phase<M: Memory + Owned>(edit saved: SavedState<M>, stage: Stage, job: JobId, now: Tick) {
   spec was = old saved
   spec is_ready = was.is_settled() and lists_its_changes(stage, was.committed(), job)
 
@@ -367,7 +382,7 @@ fn commit_phase<M: Memory + Owned>(edit saved: SavedState<M>, stage: Stage, job:
   }
 
   saved.stage_phase(job, stage.following_phase())
-  saved.commit()
+  saved.commit(now)
 }
 
 // A shed job's call is kept only in the table, until the job comes back.
@@ -428,7 +443,7 @@ fn Executive.start_due_calls(edit self, now: Tick) {
     tried.add(call.job)
     proof subset_is_smaller(earlier, tried, max_jobs)
     if @make_room(call.job, :timed_call(call.job), now) {
-      @start_run(call.job, :timed_call(call.due))
+      @start_run(call.job, :timed_call(call.due), now)
     }
   }
 }
@@ -447,7 +462,7 @@ fn Executive.catch_up(edit self, now: Tick) {
       and call.due <= now
       and @slots.free() > 0
       and @is_lull() {
-    @start_run(call.job, :timed_call(call.due))
+    @start_run(call.job, :timed_call(call.due), now)
   }
 
   is_waiting = @is_return_due(now) or not @timers.missed.is_empty()
@@ -463,7 +478,7 @@ fn Executive.is_return_due(self, now: Tick) -> Bool {
 fn Executive.is_lull(self) -> Bool { @slots.running.size() * @plan.phase_count() <= @lull_wait }
 
 // A timed call is used up in the commit that starts its run, so it starts exactly one.
-fn Executive.start_run(edit self, job: JobId, trigger: Trigger) {
+fn Executive.start_run(edit self, job: JobId, trigger: Trigger, now: Tick) {
   spec was = old self
   spec first = Run { phase: 0, trigger }
 
@@ -472,7 +487,7 @@ fn Executive.start_run(edit self, job: JobId, trigger: Trigger) {
     @follows(was)
       and @is_one_commit_after(was)
       and was.committed().run(job) is none
-      and @committed() == was.committed().with_row(job, Row { run: first, call_due })
+      and @committed() == was.committed().with_row(job, Row { run: first, call_due }).dated(now)
   }
 
   claim @shed == was.shed and @has_same_turns(was) and @slots.run(job) == first
@@ -487,7 +502,7 @@ fn Executive.start_run(edit self, job: JobId, trigger: Trigger) {
 
   run = Run { phase: 0, trigger }
   @saved.stage_run(job, run)
-  @saved.commit()
+  @saved.commit(now)
   @slots.start(job, run)
   proof if was.is_valid() and was.is_kept(job) {
     prove @is_built()
@@ -512,15 +527,15 @@ fn Executive.start_next_run(edit self, job: JobId, now: Tick) {
         or (@committed().run(job) is some(run)
           and run.phase == 0
           and run.trigger is :request(_)
-          and @committed() == was.committed().with_run(job, run)))
+          and @committed() == was.committed().with_run(job, run).dated(now)))
   }
 
   claim @shed == was.shed and @has_same_turns(was)
 
   if @timers.get(job) is some(due) and due <= now and (not @timers.missed.has(job) or @is_lull()) {
-    @start_run(job, :timed_call(due))
+    @start_run(job, :timed_call(due), now)
   } else if @slots.dequeue(job) is some(input) {
-    @start_run(job, :request(input))
+    @start_run(job, :request(input), now)
   }
 }
 
@@ -597,7 +612,7 @@ fn Executive.restart(edit self, cause: Cause, now: Tick) {
   })
 
   @saved.stage_table(table)
-  @saved.commit()
+  @saved.commit(now)
 
   @slots.wipe()
   @timers.wipe()
@@ -658,7 +673,7 @@ fn Executive.readmit(edit self, now: Tick) {
   if table.with_runs(returning).size() > @slots.free() { return }
 
   @saved.stage_table(table)
-  @saved.commit()
+  @saved.commit(now)
 
   restore(edit @slots, edit @timers, table, returning)
   @timers.mark_missed(returning, now)

@@ -89,6 +89,7 @@ fn durable_state(system: Executive<RecordingRam>, ram: Ram, signature: Int) -> D
     results: List.filled_by(models.result_count, index => saved.result(index)),
     shed: shedding.shed_jobs(system.levels, table.cutoff).iter().list(),
     restart_count: table.restart_count,
+    committed_at: saved.committed_at(),
   }
 }
 
@@ -210,6 +211,11 @@ test "an essential job waits no longer than promised, in any plan and any flood"
   }
 }
 
+fn refusal(plan: Plan, ram: Ram, now: Tick) -> ClockError? {
+  _ = resume(plan, ram, now) catch ClockError(error) { return error }
+  none
+}
+
 test "no reset lets `resume` carry on at a time before the last commit" (seed: u32) {
   var rng = random.new(seed), now = 0, changed_at = 0
   plan = plan_for(random_setup(edit rng, job_count: 1 + seed % 6, now))
@@ -230,9 +236,12 @@ test "no reset lets `resume` carry on at a time before the last commit" (seed: u
 
     // A commit has taken effect once a reset would leave anything that it changed.
     for ram in system.memory().history(from: first_write) {
-      if durable_state(system, ram, signature) != before { changed_at = now }
+      left = durable_state(system, ram, signature)
+      if Durable { ..left, committed_at: before.committed_at } != before { changed_at = now }
       expect resume(plan, ram, changed_at) succeeds
-      if changed_at > 0 { expect resume(plan, ram, changed_at - 1) fails _ }
+      if changed_at > 0 {
+        expect refusal(plan, ram, changed_at - 1) == :went_back(changed_at)
+      }
     }
   }
 }

@@ -119,11 +119,14 @@ internal fn Plan.can_hold(self, table: PhaseTable, resumed: JobSet) -> Bool {
   resumed.size() <= @slots
 }
 
+// This goes up whenever the memory's layout changes.
+const layout_version = 2
+
 // A hash (FNV-1a) of all that gives the saved state its meaning, so that no other plan resumes it.
 internal fn Plan.signature(self) -> Value {
   shape = @jobs.map(job => (job.name, job.importance, job.phases.size))
   var hash: u64 = 0xcbf2_9ce4_8422_2325
-  for byte in "{@slots} {@results} {@log_size} {shape}".bytes {
+  for byte in "{layout_version} {@slots} {@results} {@log_size} {shape}".bytes {
     hash = (hash ^ u64(byte)) *% 0x100_0000_01b3
   }
 

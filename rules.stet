@@ -213,7 +213,7 @@ spec fn lists_its_changes(stage: Stage, committed: Snapshot, job: JobId) -> Bool
 // All of a phase's results and calls have taken effect, its run has moved on, and nothing else has
 // changed.
 spec fn is_phase_applied(now: Snapshot, was: Snapshot, stage: Stage, job: JobId) -> Bool {
-  now == Snapshot { ..was, rows: now.rows, results: stage.values() }
+  now == Snapshot { ..was, committed_at: now.committed_at, rows: now.rows, results: stage.values() }
     and now.rows.size == was.rows.size <= max_jobs
     and was.run(job) is some(run)
     and every other in 0..now.rows.size {

@@ -2,7 +2,7 @@
 //
 // It's a list of 48-bit cells. A table whose cells are all 0 has no restarts, runs or timed calls.
 //
-//     restart count | cutoff | phase, trigger and timed call of job 0 | the same of job 1 | …
+//     restart count | cutoff | time of the last commit | phase, trigger and timed call of each job
 
 import ./checked_word { Value }
 import ./jobs { JobId, JobSet, Run, Tick, Trigger, max_jobs }
@@ -10,6 +10,7 @@ import ./shedding { Level }
 
 pub data Row { run: Run? = none, call_due: Tick? = none }
 
+// The time isn't here, since each commit writes its own.
 pub data PhaseTable {
   restart_count: Value = 0,
   // The optional jobs that are less important than this are shed.
@@ -30,14 +31,15 @@ pub fn PhaseTable.with_calls(self, among: JobSet) -> JobSet {
   among.filter(job => @rows[job].call_due is not none)
 }
 
-pub type Cell = restart_count | cutoff | phase(JobId) | trigger(JobId) | call(JobId)
+pub type Cell = restart_count | cutoff | committed_at | phase(JobId) | trigger(JobId) | call(JobId)
 
-pub fn cell_count(job_count: Size) -> Size { 2 + 3 * job_count }
+pub fn cell_count(job_count: Size) -> Size { 3 + 3 * job_count }
 
 pub fn Cell.position(self) -> Size {
   match self {
     :restart_count => 0
     :cutoff => 1
+    :committed_at => 2
     :phase(job) => cell_count(job)
     :trigger(job) => cell_count(job) + 1
     :call(job) => cell_count(job) + 2

@@ -23,7 +23,7 @@ pub type Layout {
   second_table_at: Size,
 }
   // Its parts don't overlap.
-  claim @results_at == 2 + 3 * @job_count and @results_at <= @log_at
+  claim @results_at == 3 + 3 * @job_count and @results_at <= @log_at
   claim @second_table_at == @log_at + @log_size * record_size
 
 pub fn Layout.new(job_count: Size, result_count: Size, log_size: Size) -> Layout {
@@ -57,7 +57,7 @@ pub type SavedState<M: Memory + Owned> { pub readonly layout: Layout, journal: J
     if (old self).is_valid() { @has_only_staged(old self) }
   }
 
-// Starts with the given table, an empty log, and every result at 0.
+// Starts at time 0, with the given table, an empty log, and every result at 0.
 pub fn SavedState.format(
   take memory: M,
   layout: Layout,
@@ -71,6 +71,7 @@ pub fn SavedState.format(
       and result.is_settled()
       and result.is_formatted_as(layout, signature)
       and result.committed().holds(table)
+      and result.committed().committed_at == 0
   }
 
   claim if fits and succeeds {
@@ -83,7 +84,7 @@ pub fn SavedState.format(
   }
 
   saved.stage_table(table)
-  saved.commit()
+  saved.commit(now: 0)
   saved.sign()
   saved
 }
@@ -118,16 +119,26 @@ pub fn SavedState.recover(take memory: M, layout: Layout, signature: Value) -> S
 pub fn SavedState.memory(self) -> read M { @journal.inner() }
 pub fn SavedState.into_memory(take self) -> M { @journal.into_memory() }
 
-pub fn SavedState.commit(edit self) {
+// The time is part of the commit, so no reset can leave one without the other.
+pub fn SavedState.commit(edit self, now: Tick) {
   spec was = old self
 
   claim @layout == was.layout and @journal.staged == 0
-  claim if was.is_valid() { @is_valid() and @committed() == was.pending() }
+  claim if was.is_valid() { @is_valid() and @committed() == was.pending().dated(now) }
   claim if was.is_valid() { @signature() == was.signature() }
   claim if was.is_valid() { @is_settled() == was.is_resumable() }
   claim if was.is_valid() { @turning_points() <= was.turning_points() + 1 }
 
+  @stage_cell(:committed_at, now)
   @journal.commit()
+}
+
+pub fn SavedState.committed_at(self) -> Tick {
+  claim if @is_valid() {
+    if succeeds { @committed().committed_at == result } else { @committed().committed_at is none }
+  }
+
+  Tick.of(@cell(:committed_at)) else fail MemoryError.damaged
 }
 
 pub fn SavedState.result(self, index: Size) -> Int {
@@ -186,7 +197,7 @@ pub fn SavedState.stage_call(edit self, job: JobId, due: Tick?) {
   @stage_cell(:call(job), encode_optional(due))
 }
 
-// Rewrites every cell, which also mends any damaged copies.
+// With its commit, this rewrites every cell, which also mends any damaged copies.
 pub fn SavedState.stage_table(edit self, table: PhaseTable) {
   spec was = old self
 

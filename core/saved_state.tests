@@ -1,6 +1,7 @@
 import ./memory { Ram }
 
 const signature = 5
+const last_tick = (1 << 47) - 1
 const layout = Layout(job_count: 2, result_count: 2, log_size: 1)
 
 fn formatted() -> SavedState<Ram> {
@@ -8,7 +9,6 @@ fn formatted() -> SavedState<Ram> {
 }
 
 fn busy_table() -> PhaseTable {
-  last_tick = (1 << 47) - 1
   var table = PhaseTable { restart_count: 9, cutoff: 256 }
   table.rows[0] = Row { run: Run { phase: 0, trigger: :request(0xffff_ffff) }, call_due: 0 }
   table.rows[1] = Row {
@@ -24,9 +24,11 @@ fn busy() -> SavedState<Ram> {
   saved.stage_table(busy_table())
   saved.stage_result(0, Int.min_value())
   saved.stage_result(1, Int.max_value())
-  saved.commit()
+  saved.commit(now: last_tick)
   saved
 }
+
+fn SavedState.table_and_time(self) -> (PhaseTable, Tick) { (@table(), @committed_at()) }
 
 // The table is the first thing in the data, and its second copy is the last thing in the memory.
 fn flip_bit(edit saved: SavedState<Ram>, table_at: Size, position: Size) {
@@ -37,7 +39,7 @@ fn flip_bit(edit saved: SavedState<Ram>, table_at: Size, position: Size) {
 }
 
 test "a new memory has an empty table, and results of 0" {
-  expect formatted().table() == PhaseTable {}
+  expect formatted().table_and_time() == (PhaseTable {}, 0)
   expect formatted().result(each(0, 1)) == 0
 }
 
@@ -47,13 +49,13 @@ test "nothing is seen until it's committed" {
   saved.stage_call(1, 30)
   expect saved.result(0) == 0 and saved.table() == PhaseTable {}
 
-  saved.commit()
+  saved.commit(now: 0)
   expect saved.result(0) == 4 and saved.table().rows[1] == Row { call_due: 30 }
 }
 
 test "the table and the results are recovered, with values at their limits" {
   saved = SavedState<Ram>.recover(busy().into_memory(), layout, signature)
-  expect saved.table() == busy_table()
+  expect saved.table_and_time() == (busy_table(), last_tick)
   expect saved.result(0) == Int.min_value() and saved.result(1) == Int.max_value()
 }
 
@@ -62,8 +64,15 @@ test "a cell survives damage to either copy, but not to both" {
   one = each(0, layout.second_table_at)
   var saved = busy()
   flip_bit(edit saved, one, position)
-  expect saved.table() == busy_table() and saved.cells_to_mend() == 1
+  expect saved.table_and_time() == (busy_table(), last_tick) and saved.cells_to_mend() == 1
 
   flip_bit(edit saved, layout.second_table_at - one, position)
-  expect saved.table() fails :damaged
+  expect saved.table_and_time() fails :damaged
+}
+
+test "a time that's past the last tick is damage" {
+  var saved = formatted()
+  saved.stage_cell(:committed_at, last_tick + 1)
+  saved.journal.commit()
+  expect saved.committed_at() fails :damaged
 }

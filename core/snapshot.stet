@@ -6,7 +6,13 @@ import ./phase_table { PhaseTable, Row }
 import ./shedding { Level }
 
 // A part of the table is none if it's damaged beyond repair.
-pub spec data Snapshot { restart_count: Value?, cutoff: Level?, rows: [Row?], results: [Int] }
+pub spec data Snapshot {
+  restart_count: Value?,
+  cutoff: Level?,
+  committed_at: Tick?,
+  rows: [Row?],
+  results: [Int],
+}
 
 pub spec fn Snapshot.row(self, job: Int) -> Row? {
   if 0 <= job < @rows.size { @rows[job] } else { none }
@@ -31,6 +37,8 @@ pub spec fn Snapshot.has_only_started_calls(self, was: Snapshot, now: Tick) -> B
         and @rows[job] == Row { run: Run { phase: 0, trigger: :timed_call(due) } })
   }
 }
+
+pub spec fn Snapshot.dated(self, now: Tick) -> Snapshot { Snapshot { ..self, committed_at: now } }
 
 pub spec fn Snapshot.with_row(self, job: Int, row: Row) -> Snapshot {
   require 0 <= job < @rows.size

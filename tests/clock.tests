@@ -1,16 +1,78 @@
 // `resume` refuses a clock that has gone back.
 
-import executive
+import executive { Memory, Ram, RecordingRam }
 import ./flights { flown, navigation_with }
+import ./helpers { started }
 
-test "a clock that starts again from 0 is refused" {
+// As in hardware, these words outlive a `resume` that fails, with whatever it wrote to them.
+port Battery {
+  word_count() -> Size
+  peek(address: Size) -> u64
+  poke(address: Size, word: u64)
+}
+
+type Cells { ram: Ram }
+
+Cells is Battery {
+  fn word_count(self) -> Size { @ram.words.size }
+  fn peek(self, address: Size) -> u64 { @ram.words[address] }
+  fn poke(edit self, address: Size, word: u64) { @ram.words[address] = word }
+}
+
+type BackedRam {}
+
+BackedRam is Memory {
+  fn size(self) -> Size { Battery.word_count() }
+  fn load(self, address: Size) -> u64 { Battery.peek(address) }
+  fn store(edit self, address: Size, word: u64) { Battery.poke(address, word) }
+}
+
+test "a clock that starts again from 0 is refused, until it's set to the last commit's time" {
   plan = navigation_with([])
   system = flown(plan, until: 1000)
   expect system.result(0) == 100
-  expect executive.resume(plan, system.into_memory(), now: each(0, 989)) fails _
+
+  with Battery = Cells { ram: system.into_memory() } {
+    for now in [0, 989] {
+      expect executive.resume(plan, BackedRam {}, now) fails :went_back(990)
+    }
+
+    resumed = executive.resume(plan, BackedRam {}, now: 990)
+    expect resumed.restart_count == 1 and resumed.call_due(0) == 1000
+  }
 }
 
-test "the time of the last commit is 0 after a start" {
+test "the time of the last commit is 0 after a start, whatever the memory held" {
   plan = navigation_with([])
-  expect executive.resume(plan, flown(plan, until: 0).into_memory(), now: 0).restart_count == 1
+  system = executive.start(plan, flown(plan, until: each(0, 1000)).into_memory())
+  expect executive.resume(plan, system.into_memory(), now: 0).restart_count == 1
+}
+
+test "after a refusal, `resume` goes as if it hadn't happened, wherever the reset struck" {
+  spare = executive.Job { ..navigation_with([]).jobs[0], importance: :optional(1) }
+  plan = navigation_with([spare])
+  var system = started(plan)
+  _ = system.step(5)
+  first_write = system.memory().write_count()
+  _ = system.step(10)
+
+  for ram in system.memory().history(from: first_write) {
+    // The later `resume` has to find this damage too, or the log would lose it.
+    var damaged = ram
+    damaged.words[damaged.words.size - 1] ^= 1
+    with Battery = Cells { ram: damaged } {
+      expect executive.resume(plan, BackedRam {}, now: 4) fails :went_back(5 | 10)
+      _ = executive.resume(plan, BackedRam {}, now: 20)
+      expect Battery.ram == executive.resume(plan, damaged, now: 20).into_memory()
+    }
+  }
+}
+
+test "memory from before commits had a time is refused, and not misread" {
+  // This is how that layout signed the same plan.
+  signature: u64 = 17_918_339_970_354_079_511
+  plan = navigation_with([])
+  var ram = flown(plan, until: 0).into_memory()
+  ram.words[..2].fill(signature)
+  expect executive.resume(plan, ram, now: 0) fails :not_formatted
 }

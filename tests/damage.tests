@@ -1,4 +1,4 @@
-import executive { Job, Memory, MemoryError, Plan, Ram }
+import executive { ClockError, Job, Memory, MemoryError, Plan, Ram }
 import sim
 import tasks
 import ../core/checked_word
@@ -38,9 +38,10 @@ test "between commits, a flipped bit does no harm anywhere but in a result" {
 }
 
 test "nonsense that passes the checksums may be refused, but never causes a panic" {
-  nonsense = checked_word.encode(each(9, 40, 99, 300, 1 << 40))
+  value = each(9, 40, 99, 300, 1 << 40)
+  nonsense = checked_word.encode(value)
   sound = used_memory()
-  var refusals = 0
+  var refusals = 0, late_times = List<Int>()
 
   // Every pair of words is tried, so both copies of each cell are among them.
   for first in 0..sound.words.size {
@@ -48,11 +49,20 @@ test "nonsense that passes the checksums may be refused, but never causes a pani
       var ram = copy sound
       ram.words[first] = nonsense
       ram.words[second] = nonsense
-      _ = outcome(ram) catch MemoryError(_) { refusals += 1 }
+      _ = outcome(ram) catch error {
+        match error {
+          MemoryError(_) => refusals += 1
+          ClockError(:went_back(time)) => late_times.push(time)
+          else => fail error
+        }
+      }
     }
   }
 
   expect refusals > 0
+
+  // Just one pair holds the time of the last commit.
+  expect late_times == [value]
 }
 
 // A memory that has stopped taking writes.

@@ -49,6 +49,7 @@ pub data Durable {
   results: List<Int>,
   shed: List<JobId> = [],
   restart_count: Size = 0,
+  committed_at: Tick = 0,
 }
 
 pub data Entry {
@@ -99,19 +100,19 @@ pub fn Model.request(edit self, job: JobId, now: Tick, input: u32) -> Admission 
     return :queued
   }
 
-  @begin(job, :request(input))
+  @begin(job, :request(input), now)
   :started
 }
 
 pub fn Model.step(edit self, now: Tick) -> Finished? {
   while @first_due(now, is_missed: false) is some(job) {
     while not @is_shed(job) and @free_slots() == 0 { @restart(:timed_call(job), now) }
-    if not @is_shed(job) { @begin(job, :timed_call(@due(job))) }
+    if not @is_shed(job) { @begin(job, :timed_call(@due(job)), now) }
   }
 
   if @may_return(now) and @is_lull() { @readmit(now) }
   if @free_slots() > 0 and @is_lull() and @first_due(now, is_missed: true) is some(job) {
-    @begin(job, :timed_call(@due(job)))
+    @begin(job, :timed_call(@due(job)), now)
   }
 
   if @may_return(now) or not @missed.is_empty() { @lull_wait += 1 } else { @lull_wait = 0 }
@@ -168,23 +169,28 @@ fn Model.run_phase(edit self, job: JobId, now: Tick) -> Finished {
   }
 
   @durable.runs[job] = if next < scripts.size { Run { phase: next, trigger } } else { none }
-  @checkpoints.push(@durable)
+  @commit(now)
   Finished { job, phase }
 }
 
 fn Model.begin_next(edit self, job: JobId, now: Tick) {
   if @is_due(job, now) and (@is_lull() or not @missed.has(job)) {
-    @begin(job, :timed_call(@due(job)))
+    @begin(job, :timed_call(@due(job)), now)
   } else if @queue.find_where(request => request.0 == job) is some(at) {
-    @begin(job, :request(@queue[at].1))
+    @begin(job, :request(@queue[at].1), now)
     @queue.remove(at)
   }
 }
 
-fn Model.begin(edit self, job: JobId, trigger: Trigger) {
+fn Model.begin(edit self, job: JobId, trigger: Trigger, now: Tick) {
   if trigger is :timed_call(_) and @missed.has(job) { @lull_wait = 0 }
   if trigger is :timed_call(_) { @set_call(job, none) }
   @durable.runs[job] = Run { phase: 0, trigger }
+  @commit(now)
+}
+
+fn Model.commit(edit self, now: Tick) {
+  @durable.committed_at = now
   @checkpoints.push(@durable)
 }
 
@@ -212,7 +218,7 @@ fn Model.restart(edit self, cause: Cause, now: Tick) {
   @queue.clear()
   @missed.clear()
   @calm_since = now
-  @checkpoints.push(@durable)
+  @commit(now)
 }
 
 fn Model.discarded(self) -> Discarded? {
@@ -231,7 +237,7 @@ fn Model.readmit(edit self, now: Tick) {
   @missed.extend(returning.filter(job => @is_due(job, now)))
   @calm_since = now
   @lull_wait = 0
-  @checkpoints.push(@durable)
+  @commit(now)
 }
 
 fn Model.may_return(self, now: Tick) -> Bool {

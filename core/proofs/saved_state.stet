@@ -15,6 +15,7 @@ spec fn Layout.snapshot(self, data: [u64]) -> Snapshot {
   Snapshot {
     restart_count: cells[0],
     cutoff: if cells[1] is some(cutoff) { Level.of(cutoff) } else { none },
+    committed_at: if cells[2] is some(time) { Tick.of(time) } else { none },
     rows: rows_in(cells, @job_count),
     results: @results(data),
   }
@@ -41,24 +42,24 @@ spec fn Layout.results(self, data: [u64]) -> [Int] {
 }
 
 spec fn rows_in(cells: [Value?], job_count: Int) -> [Row?] {
-  require job_count >= 0, cells.size == 2 + 3 * job_count
+  require job_count >= 0, cells.size == 3 + 3 * job_count
 
   range_list(0, job_count).map(job => row_of(cells, job))
 }
 
 // The trigger's cell is only read if the job has a run.
 spec fn row_of(cells: [Value?], job: Int) -> Row? {
-  require 0 <= job, 4 + 3 * job < cells.size
+  require 0 <= job, 5 + 3 * job < cells.size
 
-  call_due = decode_optional(try cells[4 + 3 * job])
-  phase = decode_optional(try cells[2 + 3 * job]) else return Row { call_due }
-  trigger = try phase_table.decode_trigger(try cells[3 + 3 * job])
+  call_due = decode_optional(try cells[5 + 3 * job])
+  phase = decode_optional(try cells[3 + 3 * job]) else return Row { call_due }
+  trigger = try phase_table.decode_trigger(try cells[4 + 3 * job])
   Row { run: Run { phase, trigger }, call_due }
 }
 
 proof fn one_row_changes(before: [Value?], after: [Value?], job_count: Int, job: Int) {
-  require 0 <= job < job_count, before.size == after.size == 2 + 3 * job_count
-  require every at in 0..before.size { 2 + 3 * job <= at <= 4 + 3 * job or before[at] == after[at] }
+  require 0 <= job < job_count, before.size == after.size == 3 + 3 * job_count
+  require every at in 0..before.size { 3 + 3 * job <= at <= 5 + 3 * job or before[at] == after[at] }
 
   claim rows_in(after, job_count)
     == rows_in(before, job_count).with_item_at(job, row_of(after, job))
