@@ -1,6 +1,7 @@
 // A request doesn't move a periodic job's beat.
 
-import executive { Job, Stage }
+import executive { Job, Plan, Ram, Stage, Tick }
+import random { Rng }
 import ./flights { flown, navigation_with, slow_gauges }
 
 test "three requests don't bunch staggered gauges together" {
@@ -32,4 +33,57 @@ test "a requested run starts a beat if there's none, and moves it only by cancel
   }
 
   expect system.run_of(1) is none and system.call_due(1) == second_due
+}
+
+fn rest(edit _stage: Stage) {}
+
+// Each job keeps the due time of its latest beat in a result of its own.
+fn note_beat(edit stage: Stage, period: Tick) {
+  if stage.trigger is :timed_call(due) { stage.set(stage.job, due) }
+  stage.repeat_every(period)
+}
+
+fn random_periodic_job(edit rng: Rng, first_call: Tick, period: Tick) -> Job {
+  var job = Job {
+    name: "job",
+    priority: u8(rng.below(3)),
+    importance: if rng.below(3) == 0 { :essential } else { :optional(u8(rng.below(3))) },
+    phases: [],
+    first_call,
+  }
+
+  for _ in 0..=rng.below(3) { job.phases.push(rest) }
+  job.phases[rng.below(job.phases.size)] = note_beat(_, period)
+  job
+}
+
+test "no requests move a periodic job's beats, or use up one of its calls" (seed: u32) {
+  var rng = random.new(seed), now = 0
+  periods = List<Tick>.filled_by(1 + rng.below(6), _ => 2 + rng.below(40))
+  var calls = periods.map(_ => 1 + rng.below(40))
+  jobs = List.filled_by(periods.size, id => random_periodic_job(edit rng, calls[id], periods[id]))
+  slots = jobs.count(job => job.importance is :essential) + 1 + rng.below(3)
+  plan = Plan { jobs, slots, results: jobs.size, calm_period: rng.below(30) }
+  var system = executive.start(plan, Ram(plan.memory_size()))
+
+  for round in 0..400 {
+    now += rng.below(3)
+    if rng.below(50) == 0 {
+      now += rng.below(60)
+      system = executive.resume(plan, system.into_memory(), now)
+    }
+
+    // Quiet spells take turns with floods.
+    for _ in 0..rng.below(1 + round / 25 % 4) { _ = system.request(rng.below(jobs.size), now) }
+    _ = system.step(now)
+
+    // A job gets a new call only once the last has run, and a whole number of periods after it.
+    for job, period in periods {
+      if system.call_due(job) is some(due) and due != calls[job] {
+        expect system.result(job) == calls[job]
+        expect due > calls[job] and (due - calls[job]) % period == 0
+        calls[job] = due
+      }
+    }
+  }
 }

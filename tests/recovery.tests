@@ -7,11 +7,9 @@ import random { Rng }
 
 fn rest(edit _stage: Stage) {}
 
-// Each job counts its beats in a result of its own. A requested run mustn't move the beat, or it
-// could put it on top of another job's, and that would be a real overload.
+// Each job counts its beats in a result of its own.
 fn beat(edit stage: Stage, period: Tick) {
-  if stage.trigger is :request(_) { return }
-  stage.add(stage.job, 1)
+  if stage.trigger is :timed_call(_) { stage.add(stage.job, 1) }
   stage.repeat_every(period)
 }
 
