@@ -16,9 +16,6 @@
   them than slots, so one reset can shed several levels. They could wait for lulls too.
 - **Should a level's unfinished runs come back one at a time?** Here they come back together. If a run
   that never ends has taken one of their slots, that level and all below it stay shed for good.
-- **Should a request move a periodic job's beat?** Here it does: in a requested run, `repeat_every`
-  counts from now. So a flood can bunch staggered jobs together for good, and cause a restart on each
-  beat. It could keep the call that's already set. For now, a phase has to look at its `trigger`.
 - **Should results be protected from damage?** Here only the phase table is, so a flipped bit gives a
   wrong result with no warning. Checked copies of the results would take more memory and more writes.
 - **Must the log hold all the restarts of one call?** Here it needn't. One request can cause a restart
@@ -32,6 +29,7 @@
 5. No flood of requests freezes an essential job.
 6. Every restart is explained in the log.
 7. `resume` never carries on at a time before its last commit, wherever the reset struck.
+8. No request changes when a periodic job's beats fall, unless its phase sets or cancels the call itself.
 
 ## Other rules
 - A plan has at most 32 jobs, since a set of jobs is one word. It needs a slot for each essential job

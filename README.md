@@ -63,6 +63,10 @@ calls with `call_at`, `cancel_call` and `repeat_every`, and a jump with `go_to` 
 compiler lets it have no other effects, so it's always safe to begin again. Pass readings in with
 `request`, and drive outputs from `result`.
 
+A request doesn't move a job's beat. In a requested run, `repeat_every` leaves the job's timed call as
+it is, even if it's overdue, and counts from now only if there's none. It goes by the call as the phase
+has left it so far, so `cancel_call` and then `repeat_every` moves the beat on purpose.
+
 The package reads no clock. You pass the time, and it has to keep counting through a reset. Any unit
 will do in which it stays below 2^47, which is 4 years in microseconds, but 39 hours in nanoseconds.
 If your counter starts again from 0, `resume` fails with `ClockError.went_back(time)`, which holds the

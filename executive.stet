@@ -330,7 +330,7 @@ fn Executive.run_phase(edit self, job: JobId, run: Run, now: Tick) {
   claim @shed == was.shed and identical(@dispatcher, was.dispatcher)
   claim @stage.history == was.stage.history + [(job, run.phase)]
 
-  @stage.run(job, run, @plan.jobs[job].phases, now)
+  @stage.run(job, run, @timers.get(job), @plan.jobs[job].phases, now)
   commit_phase(edit @saved, @stage, job, now)
   arm_calls(edit @timers, @stage, @shed)
   @slots.set_phase(job, @stage.following_phase())

@@ -17,6 +17,7 @@ pub unique type Stage {
   changed: List<Size>,
   changed_count: Size = 0,
   changed_calls: JobSet = JobSet(),
+  // The calls in `changed_calls`, and this job's own whether or not the phase has changed it.
   calls: [Tick?; max_jobs] = [none; max_jobs],
   has_followed: ProofOnly<Bool> = proof_only(true),
   // Each phase that has been run here, by its job and its position.
@@ -61,12 +62,15 @@ pub fn Stage.call_at(edit self, job: JobId, due: Tick) { @set_call(job, due) }
 pub fn Stage.cancel_call(edit self, job: JobId) { @set_call(job, none) }
 
 // Sets this job's own timed call to its next beat after now. Beats are counted from this run's due
-// time, so a late run doesn't shift the later ones, or from now if a request started it.
+// time, so a late run doesn't shift the later ones. If a request started the run, the job keeps the
+// call that it has, even an overdue one, and beats are counted from now only if it has none. To
+// move the beat on purpose, call `cancel_call` first.
 pub fn Stage.repeat_every(edit self, period: Tick) {
   require period > 0
 
   start = match @trigger {
     :timed_call(due) => due
+    :request(_) if @calls[@job] is not none => return
     :request(_) => @now
   }
 
@@ -101,7 +105,14 @@ internal fn Stage.new(job_count: Size, results: [Int]) -> Stage {
 }
 
 // Runs a job's next phase, on the results that the phase before it left.
-internal fn Stage.run(edit self, job: JobId, run: Run, phases: [fn(edit Stage)], now: Tick) {
+internal fn Stage.run(
+  edit self,
+  job: JobId,
+  run: Run,
+  call_due: Tick?,
+  phases: [fn(edit Stage)],
+  now: Tick,
+) {
   spec was = old self
 
   claim if was.is_valid() and @is_original() {
@@ -116,7 +127,7 @@ internal fn Stage.run(edit self, job: JobId, run: Run, phases: [fn(edit Stage)],
 
   claim @history == was.history + [(job, run.phase)]
 
-  @begin(job, run, phases.size, now)
+  @begin(job, run, call_due, phases.size, now)
   spec begun = self
   phases[run.phase](edit self)
   spec has_followed = @follows(begun)
@@ -125,7 +136,14 @@ internal fn Stage.run(edit self, job: JobId, run: Run, phases: [fn(edit Stage)],
 }
 
 // Gets ready for a run's next phase. The changes of the one before must have been committed.
-internal fn Stage.begin(edit self, job: JobId, run: Run, phase_count: Size, now: Tick) {
+internal fn Stage.begin(
+  edit self,
+  job: JobId,
+  run: Run,
+  call_due: Tick?,
+  phase_count: Size,
+  now: Tick,
+) {
   spec was = old self
 
   claim @values() == was.values() and @plan_size() == was.plan_size()
@@ -147,6 +165,7 @@ internal fn Stage.begin(edit self, job: JobId, run: Run, phase_count: Size, now:
 
   @changed_count = 0
   @changed_calls = JobSet()
+  @calls[job] = call_due
 
   @job = job
   @trigger = run.trigger

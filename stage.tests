@@ -1,6 +1,11 @@
-fn begun(phase: Size = 0, trigger: Trigger = :request(0), now: Tick = 0) -> Stage {
+fn begun(
+  phase: Size = 0,
+  trigger: Trigger = :request(0),
+  now: Tick = 0,
+  call_due: Tick? = none,
+) -> Stage {
   var stage = Stage(job_count: 2, results: [10, 20, 30])
-  stage.begin(1, Run { phase, trigger }, 3, now)
+  stage.begin(1, Run { phase, trigger }, call_due, 3, now)
   stage
 }
 
@@ -23,7 +28,7 @@ test "the next phase starts with nothing staged" {
   var stage = begun()
   stage.set(0, 1)
   stage.call_at(0, 5)
-  stage.begin(0, Run { phase: 0, trigger: :request(0) }, 1, 0)
+  stage.begin(0, Run { phase: 0, trigger: :request(0) }, none, 1, 0)
   expect stage.result_changes() == [] and stage.call_changes() == []
 
   stage.add(0, 1)
@@ -62,4 +67,28 @@ test repeat_due {
   :timed_call(130), 230 => 330
   :timed_call(130), 999 => 1030
   :request(7), 55       => 155
+}
+
+test "a requested run stages nothing for a call that's there, even an overdue one" {
+  var stage = begun(now: 55, call_due: each(0, 55, 70, 900))
+  stage.repeat_every(100)
+  expect stage.call_changes() == []
+}
+
+test "a requested run goes by the call as its phase has left it so far" {
+  var stage = begun(now: 55, call_due: each(none, some(70)))
+  stage.call_at(1, 80)
+  stage.repeat_every(100)
+  expect stage.call_changes() == [(1, 80)]
+
+  stage.cancel_call(1)
+  stage.repeat_every(100)
+  stage.repeat_every(7)
+  expect stage.call_changes() == [(1, 155)]
+}
+
+test "a run that a timed call started replaces the call that's there" {
+  var stage = begun(trigger: :timed_call(30), now: 55, call_due: 70)
+  stage.repeat_every(100)
+  expect stage.call_changes() == [(1, 130)]
 }

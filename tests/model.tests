@@ -158,6 +158,7 @@ fn Model.run_phase(edit self, job: JobId, now: Tick) -> Finished {
     :nothing => {}
     :call(called, delay) => @set_call(called, delayed(now, delay))
     :cancel(called) => @set_call(called, none)
+    :repeat(_) if trigger is :request(_) and @durable.calls[job] is not none => {}
     :repeat(period) => if now + period <= last_tick {
       first_beat = if trigger is :timed_call(due) { due } else { now }
       var beat = now + 1
