@@ -42,6 +42,10 @@ pub fn slow_gauges() -> Plan {
   navigation_with(List.filled_by(8, index => gauge(index + 1, importance: 1, phase_count: 4)))
 }
 
+pub fn ranked_gauges() -> Plan {
+  navigation_with(List.filled_by(8, index => gauge(index + 1, u8(index + 1), phase_count: 1)))
+}
+
 // Takes one step at each tick before `until`.
 pub fn flown(plan: Plan, until: Tick) -> Executive<Ram> {
   var system = executive.start(plan, Ram(plan.memory_size()))
