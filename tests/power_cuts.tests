@@ -1,6 +1,7 @@
 // The optional jobs' calls that come due during a power cut are missed, and aren't an overload.
 
 import executive { Executive, Finished, Job, JobId, Plan, Ram, Run, Stage, Tick }
+import random { Rng }
 import ./flights { flown, navigation_with, ranked_gauges }
 
 fn after_a_power_cut(plan: Plan) -> Executive<Ram> {
@@ -59,4 +60,55 @@ test "the essential jobs' calls start at once after a power cut" {
   var system = after_a_power_cut(navigation_with([other]))
   expect system.step(1200) == Finished { job: 0, phase: 0 }
   expect system.run_of(1) == Run { phase: 0, trigger: :timed_call(1100) }
+}
+
+// Appends three digits to the job's result for each run that a timed call starts.
+fn append_due(edit stage: Stage) {
+  if stage.trigger is :timed_call(due) { stage.set(stage.job, stage.get(stage.job) * 1000 + due) }
+}
+
+// It's called just once, from 100 to `cut_ends`.
+fn random_optional_job(edit rng: Rng, cut_ends: Tick) -> Job {
+  var job = Job {
+    name: "optional",
+    priority: u8(rng.below(12)),
+    importance: :optional(u8(rng.below(8))),
+    phases: [append_due],
+    first_call: 100 + rng.below(cut_ends - 99),
+  }
+
+  for _ in 0..rng.below(3) { job.phases.push(rest) }
+  job
+}
+
+// Takes a step, perhaps after a burst of requests. No optional job's call may cause a restart.
+fn step_among_requests(edit system: Executive<Ram>, now: Tick, requested: [JobId]) {
+  for job in requested { _ = system.request(job, now) }
+  earlier = system.restart_count
+  _ = system.step(now)
+  for number in earlier + 1..=system.restart_count {
+    expect system.logged_restart(number)?.cause == :timed_call(0)
+  }
+}
+
+test "an optional call that came due in a power cut causes no restart, and runs once" (seed: u32) {
+  var rng = random.new(seed)
+  cut_ends = 100 + rng.below(20)
+  optional = List.filled_by(1 + rng.below(16), _ => random_optional_job(edit rng, cut_ends))
+  plan = Plan { ..navigation_with(optional), slots: 2 + rng.below(3), calm_period: rng.below(40) }
+  var system = flown(plan, until: 90)
+
+  // The cut may find jobs busy or shed, and floods and resets may come before the calls have run.
+  for now in 90..200 {
+    if 100 <= now < cut_ends { continue }
+    if now == cut_ends or rng.below(40) == 0 {
+      system = executive.resume(plan, system.into_memory(), now)
+    }
+
+    burst = if rng.below(8) == 0 { rng.below(7) } else { 0 }
+    step_among_requests(edit system, now, List.filled_by(burst, _ => rng.below(plan.jobs.size)))
+  }
+
+  for now in 200..1500 { step_among_requests(edit system, now, []) }
+  for index, job in optional { expect system.result(index + 1) == job.first_call }
 }
