@@ -12,8 +12,6 @@
 - **Is the work that a shed level missed an overload?** Here it isn't, and it's done a piece at a time,
   in lulls. Otherwise it could fill the slots, and get its level shed again each time that it came
   back. The price is that a busy executive takes longer to catch up.
-- **Are the calls that came due during a power cut an overload?** Here they are, if there are more of
-  them than slots, so one reset can shed several levels. They could wait for lulls too.
 - **Should a level's unfinished runs come back one at a time?** Here they come back together. If a run
   that never ends has taken one of their slots, that level and all below it stay shed for good.
 - **Should results be protected from damage?** Here only the phase table is, so a flipped bit gives a
@@ -30,6 +28,8 @@
 6. Every restart is explained in the log.
 7. `resume` never carries on at a time before its last commit, wherever the reset struck.
 8. No request changes when a periodic job's beats fall, unless its phase sets or cancels the call itself.
+9. An optional job's call that came due during a power cut never causes a restart, and still starts
+   its job once, with its original due time.
 
 ## Other rules
 - A plan has at most 32 jobs, since a set of jobs is one word. It needs a slot for each essential job
@@ -46,7 +46,9 @@
   then goes ahead of the job's queued requests.
 - A shed job's timed call is kept, and runs late, with its original due time, when the job comes back.
   `repeat_every` then skips the beats that were missed.
-- A call that came due while its job was shed is *missed*, until it starts or there's another restart.
+- A call that came due while its job was shed is *missed*. So is an optional job's call that's due at
+  the time of a `resume`, or earlier. The essential jobs' calls start at once.
+- A call stays missed, through any overflow's restart, until it starts or a phase sets or cancels it.
   Missed calls start one at a time, each in a lull with a free slot, and other work goes ahead of them.
 - One shed level comes back after each `calm_period` without a restart, the most important first. It
   waits for a lull that has slots for all of its unfinished runs.

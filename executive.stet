@@ -131,6 +131,7 @@ pub fn resume<M: Memory + Owned>(take plan: Plan, take memory: M, now: Tick) -> 
 
   var executive = Executive<M>.new(plan, saved)
   executive.restart(:reset, now)
+  executive.miss_optional_calls(now)
   executive
 }
 
@@ -448,8 +449,8 @@ fn Executive.start_due_calls(edit self, now: Tick) {
   }
 }
 
-// Brings back shed work a piece at a time, each in a lull. All at once, it could take the slots
-// that the next call needs, and be shed again for that after every calm period.
+// Brings back shed and missed work a piece at a time, each in a lull. All at once, it could take
+// the slots that the next call needs, and be shed for that after every calm period.
 fn Executive.catch_up(edit self, now: Tick) {
   spec was = old self
 
@@ -571,6 +572,7 @@ fn Executive.make_room(edit self, job: JobId, cause: Cause, now: Tick) -> Bool {
 }
 
 // Wipes the slots and the timers, sheds one more level, and rebuilds the rest from the phase table.
+// A missed call stays missed, if its job is kept.
 fn Executive.restart(edit self, cause: Cause, now: Tick) {
   spec was = old self
 
@@ -614,10 +616,12 @@ fn Executive.restart(edit self, cause: Cause, now: Tick) {
   @saved.stage_table(table)
   @saved.commit(now)
 
+  missed = @timers.missed
   @slots.wipe()
   @timers.wipe()
   prove @is_wiped()
   restore(edit @slots, edit @timers, table, kept)
+  @timers.mark_missed(missed)
   @restart_count = table.restart_count
   @shed = shed
   @calm_since = now
@@ -650,6 +654,12 @@ fn Executive.restart(edit self, cause: Cause, now: Tick) {
   }
 }
 
+// The calls that piled up while the power was off aren't an overload, so they wait for lulls. Only
+// the essential jobs' can't wait.
+fn Executive.miss_optional_calls(edit self, now: Tick) {
+  @timers.mark_missed(@timers.due_by(now).filter(job => @levels[job] != shedding.essential_level))
+}
+
 // Brings back the most important shed level, unless there's no room yet for its unfinished runs.
 fn Executive.readmit(edit self, now: Tick) {
   spec was = old self
@@ -676,7 +686,7 @@ fn Executive.readmit(edit self, now: Tick) {
   @saved.commit(now)
 
   restore(edit @slots, edit @timers, table, returning)
-  @timers.mark_missed(returning, now)
+  @timers.mark_missed(@timers.due_by(now).intersection(returning))
   @shed = shed
   @calm_since = now
   @lull_wait = 0

@@ -72,6 +72,18 @@ pub fn JobSet.without(self, other: JobSet) -> JobSet {
   JobSet { bits: @bits & ~other.bits }
 }
 
+pub fn JobSet.union(self, other: JobSet) -> JobSet {
+  claim every job: JobId { result.has(job) == (@has(job) or other.has(job)) }
+
+  JobSet { bits: @bits | other.bits }
+}
+
+pub fn JobSet.intersection(self, other: JobSet) -> JobSet {
+  claim every job: JobId { result.has(job) == (@has(job) and other.has(job)) }
+
+  JobSet { bits: @bits & other.bits }
+}
+
 pub fn JobSet.filter(self, keep: fn(JobId) -> Bool) -> JobSet {
   claim every job: JobId { result.has(job) == (@has(job) and keep(job)) }
 

@@ -6,7 +6,7 @@ pub data TimedCall { job: JobId, due: Tick }
 
 pub type Timers {
   pub readonly armed: JobSet = JobSet(),
-  // The armed calls that came due while their jobs were shed.
+  // The armed calls that came due while their jobs were shed, or the power was off.
   pub readonly missed: JobSet = JobSet(),
   due: [Tick; max_jobs] = [0; max_jobs],
 }
@@ -38,24 +38,20 @@ pub fn Timers.set(edit self, job: JobId, due: Tick?) {
   }
 }
 
-pub fn Timers.mark_missed(edit self, returning: JobSet, now: Tick) {
+pub fn Timers.due_by(self, now: Tick) -> JobSet {
+  claim every job: JobId { result.has(job) == @is_due(job, now) }
+
+  @armed.filter(job => @due[job] <= now)
+}
+
+// It passes over a job that has no call.
+pub fn Timers.mark_missed(edit self, late: JobSet) {
   claim @armed == old @armed and @due == old @due
   claim every job: JobId {
-    @missed.has(job) == ((old @missed).has(job) or (returning.has(job) and @is_due(job, now)))
+    @missed.has(job) == ((old @missed).has(job) or (late.has(job) and @armed.has(job)))
   }
 
-  for job in returning.iter() {
-    invariant every other: JobId {
-      if _rest.has(other) { returning.has(other) }
-    }
-
-    invariant every other: JobId {
-      is_done = returning.has(other) and not _rest.has(other)
-      @missed.has(other) == ((old @missed).has(other) or (is_done and @is_due(other, now)))
-    }
-
-    if @is_due(job, now) { @missed.add(job) }
-  }
+  @missed = @missed.union(late.intersection(@armed))
 }
 
 pub fn Timers.on_time(self) -> JobSet { @armed.without(@missed) }

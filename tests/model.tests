@@ -67,7 +67,7 @@ pub data Model {
   durable: Durable,
   passed_over: List<Int>,
   queue: List<(JobId, u32)> = [],
-  // The jobs whose calls came due while they were shed.
+  // The jobs whose calls came due while they were shed, or the power was off.
   missed: List<JobId> = [],
   calm_since: Tick = 0,
   lull_wait: Int = 0,
@@ -89,6 +89,7 @@ pub fn start(setup: Setup) -> Model {
 pub fn resume(setup: Setup, durable: Durable, now: Tick) -> Model {
   var model = Model { ..start(setup), durable, checkpoints: [durable] }
   model.restart(:reset, now)
+  model.missed = model.kept().filter(job => model.is_optional(job) and model.is_due(job, now))
   model
 }
 
@@ -201,7 +202,7 @@ fn Model.set_call(edit self, job: JobId, due: Tick?) {
 }
 
 fn Model.restart(edit self, cause: Cause, now: Tick) {
-  optional = @kept().filter(job => @setup.jobs[job].importance is :optional(_))
+  optional = @kept().filter(job => @is_optional(job))
   newly_shed = optional.filter(job => optional.all(other => @worth(job) <= @worth(other)))
   already_shed = copy @durable.shed
   @durable.shed = (already_shed + newly_shed).sorted()
@@ -217,7 +218,7 @@ fn Model.restart(edit self, cause: Cause, now: Tick) {
   })
 
   @queue.clear()
-  @missed.clear()
+  @missed.retain(job => not newly_shed.has(job))
   @calm_since = now
   @commit(now)
 }
@@ -254,6 +255,7 @@ fn Model.kept(self) -> List<JobId> {
   List<JobId>.filled_by(@setup.jobs.size, job => job).filter(job => not @is_shed(job))
 }
 
+fn Model.is_optional(self, job: JobId) -> Bool { @setup.jobs[job].importance is :optional(_) }
 fn Model.has_run(self, job: JobId) -> Bool { @durable.runs[job] is not none }
 fn Model.due(self, job: JobId) -> Tick { @durable.calls[job] else panic("the job has a call") }
 

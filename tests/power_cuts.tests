@@ -38,7 +38,9 @@ test "missed calls stay missed through an overflow's restart" {
   var system = after_a_power_cut(ranked_gauges())
   for _ in 0..4 { _ = system.request(0, 1200) }
   expect system.restart_count == 1
-  _ = system.request(0, 1200)
+
+  // A request that's stamped with an earlier time makes no difference.
+  _ = system.request(0, now: each(1200, 1000))
   expect system.logged_restart(2)?.discarded?.total == 3 and system.shed.iter().list() == [1, 2]
   expect jobs_run(edit system, 1200, 1209) == [0, 0, 0, 3, 4, 5, 6, 7, 8]
 
