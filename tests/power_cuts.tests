@@ -114,3 +114,31 @@ test "an optional call that came due in a power cut causes no restart, and runs 
   for now in 200..1500 { step_among_requests(edit system, now, []) }
   for index, job in optional { expect system.result(index + 1) == job.first_call }
 }
+
+fn run_forever(edit stage: Stage) { stage.go_to(0) }
+
+// The sensor is shed, comes back and floods the slots again, for the whole flight.
+test "a missed call starts, however often a less important job is shed and comes back" {
+  (calm_period, is_ever_idle) = (each(0, 1, 2, 3, 5, 8, 500), each(true, false))
+  background = Job {
+    name: "background",
+    priority: 0,
+    importance: :essential,
+    phases: [run_forever],
+    first_call: if is_ever_idle { none } else { 0 },
+  }
+
+  sensor = Job { name: "sensor", priority: 5, importance: :optional(1), phases: [rest, rest] }
+  gauge = Job {
+    ..sensor,
+    name: "gauge",
+    importance: :optional(2),
+    phases: [append_due],
+    first_call: 1100,
+  }
+
+  var system =
+    after_a_power_cut(Plan { ..navigation_with([background, sensor, gauge]), calm_period })
+  for now in 1200..1400 { step_among_requests(edit system, now, [2, 2, 2, 2, 2]) }
+  expect not system.shed.has(3) and system.result(3) == 1100
+}
