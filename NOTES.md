@@ -51,7 +51,8 @@
 - A call stays missed, through any overflow's restart, until it starts or a phase sets or cancels it.
   Missed calls start one at a time, each in a lull with a free slot, and other work goes ahead of them.
 - One shed level comes back after each `calm_period` without a restart, the most important first. It
-  waits for a lull that has slots for all of its unfinished runs.
+  waits for a lull that has slots for all of its unfinished runs. An idle job's missed call that has
+  waited through an overflow's restart goes first, so that a flood can't put it off for good.
 - A *lull* is a step in which no run is under way, even after the due calls have started. If none
   comes, one more run is allowed each time that the wait has lasted a step for every phase in the plan.
 - The log keeps the last `log_size` restarts. One that's cut short by a reset before it commits has

@@ -79,6 +79,8 @@ pub unique type Executive<M: Memory + Owned> {
   calm_since: Tick = 0,
   // How many steps the next shed level or missed call has waited for a lull.
   lull_wait: Size = 0,
+  // The calls that stayed missed through the last restart, though they may have started since.
+  missed_at_restart: JobSet = JobSet(),
 }
   // rules.stet says what's valid. `start` and `resume` establish it.
   claim every pub method {
@@ -457,7 +459,10 @@ fn Executive.catch_up(edit self, now: Tick) {
   claim terminates
   claim if was.is_valid() { succeeds and @has_only_started_calls(was, now) }
 
-  if @is_return_due(now) and @is_lull() { @readmit(now) }
+  // Under a flood, a level can come back and be shed over and over. So that it can't take every
+  // lull, the calls that have waited through a restart go first.
+  ahead = @timers.missed.intersection(@missed_at_restart).without(@slots.running)
+  if @is_return_due(now) and @is_lull() and ahead.is_empty() { @readmit(now) }
 
   if @timers.earliest(among: @timers.missed.without(@slots.running)) is some(call)
       and call.due <= now
@@ -616,12 +621,12 @@ fn Executive.restart(edit self, cause: Cause, now: Tick) {
   @saved.stage_table(table)
   @saved.commit(now)
 
-  missed = @timers.missed
+  @missed_at_restart = @timers.missed.without(shed)
   @slots.wipe()
   @timers.wipe()
   prove @is_wiped()
   restore(edit @slots, edit @timers, table, kept)
-  @timers.mark_missed(missed)
+  @timers.mark_missed(@missed_at_restart)
   @restart_count = table.restart_count
   @shed = shed
   @calm_since = now

@@ -69,6 +69,8 @@ pub data Model {
   queue: List<(JobId, u32)> = [],
   // The jobs whose calls came due while they were shed, or the power was off.
   missed: List<JobId> = [],
+  // Those of them that have waited through an overflow's restart.
+  long_missed: List<JobId> = [],
   calm_since: Tick = 0,
   lull_wait: Int = 0,
   log: List<Entry> = [],
@@ -111,7 +113,7 @@ pub fn Model.step(edit self, now: Tick) -> Finished? {
     if not @is_shed(job) { @begin(job, :timed_call(@due(job)), now) }
   }
 
-  if @may_return(now) and @is_lull() { @readmit(now) }
+  if @may_return(now) and @is_lull() and @long_missed.all(job => @has_run(job)) { @readmit(now) }
   if @free_slots() > 0 and @is_lull() and @first_due(now, is_missed: true) is some(job) {
     @begin(job, :timed_call(@due(job)), now)
   }
@@ -199,6 +201,7 @@ fn Model.commit(edit self, now: Tick) {
 fn Model.set_call(edit self, job: JobId, due: Tick?) {
   @durable.calls[job] = due
   @missed.retain(other => other != job)
+  @long_missed.retain(other => other != job)
 }
 
 fn Model.restart(edit self, cause: Cause, now: Tick) {
@@ -219,6 +222,7 @@ fn Model.restart(edit self, cause: Cause, now: Tick) {
 
   @queue.clear()
   @missed.retain(job => not newly_shed.has(job))
+  @long_missed = @missed
   @calm_since = now
   @commit(now)
 }
