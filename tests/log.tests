@@ -1,4 +1,5 @@
-import executive { Plan }
+import executive { Plan, Ram }
+import ../core/phase_table
 import ./helpers { appender, overflow, plan_of, request_all, started }
 
 fn plan() -> Plan {
@@ -56,4 +57,18 @@ test "a restart mends a damaged copy of the table, and says so" {
   resumed = executive.resume(plan(), ram, 0)
   expect resumed.explain(1).ends_with(" Mended 1 cell of the phase table.")
   expect executive.resume(plan(), resumed.into_memory(), 0).logged_restart(2)?.mended_cells == 0
+}
+
+// The table's second copy is the last thing in the memory.
+fn mended(count: Size) -> executive.Executive<Ram> {
+  var ram = started(plan()).into_memory().latest
+  for back in 1..=count { ram.words[ram.words.size - back] ^= 1 }
+  executive.resume(plan(), ram, 0)
+}
+
+test "the log counts every cell that a restart mends" {
+  expect mended(3).explain(1).ends_with(" Mended 3 cells of the phase table.")
+  for count in 0..=phase_table.cell_count(plan().jobs.size) {
+    expect mended(count).logged_restart(1)?.mended_cells == count
+  }
 }
