@@ -1,23 +1,7 @@
 # Notes
 
 ## Open questions about the spec
-- **Is a dropped job gone for good?** Here it isn't. It loses its slot and its requests are refused,
-  but its row stays in the phase table, and it carries on from there once things are calm. Otherwise
-  one overload would end a periodic job for the rest of the flight, and leave another half done.
-- **Does a restart keep requests that haven't started?** Here it doesn't, even for an essential job.
-  The table holds one run of each job, and throwing away the requests queued behind that run is what
-  clears a flood. The caller is told which kind its request is, and the log counts the discarded ones.
-- **How much does a restart shed?** Here every restart, including the first and including a reset of
-  the processor, sheds one more level of importance. Jobs of equal importance go together.
-- **Is the work that a shed level missed an overload?** Here it isn't, and it's done a piece at a time,
-  in lulls. Otherwise it could fill the slots, and get its level shed again each time that it came
-  back. The price is that a busy executive takes longer to catch up.
-- **Should a level's unfinished runs come back one at a time?** Here they come back together. If a run
-  that never ends has taken one of their slots, that level and all below it stay shed for good.
-- **Should results be protected from damage?** Here only the phase table is, so a flipped bit gives a
-  wrong result with no warning. Checked copies of the results would take more memory and more writes.
-- **Must the log hold all the restarts of one call?** Here it needn't. One request can cause a restart
-  for each level, so with more levels than `log_size`, the first is gone before anyone can read it.
+None.
 
 ## Rules that must always hold
 1. A phase's results are never applied twice, or in part, wherever a restart strikes.
@@ -37,8 +21,7 @@
 - A job has one run at a time. Its further requests each hold a slot, and start in order.
 - A job is interrupted only between phases. Among equal priorities, the job that has waited longest
   goes first, and then the one that's first in the plan.
-- An essential job that's passed over `patience` steps in a row outranks every priority. So it runs
-  within `patience` steps, plus one for each essential job. A reset starts that count again.
+- An essential job that's passed over `patience` steps in a row outranks every priority.
 - The request or timed call that finds the slots full causes as many restarts as it takes to free a
   slot or to shed its own job. A missed call, below, is the exception.
 - A job has one timed call, and setting it again replaces it. Until it starts a run it holds no slot.

@@ -70,11 +70,37 @@ has left it so far, so `cancel_call` and then `repeat_every` moves the beat on p
 The package reads no clock. You pass the time, and it has to keep counting through a reset. Any unit
 will do in which it stays below 2^47, which is 4 years in microseconds, but 39 hours in nanoseconds.
 If your counter starts again from 0, `resume` fails with `ClockError.went_back(time)`, which holds the
-time of the last commit. Add that to your clock, and call `resume` again. A wrong clock that isn't
-earlier than the last commit can't be noticed.
+time of the last commit. Add that to your clock, and call `resume` again.
 
 To outlive a real reset, implement `Memory` for words that do, such as battery-backed RAM. Your tests
 can use `RecordingRam`, which shows what a reset at each write would have left behind.
+
+## Limits
+
+- **Every restart, a reset too, sheds one more level of importance,** and jobs of equal importance go
+  together. A shed job's requests are refused, but it keeps its phase and its timed call. One level
+  comes back after each `calm_period` without a restart.
+- **A restart discards the queued requests,** even an essential job's. The log counts those of an
+  overflow, but a reset leaves no trace of them.
+- **Missed work is done in lulls,** a piece at a time, so a busy executive takes longer to catch up.
+  That's a returning level, and each optional job's call that came due while the job was shed or the
+  power was off. Such a call causes no restart, but once it has started, its run holds a slot like any
+  other. So leave a slot and the time for one more run.
+- **A level's unfinished runs come back together, so they need that many free slots.** If a run that
+  never ends has taken one of those, that level and all below it stay shed for good.
+- **Results aren't protected from damage.** Only the phase table and the journal's header are kept
+  twice. So one bad bit in a result, or in a commit that's in progress, can give a wrong result with no
+  warning, and in a commit it can also make `resume` refuse the memory.
+- **The log needn't hold every restart of one call.** A `request` or a `step` can cause one for each
+  level. So that it does hold them, make `log_size` at least the number of different importances among
+  your optional jobs, and at least 1. It's 16 by default, and 32 is enough for any plan.
+- **A reset starts the count of `patience` again.** So resets that come every `patience` steps can keep
+  a low-priority essential job waiting behind a busy one.
+- **A wrong clock that isn't earlier than the last commit can't be noticed.** The executive doesn't know
+  how long it was idle or off after that commit, either, so a clock that's set from the error leaves
+  that time out.
+- **A failed `resume` uses up a `unique` memory,** even if it only refused the time. Open the memory
+  again before you retry or `start` afresh.
 
 ## The demo
 
@@ -128,7 +154,7 @@ the stage's methods, which is all that the compiler lets it do.
   `cancel_call`, `repeat_every`, `go_to` and `finish` stage what they say.
 - That the restarts stop once a flood or a reset is over, if the plan leaves a slot and the time for
   one more run. A tighter plan can still be shed again each time that it catches up.
-- That each restart is logged, and what its record and its explanation say.
+- That each restart is logged, what its record and its explanation say, and how many one call can cause.
 - The order of priorities and of queued requests, that a restart happens only when the slots are
   full or after a reset, that shed jobs come back and catch up, and the exact time in `next_wake`.
 - That a `start` which is cut short leaves the old state, the new one or a memory that's refused,
@@ -143,6 +169,4 @@ sum that overflows all panic, though `run_of` and `call_due` just return none fo
 phase panics, nothing of it is committed. A write that a faulty memory would send outside the plan's
 words panics too, before it's made.
 
-**Assumed:** each write of a word lands whole and in order. Only the phase table and the journal's
-header are kept twice. So one bad bit in a result, or in a commit that's in progress, can give a wrong
-result with no warning, and in a commit it can also make `resume` refuse the memory.
+**Assumed:** each write of a word lands whole and in order.

@@ -245,3 +245,23 @@ test "no reset lets `resume` carry on at a time before the last commit" (seed: u
     }
   }
 }
+
+test "a log with a record for each optional level holds all the restarts of one call" (seed: u32) {
+  var rng = random.new(seed)
+  var plan = plan_for(random_setup(edit rng, job_count: 1 + seed % 12, now: 0))
+  optional = plan.jobs.map(job => job.importance).filter(level => level is :optional(_))
+  plan.log_size = max(Set.of(optional).size, 1)
+  var system = start(plan, Ram(plan.memory_size()))
+  for now in 0..400 {
+    earlier = system.restart_count
+    if rng.below(4) < now / 50 % 4 {
+      _ = system.request(rng.below(plan.jobs.size), now)
+    } else {
+      _ = system.step(now)
+    }
+
+    for number in earlier + 1..=system.restart_count {
+      expect system.logged_restart(number) is not none
+    }
+  }
+}

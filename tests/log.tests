@@ -37,6 +37,17 @@ test "the log keeps the latest restarts, and says when one is missing" {
   expect system.explain(2) == "Restart 2 isn't in the log."
 }
 
+test "one request can cause a restart for each optional level, and so needs that many records" {
+  log_size = each(29, 30)
+  optional = List.filled_by(31, index => appender([2], importance: :optional(u8(min(index, 29)))))
+  var system = started(Plan { ..plan_of([appender([1])] + optional, slots: 2), log_size })
+
+  // The most important level holds both slots.
+  request_all(edit system, [30, 31, 0])
+  expect system.restart_count == 30
+  expect (system.logged_restart(1) is not none) == (log_size == 30)
+}
+
 test "with a reset at any write, a restart that took effect is in the log" {
   var system = started(plan())
   formatted = system.memory().write_count()
