@@ -662,6 +662,10 @@ fn Executive.restart(edit self, cause: Cause, now: Tick) {
 // The calls that piled up while the power was off aren't an overload, so they wait for lulls. Only
 // the essential jobs' can't wait.
 fn Executive.miss_optional_calls(edit self, now: Tick) {
+  spec was = old self
+
+  claim if was.is_valid() { @is_valid() }
+
   @timers.mark_missed(@timers.due_by(now).filter(job => @levels[job] != shedding.essential_level))
 }
 

@@ -40,8 +40,8 @@ spec fn Executive.committed(self) -> Snapshot {
   @saved.committed()
 }
 
-// Its parts are made for its plan, nothing is staged, and the next phase will read just the
-// committed results.
+// Its parts are made for its plan, nothing is staged, the next phase will read just the committed
+// results, and no essential job's call waits for a lull.
 spec fn Executive.is_built(self) -> Bool {
   @plan.is_valid()
     and @saved.is_settled()
@@ -54,6 +54,9 @@ spec fn Executive.is_built(self) -> Bool {
     and @stage.is_original()
     and @stage.plan_size() == @plan.jobs.size
     and @stage.values() == @committed().results
+    and every job: JobId {
+      if @timers.missed.has(job) { not @is_essential(job) }
+    }
 }
 
 spec fn is_laid_out_for(layout: Layout, plan: Plan) -> Bool {
@@ -93,7 +96,7 @@ spec fn Executive.mirrors_table(self) -> Bool {
       if @committed().run(id) is some(run) { run.phase < job.phases.size }
     })
     and every job: JobId {
-      if @timers.missed.has(job) { @timers.armed.has(job) and not @is_essential(job) }
+      if @timers.missed.has(job) { @timers.armed.has(job) }
     }
 }
 

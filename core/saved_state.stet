@@ -261,7 +261,12 @@ pub fn SavedState.stage_restart(edit self, restart: Restart) {
         and @pending().results == was.pending().results
     }
 
-    @journal.stage(record_at + offset, checked_word.encode(value))
+    word = checked_word.encode(value)
+    proof if was.is_valid() {
+      log_is_apart(@layout, @journal.pending(), record_at + offset, word)
+    }
+
+    @journal.stage(record_at + offset, word)
   }
 }
 

@@ -64,3 +64,11 @@ proof fn one_row_changes(before: [Value?], after: [Value?], job_count: Int, job:
   claim rows_in(after, job_count)
     == rows_in(before, job_count).with_item_at(job, row_of(after, job))
 }
+
+proof fn log_is_apart(layout: Layout, data: [u64], at: Int, word: u64) {
+  require data.size == layout.second_table_at + layout.results_at
+  require layout.log_at <= at < layout.second_table_at
+
+  claim layout.cells(data.with_item_at(at, word)) == layout.cells(data)
+  claim layout.results(data.with_item_at(at, word)) == layout.results(data)
+}
