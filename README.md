@@ -108,9 +108,9 @@ It flies a bush plane whose radar floods the navigation display, and whose power
 
     stet build demo/main.stet -o tmp/demo && tmp/demo
 
-bench/main.stet is built in the same way. On one x86-64 core, six busy jobs took 2.7 KB of `Memory`,
-about 50 ns for a step and 0.4 µs for a restart. With 32, the most that a plan can have, those were
-7 KB, 0.1 µs and 1.6 µs.
+bench/main.stet is built in the same way. On one x86-64 core, six busy jobs took 2.8 KB of `Memory`,
+about 60 ns for a step and 0.4 µs for a restart. With 32, the most that a plan can have, those were
+7 KB, 0.13 µs and 1.7 µs.
 
 ## What's proved, and what's tested
 
@@ -123,6 +123,9 @@ nothing else changes the memory between a `start` or a `resume` and the next res
 - **A reset at any write leaves all of a commit or none of it,** even if more resets strike during
   the recovery. If `resume` returns, it has just the results, phases, triggers and due times that were
   committed. That it does accept the memory is proved for the journal, and tested for the rest.
+- **`resume` never carries on at a time before the last commit,** wherever the reset struck. It fails
+  with that commit's time, and refuses no other time. A commit's time is part of it, and a `request`,
+  `step` or `resume` that changes the table or a result leaves its own. After `start` it's 0.
 - **A phase is never applied twice, in part, or lost.** Its results, its timed calls and its run's move
   to the next phase are one commit, which is complete before `step` returns. A step runs at most one
   phase, the one that its job was at, on the committed results, and nothing else changes a result.
@@ -131,6 +134,9 @@ nothing else changes the memory between a `start` or a `resume` and the next res
   apart from hiding shed jobs.
 - **A timed call starts its job no earlier than it's due,** with its original due time, and is used up
   in the same commit. `next_wake` is never later than the call of a job that's idle and isn't shed.
+- **The calls that `resume` counts as missed are just the kept optional jobs' that are due.** They stay
+  missed through any request and any overflow, unless their jobs are shed, and a step in which only
+  missed calls are due causes no restart. That they cause none among other calls is only tested.
 - **`shed` never holds an essential job,** or an optional one that's as important as one that's kept.
   A restart sheds exactly the least important level that's left, and a return brings back exactly the
   most important one. When a level returns is only tested.
@@ -144,7 +150,8 @@ nothing else changes the memory between a `start` or a `resume` and the next res
 - Damage within any 16 neighboring bits of a table's word is noticed, and that cell's other copy is
   then read correctly. No damage to just one copy makes a cell read as a wrong value.
 - Phases, triggers, due times and log records decode to just what was encoded.
-- The beat that `repeat_every` works out is the first one after now.
+- The beat that `repeat_every` works out is the first one after now. In a requested run, it changes
+  nothing if the stage has a call for the job. That the stage begins with that call is only tested.
 
 The proofs about `step` stop at the call of a phase. They suppose that it changes its stage only by
 the stage's methods, which is all that the compiler lets it do.
@@ -152,13 +159,16 @@ the stage's methods, which is all that the compiler lets it do.
 **Only tested**
 - That the function which is called is the phase that the plan lists, and that `call_at`,
   `cancel_call`, `repeat_every`, `go_to` and `finish` stage what they say.
+- That no requests move a periodic job's beats, and that a call from a power cut does start its job,
+  even under a flood that never ends.
+- That a refused time changes nothing for a later `resume`.
 - That the restarts stop once a flood or a reset is over, if the plan leaves a slot and the time for
   one more run. A tighter plan can still be shed again each time that it catches up.
 - That each restart is logged, what its record and its explanation say, and how many one call can cause.
 - The order of priorities and of queued requests, that a restart happens only when the slots are
   full or after a reset, that shed jobs come back and catch up, and the exact time in `next_wake`.
 - That a `start` which is cut short leaves the old state, the new one or a memory that's refused,
-  and that `resume` refuses another plan's memory.
+  and that `resume` refuses the memory of another plan, or of an earlier layout.
 - That no call panics on a plan that `start` accepted, apart from the cases below.
 
 The tests reset at every write of a run, and again at every write of the recovery. They also compare

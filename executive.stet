@@ -95,6 +95,7 @@ pub fn start<M: Memory + Owned>(take plan: Plan, take memory: M) -> Executive<M>
       and result.is_valid()
       and result.is_for(plan)
       and result.shed.is_empty()
+      and result.committed().committed_at == 0
       and (every value in result.committed().results { value == 0 })
       and every id, job in plan.jobs {
         result.committed().row(id) == Row { call_due: job.first_call }
@@ -125,6 +126,20 @@ pub fn resume<M: Memory + Owned>(take plan: Plan, take memory: M, now: Tick) -> 
       and result.has_restarted_from(left)
       and result.saved.turning_points() <= 1
   }
+
+  // It never carries on at a time before the last commit.
+  claim if succeeds and plan.layout().fits(memory.contents()) {
+    last_commit_in(memory.contents(), plan) is some(time)
+      and time <= now
+      and result.committed().committed_at == now
+  }
+
+  // It says what that time is, and refuses no other.
+  claim if plan.is_valid() and last_commit_in(memory.contents(), plan) is some(time) {
+    if now < time { fails :went_back(time) } else { never fails ClockError }
+  }
+
+  claim if succeeds and plan.layout().fits(memory.contents()) { result.misses_optional_calls(now) }
 
   plan.validate()
   saved = SavedState<M>.recover(memory, plan.layout(), plan.signature())
@@ -185,6 +200,9 @@ pub fn Executive.request(edit self, job: JobId, now: Tick, input: u32 = 0) -> Ad
 
   claim if was.is_valid() and succeeds and result is :started { was.committed().run(job) is none }
 
+  claim if was.is_valid() { @committed().is_dated_since(was.committed(), now) }
+  claim if was.is_valid() { @has_kept_missed(was) }
+
   // No flood adds to a job's wait.
   claim @has_same_turns(was)
   claim terminates
@@ -215,6 +233,13 @@ pub fn Executive.step(edit self, now: Tick) -> Finished? fails MemoryError {
     @has_run_just(finished, was.committed(), now)
       and @has_kept_calls(finished.job, was.committed(), now)
   }
+
+  claim if was.is_valid() and @stage.is_original() {
+    @committed().is_dated_since(was.committed(), now)
+  }
+
+  // However many missed calls there are, they cause no restart.
+  claim if was.has_only_missed_calls_due(now) { @restart_count == was.restart_count }
 
   // It runs the phase that it reports, once, and no other.
   claim if was.is_valid() and succeeds {
@@ -328,6 +353,7 @@ fn Executive.run_phase(edit self, job: JobId, run: Run, now: Tick) {
     @follows(was)
       and @is_one_commit_after(was)
       and is_phase_applied(@committed(), was.committed(), @stage, job)
+      and @committed().committed_at == now
   }
 
   claim @shed == was.shed and identical(@dispatcher, was.dispatcher)
@@ -351,6 +377,7 @@ fn commit_phase<M: Memory + Owned>(edit saved: SavedState<M>, stage: Stage, job:
       and saved.signature() == was.signature()
       and saved.turning_points() <= was.turning_points() + 1
       and is_phase_applied(saved.committed(), was.committed(), stage, job)
+      and saved.committed().committed_at == now
   }
 
   for done, index in stage.changed_results() {
@@ -421,6 +448,8 @@ fn Executive.start_due_calls(edit self, now: Tick) {
   claim terminates
   claim if was.is_valid() { succeeds and @has_only_started_calls(was, now) }
 
+  claim if was.has_only_missed_calls_due(now) { @restart_count == was.restart_count }
+
   // No call is left waiting, unless it's missed or its job is busy.
   claim if was.is_valid() {
     every job: JobId {
@@ -435,6 +464,10 @@ fn Executive.start_due_calls(edit self, now: Tick) {
         is some(call)
       and call.due <= now {
     decreases max_jobs - tried.size()
+    invariant if was.has_only_missed_calls_due(now) {
+      @has_only_missed_calls_due(now) and @restart_count == was.restart_count
+    }
+
     invariant if was.is_valid() { @has_only_started_calls(was, now) }
     invariant if was.is_valid() {
       every job: JobId {
@@ -498,6 +531,7 @@ fn Executive.start_run(edit self, job: JobId, trigger: Trigger, now: Tick) {
 
   claim @shed == was.shed and @has_same_turns(was) and @slots.run(job) == first
   claim @timers.missed.is_within(was.timers.missed)
+  claim if trigger is :request(_) { @timers.missed == was.timers.missed }
   claim if trigger is :timed_call(_) { not @timers.missed.has(job) }
 
   if trigger is :timed_call(_) {
@@ -529,6 +563,7 @@ fn Executive.start_next_run(edit self, job: JobId, now: Tick) {
   claim if was.is_valid() and was.is_kept(job) {
     @follows(was)
       and @is_one_commit_after(was)
+      and @committed().is_dated_since(was.committed(), now)
       and (@committed().has_only_started_calls(was.committed(), now)
         or (@committed().run(job) is some(run)
           and run.phase == 0
@@ -556,12 +591,16 @@ fn Executive.make_room(edit self, job: JobId, cause: Cause, now: Tick) -> Bool {
     succeeds and @has_same_work(was) and was.shed.is_within(@shed)
   }
 
+  claim if was.is_valid() { @committed().is_dated_since(was.committed(), now) }
+  claim if was.is_valid() { @has_kept_missed(was) }
   claim @has_same_turns(was)
 
   var shed_count = -1
   while not @shed.has(job) {
     decreases max_jobs - shed_count
     invariant if was.is_valid() { @has_same_work(was) and was.shed.is_within(@shed) }
+    invariant if was.is_valid() { @committed().is_dated_since(was.committed(), now) }
+    invariant if was.is_valid() { @has_kept_missed(was) }
     invariant if was.is_valid() { @shed.size() > shed_count or @has_spare_slot() }
 
     if @slots.free() > 0 { return true }
@@ -584,6 +623,10 @@ fn Executive.restart(edit self, cause: Cause, now: Tick) {
   claim if was.is_built() and succeeds {
     @follows(was) and @is_one_commit_after(was) and @has_restarted_from(was.committed())
   }
+
+  claim if was.is_built() and succeeds { @committed().committed_at == now }
+  claim if was.is_valid() and succeeds { @has_kept_missed(was) }
+  claim if succeeds { @timers.missed.is_within(was.timers.missed) }
 
   claim if was.is_valid() and succeeds {
     every job: JobId {
@@ -665,6 +708,7 @@ fn Executive.miss_optional_calls(edit self, now: Tick) {
   spec was = old self
 
   claim if was.is_valid() { @is_valid() }
+  claim if was.is_valid() and was.timers.missed.is_empty() { @misses_optional_calls(now) }
 
   @timers.mark_missed(@timers.due_by(now).filter(job => @levels[job] != shedding.essential_level))
 }
@@ -676,6 +720,8 @@ fn Executive.readmit(edit self, now: Tick) {
   claim if was.is_valid() {
     succeeds and @has_same_work(was) and @is_one_commit_after(was)
   }
+
+  claim if was.is_valid() { @committed().is_dated_since(was.committed(), now) }
 
   claim if was.is_valid() and @shed != was.shed {
     every job: JobId {

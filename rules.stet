@@ -33,6 +33,11 @@ spec fn Executive.is_for(self, plan: Plan) -> Bool {
   identical(@plan, plan) and @saved.is_formatted_as(plan.layout(), plan.signature())
 }
 
+// The time of the last commit that took effect in these words of memory.
+spec fn last_commit_in(words: [u64], plan: Plan) -> Tick? {
+  plan.layout().outcome(words, plan.signature())?.committed_at
+}
+
 // The phase table and the results.
 spec fn Executive.committed(self) -> Snapshot {
   require @saved.is_valid()
@@ -128,6 +133,19 @@ spec fn Executive.has_work(self, job: JobId, now: Tick) -> Bool {
   @slots.running.has(job) or @timers.is_due(job, now)
 }
 
+spec fn Executive.has_only_missed_calls_due(self, now: Tick) -> Bool {
+  every job: JobId {
+    if @timers.is_due(job, now) { @timers.missed.has(job) }
+  }
+}
+
+// The calls that are missed are just the optional jobs' that are due.
+spec fn Executive.misses_optional_calls(self, now: Tick) -> Bool {
+  every job: JobId {
+    @timers.missed.has(job) == (@timers.is_due(job, now) and not @is_essential(job))
+  }
+}
+
 // The most steps that can go by before an essential job's turn.
 spec fn Executive.longest_wait(self, job: JobId) -> Int {
   require @is_valid(), @is_essential(job)
@@ -187,6 +205,14 @@ spec fn Executive.has_only_started_calls(self, was: Executive<M>, now: Tick) -> 
   @follows(was)
     and @has_same_turns(was)
     and @committed().has_only_started_calls(was.committed(), now)
+    and @committed().is_dated_since(was.committed(), now)
+}
+
+// Each call that was missed still is, unless its job has been shed.
+spec fn Executive.has_kept_missed(self, was: Executive<M>) -> Bool {
+  every job: JobId {
+    if was.timers.missed.has(job) { @timers.missed.has(job) or @shed.has(job) }
+  }
 }
 
 // It has the same work, has counted one more restart, and has shed one more level.

@@ -68,6 +68,10 @@ pub fn Stage.cancel_call(edit self, job: JobId) { @set_call(job, none) }
 pub fn Stage.repeat_every(edit self, period: Tick) {
   require period > 0
 
+  claim if @trigger is :request(_) and (old self).call_for(@job) is not none {
+    identical(self, old self)
+  }
+
   start = match @trigger {
     :timed_call(due) => due
     :request(_) if @calls[@job] is not none => return
@@ -148,7 +152,7 @@ internal fn Stage.begin(
 
   claim @values() == was.values() and @plan_size() == was.plan_size()
   claim if was.is_valid() { @is_valid() }
-  claim @job == job and @trigger == run.trigger and @now == now
+  claim @job == job and @trigger == run.trigger and @now == now and @call_for(job) == call_due
   claim @listed().is_empty() and every called: JobId { not @sets_call(called) }
   claim @following_phase() == if run.phase + 1 < phase_count { some(run.phase + 1) } else { none }
 

@@ -40,6 +40,11 @@ pub spec fn Snapshot.has_only_started_calls(self, was: Snapshot, now: Tick) -> B
 
 pub spec fn Snapshot.dated(self, now: Tick) -> Snapshot { Snapshot { ..self, committed_at: now } }
 
+// If anything has changed since `was`, the last commit was at this time.
+pub spec fn Snapshot.is_dated_since(self, was: Snapshot, now: Tick) -> Bool {
+  self == was or @committed_at == now
+}
+
 pub spec fn Snapshot.with_row(self, job: Int, row: Row) -> Snapshot {
   require 0 <= job < @rows.size
 
