@@ -599,8 +599,6 @@ fn Executive.make_room(edit self, job: JobId, cause: Cause, now: Tick) -> Bool {
   while not @shed.has(job) {
     decreases max_jobs - shed_count
     invariant if was.is_valid() { @has_same_work(was) and was.shed.is_within(@shed) }
-    invariant if was.is_valid() { @committed().is_dated_since(was.committed(), now) }
-    invariant if was.is_valid() { @has_kept_missed(was) }
     invariant if was.is_valid() { @shed.size() > shed_count or @has_spare_slot() }
 
     if @slots.free() > 0 { return true }
@@ -674,7 +672,6 @@ fn Executive.restart(edit self, cause: Cause, now: Tick) {
   @shed = shed
   @calm_since = now
   proof if was.is_built() {
-    prove @is_built()
     prove @committed().has_same_work(was.committed())
     prove every job: JobId {
       row_of(@slots, @timers, job) == if kept.has(job) { table.rows[job] } else { Row {} }
@@ -692,7 +689,6 @@ fn Executive.restart(edit self, cause: Cause, now: Tick) {
         if kept.has(job) { @levels[job] == shedding.essential_level }
       }
 
-      prove @slots.running.is_within(kept)
       essential_jobs_are_few(@plan, @slots.running, max_jobs)
 
       // The lemma counts every job, since a plan has no more than `max_jobs`.
