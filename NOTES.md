@@ -11,7 +11,8 @@ None.
 5. No flood of requests freezes an essential job.
 6. Every restart is explained in the log.
 7. `resume` never carries on at a time before its last commit, wherever the reset struck.
-8. No request changes when a periodic job's beats fall, unless its phase sets or cancels the call itself.
+8. No request changes when a periodic job's beats fall, unless its phase sets or cancels the call
+   itself.
 9. An optional job's call that came due during a power cut never causes a restart, and still starts
    its job once, with its original due time.
 

@@ -160,7 +160,7 @@ the stage's methods, which is all that the compiler lets it do.
 - That the function which is called is the phase that the plan lists, and that `call_at`,
   `cancel_call`, `repeat_every`, `go_to` and `finish` stage what they say.
 - That no requests move a periodic job's beats, and that a call from a power cut does start its job,
-  even under a flood that never ends.
+  even if a less important job floods the slots for good.
 - That a refused time changes nothing for a later `resume`.
 - That the restarts stop once a flood or a reset is over, if the plan leaves a slot and the time for
   one more run. A tighter plan can still be shed again each time that it catches up.

@@ -2,7 +2,7 @@
 
 import executive { Job, Plan, Ram, Stage, Tick }
 import random { Rng }
-import ./flights { flown, navigation_with, slow_gauges }
+import ./flights { flown, navigation_with, rest, slow_gauges }
 
 test "three requests don't bunch staggered gauges together" {
   var system = flown(slow_gauges(), until: 0)
@@ -34,8 +34,6 @@ test "a requested run starts a beat if there's none, and moves it only by cancel
 
   expect system.run_of(1) is none and system.call_due(1) == second_due
 }
-
-fn rest(edit _stage: Stage) {}
 
 // Each job keeps the due time of its latest beat in a result of its own.
 fn note_beat(edit stage: Stage, period: Tick) {

@@ -21,7 +21,7 @@ pub fn navigation_with(others: [Job]) -> Plan {
   Plan { jobs: [navigation] + others, slots: 4, results: others.size + 1, calm_period: 500 }
 }
 
-fn rest(edit _stage: Stage) {}
+pub fn rest(edit _stage: Stage) {}
 
 // Gauge k is job k, from 1 to 8.
 fn gauge(k: Int, importance: u8, phase_count: Size) -> Job {

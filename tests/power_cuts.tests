@@ -2,7 +2,7 @@
 
 import executive { Executive, Finished, Job, JobId, Plan, Ram, Run, Stage, Tick }
 import random { Rng }
-import ./flights { flown, navigation_with, ranked_gauges }
+import ./flights { flown, navigation_with, ranked_gauges, rest }
 
 fn after_a_power_cut(plan: Plan) -> Executive<Ram> {
   executive.resume(plan, flown(plan, until: 1000).into_memory(), now: 1200)
@@ -47,8 +47,6 @@ test "missed calls stay missed through an overflow's restart" {
   _ = jobs_run(edit system, 1209, 20_000)
   expect system.restart_count == 2
 }
-
-fn rest(edit _stage: Stage) {}
 
 test "the essential jobs' calls start at once after a power cut" {
   other = Job {
