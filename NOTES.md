@@ -14,20 +14,38 @@ None.
 8. No request changes when a periodic job's beats fall, unless its phase sets or cancels the call
    itself.
 9. An optional job's call that came due during a power cut never causes a restart, and still starts
-   its job once, with its original due time.
+   its job once, with its original due time. It waits for as long as queues fill the slots.
+10. Two requested runs of a job never start less than its gap apart, wherever restarts and resets
+    strike.
+11. A plan with the slots that it asks for restarts only at a reset, under any flood.
+12. A job's six counts always add up to its requests since the start or the last reset.
 
 ## Other rules
 - A plan has at most 32 jobs, since a set of jobs is one word. It needs a slot for each essential job
   and one spare, so that restarts can always make room for an essential request.
-- A job has one run at a time. Its further requests each hold a slot, and start in order.
+- A job has one run at a time. A request *must wait* if its job has a run, has requests waiting, or is
+  inside its gap. Those that wait each hold a slot, and start in order.
+- A shed job's request is refused as shed, whatever its limit. Any other that must wait and finds its
+  job's queue full takes no further slot and causes no restart. The rest need a slot, and are started,
+  queued or shed as things stand after the restarts that this takes.
+- The oldest waiting request starts in its own slot, once its job has no run and the gap has passed.
+  That's at the end of the job's run, or else in the first step that's late enough, after the due calls
+  and before a lull is judged. Several jobs' start in the plan's order. A new request never starts it.
+- A gap counts from when the job's last requested run entered the phase table, even if the job had no
+  limit then. A time before that start is inside the gap, even one of 0. A gap that would end after the
+  clock's last tick never ends.
+- Timed calls neither wait for a gap nor begin one.
+- `next_wake` allows for the end of a gap that a request is waiting for. It leaves out missed work that
+  an idle step couldn't start because waiting requests hold the slots, so that a caller can sleep.
+- A request that fails with `:damaged` has no answer, and is in none of the counts.
 - A job is interrupted only between phases. Among equal priorities, the job that has waited longest
   goes first, and then the one that's first in the plan.
 - An essential job that's passed over `patience` steps in a row outranks every priority.
 - The request or timed call that finds the slots full causes as many restarts as it takes to free a
   slot or to shed its own job. A missed call, below, is the exception.
 - A job has one timed call, and setting it again replaces it. Until it starts a run it holds no slot.
-- Calls that are due start in order of due time. One whose job is busy waits for that run to end, and
-  then goes ahead of the job's queued requests.
+- Calls that are due start in order of due time, ahead of their jobs' waiting requests. One whose job
+  is busy waits for that run to end.
 - A shed job's timed call is kept, and runs late, with its original due time, when the job comes back.
   `repeat_every` then skips the beats that were missed.
 - A call that came due while its job was shed is *missed*. So is an optional job's call that's due at
@@ -39,12 +57,14 @@ None.
   waited through an overflow's restart goes first, so that a flood can't put it off for good.
 - A *lull* is a step in which no run is under way, even after the due calls have started. If none
   comes, one more run is allowed each time that the wait has lasted a step for every phase in the plan.
+  A waiting request spoils no lull.
 - The log keeps the last `log_size` restarts. One that's cut short by a reset before it commits has
   no effect and no record, and the reset is logged in its place.
 - `resume` fails with `:not_formatted` if `start` never finished, or if the plan's sizes, or its jobs'
   names, importance or numbers of phases, have changed. So it does on memory in an earlier layout, or
   with `:too_small` if that's also less than today's `memory_size`.
-- `start` commits at time 0. A queued request, and a step with nothing to do, commit nothing.
+- `start` commits at time 0. A request that starts no run and causes no restart, and a step with nothing
+  to do, commit nothing.
 - `resume` accepts a time equal to the last commit's. If it refuses a time, it logs no restart and
   sheds nothing, so a later `resume` goes as if it hadn't happened.
 - If neither copy of a cell can be believed, the call that needs the table fails with `:damaged`. The
