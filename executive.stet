@@ -12,6 +12,7 @@ import ./core/dispatcher { Contender, Dispatcher }
 import ./core/jobs { max_jobs, subset_is_smaller }
 import ./core/memory as memories
 import ./core/phase_table { PhaseTable, Row }
+import ./core/request_counts
 import ./core/restart_log
 import ./core/saved_state { Layout, SavedState }
 import ./core/shedding { Level }
@@ -30,6 +31,7 @@ pub type Stage = stages.Stage
 pub type JobId = jobs.JobId
 pub type JobSet = jobs.JobSet
 pub type Members = jobs.Members
+pub type RequestCounts = request_counts.RequestCounts
 pub type Run = jobs.Run
 pub type Tick = jobs.Tick
 pub type Trigger = jobs.Trigger
@@ -71,6 +73,8 @@ pub unique type Executive<M: Memory + Owned> {
   timers: Timers = Timers(),
   dispatcher: Dispatcher,
   levels: List<Level>,
+  // The requests that are no longer waiting. The slots count the others.
+  settled: [RequestCounts; max_jobs] = [RequestCounts {}; max_jobs],
   // How many restarts there have been since `start`, including resets.
   pub readonly restart_count: Size = 0,
   // The optional jobs that restarts have dropped, and that haven't come back yet.
@@ -208,7 +212,11 @@ pub fn Executive.request(edit self, job: JobId, now: Tick, input: u32 = 0) -> Ad
   claim terminates
   claim never allocates
 
-  if not @make_room(job, :request(job), now) { return :shed }
+  if not @make_room(job, :request(job), now) {
+    @settled[job].shed += 1
+    return :shed
+  }
+
   if @slots.running.has(job) {
     @slots.enqueue(job, input)
     return :queued
@@ -327,6 +335,13 @@ pub fn Executive.call_due(self, job: JobId) -> Tick? {
   }
 
   @timers.get(job)
+}
+
+// Says what has become of a job's requests since `start` or the last reset.
+pub fn Executive.counts(self, job: JobId) -> RequestCounts {
+  require job < @job_count()
+
+  RequestCounts { ..@settled[job], waiting: @slots.queued_for[job] }
 }
 
 // Returns the record of a restart, from 1 to `restart_count`. It's none if `log_size` later
@@ -538,6 +553,8 @@ fn Executive.start_run(edit self, job: JobId, trigger: Trigger, now: Tick) {
     if @timers.missed.has(job) { @lull_wait = 0 }
     @saved.stage_call(job, none)
     @timers.set(job, none)
+  } else {
+    @settled[job].started += 1
   }
 
   run = Run { phase: 0, trigger }
@@ -663,6 +680,7 @@ fn Executive.restart(edit self, cause: Cause, now: Tick) {
   @saved.commit(now)
 
   @missed_at_restart = @timers.missed.without(shed)
+  for job in @slots.waiting.iter() { @settled[job].discarded += @slots.queued_for[job] }
   @slots.wipe()
   @timers.wipe()
   prove @is_wiped()

@@ -113,6 +113,7 @@ fn expect_agreement(system: Executive<RecordingRam>, model: Model) {
   for job in 0..system.job_count() {
     expect system.run_of(job) == if model.is_shed(job) { none } else { model.durable.runs[job] }
     expect system.call_due(job) == if model.is_shed(job) { none } else { model.durable.calls[job] }
+    expect system.counts(job) == model.counts(job)
   }
 
   for age, entry in model.log.last_items(system.plan.log_size).reversed() {

@@ -1,4 +1,4 @@
-// The job slots. Each holds either a run, or a request that's queued behind its job's run.
+// The job slots. Each holds either a run, or a request that's waiting to start one.
 
 import ./jobs { JobId, JobSet, Run, max_jobs }
 import ./restart_log { Discarded }
@@ -13,6 +13,9 @@ pub type Slots {
   // The first `queued` items are in use, oldest first.
   queue: List<Request>,
   pub readonly queued: Size = 0,
+  // The jobs that have requests in the queue, and how many each has.
+  pub readonly waiting: JobSet = JobSet(),
+  pub readonly queued_for: [Size; max_jobs] = [0; max_jobs],
 }
 
 pub fn Slots.new(capacity: Size) -> Slots {
@@ -51,6 +54,8 @@ pub fn Slots.enqueue(edit self, job: JobId, input: u32) {
 
   @queue[@queued] = Request { job, input }
   @queued += 1
+  @queued_for[job] += 1
+  @waiting.add(job)
 }
 
 // Frees the slot of a job's oldest queued request, and returns its input.
@@ -60,6 +65,8 @@ pub fn Slots.dequeue(edit self, job: JobId) -> u32? {
   found = try @queue[..@queued].find_where(request => request.job == job)
   input = @queue[found].input
   @queued -= 1
+  @queued_for[job] -= 1
+  if @queued_for[job] == 0 { @waiting.remove(job) }
   for index in found..@queued { @queue[index] = @queue[index + 1] }
   input
 }
@@ -68,18 +75,17 @@ pub fn Slots.dequeue(edit self, job: JobId) -> u32? {
 pub fn Slots.backlog(self) -> Discarded? {
   if @queued == 0 { return none }
 
-  var counts = [0; max_jobs]
-  for request in @queue[..@queued] { counts[request.job] += 1 }
-
   var busiest_job: JobId = 0
-  for job in @running.iter() {
-    if counts[job] > counts[busiest_job] { busiest_job = job }
+  for job in @waiting.iter() {
+    if @queued_for[job] > @queued_for[busiest_job] { busiest_job = job }
   }
 
-  Discarded { total: @queued, busiest_job, for_busiest_job: counts[busiest_job] }
+  Discarded { total: @queued, busiest_job, for_busiest_job: @queued_for[busiest_job] }
 }
 
 pub fn Slots.wipe(edit self) {
   @running = JobSet()
   @queued = 0
+  @waiting = JobSet()
+  @queued_for = [0; max_jobs]
 }

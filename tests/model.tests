@@ -1,7 +1,9 @@
 // A plain, slow executive, written from the spec and NOTES.md. It shares only types with the real
 // one, and keeps its state in ordinary lists.
 
-import executive { Admission, Cause, Discarded, Finished, Importance, JobId, Run, Tick, Trigger }
+import executive {
+  Admission, Cause, Discarded, Finished, Importance, JobId, RequestCounts, Run, Tick, Trigger,
+}
 
 pub const last_tick: Tick = (1 << 47) - 1
 
@@ -62,11 +64,15 @@ pub data Entry {
   restored_calls: List<JobId>,
 }
 
+// How a request's wait ended, or why it had none.
+pub type Fate = started | shed | discarded
+
 pub data Model {
   setup: Setup,
   durable: Durable,
   passed_over: List<Int>,
   queue: List<(JobId, u32)> = [],
+  fates: List<(JobId, Fate)> = [],
   // The jobs whose calls came due while they were shed, or the power was off.
   missed: List<JobId> = [],
   // Those of them that have waited through an overflow's restart.
@@ -97,7 +103,11 @@ pub fn resume(setup: Setup, durable: Durable, now: Tick) -> Model {
 
 pub fn Model.request(edit self, job: JobId, now: Tick, input: u32) -> Admission {
   while not @is_shed(job) and @free_slots() == 0 { @restart(:request(job), now) }
-  if @is_shed(job) { return :shed }
+  if @is_shed(job) {
+    @fates.push((job, :shed))
+    return :shed
+  }
+
   if @has_run(job) {
     @queue.push((job, input))
     return :queued
@@ -141,6 +151,18 @@ pub fn Model.next_wake(self, now: Tick) -> Tick? {
 
   none
 }
+
+pub fn Model.counts(self, job: JobId) -> RequestCounts {
+  RequestCounts {
+    started: @count_of(job, :started),
+    waiting: @waiting(job),
+    shed: @count_of(job, :shed),
+    discarded: @count_of(job, :discarded),
+  }
+}
+
+fn Model.count_of(self, job: JobId, fate: Fate) -> Size { @fates.count(met => met == (job, fate)) }
+fn Model.waiting(self, job: JobId) -> Size { @queue.count(request => request.0 == job) }
 
 pub fn Model.is_shed(self, job: JobId) -> Bool { @durable.shed.has(job) }
 
@@ -189,6 +211,7 @@ fn Model.begin_next(edit self, job: JobId, now: Tick) {
 fn Model.begin(edit self, job: JobId, trigger: Trigger, now: Tick) {
   if trigger is :timed_call(_) and @missed.has(job) { @lull_wait = 0 }
   if trigger is :timed_call(_) { @set_call(job, none) }
+  if trigger is :request(_) { @fates.push((job, :started)) }
   @durable.runs[job] = Run { phase: 0, trigger }
   @commit(now)
 }
@@ -220,6 +243,7 @@ fn Model.restart(edit self, cause: Cause, now: Tick) {
     restored_calls: @kept().filter(job => @durable.calls[job] is not none),
   })
 
+  for (job, _) in @queue { @fates.push((job, :discarded)) }
   @queue.clear()
   @missed.retain(job => not newly_shed.has(job))
   @long_missed = @missed
