@@ -26,6 +26,8 @@ pub type Plan = plans.Plan
 pub type PlanError = plans.PlanError
 pub type Job = plans.Job
 pub type Importance = plans.Importance
+pub type Limit = plans.Limit
+pub type WhenFull = plans.WhenFull
 pub type Stage = stages.Stage
 
 pub type JobId = jobs.JobId
@@ -57,9 +59,11 @@ ClockError is Shown {
 
 // What became of a request.
 pub type Admission =
-  | started  // Its run is in the phase table, so no restart can lose it.
-  | queued   // It waits in a slot for the job's current run to end. A restart would discard it.
-  | shed     // It's refused, because its job has been shed.
+  | started   // Its run is in the phase table, so no restart can lose it.
+  | queued    // It waits in a slot for its turn. A restart would discard it.
+  | replaced  // It's queued too, and the job's oldest waiting request has been dropped for it.
+  | full      // It's refused, because it would have to wait and its job's queue is full.
+  | shed      // It's refused, because its job has been shed.
 
 // A phase that has run, and whose results are committed.
 pub data Finished { job: JobId, phase: Size }
@@ -178,7 +182,7 @@ fn Executive.new(take plan: Plan, take saved: SavedState<M>) -> Executive<M> {
 }
 
 // Asks for a run of a job. Its phases find `input` in their stage's trigger. If the slots are
-// full, it restarts the executive to make room.
+// full, it restarts the executive to make room, unless the job's own queue is full.
 pub fn Executive.request(edit self, job: JobId, now: Tick, input: u32 = 0) -> Admission
     fails MemoryError {
   require job < @job_count()
@@ -212,12 +216,19 @@ pub fn Executive.request(edit self, job: JobId, now: Tick, input: u32 = 0) -> Ad
   claim terminates
   claim never allocates
 
+  if @plan.jobs[job].limit is some(limit)
+      and not @shed.has(job)
+      and @must_wait(job)
+      and @slots.queued_for[job] >= limit.queue_size {
+    return @meet_full_queue(job, limit.when_full, input)
+  }
+
   if not @make_room(job, :request(job), now) {
     @settled[job].shed += 1
     return :shed
   }
 
-  if @slots.running.has(job) {
+  if @must_wait(job) {
     @slots.enqueue(job, input)
     return :queued
   }
@@ -360,6 +371,26 @@ pub fn Executive.memory(self) -> read M { @saved.memory() }
 
 // Drops everything but the memory, as a reset does.
 pub fn Executive.into_memory(take self) -> M { @saved.into_memory() }
+
+fn Executive.must_wait(self, job: JobId) -> Bool {
+  @slots.running.has(job) or @slots.waiting.has(job)
+}
+
+// It takes no further slot, so it never causes a restart.
+fn Executive.meet_full_queue(edit self, job: JobId, when_full: WhenFull, input: u32) -> Admission {
+  match when_full {
+    :refuse => {
+      @settled[job].full += 1
+      :full
+    }
+    :keep_latest => {
+      _ = @slots.dequeue(job) else panic("a queue that keeps the latest has room for one")
+      @settled[job].dropped += 1
+      @slots.enqueue(job, input)
+      :replaced
+    }
+  }
+}
 
 fn Executive.run_phase(edit self, job: JobId, run: Run, now: Tick) {
   spec was = old self

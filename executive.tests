@@ -22,6 +22,22 @@ fn random_script(edit rng: Rng, job_count: Size, phase_count: Size) -> Script {
   Script { from: rng.below(results), to: rng.below(results), salt: rng.below(1000), effect }
 }
 
+fn random_limit(edit rng: Rng) -> Limit {
+  queue_size = rng.below(4)
+  Limit {
+    queue_size,
+    when_full: if queue_size > 0 and rng.below(2) == 0 { :keep_latest } else { :refuse },
+  }
+}
+
+// In a third of the plans no job has a limit, and in another third they all do.
+fn draw_limits(edit rng: Rng, edit setup: Setup) {
+  share = rng.below(3)
+  for edit job in setup.jobs {
+    job.limit = if rng.below(2) < share { random_limit(edit rng) } else { none }
+  }
+}
+
 fn random_job(edit rng: Rng, job_count: Size, now: Tick) -> ScriptedJob {
   numbers = [u8(0), 1, 2, 255]
   phase_count = 1 + rng.below(3)
@@ -30,17 +46,21 @@ fn random_job(edit rng: Rng, job_count: Size, now: Tick) -> ScriptedJob {
     importance: if rng.below(3) == 0 { :essential } else { :optional(numbers[rng.below(4)]) },
     scripts: List.filled_by(phase_count, _ => random_script(edit rng, job_count, phase_count)),
     first_call: if rng.below(3) == 0 { delayed(now, random_delay(edit rng)) } else { none },
+    limit: none,
   }
 }
 
 fn random_setup(edit rng: Rng, job_count: Size, now: Tick) -> Setup {
   declared = List.filled_by(job_count, _ => random_job(edit rng, job_count, now))
-  Setup {
+  var setup = Setup {
     slots: declared.count(job => job.importance is :essential) + 1 + rng.below(3),
     jobs: declared,
     patience: rng.below(6),
     calm_period: rng.below(20),
   }
+
+  draw_limits(edit rng, edit setup)
+  setup
 }
 
 fn play(edit stage: Stage, script: Script) {
@@ -66,6 +86,7 @@ fn plan_for(setup: Setup) -> Plan {
         importance: scripted.importance,
         phases: [],
         first_call: scripted.first_call,
+        limit: scripted.limit,
       }
 
       for script in scripted.scripts { job.phases.push(play(_, script)) }
@@ -144,8 +165,7 @@ fn reset_at_any_write(
 
 fn compare_with_model(seed: Int, job_count: Size, actions: Size, began: Tick) {
   var rng = random.new(seed), now = began
-  setup = random_setup(edit rng, job_count, now)
-  plan = plan_for(setup)
+  var setup = random_setup(edit rng, job_count, now), plan = plan_for(setup)
   var system = start(plan, RecordingRam(Ram(plan.memory_size()))), model = models.start(setup)
   expect_agreement(system, model)
   for action in 0..actions {
@@ -169,6 +189,8 @@ fn compare_with_model(seed: Int, job_count: Size, actions: Size, began: Tick) {
     var is_reset = rng.below(15) == 0
     while is_reset {
       (ram, durable) = reset_at_any_write(edit rng, system, model, first_write)
+      if rng.below(3) == 0 { draw_limits(edit rng, edit setup) }
+      plan = plan_for(setup)
       system = resume(plan, RecordingRam(ram), now)
       model = models.resume(setup, durable, now)
       expect_agreement(system, model)

@@ -17,6 +17,16 @@ internal fn Importance.level(self) -> Level {
   }
 }
 
+// A full queue either refuses a request, or drops its oldest one to make room.
+pub type WhenFull = refuse | keep_latest
+
+// Contains a flood of one job's requests, so that it costs the other jobs little.
+pub data Limit {
+  // How many of its requests may wait at once. Each of them holds a slot.
+  queue_size: Size,
+  when_full: WhenFull,
+}
+
 pub data Job {
   name: Text,
   // The job with the highest priority runs first. This has no bearing on what's shed.
@@ -27,6 +37,11 @@ pub data Job {
   phases: List<fn(edit Stage)>,
   // A timed call that's there from the start, so that no reset can come before it's set.
   first_call: Tick? = none,
+  limit: Limit? = none,
+}
+
+fn Job.has_no_queue_for_latest(self) -> Bool {
+  @limit is some(limit) and limit.when_full is :keep_latest and limit.queue_size == 0
 }
 
 pub data Plan {
@@ -47,6 +62,7 @@ pub data Plan {
 pub type PlanError =
   | too_many_jobs
   | no_phases(JobId)
+  | no_queue_for_latest(JobId)
   | no_log
   | too_few_slots(Size)  // It holds the number that are needed.
 
@@ -55,6 +71,7 @@ PlanError is Shown {
     match self {
       :too_many_jobs => "a plan can have at most {max_jobs} jobs"
       :no_phases(job) => "job {job} has no phases"
+      :no_queue_for_latest(job) => "job {job} keeps the latest request, but its queue size is 0"
       :no_log => "the log needs room for at least one restart"
       :too_few_slots(needed) => "the plan needs {needed} slots: one per essential job, and a spare"
     }
@@ -74,6 +91,9 @@ internal fn Plan.validate(self) {
   if @jobs.size > max_jobs { fail PlanError.too_many_jobs }
   if @log_size == 0 { fail PlanError.no_log }
   if @jobs.find_where(job => job.phases.is_empty()) is some(job) { fail PlanError.no_phases(job) }
+  if @jobs.find_where(job => job.has_no_queue_for_latest()) is some(job) {
+    fail PlanError.no_queue_for_latest(job)
+  }
 
   // With a spare, shedding can always make room for the request that found the slots full.
   needed = @jobs.count(job => job.importance is :essential) + 1
@@ -83,7 +103,7 @@ internal fn Plan.validate(self) {
 internal spec fn Plan.is_valid(self) -> Bool {
   @jobs.size <= max_jobs
     and @log_size > 0
-    and (every job in @jobs { job.phases.size > 0 })
+    and (every job in @jobs { job.phases.size > 0 and not job.has_no_queue_for_latest() })
     and @essential_count() < @slots
 }
 

@@ -24,10 +24,13 @@ test "a plan has at most 32 jobs, and each has a phase" {
 
 expect Plan { ..plan_of([]), log_size: 0 }.validate() fails :no_log
 
-test "the signature follows a plan's shape, but not its priorities" {
+test "the signature follows a plan's shape, but not its priorities or limits" {
   usual = job(:essential)
   signature = plan_of([usual]).signature()
   expect plan_of([Job { ..usual, priority: 9 }]).signature() == signature
+
+  limit = Limit { queue_size: 1, when_full: :refuse }
+  expect plan_of([Job { ..usual, limit }]).signature() == signature
 
   other = each(
     plan_of([usual, usual]),

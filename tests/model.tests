@@ -2,7 +2,8 @@
 // one, and keeps its state in ordinary lists.
 
 import executive {
-  Admission, Cause, Discarded, Finished, Importance, JobId, RequestCounts, Run, Tick, Trigger,
+  Admission, Cause, Discarded, Finished, Importance, JobId, Limit, RequestCounts, Run, Tick,
+  Trigger,
 }
 
 pub const last_tick: Tick = (1 << 47) - 1
@@ -26,6 +27,7 @@ pub data ScriptedJob {
   importance: Importance,
   scripts: List<Script>,
   first_call: Tick?,
+  limit: Limit?,
 }
 
 pub data Setup { jobs: List<ScriptedJob>, slots: Size, patience: Size, calm_period: Tick }
@@ -65,7 +67,7 @@ pub data Entry {
 }
 
 // How a request's wait ended, or why it had none.
-pub type Fate = started | shed | discarded
+pub type Fate = started | full | dropped | shed | discarded
 
 pub data Model {
   setup: Setup,
@@ -102,13 +104,26 @@ pub fn resume(setup: Setup, durable: Durable, now: Tick) -> Model {
 }
 
 pub fn Model.request(edit self, job: JobId, now: Tick, input: u32) -> Admission {
+  limit = @setup.jobs[job].limit
+  if not @is_shed(job) and @must_wait(job) and limit?.queue_size == @waiting(job) {
+    if limit?.when_full == :refuse {
+      @fates.push((job, :full))
+      return :full
+    }
+
+    _ = @take_oldest(job)
+    @fates.push((job, :dropped))
+    @queue.push((job, input))
+    return :replaced
+  }
+
   while not @is_shed(job) and @free_slots() == 0 { @restart(:request(job), now) }
   if @is_shed(job) {
     @fates.push((job, :shed))
     return :shed
   }
 
-  if @has_run(job) {
+  if @must_wait(job) {
     @queue.push((job, input))
     return :queued
   }
@@ -156,6 +171,8 @@ pub fn Model.counts(self, job: JobId) -> RequestCounts {
   RequestCounts {
     started: @count_of(job, :started),
     waiting: @waiting(job),
+    full: @count_of(job, :full),
+    dropped: @count_of(job, :dropped),
     shed: @count_of(job, :shed),
     discarded: @count_of(job, :discarded),
   }
@@ -163,6 +180,13 @@ pub fn Model.counts(self, job: JobId) -> RequestCounts {
 
 fn Model.count_of(self, job: JobId, fate: Fate) -> Size { @fates.count(met => met == (job, fate)) }
 fn Model.waiting(self, job: JobId) -> Size { @queue.count(request => request.0 == job) }
+
+fn Model.must_wait(self, job: JobId) -> Bool { @has_run(job) or @waiting(job) > 0 }
+
+fn Model.take_oldest(edit self, job: JobId) -> u32 {
+  at = @queue.find_where(request => request.0 == job) else panic("the job has a request waiting")
+  @queue.remove(at).1
+}
 
 pub fn Model.is_shed(self, job: JobId) -> Bool { @durable.shed.has(job) }
 
@@ -202,9 +226,8 @@ fn Model.run_phase(edit self, job: JobId, now: Tick) -> Finished {
 fn Model.begin_next(edit self, job: JobId, now: Tick) {
   if @is_due(job, now) and (@is_lull() or not @missed.has(job)) {
     @begin(job, :timed_call(@due(job)), now)
-  } else if @queue.find_where(request => request.0 == job) is some(at) {
-    @begin(job, :request(@queue[at].1), now)
-    @queue.remove(at)
+  } else if @waiting(job) > 0 {
+    @begin(job, :request(@take_oldest(job)), now)
   }
 }
 
