@@ -585,6 +585,8 @@ fn Executive.start_run(edit self, job: JobId, trigger: Trigger, now: Tick) {
     @saved.stage_call(job, none)
     @timers.set(job, none)
   } else {
+    @saved.stage_gap_start(job, now)
+    @timers.gap_starts[job] = now
     @settled[job].started += 1
   }
 
@@ -818,5 +820,6 @@ fn restore(edit slots: Slots, edit timers: Timers, table: PhaseTable, restored: 
 
     if table.rows[job].run is some(run) { slots.start(job, run) }
     timers.set(job, table.rows[job].call_due)
+    timers.gap_starts[job] = table.rows[job].gap_start
   }
 }

@@ -107,6 +107,7 @@ fn durable_state(system: Executive<RecordingRam>, ram: Ram, signature: Int) -> D
   Durable {
     runs: rows.map(row => row.run),
     calls: rows.map(row => row.call_due),
+    requested_starts: rows.map(row => row.gap_start),
     results: List.filled_by(models.result_count, index => saved.result(index)),
     shed: shedding.shed_jobs(system.levels, table.cutoff).iter().list(),
     restart_count: table.restart_count,

@@ -140,7 +140,7 @@ internal fn Plan.can_hold(self, table: PhaseTable, resumed: JobSet) -> Bool {
 }
 
 // This goes up whenever the memory's layout changes.
-const layout_version = 2
+const layout_version = 3
 
 // A hash (FNV-1a) of all that gives the saved state its meaning, so that no other plan resumes it.
 internal fn Plan.signature(self) -> Value {

@@ -2,13 +2,19 @@
 //
 // It's a list of 48-bit cells. A table whose cells are all 0 has no restarts, runs or timed calls.
 //
-//     restart count | cutoff | time of the last commit | phase, trigger and timed call of each job
+//     restart count | cutoff | time of the last commit | a row for each job
+//     a row: phase | trigger | timed call | start of the last requested run
 
 import ./checked_word { Value }
 import ./jobs { JobId, JobSet, Run, Tick, Trigger, max_jobs }
 import ./shedding { Level }
 
-pub data Row { run: Run? = none, call_due: Tick? = none }
+pub data Row {
+  run: Run? = none,
+  call_due: Tick? = none,
+  // When its last requested run started. Every job has this, since a reset may give it a gap.
+  gap_start: Tick? = none,
+}
 
 // The time isn't here, since each commit writes its own.
 pub data PhaseTable {
@@ -31,9 +37,16 @@ pub fn PhaseTable.with_calls(self, among: JobSet) -> JobSet {
   among.filter(job => @rows[job].call_due is not none)
 }
 
-pub type Cell = restart_count | cutoff | committed_at | phase(JobId) | trigger(JobId) | call(JobId)
+pub type Cell =
+  | restart_count
+  | cutoff
+  | committed_at
+  | phase(JobId)
+  | trigger(JobId)
+  | call(JobId)
+  | gap_start(JobId)
 
-pub fn cell_count(job_count: Size) -> Size { 3 + 3 * job_count }
+pub fn cell_count(job_count: Size) -> Size { 3 + 4 * job_count }
 
 pub fn Cell.position(self) -> Size {
   match self {
@@ -43,10 +56,11 @@ pub fn Cell.position(self) -> Size {
     :phase(job) => cell_count(job)
     :trigger(job) => cell_count(job) + 1
     :call(job) => cell_count(job) + 2
+    :gap_start(job) => cell_count(job) + 3
   }
 }
 
-// A phase or a due time, either of which may be absent.
+// A phase or a time, either of which may be absent.
 pub fn encode_optional(number: Tick?) -> Value {
   claim decode_optional(result) == number
 

@@ -23,7 +23,7 @@ pub type Layout {
   second_table_at: Size,
 }
   // Its parts don't overlap.
-  claim @results_at == 3 + 3 * @job_count and @results_at <= @log_at
+  claim @results_at == 3 + 4 * @job_count and @results_at <= @log_at
   claim @second_table_at == @log_at + @log_size * record_size
 
 pub fn Layout.new(job_count: Size, result_count: Size, log_size: Size) -> Layout {
@@ -197,6 +197,19 @@ pub fn SavedState.stage_call(edit self, job: JobId, due: Tick?) {
   @stage_cell(:call(job), encode_optional(due))
 }
 
+pub fn SavedState.stage_gap_start(edit self, job: JobId, start: Tick) {
+  spec was = old self
+
+  claim if was.is_valid() and was.pending().row(job) is some(row) {
+    @pending() == was.pending().with_row(job, Row { ..row, gap_start: start })
+  }
+
+  @stage_cell(:gap_start(job), encode_optional(start))
+  proof if was.is_valid() and job < @layout.job_count {
+    one_row_changes(was.pending_cells(), @pending_cells(), @layout.job_count, job)
+  }
+}
+
 // With its commit, this rewrites every cell, which also mends any damaged copies.
 pub fn SavedState.stage_table(edit self, table: PhaseTable) {
   spec was = old self
@@ -229,6 +242,7 @@ fn SavedState.stage_row(edit self, job: JobId, row: Row) {
   @stage_cell(:phase(job), encode_optional(row.run?.phase))
   @stage_cell(:trigger(job), encode_trigger(row.run?.trigger else :request(0)))
   @stage_cell(:call(job), encode_optional(row.call_due))
+  @stage_cell(:gap_start(job), encode_optional(row.gap_start))
   proof if was.is_valid() and job < @layout.job_count {
     one_row_changes(was.pending_cells(), @pending_cells(), @layout.job_count, job)
   }
@@ -314,7 +328,11 @@ fn SavedState.row(self, job: JobId) -> Row {
     if succeeds { @committed().rows[job] == result } else { @committed().rows[job] is none }
   }
 
-  Row { run: @run(job), call_due: decode_optional(@cell(:call(job))) }
+  Row {
+    run: @run(job),
+    call_due: decode_optional(@cell(:call(job))),
+    gap_start: decode_optional(@cell(:gap_start(job))),
+  }
 }
 
 fn SavedState.run(self, job: JobId) -> Run? {

@@ -10,10 +10,16 @@ fn formatted() -> SavedState<Ram> {
 
 fn busy_table() -> PhaseTable {
   var table = PhaseTable { restart_count: 9, cutoff: 256 }
-  table.rows[0] = Row { run: Run { phase: 0, trigger: :request(0xffff_ffff) }, call_due: 0 }
+  table.rows[0] = Row {
+    run: Run { phase: 0, trigger: :request(0xffff_ffff) },
+    call_due: 0,
+    gap_start: 0,
+  }
+
   table.rows[1] = Row {
     run: Run { phase: 7, trigger: :timed_call(last_tick) },
     call_due: last_tick,
+    gap_start: last_tick - 1,
   }
 
   table

@@ -68,9 +68,9 @@ test "after a refusal, `resume` goes as if it hadn't happened, wherever the rese
   }
 }
 
-test "memory from before commits had a time is refused, and not misread" {
-  // This is how that layout signed the same plan.
-  signature: u64 = 17_918_339_970_354_079_511
+test "memory from before commits had a time, or jobs a gap, is refused, and not misread" {
+  // This is how those layouts signed the same plan.
+  signature: u64 = each(17_918_339_970_354_079_511, 7_062_738_219_850_697_314)
   plan = navigation_with([])
   var ram = flown(plan, until: 0).into_memory()
   ram.words[..2].fill(signature)

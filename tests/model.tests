@@ -50,6 +50,7 @@ pub fn delayed(now: Tick, delay: Int) -> Tick { (now + delay).clamp(0, last_tick
 pub data Durable {
   runs: List<Run?>,
   calls: List<Tick?>,
+  requested_starts: List<Tick?>,
   results: List<Int>,
   shed: List<JobId> = [],
   restart_count: Size = 0,
@@ -90,6 +91,7 @@ pub fn start(setup: Setup) -> Model {
   durable = Durable {
     runs: List<Run?>.filled(setup.jobs.size, none),
     calls: setup.jobs.map(job => job.first_call),
+    requested_starts: List<Tick?>.filled(setup.jobs.size, none),
     results: List.filled(result_count, 0),
   }
 
@@ -234,7 +236,11 @@ fn Model.begin_next(edit self, job: JobId, now: Tick) {
 fn Model.begin(edit self, job: JobId, trigger: Trigger, now: Tick) {
   if trigger is :timed_call(_) and @missed.has(job) { @lull_wait = 0 }
   if trigger is :timed_call(_) { @set_call(job, none) }
-  if trigger is :request(_) { @fates.push((job, :started)) }
+  if trigger is :request(_) {
+    @fates.push((job, :started))
+    @durable.requested_starts[job] = now
+  }
+
   @durable.runs[job] = Run { phase: 0, trigger }
   @commit(now)
 }

@@ -42,24 +42,25 @@ spec fn Layout.results(self, data: [u64]) -> [Int] {
 }
 
 spec fn rows_in(cells: [Value?], job_count: Int) -> [Row?] {
-  require job_count >= 0, cells.size == 3 + 3 * job_count
+  require job_count >= 0, cells.size == 3 + 4 * job_count
 
   range_list(0, job_count).map(job => row_of(cells, job))
 }
 
 // The trigger's cell is only read if the job has a run.
 spec fn row_of(cells: [Value?], job: Int) -> Row? {
-  require 0 <= job, 5 + 3 * job < cells.size
+  require 0 <= job, 6 + 4 * job < cells.size
 
-  call_due = decode_optional(try cells[5 + 3 * job])
-  phase = decode_optional(try cells[3 + 3 * job]) else return Row { call_due }
-  trigger = try phase_table.decode_trigger(try cells[4 + 3 * job])
-  Row { run: Run { phase, trigger }, call_due }
+  call_due = decode_optional(try cells[5 + 4 * job])
+  gap_start = decode_optional(try cells[6 + 4 * job])
+  phase = decode_optional(try cells[3 + 4 * job]) else return Row { call_due, gap_start }
+  trigger = try phase_table.decode_trigger(try cells[4 + 4 * job])
+  Row { run: Run { phase, trigger }, call_due, gap_start }
 }
 
 proof fn one_row_changes(before: [Value?], after: [Value?], job_count: Int, job: Int) {
-  require 0 <= job < job_count, before.size == after.size == 3 + 3 * job_count
-  require every at in 0..before.size { 3 + 3 * job <= at <= 5 + 3 * job or before[at] == after[at] }
+  require 0 <= job < job_count, before.size == after.size == 3 + 4 * job_count
+  require every at in 0..before.size { 3 + 4 * job <= at <= 6 + 4 * job or before[at] == after[at] }
 
   claim rows_in(after, job_count)
     == rows_in(before, job_count).with_item_at(job, row_of(after, job))
