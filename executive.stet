@@ -218,7 +218,7 @@ pub fn Executive.request(edit self, job: JobId, now: Tick, input: u32 = 0) -> Ad
 
   if @plan.jobs[job].limit is some(limit)
       and not @shed.has(job)
-      and @must_wait(job)
+      and @must_wait(job, now)
       and @slots.queued_for[job] >= limit.queue_size {
     return @meet_full_queue(job, limit.when_full, input)
   }
@@ -228,7 +228,7 @@ pub fn Executive.request(edit self, job: JobId, now: Tick, input: u32 = 0) -> Ad
     return :shed
   }
 
-  if @must_wait(job) {
+  if @must_wait(job, now) {
     @slots.enqueue(job, input)
     return :queued
   }
@@ -237,8 +237,8 @@ pub fn Executive.request(edit self, job: JobId, now: Tick, input: u32 = 0) -> Ad
   :started
 }
 
-// Starts the jobs whose timed calls are due, and then runs and commits one phase of the most urgent
-// job. Returns none if there's nothing to run.
+// Starts the timed calls that are due and the waiting requests whose gaps have passed, and then
+// runs and commits one phase of the most urgent job. Returns none if there's nothing to run.
 pub fn Executive.step(edit self, now: Tick) -> Finished? fails MemoryError {
   spec was = old self
 
@@ -278,6 +278,7 @@ pub fn Executive.step(edit self, now: Tick) -> Finished? fails MemoryError {
   }
 
   @start_due_calls(now)
+  @start_waiting_requests(now)
   @catch_up(now)
 
   prove if was.is_valid() {
@@ -316,11 +317,15 @@ pub fn Executive.next_wake(self) -> Tick? {
     if @run_of(job) is none and @call_due(job) is some(due) { result is some(wake) and wake <= due }
   }
 
-  call = @timers.earliest(among: @timers.armed.without(@slots.running))?.due
-  if @shed.is_empty() { return call }
+  var wake = @timers.earliest(among: @timers.armed.without(@slots.running))?.due
+  for job in @slots.waiting.without(@slots.running).iter() { wake = sooner(wake, @gap_end(job)) }
+  if @shed.is_empty() { wake } else { sooner(wake, @calm_since + @plan.calm_period) }
+}
 
-  calm = Tick.of(@calm_since + @plan.calm_period) else return call
-  min(calm, call else calm)
+// A time that's past the clock's last tick never comes.
+fn sooner(wake: Tick?, time: Int) -> Tick? {
+  tick = Tick.of(time) else return wake
+  min(tick, wake else tick)
 }
 
 // Returns a result as it was last committed.
@@ -372,8 +377,15 @@ pub fn Executive.memory(self) -> read M { @saved.memory() }
 // Drops everything but the memory, as a reset does.
 pub fn Executive.into_memory(take self) -> M { @saved.into_memory() }
 
-fn Executive.must_wait(self, job: JobId) -> Bool {
-  @slots.running.has(job) or @slots.waiting.has(job)
+fn Executive.must_wait(self, job: JobId, now: Tick) -> Bool {
+  @slots.running.has(job) or @slots.waiting.has(job) or now < @gap_end(job)
+}
+
+// The earliest time at which a requested run may start. It can be past the clock's last tick.
+fn Executive.gap_end(self, job: JobId) -> Int {
+  limit = @plan.jobs[job].limit else return 0
+  gap_start = @timers.gap_starts[job] else return 0
+  gap_start + limit.gap
 }
 
 // It takes no further slot, so it never causes a restart.
@@ -530,6 +542,17 @@ fn Executive.start_due_calls(edit self, now: Tick) {
   }
 }
 
+fn Executive.start_waiting_requests(edit self, now: Tick) {
+  for job in @slots.waiting.without(@slots.running).iter() { @start_oldest_request(job, now) }
+}
+
+// If the job's gap has passed, its oldest waiting request starts in its own slot.
+fn Executive.start_oldest_request(edit self, job: JobId, now: Tick) {
+  if @gap_end(job) <= now and @slots.dequeue(job) is some(input) {
+    @start_run(job, :request(input), now)
+  }
+}
+
 // Brings back shed and missed work a piece at a time, each in a lull. All at once, it could take
 // the slots that the next call needs, and be shed for that after every calm period.
 fn Executive.catch_up(edit self, now: Tick) {
@@ -625,8 +648,8 @@ fn Executive.start_next_run(edit self, job: JobId, now: Tick) {
 
   if @timers.get(job) is some(due) and due <= now and (not @timers.missed.has(job) or @is_lull()) {
     @start_run(job, :timed_call(due), now)
-  } else if @slots.dequeue(job) is some(input) {
-    @start_run(job, :request(input), now)
+  } else {
+    @start_oldest_request(job, now)
   }
 }
 

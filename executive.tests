@@ -27,6 +27,7 @@ fn random_limit(edit rng: Rng) -> Limit {
   Limit {
     queue_size,
     when_full: if queue_size > 0 and rng.below(2) == 0 { :keep_latest } else { :refuse },
+    gap: [0, 1, rng.below(8), rng.below(longest_delay + 1)][rng.below(4)],
   }
 }
 

@@ -25,6 +25,9 @@ pub data Limit {
   // How many of its requests may wait at once. Each of them holds a slot.
   queue_size: Size,
   when_full: WhenFull,
+  // The least time from the start of one requested run to the start of the next. Timed calls
+  // neither wait for it nor begin it.
+  gap: Tick = 0,
 }
 
 pub data Job {

@@ -53,18 +53,26 @@ fn Flight.new(plan: Plan) -> Flight {
   Flight { system: executive.start(plan, Ram(plan.memory_size())) }
 }
 
+// Returns the job that ran.
+fn Flight.step(edit self) -> JobId? {
+  job = @system.step(@now)?.job
+  if job == sensor {
+    (is_timed, number) = (@system.result(0) == 1, @system.result(1))
+    @sensed.push((@now, if is_timed { :timed_call(number) } else { :request(u32(number)) }))
+  }
+
+  @now += 1
+  job
+}
+
 // Stops before that tick's step.
 fn Flight.fly_to(edit self, until: Tick) {
-  while @now < until {
-    if @system.step(@now)?.job == sensor {
-      number = @system.result(1)
-      @sensed.push(
-        (@now, if @system.result(0) == 0 { :request(u32(number)) } else { :timed_call(number) })
-      )
-    }
+  while @now < until { _ = @step() }
+}
 
-    @now += 1
-  }
+fn Flight.reset(edit self, plan: Plan, at: Tick) {
+  @fly_to(at)
+  @system = executive.resume(plan, @system.memory(), at)
 }
 
 fn Flight.request(edit self, job: JobId, at: Tick, input: u32 = 0) -> Admission {
@@ -112,4 +120,118 @@ test "a plan can't keep the latest in a queue of size 0, at the start or after a
 
   memory = Flight(plan_with(none)).system.into_memory()
   expect executive.resume(plan, memory, now: 0) fails :no_queue_for_latest(1)
+}
+
+const latest_every_30 = Limit { queue_size: 1, when_full: :keep_latest, gap: 30 }
+
+test "a request waits for its gap, and an idle executive wakes for it" {
+  var flight = Flight(plan_with(latest_every_30))
+  expect flight.request(sensor, at: 10, input: 1) == :started
+  expect flight.request(sensor, at: 20, input: 2) == :queued
+  expect flight.step() is none
+  expect flight.system.free_slots() == 3 and flight.system.next_wake() == 40
+
+  expect flight.request(sensor, at: 40, input: 3) == :replaced
+  expect flight.request(sensor, at: 70, input: 4) == :started
+  flight.fly_to(600)
+  expect flight.sensed == [(10, :request(1)), (40, :request(3)), (70, :request(4))]
+}
+
+test "timed calls neither wait for a gap nor begin one" {
+  var plan = plan_with(latest_every_30)
+  plan.jobs[sensor].first_call = 15
+  var flight = Flight(plan)
+  for at in [10, 20] { _ = flight.request(sensor, at) }
+
+  flight.fly_to(60)
+  expect flight.sensed == [
+    (10, :request(0)),
+    (15, :timed_call(15)),
+    (35, :timed_call(35)),
+    (40, :request(0)),
+    (55, :timed_call(55)),
+  ]
+}
+
+test "a reset makes a gap neither shorter nor longer" {
+  plan = plan_with(Limit { queue_size: 0, when_full: :refuse, gap: 30 })
+  var flight = Flight(plan)
+  expect flight.request(sensor, at: 10) == :started
+  flight.reset(plan, at: 20)
+  expect flight.request(sensor, at: 39) == :full
+  expect flight.request(sensor, at: 40) == :started
+  flight.fly_to(600)
+  expect flight.system.counts(sensor) == RequestCounts { started: 1, full: 1 }
+}
+
+test "a gap that's new after a reset counts from the last requested start" {
+  var flight = Flight(plan_with(none))
+  expect flight.request(sensor, at: 10) == :started
+  flight.reset(plan_with(Limit { queue_size: 0, when_full: :refuse, gap: 50 }), at: 20)
+  expect flight.request(sensor, at: 59) == :full
+  expect flight.request(sensor, at: 60) == :started
+}
+
+test "being shed makes a gap neither shorter nor longer" {
+  plan = plan_with(Limit { queue_size: 0, when_full: :refuse, gap: 700 })
+  var flight = Flight(plan)
+  expect flight.request(sensor, at: 10) == :started
+  for at in [20, 21] { flight.reset(plan, at) }
+  expect flight.request(sensor, at: 30) == :shed
+  expect flight.request(sensor, at: 709) == :full
+  expect flight.request(sensor, at: 710) == :started
+}
+
+test "a request that causes a restart is started or queued as things stand after it" {
+  (at, answer) = each((20, Admission.queued), (40, Admission.started))
+  var flight = Flight(plan_with(Limit { queue_size: 2, when_full: :refuse, gap: 30 }))
+  _ = flight.request(sensor, at: 10, input: 1)
+  _ = flight.request(sensor, at: 12, input: 2)
+  for _ in 0..3 { _ = flight.request(weather, at) }
+  expect flight.request(sensor, at, input: 3) == answer
+
+  restart = flight.system.logged_restart(1) else panic("the slots were full")
+  expect restart.discarded == executive.Discarded { total: 3, busiest_job: 2, for_busiest_job: 2 }
+  expect restart.newly_shed.iter().list() == [weather]
+
+  flight.fly_to(600)
+  expect flight.sensed == [(10, :request(1)), (40, :request(3))]
+  expect flight.system.counts(sensor) == RequestCounts { started: 2, discarded: 1 }
+  expect flight.system.counts(weather) == RequestCounts { started: 1, discarded: 2 }
+  expect flight.system.restart_count == 1
+}
+
+test "the log blames a job whose requests were waiting for its gap, though it had no run" {
+  var flight = Flight(plan_with(Limit { queue_size: 9, when_full: :refuse, gap: 30 }))
+  for at in 10..=15 { _ = flight.request(sensor, at) }
+  expect flight.system.explain(1).contains("Discarded 4 queued requests (4 for sensor).")
+}
+
+test "a request that waits for its gap spoils no lull" {
+  var plan = plan_with(latest_every_30)
+  plan.jobs[weather].first_call = 200
+  var flight = Flight(plan), weather_runs = List<Tick>()
+  for now in 0..600 {
+    if now == 20 { flight.reset(plan, now) }
+    _ = flight.request(sensor, now)
+    if flight.step() == weather { weather_runs.push(now) }
+  }
+
+  // Navigation goes first, so a run that starts on its beat has its phase a tick later.
+  expect flight.sensed.map(run => run.0) == List<Tick>.filled_by(20, k => 30 * k + Int(k % 10 == 0))
+  expect weather_runs == [520] and flight.system.restart_count == 1
+  expect flight.system.counts(sensor) == RequestCounts { started: 19, waiting: 1, dropped: 560 }
+}
+
+test "a gap that would end after the clock's last tick never ends" {
+  last_tick = (1 << 47) - 1
+  began = each(last_tick - 30, last_tick - 29)
+  var plan = plan_with(latest_every_30)
+  plan.jobs[0].first_call = none
+  var system = executive.start(plan, Ram(plan.memory_size()))
+  for _ in 0..2 { _ = system.request(sensor, began) }
+  while system.step(began) is not none {}
+
+  expect system.next_wake() == Tick.of(began + 30)
+  expect (system.step(last_tick) is none) == (began + 30 > last_tick)
 }

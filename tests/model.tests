@@ -8,7 +8,7 @@ import executive {
 
 pub const last_tick: Tick = (1 << 47) - 1
 
-// No test sets a call, a period or a calm period that's longer than this.
+// No test sets a call, a period, a gap or a calm period that's longer than this.
 pub const longest_delay = 30
 
 pub type Effect =
@@ -107,7 +107,7 @@ pub fn resume(setup: Setup, durable: Durable, now: Tick) -> Model {
 
 pub fn Model.request(edit self, job: JobId, now: Tick, input: u32) -> Admission {
   limit = @setup.jobs[job].limit
-  if not @is_shed(job) and @must_wait(job) and limit?.queue_size == @waiting(job) {
+  if not @is_shed(job) and @must_wait(job, now) and limit?.queue_size == @waiting(job) {
     if limit?.when_full == :refuse {
       @fates.push((job, :full))
       return :full
@@ -125,7 +125,7 @@ pub fn Model.request(edit self, job: JobId, now: Tick, input: u32) -> Admission 
     return :shed
   }
 
-  if @must_wait(job) {
+  if @must_wait(job, now) {
     @queue.push((job, input))
     return :queued
   }
@@ -138,6 +138,10 @@ pub fn Model.step(edit self, now: Tick) -> Finished? {
   while @first_due(now, is_missed: false) is some(job) {
     while not @is_shed(job) and @free_slots() == 0 { @restart(:timed_call(job), now) }
     if not @is_shed(job) { @begin(job, :timed_call(@due(job)), now) }
+  }
+
+  for job in @kept() {
+    if @may_start_waiting(job, now) { @begin(job, :request(@take_oldest(job)), now) }
   }
 
   if @may_return(now) and @is_lull() and @long_missed.all(job => @has_run(job)) { @readmit(now) }
@@ -158,11 +162,11 @@ pub fn Model.step(edit self, now: Tick) -> Finished? {
   finished
 }
 
-// Tries each tick in turn, until a call is due or a shed level may come back.
+// Tries each tick in turn, until a call is due, a request may start or a shed level may come back.
 pub fn Model.next_wake(self, now: Tick) -> Tick? {
   kept = @kept()
   for tick in now..=delayed(now, longest_delay) {
-    if kept.any(job => @is_due(job, tick)) { return tick }
+    if kept.any(job => @is_due(job, tick) or @may_start_waiting(job, tick)) { return tick }
     if @may_return(tick) { return tick }
   }
 
@@ -183,7 +187,19 @@ pub fn Model.counts(self, job: JobId) -> RequestCounts {
 fn Model.count_of(self, job: JobId, fate: Fate) -> Size { @fates.count(met => met == (job, fate)) }
 fn Model.waiting(self, job: JobId) -> Size { @queue.count(request => request.0 == job) }
 
-fn Model.must_wait(self, job: JobId) -> Bool { @has_run(job) or @waiting(job) > 0 }
+fn Model.must_wait(self, job: JobId, now: Tick) -> Bool {
+  @has_run(job) or @waiting(job) > 0 or @is_inside_gap(job, now)
+}
+
+fn Model.may_start_waiting(self, job: JobId, now: Tick) -> Bool {
+  @waiting(job) > 0 and not @has_run(job) and not @is_inside_gap(job, now)
+}
+
+fn Model.is_inside_gap(self, job: JobId, now: Tick) -> Bool {
+  @setup.jobs[job].limit is some(limit)
+    and @durable.requested_starts[job] is some(began)
+    and now - began < limit.gap
+}
 
 fn Model.take_oldest(edit self, job: JobId) -> u32 {
   at = @queue.find_where(request => request.0 == job) else panic("the job has a request waiting")
@@ -228,7 +244,7 @@ fn Model.run_phase(edit self, job: JobId, now: Tick) -> Finished {
 fn Model.begin_next(edit self, job: JobId, now: Tick) {
   if @is_due(job, now) and (@is_lull() or not @missed.has(job)) {
     @begin(job, :timed_call(@due(job)), now)
-  } else if @waiting(job) > 0 {
+  } else if @may_start_waiting(job, now) {
     @begin(job, :request(@take_oldest(job)), now)
   }
 }
