@@ -89,6 +89,8 @@ pub unique type Executive<M: Memory + Owned> {
   lull_wait: Size = 0,
   // The calls that stayed missed through the last restart, though they may have started since.
   missed_at_restart: JobSet = JobSet(),
+  // The last step was idle, and yet waiting requests kept a level from coming back.
+  is_return_blocked: Bool = false,
 }
   // rules.stet says what's valid. `start` and `resume` establish it.
   claim every pub method {
@@ -312,14 +314,22 @@ pub fn Executive.step(edit self, now: Tick) -> Finished? fails MemoryError {
 
 // After `step` has returned none, this is when it will next have work, unless a request comes.
 pub fn Executive.next_wake(self) -> Tick? {
-  // A caller that sleeps until then is late for no idle job's call.
+  // A caller that sleeps until then is late for no idle job's call, unless it's a missed one that
+  // can't start because waiting requests hold every slot.
   claim every job: JobId {
-    if @run_of(job) is none and @call_due(job) is some(due) { result is some(wake) and wake <= due }
+    is_held_up = @timers.missed.has(job) and @slots.queued == @slots.capacity
+    if @run_of(job) is none and @call_due(job) is some(due) and not is_held_up {
+      result is some(wake) and wake <= due
+    }
   }
 
-  var wake = @timers.earliest(among: @timers.armed.without(@slots.running))?.due
+  // Missed work that has no room is overdue, so a caller that woke for it would never sleep.
+  calls = if @slots.queued == @slots.capacity { @timers.on_time() } else { @timers.armed }
+  var wake = @timers.earliest(among: calls.without(@slots.running))?.due
   for job in @slots.waiting.without(@slots.running).iter() { wake = sooner(wake, @gap_end(job)) }
-  if @shed.is_empty() { wake } else { sooner(wake, @calm_since + @plan.calm_period) }
+  if @shed.is_empty() or @is_return_blocked { return wake }
+
+  sooner(wake, @calm_since + @plan.calm_period)
 }
 
 // A time that's past the clock's last tick never comes.
@@ -564,7 +574,8 @@ fn Executive.catch_up(edit self, now: Tick) {
   // Under a flood, a level can come back and be shed over and over. So that it can't take every
   // lull, the calls that have waited through a restart go first.
   ahead = @timers.missed.intersection(@missed_at_restart).without(@slots.running)
-  if @is_return_due(now) and @is_lull() and ahead.is_empty() { @readmit(now) }
+  (was_due, shed_before) = (@is_return_due(now), @shed)
+  if was_due and @is_lull() and ahead.is_empty() { @readmit(now) }
 
   if @timers.earliest(among: @timers.missed.without(@slots.running)) is some(call)
       and call.due <= now
@@ -573,6 +584,7 @@ fn Executive.catch_up(edit self, now: Tick) {
     @start_run(call.job, :timed_call(call.due), now)
   }
 
+  @is_return_blocked = was_due and @shed == shed_before and @slots.running.is_empty()
   is_waiting = @is_return_due(now) or not @timers.missed.is_empty()
   @lull_wait = if is_waiting { @lull_wait + 1 } else { 0 }
 }
@@ -745,6 +757,7 @@ fn Executive.restart(edit self, cause: Cause, now: Tick) {
   @restart_count = table.restart_count
   @shed = shed
   @calm_since = now
+  @is_return_blocked = false
   proof if was.is_built() {
     prove @committed().has_same_work(was.committed())
     prove every job: JobId {

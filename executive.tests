@@ -236,6 +236,29 @@ test "an essential job waits no longer than promised, in any plan and any flood"
   }
 }
 
+test "an idle executive has no work before its time to wake, and lets its caller sleep" (
+  seed: u32,
+) {
+  var rng = random.new(seed)
+  plan = plan_for(random_setup(edit rng, job_count: 1 + seed % 4, now: 0))
+  var system = start(plan, RecordingRam(Ram(plan.memory_size()))), asleep_until = 0
+  for now in 0..400 {
+    if rng.below(12) == 0 {
+      job = rng.below(plan.jobs.size)
+      for _ in 0..=rng.below(4) { _ = system.request(job, now) }
+      asleep_until = now
+    }
+
+    (writes, shed) = (system.memory().write_count(), system.shed)
+    is_idle = system.step(now) is none
+    if now < asleep_until { expect is_idle and system.memory().write_count() == writes }
+    if is_idle { asleep_until = system.next_wake() else last_tick }
+
+    // With no calm period, the next level may come back as soon as one has.
+    if is_idle and system.shed == shed { expect asleep_until > now }
+  }
+}
+
 fn refusal(plan: Plan, ram: Ram, now: Tick) -> ClockError? {
   _ = resume(plan, ram, now) catch ClockError(error) { return error }
   none

@@ -235,3 +235,23 @@ test "a gap that would end after the clock's last tick never ends" {
   expect system.next_wake() == Tick.of(began + 30)
   expect (system.step(last_tick) is none) == (began + 30 > last_tick)
 }
+
+test "a caller can sleep while a queue holds the slots that missed work needs" {
+  var plan = plan_with(Limit { queue_size: 4, when_full: :refuse, gap: 1000 })
+  plan.jobs[0].first_call = none
+
+  // Weather is shed either with a call that it will miss, or with an unfinished run.
+  has_call = each(true, false)
+  if has_call { plan.jobs[weather].first_call = 200 }
+  var flight = Flight(plan)
+  if not has_call { _ = flight.request(weather, at: 0) }
+  flight.reset(plan, at: 0)
+  _ = flight.request(sensor, at: 1)
+  for _ in 0..4 { _ = flight.request(sensor, at: 2) }
+  expect flight.step() is none and flight.system.next_wake() == 500
+
+  flight.fly_to(500)
+  expect flight.step() is none and flight.system.next_wake() == 1001
+  expect flight.system.step(1001)?.job == sensor and flight.system.step(1002)?.job == weather
+  expect flight.system.restart_count == 1
+}

@@ -82,6 +82,8 @@ pub data Model {
   long_missed: List<JobId> = [],
   calm_since: Tick = 0,
   lull_wait: Int = 0,
+  // A level came back in the last step.
+  has_just_returned: Bool = false,
   log: List<Entry> = [],
   // Every state that a reset may leave behind, in order.
   checkpoints: List<Durable> = [],
@@ -135,6 +137,7 @@ pub fn Model.request(edit self, job: JobId, now: Tick, input: u32) -> Admission 
 }
 
 pub fn Model.step(edit self, now: Tick) -> Finished? {
+  @has_just_returned = false
   while @first_due(now, is_missed: false) is some(job) {
     while not @is_shed(job) and @free_slots() == 0 { @restart(:timed_call(job), now) }
     if not @is_shed(job) { @begin(job, :timed_call(@due(job)), now) }
@@ -163,11 +166,13 @@ pub fn Model.step(edit self, now: Tick) -> Finished? {
 }
 
 // Tries each tick in turn, until a call is due, a request may start or a shed level may come back.
+// What the idle step at `now` had no room for is no reason to wake.
 pub fn Model.next_wake(self, now: Tick) -> Tick? {
   kept = @kept()
   for tick in now..=delayed(now, longest_delay) {
-    if kept.any(job => @is_due(job, tick) or @may_start_waiting(job, tick)) { return tick }
-    if @may_return(tick) { return tick }
+    if kept.any(job => @is_due(job, tick) and not @is_due(job, now)) { return tick }
+    if kept.any(job => @may_start_waiting(job, tick)) { return tick }
+    if @may_return(tick) and (@has_just_returned or not @may_return(now)) { return tick }
   }
 
   none
@@ -312,6 +317,7 @@ fn Model.readmit(edit self, now: Tick) {
   @missed.extend(returning.filter(job => @is_due(job, now)))
   @calm_since = now
   @lull_wait = 0
+  @has_just_returned = true
   @commit(now)
 }
 
