@@ -259,6 +259,27 @@ test "an idle executive has no work before its time to wake, and lets its caller
   }
 }
 
+test "a plan with the slots that it asks for restarts only at a reset" (seed: u32) {
+  var rng = random.new(seed), resets = 0
+  var plan = plan_for(random_setup(edit rng, job_count: 1 + seed % 12, now: 0))
+  for edit job in plan.jobs { job.limit = random_limit(edit rng) }
+  plan.slots = plan.slots_for_no_overflow() else panic("every job has a limit")
+  var system = start(plan, Ram(plan.memory_size()))
+  for now in 0..400 {
+    if rng.below(100) == 0 {
+      system = resume(plan, system.into_memory(), now)
+      resets += 1
+    }
+
+    for _ in 0..rng.below(1 + now / 50 % 4 * 8) {
+      _ = system.request(rng.below(plan.jobs.size), now)
+    }
+
+    _ = system.step(now)
+    expect system.restart_count == resets
+  }
+}
+
 fn refusal(plan: Plan, ram: Ram, now: Tick) -> ClockError? {
   _ = resume(plan, ram, now) catch ClockError(error) { return error }
   none

@@ -84,6 +84,16 @@ PlanError is Shown {
 // How many words of Memory an executive needs for this plan.
 pub fn Plan.memory_size(self) -> Size { @layout().memory_size() }
 
+// How many slots rule out any overflow. It's none if any job has no limit.
+pub fn Plan.slots_for_no_overflow(self) -> Int? {
+  var total = 0
+  for job in @jobs { total += (try job.limit).queue_size + 1 }
+  max(total, @fewest_slots())
+}
+
+// With a spare, shedding can always make room for the request that found the slots full.
+fn Plan.fewest_slots(self) -> Size { @jobs.count(job => job.importance is :essential) + 1 }
+
 internal fn Plan.layout(self) -> Layout { Layout(@jobs.size, @results, @log_size) }
 
 internal fn Plan.phase_count(self) -> Int { @jobs.sum(job => job.phases.size) }
@@ -98,8 +108,7 @@ internal fn Plan.validate(self) {
     fail PlanError.no_queue_for_latest(job)
   }
 
-  // With a spare, shedding can always make room for the request that found the slots full.
-  needed = @jobs.count(job => job.importance is :essential) + 1
+  needed = @fewest_slots()
   if @slots < needed { fail PlanError.too_few_slots(needed) }
 }
 

@@ -255,3 +255,20 @@ test "a caller can sleep while a queue holds the slots that missed work needs" {
   expect flight.system.step(1001)?.job == sensor and flight.system.step(1002)?.job == weather
   expect flight.system.restart_count == 1
 }
+
+test "a plan asks for slots only if every job has a limit" {
+  var plan = plan_with(Limit { queue_size: 2, when_full: :refuse })
+  expect plan.slots_for_no_overflow() is none
+
+  plan.jobs[0].limit = Limit { queue_size: 0, when_full: :refuse }
+  expect plan.slots_for_no_overflow() is none
+
+  plan.jobs[weather].limit = Limit { queue_size: 1, when_full: :keep_latest }
+  expect plan.slots_for_no_overflow() == 6
+
+  // Any plan needs a spare.
+  plan.jobs.truncate(1)
+  expect plan.slots_for_no_overflow() == 2
+  plan.jobs.clear()
+  expect plan.slots_for_no_overflow() == 1
+}
