@@ -280,6 +280,53 @@ test "a plan with the slots that it asks for restarts only at a reset" (seed: u3
   }
 }
 
+// It knows a requested run by its input, which no other request has, and not by the executive's own
+// record of when it started.
+test "requested runs keep their gaps and the counts add up, wherever resets strike" (seed: u32) {
+  var rng = random.new(seed), now = 0
+  var setup = random_setup(edit rng, job_count: 1 + seed % 4, now), plan = plan_for(setup)
+  var system = start(plan, RecordingRam(Ram(plan.memory_size())))
+  var started_at = Map<JobId, Tick>(), seen = Set<u32>(), requested = List<JobId>()
+  signature = plan.signature()
+  for action in 0..100 {
+    first_write = system.memory().write_count()
+    now += rng.below(3)
+    if rng.below(2) == 0 {
+      requested.push(rng.below(plan.jobs.size))
+      _ = system.request(requested[requested.size - 1], now, input: u32(action))
+    } else {
+      _ = system.step(now)
+    }
+
+    for job in 0..plan.jobs.size {
+      expect system.counts(job).total() == requested.count(other => other == job)
+    }
+
+    var history = system.memory().history(from: first_write)
+    is_reset = rng.below(10) == 0
+    if is_reset { history.truncate(1 + rng.below(history.size)) }
+    for ram in history {
+      for job, run in durable_state(system, ram, signature).runs {
+        if run?.trigger is some(:request(input)) and not seen.has(input) {
+          if started_at.get(job) is some(last) {
+            expect now - last >= (plan.jobs[job].limit?.gap else 0)
+          }
+
+          seen.add(input)
+          started_at[job] = now
+        }
+      }
+    }
+
+    if is_reset {
+      if rng.below(3) == 0 { draw_limits(edit rng, edit setup) }
+      plan = plan_for(setup)
+      system = resume(plan, RecordingRam(history[history.size - 1]), now)
+      requested.clear()
+    }
+  }
+}
+
 fn refusal(plan: Plan, ram: Ram, now: Tick) -> ClockError? {
   _ = resume(plan, ram, now) catch ClockError(error) { return error }
   none
