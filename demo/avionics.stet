@@ -1,6 +1,6 @@
 // The jobs of a bush plane's navigation display. The clock counts milliseconds.
 
-import executive { Job, JobId, Plan, Stage, Tick }
+import executive { Job, JobId, Limit, Plan, Stage, Tick }
 
 // The jobs' results, each of which is stored at its position in this list.
 pub type Reading =
@@ -21,7 +21,10 @@ const meters_per_second = 50
 const fuel_ml_per_second = 14
 const lowest_safe_height_ft = 500
 
-pub fn plan() -> Plan {
+// Only the latest height matters, and ten a second are plenty.
+pub const radar_limit = Limit { queue_size: 1, when_full: :keep_latest, gap: 100 }
+
+pub fn plan(limit_on_radar: Limit?) -> Plan {
   jobs = [
     Job {
       name: "navigation",
@@ -42,6 +45,7 @@ pub fn plan() -> Plan {
       priority: 30,
       importance: :optional(2),
       phases: [record_height, warn_if_low],
+      limit: limit_on_radar,
     },
     Job {
       name: "weather",

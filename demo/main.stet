@@ -1,7 +1,8 @@
 // Flies the last minute of a bush plane's route. On the way, the radar altimeter jams and floods
-// the executive with requests, and later the power dips and resets the processor.
+// the executive with requests, and later the power dips and resets the processor. Then it flies
+// the same minute again, with a limit on the radar's requests.
 
-import executive { Executive, Ram, Tick }
+import executive { Executive, Limit, Ram, Tick }
 import ./avionics { Reading, route_meters }
 
 // The simulated processor gets through one phase in this many milliseconds.
@@ -16,8 +17,8 @@ fn radar_requests(now: Tick, is_faulty: Bool) -> Size {
 }
 
 // Calls `watch` after each step.
-fn fly(is_faulty: Bool, watch: fn(Executive<Ram>, Tick)) -> Executive<Ram> {
-  plan = avionics.plan()
+fn fly(is_faulty: Bool, radar_limit: Limit?, watch: fn(Executive<Ram>, Tick)) -> Executive<Ram> {
+  plan = avionics.plan(radar_limit)
   var computer = executive.start(plan, Ram(plan.memory_size()))
   for now in 0..flight_time by step_time {
     if is_faulty and now == power_dip_at {
@@ -61,15 +62,41 @@ fn display_line(computer: Executive<Ram>, now: Tick) -> Text {
   ].join("")
 }
 
-fn main() {
+fn counts_line(computer: Executive<Ram>) -> Text {
+  counts = computer.counts(avionics.radar)
+  [
+    "{counts.started} started",
+    "{counts.waiting} waiting",
+    "{counts.full} full",
+    "{counts.dropped} dropped",
+    "{counts.shed} shed",
+    "{counts.discarded} discarded",
+  ].join(", ")
+}
+
+fn show_flight(radar_limit: Limit?) {
   Console.print("time  route                       to go  burned  frames    wind  height")
   var explained = 0
-  _ = fly(is_faulty: true, watch: (computer, now) => {
+  _ = fly(is_faulty: true, radar_limit, watch: (computer, now) => {
     for number in explained + 1..=computer.restart_count {
       Console.print("      ! {computer.explain(number).replace(". ", ".\n        ")}")
     }
 
     explained = computer.restart_count
     if now % 5000 == 0 { Console.print(display_line(computer, now)) }
+
+    // The reset will set the counts back to 0, so they're shown before it as well as at the end.
+    if now == power_dip_at or now == flight_time {
+      Console.print("      radar: {counts_line(computer)}")
+    }
   })
+}
+
+fn main() {
+  Console.print("With no limit on the radar:")
+  show_flight(radar_limit: none)
+  Console.print(
+    "\nWith the radar limited to its latest request, every {avionics.radar_limit.gap} ms:"
+  )
+  show_flight(avionics.radar_limit)
 }
