@@ -191,10 +191,14 @@ pub fn Executive.request(edit self, job: JobId, now: Tick, input: u32 = 0) -> Ad
 
   spec was = old self
 
-  // A request is refused only if its job is shed, and otherwise the job is under way.
-  claim if succeeds {
-    if @shed.has(job) { result is :shed } else { result is not :shed and @run_of(job) is not none }
+  // With no limit, a request is refused only if its job is shed, and otherwise the job is under
+  // way.
+  claim if succeeds { @shed.has(job) == (result is :shed) }
+  claim if succeeds and @plan.jobs[job].limit is none and not @shed.has(job) {
+    result is :started | :queued and @run_of(job) is not none
   }
+
+  claim if succeeds and result is :started { @run_of(job) is not none }
 
   // However many restarts it causes, the only change to the work is the run that it starts.
   claim if was.is_valid() {
@@ -202,7 +206,7 @@ pub fn Executive.request(edit self, job: JobId, now: Tick, input: u32 = 0) -> Ad
       and @committed().results == was.committed().results
       and @committed().rows
         == if result is :started {
-          was.committed().with_run(job, Run { phase: 0, trigger: :request(input) }).rows
+          was.committed().with_start(job, :request(input), now).rows
         } else {
           was.committed().rows
         }
@@ -251,7 +255,7 @@ pub fn Executive.step(edit self, now: Tick) -> Finished? fails MemoryError {
   }
 
   claim if was.is_valid() and @stage.is_original() and succeeds and result is some(finished) {
-    @has_run_just(finished, was.committed(), now)
+    @has_run_just(finished, was.committed(), was.slots.waiting, now)
       and @has_kept_calls(finished.job, was.committed(), now)
   }
 
@@ -283,12 +287,10 @@ pub fn Executive.step(edit self, now: Tick) -> Finished? fails MemoryError {
   @start_waiting_requests(now)
   @catch_up(now)
 
-  prove if was.is_valid() {
-    @follows(was) and @committed().has_only_started_calls(was.committed(), now)
-  }
+  prove if was.is_valid() { @has_only_started_runs(was, now) }
 
   prove if was.is_valid() {
-    @has_same_turns(was) and every job: JobId {
+    every job: JobId {
       if was.is_essential(job) and was.has_work(job, now) { @slots.running.has(job) }
     }
   }
@@ -301,14 +303,19 @@ pub fn Executive.step(edit self, now: Tick) -> Finished? fails MemoryError {
 
   @run_phase(job, run, now)
   spec finished = Finished { job, phase: run.phase }
-  prove if was.is_valid() and @stage.is_original() { @has_run_just(finished, was.committed(), now) }
+  prove if was.is_valid() and @stage.is_original() {
+    @has_run_just(finished, was.committed(), was.slots.waiting, now)
+  }
 
   prove if was.is_valid() and @stage.is_original() { @has_kept_calls(job, was.committed(), now) }
 
   if not @slots.running.has(job) { @start_next_run(job, now) }
 
   // The job's next run, if one started, is all that has changed since the phase.
-  prove if was.is_valid() and @stage.is_original() { @has_run_just(finished, was.committed(), now) }
+  prove if was.is_valid() and @stage.is_original() {
+    @has_run_just(finished, was.committed(), was.slots.waiting, now)
+  }
+
   Finished { job, phase: run.phase }
 }
 
@@ -388,7 +395,10 @@ pub fn Executive.memory(self) -> read M { @saved.memory() }
 pub fn Executive.into_memory(take self) -> M { @saved.into_memory() }
 
 fn Executive.must_wait(self, job: JobId, now: Tick) -> Bool {
-  @slots.running.has(job) or @slots.waiting.has(job) or now < @gap_end(job)
+  if @slots.running.has(job) { return true }
+
+  // Only a limit can hold up a job that has no run.
+  @plan.jobs[job].limit is not none and (@slots.waiting.has(job) or now < @gap_end(job))
 }
 
 // The earliest time at which a requested run may start. It can be past the clock's last tick.
@@ -472,7 +482,11 @@ fn commit_phase<M: Memory + Owned>(edit saved: SavedState<M>, stage: Stage, job:
         and every other in 0..saved.layout.job_count {
           is_done = stage.sets_call(other) and not _rest.has(other)
           call_due = if is_done { stage.call_for(other) } else { was.committed().call(other) }
-          saved.pending().rows[other] == Row { run: was.committed().run(other), call_due }
+          saved.pending().rows[other] == Row {
+            run: was.committed().run(other),
+            call_due,
+            gap_start: was.committed().gap_start(other),
+          }
         }
     }
 
@@ -515,6 +529,7 @@ fn Executive.start_due_calls(edit self, now: Tick) {
 
   claim terminates
   claim if was.is_valid() { succeeds and @has_only_started_calls(was, now) }
+  claim @slots.waiting.is_within(was.slots.waiting)
 
   claim if was.has_only_missed_calls_due(now) { @restart_count == was.restart_count }
 
@@ -532,6 +547,7 @@ fn Executive.start_due_calls(edit self, now: Tick) {
         is some(call)
       and call.due <= now {
     decreases max_jobs - tried.size()
+    invariant @slots.waiting.is_within(was.slots.waiting)
     invariant if was.has_only_missed_calls_due(now) {
       @has_only_missed_calls_due(now) and @restart_count == was.restart_count
     }
@@ -553,11 +569,35 @@ fn Executive.start_due_calls(edit self, now: Tick) {
 }
 
 fn Executive.start_waiting_requests(edit self, now: Tick) {
-  for job in @slots.waiting.without(@slots.running).iter() { @start_oldest_request(job, now) }
+  spec was = old self
+
+  claim terminates
+  claim if was.is_valid() { @has_only_started_runs(was, now) }
+  claim @shed == was.shed
+
+  for job in @slots.waiting.without(@slots.running).iter() {
+    invariant @shed == was.shed
+    invariant if was.is_valid() { @has_only_started_runs(was, now) }
+    invariant every other: JobId {
+      if _rest.has(other) { was.slots.waiting.has(other) }
+    }
+
+    @start_oldest_request(job, now)
+  }
 }
 
 // If the job's gap has passed, its oldest waiting request starts in its own slot.
 fn Executive.start_oldest_request(edit self, job: JobId, now: Tick) {
+  spec was = old self
+
+  claim if was.is_valid() and was.is_kept(job) {
+    @follows(was)
+      and @is_one_commit_after(was)
+      and (@committed() == was.committed() or @has_started_oldest(job, was, now))
+  }
+
+  claim @shed == was.shed and @has_same_turns(was)
+
   if @gap_end(job) <= now and @slots.dequeue(job) is some(input) {
     @start_run(job, :request(input), now)
   }
@@ -570,6 +610,7 @@ fn Executive.catch_up(edit self, now: Tick) {
 
   claim terminates
   claim if was.is_valid() { succeeds and @has_only_started_calls(was, now) }
+  claim if was.is_valid() { @shed.is_within(was.shed) }
 
   // Under a flood, a level can come back and be shed over and over. So that it can't take every
   // lull, the calls that have waited through a restart go first.
@@ -600,17 +641,16 @@ fn Executive.is_lull(self) -> Bool { @slots.running.size() * @plan.phase_count()
 // A timed call is used up in the commit that starts its run, so it starts exactly one.
 fn Executive.start_run(edit self, job: JobId, trigger: Trigger, now: Tick) {
   spec was = old self
-  spec first = Run { phase: 0, trigger }
 
   claim if was.is_valid() and was.is_kept(job) {
-    call_due = if trigger is :timed_call(_) { none } else { was.committed().call(job) }
     @follows(was)
       and @is_one_commit_after(was)
       and was.committed().run(job) is none
-      and @committed() == was.committed().with_row(job, Row { run: first, call_due }).dated(now)
+      and @committed() == was.committed().with_start(job, trigger, now).dated(now)
   }
 
-  claim @shed == was.shed and @has_same_turns(was) and @slots.run(job) == first
+  claim @shed == was.shed and @has_same_turns(was) and @slots.run(job) == Run { phase: 0, trigger }
+  claim @slots.waiting == was.slots.waiting
   claim @timers.missed.is_within(was.timers.missed)
   claim if trigger is :request(_) { @timers.missed == was.timers.missed }
   claim if trigger is :timed_call(_) { not @timers.missed.has(job) }
@@ -650,10 +690,7 @@ fn Executive.start_next_run(edit self, job: JobId, now: Tick) {
       and @is_one_commit_after(was)
       and @committed().is_dated_since(was.committed(), now)
       and (@committed().has_only_started_calls(was.committed(), now)
-        or (@committed().run(job) is some(run)
-          and run.phase == 0
-          and run.trigger is :request(_)
-          and @committed() == was.committed().with_run(job, run).dated(now)))
+        or @has_started_oldest(job, was, now))
   }
 
   claim @shed == was.shed and @has_same_turns(was)
@@ -672,6 +709,7 @@ fn Executive.make_room(edit self, job: JobId, cause: Cause, now: Tick) -> Bool {
 
   claim terminates
   claim if succeeds { result == not @shed.has(job) }
+  claim @slots.waiting.is_within(was.slots.waiting)
   claim if was.is_valid() {
     succeeds and @has_same_work(was) and was.shed.is_within(@shed)
   }
@@ -683,6 +721,7 @@ fn Executive.make_room(edit self, job: JobId, cause: Cause, now: Tick) -> Bool {
   var shed_count = -1
   while not @shed.has(job) {
     decreases max_jobs - shed_count
+    invariant @slots.waiting.is_within(was.slots.waiting)
     invariant if was.is_valid() { @has_same_work(was) and was.shed.is_within(@shed) }
     invariant if was.is_valid() { @shed.size() > shed_count or @has_spare_slot() }
 
@@ -710,6 +749,7 @@ fn Executive.restart(edit self, cause: Cause, now: Tick) {
   claim if was.is_built() and succeeds { @committed().committed_at == now }
   claim if was.is_valid() and succeeds { @has_kept_missed(was) }
   claim if succeeds { @timers.missed.is_within(was.timers.missed) }
+  claim @slots.waiting.is_within(was.slots.waiting)
 
   claim if was.is_valid() and succeeds {
     every job: JobId {
@@ -836,6 +876,7 @@ fn restore(edit slots: Slots, edit timers: Timers, table: PhaseTable, restored: 
 
   claim slots.capacity == was_slots.capacity and slots.queued == was_slots.queued
   claim timers.missed.is_within(was_timers.missed)
+  claim slots.waiting == was_slots.waiting and slots.queued_for == was_slots.queued_for
   claim every job: JobId {
     row = row_of(was_slots, was_timers, job)
     row_of(slots, timers, job)

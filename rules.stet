@@ -25,7 +25,11 @@ spec fn Executive.is_valid(self) -> Bool {
     }
   }
 
-  @is_built() and @committed().is_readable() and @sheds_by_cutoff() and @mirrors_table()
+  @is_built()
+    and @committed().is_readable()
+    and @sheds_by_cutoff()
+    and @mirrors_table()
+    and @has_valid_queues()
 }
 
 // Its memory is laid out and signed as `resume` will expect for this plan.
@@ -105,17 +109,26 @@ spec fn Executive.mirrors_table(self) -> Bool {
     }
 }
 
+// Only the jobs that are kept have requests waiting.
+spec fn Executive.has_valid_queues(self) -> Bool {
+  every job: JobId {
+    if @slots.waiting.has(job) { @is_kept(job) }
+  }
+}
+
 spec fn row_of(slots: Slots, timers: Timers, job: JobId) -> Row {
-  Row { run: slots.run(job), call_due: timers.get(job) }
+  Row { run: slots.run(job), call_due: timers.get(job), gap_start: timers.gap_starts[job] }
 }
 
 spec fn restored_row(held: Row, stored: Row) -> Row {
-  Row { run: stored.run else held.run, call_due: stored.call_due }
+  Row { ..stored, run: stored.run else held.run }
 }
 
 spec fn Executive.is_wiped(self) -> Bool {
   every job: JobId {
-    row_of(@slots, @timers, job) == Row {} and not @timers.missed.has(job)
+    row_of(@slots, @timers, job) == Row {}
+      and not @timers.missed.has(job)
+      and not @slots.waiting.has(job)
   }
 }
 
@@ -208,6 +221,29 @@ spec fn Executive.has_only_started_calls(self, was: Executive<M>, now: Tick) -> 
     and @committed().is_dated_since(was.committed(), now)
 }
 
+// Each run that has started was a due call's or a waiting request's.
+spec fn Executive.has_only_started_runs(self, was: Executive<M>, now: Tick) -> Bool {
+  require was.is_valid()
+
+  @follows(was)
+    and @has_same_turns(was)
+    and @committed().has_only_started_runs(was.committed(), now)
+    and @committed().is_dated_since(was.committed(), now)
+    and every job: JobId {
+      if @committed().has_started_request(job, was.committed(), now) {
+        was.slots.waiting.has(job) and @slots.running.has(job)
+      }
+    }
+}
+
+spec fn Executive.has_started_oldest(self, job: JobId, was: Executive<M>, now: Tick) -> Bool {
+  require was.is_valid(), was.is_kept(job), @is_valid()
+
+  was.committed().run(job) is none
+    and @committed().run(job)?.trigger is some(:request(input))
+    and @committed() == was.committed().with_start(job, :request(input), now).dated(now)
+}
+
 // Each call that was missed still is, unless its job has been shed.
 spec fn Executive.has_kept_missed(self, was: Executive<M>) -> Bool {
   every job: JobId {
@@ -249,19 +285,27 @@ spec fn is_phase_applied(now: Snapshot, was: Snapshot, stage: Stage, job: JobId)
       now.rows[other] == Row {
         run: if other == job { run.moved_to(stage.following_phase()) } else { was.run(other) },
         call_due: if stage.sets_call(other) { stage.call_for(other) } else { was.call(other) },
+        gap_start: was.gap_start(other),
       }
     }
 }
 
-// A step has run the phase that its job was at, or else the first phase of a call that was due.
-// The results are that phase's, its run has moved on, and every other run is where it was.
-spec fn Executive.has_run_just(self, finished: Finished, was: Snapshot, now: Tick) -> Bool {
+// A step has run the phase that its job was at, or else the first phase of a call that was due or
+// a request that was waiting. The results are that phase's, its run has moved on, and every other
+// run is where it was.
+spec fn Executive.has_run_just(
+  self,
+  finished: Finished,
+  was: Snapshot,
+  waited: JobSet,
+  now: Tick,
+) -> Bool {
   job = finished.job
   @is_valid()
     and (if was.run(job) is some(run) {
       finished.phase == run.phase
     } else {
-      finished.phase == 0 and was.call(job) is some(due) and due <= now
+      finished.phase == 0 and (waited.has(job) or (was.call(job) is some(due) and due <= now))
     })
     and @committed().results == @stage.values()
     and (if @stage.following_phase() is some(phase) {

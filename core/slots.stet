@@ -17,6 +17,8 @@ pub type Slots {
   pub readonly waiting: JobSet = JobSet(),
   pub readonly queued_for: [Size; max_jobs] = [0; max_jobs],
 }
+  claim @queued == @queued_for.sum()
+  claim every job: JobId { @waiting.has(job) == (@queued_for[job] > 0) }
 
 pub fn Slots.new(capacity: Size) -> Slots {
   Slots { capacity, queue: List.filled(capacity, Request { job: 0, input: 0 }) }
@@ -52,6 +54,11 @@ pub fn Slots.set_phase(edit self, job: JobId, phase: Size?) {
 pub fn Slots.enqueue(edit self, job: JobId, input: u32) {
   require @free() > 0
 
+  claim @queued == old @queued + 1
+  claim every other: JobId {
+    @queued_for[other] == (old @queued_for)[other] + Int(other == job)
+  }
+
   @queue[@queued] = Request { job, input }
   @queued += 1
   @queued_for[job] += 1
@@ -61,6 +68,10 @@ pub fn Slots.enqueue(edit self, job: JobId, input: u32) {
 // Frees the slot of a job's oldest queued request, and returns its input.
 pub fn Slots.dequeue(edit self, job: JobId) -> u32? {
   claim @capacity == old @capacity and @running == old @running and @runs == old @runs
+  claim @queued == old @queued - Int(result is not none)
+  claim every other: JobId {
+    @queued_for[other] == (old @queued_for)[other] - Int(other == job and result is not none)
+  }
 
   found = try @queue[..@queued].find_where(request => request.job == job)
   input = @queue[found].input

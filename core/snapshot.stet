@@ -1,7 +1,7 @@
 // The phase table and the results as the proofs see them, decoded from the memory's words.
 
 import ./checked_word { Value }
-import ./jobs { Run, Tick }
+import ./jobs { Run, Tick, Trigger }
 import ./phase_table { PhaseTable, Row }
 import ./shedding { Level }
 
@@ -20,8 +20,9 @@ pub spec fn Snapshot.row(self, job: Int) -> Row? {
 
 pub spec fn Snapshot.run(self, job: Int) -> Run? { @row(job)?.run }
 pub spec fn Snapshot.call(self, job: Int) -> Tick? { @row(job)?.call_due }
+pub spec fn Snapshot.gap_start(self, job: Int) -> Tick? { @row(job)?.gap_start }
 
-// They have the same results, and each job has the same phase, trigger and due time.
+// They have the same results, and each job has the same phase, trigger, due time and gap.
 pub spec fn Snapshot.has_same_work(self, other: Snapshot) -> Bool {
   @rows == other.rows and @results == other.results
 }
@@ -30,12 +31,33 @@ pub spec fn Snapshot.has_same_work(self, other: Snapshot) -> Bool {
 // jobs, each with its own due time, and are used up.
 pub spec fn Snapshot.has_only_started_calls(self, was: Snapshot, now: Tick) -> Bool {
   @results == was.results and @rows.size == was.rows.size and every job in 0..@rows.size {
-    @rows[job] == was.rows[job]
-      or (was.run(job) is none
-        and was.call(job) is some(due)
-        and due <= now
-        and @rows[job] == Row { run: Run { phase: 0, trigger: :timed_call(due) } })
+    @rows[job] == was.rows[job] or @has_started_call(job, was, now)
   }
+}
+
+// Requests may have started idle jobs too.
+pub spec fn Snapshot.has_only_started_runs(self, was: Snapshot, now: Tick) -> Bool {
+  @results == was.results and @rows.size == was.rows.size and every job in 0..@rows.size {
+    @rows[job] == was.rows[job]
+      or @has_started_call(job, was, now)
+      or @has_started_request(job, was, now)
+  }
+}
+
+spec fn Snapshot.has_started_call(self, job: Int, was: Snapshot, now: Tick) -> Bool {
+  was.run(job) is none
+    and was.call(job) is some(due)
+    and due <= now
+    and @row(job)
+      == Row { run: Run { phase: 0, trigger: :timed_call(due) }, gap_start: was.gap_start(job) }
+}
+
+pub spec fn Snapshot.has_started_request(self, job: Int, was: Snapshot, now: Tick) -> Bool {
+  was.run(job) is none
+    and @run(job) is some(run)
+    and run.phase == 0
+    and run.trigger is :request(_)
+    and @row(job) == Row { run, call_due: was.call(job), gap_start: now }
 }
 
 pub spec fn Snapshot.dated(self, now: Tick) -> Snapshot { Snapshot { ..self, committed_at: now } }
@@ -51,10 +73,15 @@ pub spec fn Snapshot.with_row(self, job: Int, row: Row) -> Snapshot {
   Snapshot { ..self, rows: @rows.with_item_at(job, row) }
 }
 
-pub spec fn Snapshot.with_run(self, job: Int, run: Run) -> Snapshot {
+// A timed call is used up by the run that it starts, and a requested run begins a gap.
+pub spec fn Snapshot.with_start(self, job: Int, trigger: Trigger, now: Tick) -> Snapshot {
   require 0 <= job < @rows.size
 
-  @with_row(job, Row { run, call_due: @call(job) })
+  run = Run { phase: 0, trigger }
+  @with_row(job, match trigger {
+    :timed_call(_) => Row { run, gap_start: @gap_start(job) }
+    :request(_) => Row { run, call_due: @call(job), gap_start: now }
+  })
 }
 
 pub spec fn Snapshot.is_readable(self) -> Bool {
