@@ -105,6 +105,7 @@ pub fn start<M: Memory + Owned>(take plan: Plan, take memory: M) -> Executive<M>
       and result.is_valid()
       and result.is_for(plan)
       and result.shed.is_empty()
+      and (every job: JobId { result.request_count(job) == 0 })
       and result.committed().committed_at == 0
       and (every value in result.committed().results { value == 0 })
       and every id, job in plan.jobs {
@@ -150,6 +151,9 @@ pub fn resume<M: Memory + Owned>(take plan: Plan, take memory: M, now: Tick) -> 
   }
 
   claim if succeeds and plan.layout().fits(memory.contents()) { result.misses_optional_calls(now) }
+  claim if succeeds {
+    every job: JobId { result.request_count(job) == 0 }
+  }
 
   plan.validate()
   saved = SavedState<M>.recover(memory, plan.layout(), plan.signature())
@@ -165,6 +169,7 @@ pub fn resume<M: Memory + Owned>(take plan: Plan, take memory: M, now: Tick) -> 
 fn Executive.new(take plan: Plan, take saved: SavedState<M>) -> Executive<M> {
   claim identical(result.plan, plan) and identical(result.saved, saved)
   claim result.restart_count == 0 and result.shed.is_empty() and result.is_wiped()
+  claim every job: JobId { result.request_count(job) == 0 }
   claim if plan.is_valid() and saved.is_settled() and is_laid_out_for(saved.layout, plan) {
     result.is_built()
   }
@@ -217,6 +222,29 @@ pub fn Executive.request(edit self, job: JobId, now: Tick, input: u32 = 0) -> Ad
   claim if was.is_valid() { @committed().is_dated_since(was.committed(), now) }
   claim if was.is_valid() { @has_kept_missed(was) }
 
+  // A full queue turns away just the requests that must wait, and at no cost to any other job.
+  claim if was.is_valid() and succeeds {
+    if was.is_queue_full(job, now) {
+      result == (if was.limit_of(job)?.when_full == :refuse { :full } else { :replaced })
+        and @committed() == was.committed()
+        and @slots.queued_for == was.slots.queued_for
+    } else {
+      result is not :full and result is not :replaced
+    }
+  }
+
+  claim if was.is_valid() { @has_kept_gaps(was, now) }
+  claim if was.is_valid() and @plan.rules_out_overflow() { @restart_count == was.restart_count }
+
+  // It's counted once, and as started just if it has.
+  claim if succeeds {
+    every other: JobId {
+      @request_count(other) == was.request_count(other) + Int(other == job)
+        and @settled[other].started
+          == was.settled[other].started + Int(other == job and result is :started)
+    }
+  }
+
   // No flood adds to a job's wait.
   claim @has_same_turns(was)
   claim terminates
@@ -266,6 +294,10 @@ pub fn Executive.step(edit self, now: Tick) -> Finished? fails MemoryError {
   // However many missed calls there are, they cause no restart.
   claim if was.has_only_missed_calls_due(now) { @restart_count == was.restart_count }
 
+  claim if was.is_valid() and @plan.rules_out_overflow() { @restart_count == was.restart_count }
+  claim if was.is_valid() and @stage.is_original() { @has_kept_gaps(was, now) }
+  claim @has_same_requests(was)
+
   // It runs the phase that it reports, once, and no other.
   claim if was.is_valid() and succeeds {
     @stage.history
@@ -287,7 +319,9 @@ pub fn Executive.step(edit self, now: Tick) -> Finished? fails MemoryError {
   @start_waiting_requests(now)
   @catch_up(now)
 
-  prove if was.is_valid() { @has_only_started_runs(was, now) }
+  prove if was.is_valid() {
+    @has_only_started_runs(was, now) and @has_kept_gaps(was, now)
+  }
 
   prove if was.is_valid() {
     every job: JobId {
@@ -309,6 +343,7 @@ pub fn Executive.step(edit self, now: Tick) -> Finished? fails MemoryError {
 
   prove if was.is_valid() and @stage.is_original() { @has_kept_calls(job, was.committed(), now) }
 
+  prove if was.is_valid() and @stage.is_original() { @has_kept_gaps(was, now) }
   if not @slots.running.has(job) { @start_next_run(job, now) }
 
   // The job's next run, if one started, is all that has changed since the phase.
@@ -330,10 +365,34 @@ pub fn Executive.next_wake(self) -> Tick? {
     }
   }
 
+  // Nor is it late for the end of a gap that a request is waiting for.
+  claim if @is_valid() {
+    every job: JobId {
+      every time: Tick {
+        if @slots.waiting.has(job) and @run_of(job) is none and not @is_inside_gap(job, time) {
+          result is some(wake) and wake <= time
+        }
+      }
+    }
+  }
+
   // Missed work that has no room is overdue, so a caller that woke for it would never sleep.
   calls = if @slots.queued == @slots.capacity { @timers.on_time() } else { @timers.armed }
   var wake = @timers.earliest(among: calls.without(@slots.running))?.due
-  for job in @slots.waiting.without(@slots.running).iter() { wake = sooner(wake, @gap_end(job)) }
+  spec first_call = wake
+  for job in @slots.waiting.without(@slots.running).iter() {
+    invariant if first_call is some(due) { wake is some(time) and time <= due }
+    invariant if @is_valid() {
+      every other: JobId {
+        is_done =
+          @slots.waiting.has(other) and not @slots.running.has(other) and not _rest.has(other)
+        if is_done and Tick.of(@gap_end(other)) is some(end) { wake is some(time) and time <= end }
+      }
+    }
+
+    wake = sooner(wake, @gap_end(job))
+  }
+
   if @shed.is_empty() or @is_return_blocked { return wake }
 
   sooner(wake, @calm_since + @plan.calm_period)
@@ -373,6 +432,9 @@ pub fn Executive.call_due(self, job: JobId) -> Tick? {
 // Says what has become of a job's requests since `start` or the last reset.
 pub fn Executive.counts(self, job: JobId) -> RequestCounts {
   require job < @job_count()
+
+  claim result.total() == @request_count(job) and result.started == @settled[job].started
+  claim if @is_valid() { @can_queue(job, result.waiting) }
 
   RequestCounts { ..@settled[job], waiting: @slots.queued_for[job] }
 }
@@ -530,7 +592,8 @@ fn Executive.start_due_calls(edit self, now: Tick) {
   claim terminates
   claim if was.is_valid() { succeeds and @has_only_started_calls(was, now) }
   claim @slots.waiting.is_within(was.slots.waiting)
-
+  claim @has_same_requests(was) and @has_same_starts(was)
+  claim if was.is_valid() and @plan.rules_out_overflow() { @restart_count == was.restart_count }
   claim if was.has_only_missed_calls_due(now) { @restart_count == was.restart_count }
 
   // No call is left waiting, unless it's missed or its job is busy.
@@ -547,6 +610,11 @@ fn Executive.start_due_calls(edit self, now: Tick) {
         is some(call)
       and call.due <= now {
     decreases max_jobs - tried.size()
+    invariant @has_same_requests(was) and @has_same_starts(was)
+    invariant if was.is_valid() and @plan.rules_out_overflow() {
+      @restart_count == was.restart_count
+    }
+
     invariant @slots.waiting.is_within(was.slots.waiting)
     invariant if was.has_only_missed_calls_due(now) {
       @has_only_missed_calls_due(now) and @restart_count == was.restart_count
@@ -572,12 +640,18 @@ fn Executive.start_waiting_requests(edit self, now: Tick) {
   spec was = old self
 
   claim terminates
-  claim if was.is_valid() { @has_only_started_runs(was, now) }
-  claim @shed == was.shed
+  claim if was.is_valid() {
+    @has_only_started_runs(was, now) and @has_kept_gaps(was, now)
+  }
+
+  claim @shed == was.shed and @has_same_requests(was)
 
   for job in @slots.waiting.without(@slots.running).iter() {
-    invariant @shed == was.shed
-    invariant if was.is_valid() { @has_only_started_runs(was, now) }
+    invariant @shed == was.shed and @has_same_requests(was)
+    invariant if was.is_valid() {
+      @has_only_started_runs(was, now) and @has_kept_gaps(was, now)
+    }
+
     invariant every other: JobId {
       if _rest.has(other) { was.slots.waiting.has(other) }
     }
@@ -596,7 +670,8 @@ fn Executive.start_oldest_request(edit self, job: JobId, now: Tick) {
       and (@committed() == was.committed() or @has_started_oldest(job, was, now))
   }
 
-  claim @shed == was.shed and @has_same_turns(was)
+  claim if was.is_valid() and was.is_kept(job) { @has_kept_gaps(was, now) }
+  claim @shed == was.shed and @has_same_turns(was) and @has_same_requests(was)
 
   if @gap_end(job) <= now and @slots.dequeue(job) is some(input) {
     @start_run(job, :request(input), now)
@@ -611,12 +686,14 @@ fn Executive.catch_up(edit self, now: Tick) {
   claim terminates
   claim if was.is_valid() { succeeds and @has_only_started_calls(was, now) }
   claim if was.is_valid() { @shed.is_within(was.shed) }
+  claim @settled == was.settled and @slots.queued_for == was.slots.queued_for
 
   // Under a flood, a level can come back and be shed over and over. So that it can't take every
   // lull, the calls that have waited through a restart go first.
   ahead = @timers.missed.intersection(@missed_at_restart).without(@slots.running)
   (was_due, shed_before) = (@is_return_due(now), @shed)
   if was_due and @is_lull() and ahead.is_empty() { @readmit(now) }
+  prove if was.is_valid() { @has_only_started_calls(was, now) }
 
   if @timers.earliest(among: @timers.missed.without(@slots.running)) is some(call)
       and call.due <= now
@@ -650,7 +727,17 @@ fn Executive.start_run(edit self, job: JobId, trigger: Trigger, now: Tick) {
   }
 
   claim @shed == was.shed and @has_same_turns(was) and @slots.run(job) == Run { phase: 0, trigger }
-  claim @slots.waiting == was.slots.waiting
+  claim @slots.waiting == was.slots.waiting and @slots.queued_for == was.slots.queued_for
+  claim if trigger is :timed_call(_) { @settled == was.settled }
+  claim if trigger is :request(_) {
+    every other: JobId {
+      @settled[other] == RequestCounts {
+        ..was.settled[other],
+        started: was.settled[other].started + Int(other == job),
+      }
+    }
+  }
+
   claim @timers.missed.is_within(was.timers.missed)
   claim if trigger is :request(_) { @timers.missed == was.timers.missed }
   claim if trigger is :timed_call(_) { not @timers.missed.has(job) }
@@ -693,7 +780,8 @@ fn Executive.start_next_run(edit self, job: JobId, now: Tick) {
         or @has_started_oldest(job, was, now))
   }
 
-  claim @shed == was.shed and @has_same_turns(was)
+  claim if was.is_valid() and was.is_kept(job) { @has_kept_gaps(was, now) }
+  claim @shed == was.shed and @has_same_turns(was) and @has_same_requests(was)
 
   if @timers.get(job) is some(due) and due <= now and (not @timers.missed.has(job) or @is_lull()) {
     @start_run(job, :timed_call(due), now)
@@ -709,6 +797,12 @@ fn Executive.make_room(edit self, job: JobId, cause: Cause, now: Tick) -> Bool {
 
   claim terminates
   claim if succeeds { result == not @shed.has(job) }
+  claim @has_same_requests(was) and @has_same_starts(was)
+  claim every other: JobId { @slots.queued_for[other] <= was.slots.queued_for[other] }
+  claim if was.is_valid() and @plan.rules_out_overflow() and was.may_take_slot(job) {
+    @restart_count == was.restart_count
+  }
+
   claim @slots.waiting.is_within(was.slots.waiting)
   claim if was.is_valid() {
     succeeds and @has_same_work(was) and was.shed.is_within(@shed)
@@ -718,9 +812,15 @@ fn Executive.make_room(edit self, job: JobId, cause: Cause, now: Tick) -> Bool {
   claim if was.is_valid() { @has_kept_missed(was) }
   claim @has_same_turns(was)
 
+  spec has_room = was.is_valid() and @plan.rules_out_overflow() and was.may_take_slot(job)
+  prove if has_room { @has_spare_slot() } by { shares_leave_a_slot(@plan, @slots, job, max_jobs) }
+
   var shed_count = -1
   while not @shed.has(job) {
     decreases max_jobs - shed_count
+    invariant @has_same_requests(was) and @has_same_starts(was)
+    invariant every other: JobId { @slots.queued_for[other] <= was.slots.queued_for[other] }
+    invariant if has_room { @has_spare_slot() and @restart_count == was.restart_count }
     invariant @slots.waiting.is_within(was.slots.waiting)
     invariant if was.is_valid() { @has_same_work(was) and was.shed.is_within(@shed) }
     invariant if was.is_valid() { @shed.size() > shed_count or @has_spare_slot() }
@@ -749,6 +849,8 @@ fn Executive.restart(edit self, cause: Cause, now: Tick) {
   claim if was.is_built() and succeeds { @committed().committed_at == now }
   claim if was.is_valid() and succeeds { @has_kept_missed(was) }
   claim if succeeds { @timers.missed.is_within(was.timers.missed) }
+  claim @has_same_requests(was) and @has_same_starts(was)
+  claim every job: JobId { @slots.queued_for[job] <= was.slots.queued_for[job] }
   claim @slots.waiting.is_within(was.slots.waiting)
 
   claim if was.is_valid() and succeeds {
@@ -788,7 +890,7 @@ fn Executive.restart(edit self, cause: Cause, now: Tick) {
   @saved.commit(now)
 
   @missed_at_restart = @timers.missed.without(shed)
-  for job in @slots.waiting.iter() { @settled[job].discarded += @slots.queued_for[job] }
+  count_discards(edit @settled, @slots)
   @slots.wipe()
   @timers.wipe()
   prove @is_wiped()
@@ -822,6 +924,24 @@ fn Executive.restart(edit self, cause: Cause, now: Tick) {
       prove @slots.running.size() <= @plan.essential_count() < @slots.capacity
       prove @has_spare_slot()
     }
+  }
+}
+
+fn count_discards(edit settled: [RequestCounts; max_jobs], slots: Slots) {
+  spec was = old settled
+
+  claim every job: JobId {
+    settled[job]
+      == RequestCounts { ..was[job], discarded: was[job].discarded + slots.queued_for[job] }
+  }
+
+  for job in slots.waiting.iter() {
+    invariant every other: JobId {
+      added = if _rest.has(other) { 0 } else { slots.queued_for[other] }
+      settled[other] == RequestCounts { ..was[other], discarded: was[other].discarded + added }
+    }
+
+    settled[job].discarded += slots.queued_for[job]
   }
 }
 

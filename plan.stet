@@ -86,6 +86,13 @@ pub fn Plan.memory_size(self) -> Size { @layout().memory_size() }
 
 // How many slots rule out any overflow. It's none if any job has no limit.
 pub fn Plan.slots_for_no_overflow(self) -> Int? {
+  claim (result is not none) == every job in @jobs { job.limit is not none }
+  claim if result is some(count) {
+    count == max(@jobs.sum(job => job.most_slots()), @essential_count() + 1)
+  }
+
+  claim if result is some(count) and count <= @slots { @rules_out_overflow() }
+
   var total = 0
   for job in @jobs { total += (try job.limit).queue_size + 1 }
   max(total, @fewest_slots())
@@ -118,6 +125,14 @@ internal spec fn Plan.is_valid(self) -> Bool {
     and (every job in @jobs { job.phases.size > 0 and not job.has_no_queue_for_latest() })
     and @essential_count() < @slots
 }
+
+// It has the slots that it asks for.
+internal spec fn Plan.rules_out_overflow(self) -> Bool {
+  (every job in @jobs { job.limit is not none }) and @jobs.sum(job => job.most_slots()) <= @slots
+}
+
+// A limited job can hold one for its run, and one for each request that waits.
+internal spec fn Job.most_slots(self) -> Int { (@limit?.queue_size else 0) + 1 }
 
 internal spec fn Plan.essential_count(self) -> Int {
   @jobs.count(job => job.importance is :essential)

@@ -109,11 +109,54 @@ spec fn Executive.mirrors_table(self) -> Bool {
     }
 }
 
-// Only the jobs that are kept have requests waiting.
+// Only the jobs that are kept have requests waiting, and none has more than its limit allows.
 spec fn Executive.has_valid_queues(self) -> Bool {
   every job: JobId {
-    if @slots.waiting.has(job) { @is_kept(job) }
+    if @slots.waiting.has(job) { @is_kept(job) and @can_queue(job, @slots.queued_for[job]) }
   }
+}
+
+spec fn Executive.limit_of(self, job: JobId) -> Limit? { @plan.jobs.get(job)?.limit }
+
+spec fn Executive.can_queue(self, job: JobId, count: Int) -> Bool {
+  if @limit_of(job) is some(limit) { count <= limit.queue_size } else { true }
+}
+
+// Its limit lets it have another slot, for a run or for a request that waits.
+spec fn Executive.may_take_slot(self, job: JobId) -> Bool {
+  job < @plan.jobs.size
+    and (not @slots.running.has(job) or @can_queue(job, @slots.queued_for[job] + 1))
+}
+
+// It goes by what's committed, which is what a reset would leave.
+spec fn Executive.is_inside_gap(self, job: JobId, now: Tick) -> Bool {
+  require @is_valid()
+
+  @limit_of(job) is some(limit)
+    and @committed().gap_start(job) is some(start)
+    and now - start < limit.gap
+}
+
+// A request for the job must wait, and there's no room for it to.
+spec fn Executive.is_queue_full(self, job: JobId, now: Tick) -> Bool {
+  require @is_valid()
+
+  @is_kept(job)
+    and (@committed().run(job) is not none
+      or @slots.queued_for[job] > 0
+      or @is_inside_gap(job, now))
+    and @limit_of(job)?.queue_size == @slots.queued_for[job]
+}
+
+// The sum of a job's six counts.
+spec fn Executive.request_count(self, job: JobId) -> Int {
+  counts = @settled[job]
+  counts.started
+    + @slots.queued_for[job]
+    + counts.full
+    + counts.dropped
+    + counts.shed
+    + counts.discarded
 }
 
 spec fn row_of(slots: Slots, timers: Timers, job: JobId) -> Row {
@@ -244,6 +287,32 @@ spec fn Executive.has_started_oldest(self, job: JobId, was: Executive<M>, now: T
     and @committed() == was.committed().with_start(job, :request(input), now).dated(now)
 }
 
+// No job's requests have been lost from its counts, or added to them.
+spec fn Executive.has_same_requests(self, was: Executive<M>) -> Bool {
+  every job: JobId { @request_count(job) == was.request_count(job) }
+}
+
+// A job's gap has begun again just if a requested run of it has started. Then its last gap had
+// passed, and it has started only one, unless its gap is 0.
+spec fn Executive.has_kept_gaps(self, was: Executive<M>, now: Tick) -> Bool {
+  require was.is_valid()
+
+  @is_valid() and every job: JobId {
+    begun = @settled[job].started - was.settled[job].started
+    if begun == 0 {
+      @committed().gap_start(job) == was.committed().gap_start(job)
+    } else {
+      @committed().gap_start(job) == now
+        and not was.is_inside_gap(job, now)
+        and (begun == 1 or (begun > 1 and (was.limit_of(job)?.gap else 0) == 0))
+    }
+  }
+}
+
+spec fn Executive.has_same_starts(self, was: Executive<M>) -> Bool {
+  every job: JobId { @settled[job].started == was.settled[job].started }
+}
+
 // Each call that was missed still is, unless its job has been shed.
 spec fn Executive.has_kept_missed(self, was: Executive<M>) -> Bool {
   every job: JobId {
@@ -345,6 +414,20 @@ proof fn essential_jobs_are_few(plan: Plan, set: JobSet, limit: Int) {
     <= plan.jobs[..min(limit, plan.jobs.size)].count(job => job.importance is :essential)
 
   if limit > 0 { essential_jobs_are_few(plan, set, limit - 1) }
+}
+
+// Of the first `limit` jobs, none holds more than its share of the slots, and `job` holds less.
+proof fn shares_leave_a_slot(plan: Plan, slots: Slots, job: JobId, limit: Int) {
+  require 0 <= limit <= max_jobs, job < plan.jobs.size
+  require every other: JobId {
+    held = Int(slots.running.has(other)) + slots.queued_for[other] + Int(other == job)
+    held <= if other < plan.jobs.size { plan.jobs[other].most_slots() } else { 0 }
+  }
+
+  claim slots.running.count_below(limit) + slots.queued_for[..limit].sum() + Int(job < limit)
+    <= plan.jobs[..min(limit, plan.jobs.size)].sum(declared => declared.most_slots())
+
+  if limit > 0 { shares_leave_a_slot(plan, slots, job, limit - 1) }
 }
 
 proof fn essential_counts_agree(dispatcher: Dispatcher, plan: Plan, limit: Int) {

@@ -95,6 +95,8 @@ pub fn Slots.backlog(self) -> Discarded? {
 }
 
 pub fn Slots.wipe(edit self) {
+  claim every job: JobId { @queued_for[job] == 0 }
+
   @running = JobSet()
   @queued = 0
   @waiting = JobSet()
