@@ -17,7 +17,7 @@ import ./core/restart_log
 import ./core/saved_state { Layout, SavedState }
 import ./core/shedding { Level }
 import ./core/slots { Slots }
-import ./core/snapshot { Snapshot }
+import ./core/snapshot { Snapshot, starts_add_up }
 import ./core/timers { Timers }
 import ./plan as plans
 import ./stage as stages
@@ -315,42 +315,14 @@ pub fn Executive.step(edit self, now: Tick) -> Finished? fails MemoryError {
     }
   }
 
-  @start_due_calls(now)
-  @start_waiting_requests(now)
-  @catch_up(now)
-
-  prove if was.is_valid() {
-    @has_only_started_runs(was, now) and @has_kept_gaps(was, now)
-  }
-
-  prove if was.is_valid() {
-    every job: JobId {
-      if was.is_essential(job) and was.has_work(job, now) { @slots.running.has(job) }
-    }
-  }
-
+  @start_ready_work(now)
   job = try @dispatcher.choose(@slots.running)
   run = @slots.run(job) else panic("the dispatcher chooses among the running jobs")
   prove if was.is_valid() {
     @follows(was) and @is_kept(job) and @committed().run(job) == run
   }
 
-  @run_phase(job, run, now)
-  spec finished = Finished { job, phase: run.phase }
-  prove if was.is_valid() and @stage.is_original() {
-    @has_run_just(finished, was.committed(), was.slots.waiting, now)
-  }
-
-  prove if was.is_valid() and @stage.is_original() { @has_kept_calls(job, was.committed(), now) }
-
-  prove if was.is_valid() and @stage.is_original() { @has_kept_gaps(was, now) }
-  if not @slots.running.has(job) { @start_next_run(job, now) }
-
-  // The job's next run, if one started, is all that has changed since the phase.
-  prove if was.is_valid() and @stage.is_original() {
-    @has_run_just(finished, was.committed(), was.slots.waiting, now)
-  }
-
+  @take_turn(job, run, now)
   Finished { job, phase: run.phase }
 }
 
@@ -484,6 +456,72 @@ fn Executive.meet_full_queue(edit self, job: JobId, when_full: WhenFull, input: 
       :replaced
     }
   }
+}
+
+fn Executive.start_ready_work(edit self, now: Tick) {
+  spec was = old self
+
+  claim terminates
+  claim if was.is_valid() {
+    succeeds and @has_only_started_runs(was, now) and @has_kept_gaps(was, now)
+  }
+
+  claim if was.is_valid() {
+    every job: JobId {
+      if was.is_essential(job) and was.has_work(job, now) { @slots.running.has(job) }
+    }
+  }
+
+  claim if was.has_only_missed_calls_due(now) { @restart_count == was.restart_count }
+  claim if was.is_valid() and @plan.rules_out_overflow() { @restart_count == was.restart_count }
+  claim @has_same_requests(was)
+
+  @start_due_calls(now)
+  prove if was.is_valid() {
+    @has_only_started_runs(was, now) and @has_kept_gaps(was, now)
+  }
+
+  prove if was.is_valid() {
+    every job: JobId {
+      if was.is_essential(job) and was.has_work(job, now) { @slots.running.has(job) }
+    }
+  }
+
+  spec after_calls = self
+  @start_waiting_requests(now)
+  proof if was.is_valid() {
+    starts_add_up(was.committed(), after_calls.committed(), @committed(), now)
+  }
+
+  prove if was.is_valid() {
+    @has_only_started_runs(was, now) and @has_kept_gaps(was, now)
+  }
+
+  spec after_requests = self
+  @catch_up(now)
+  proof if was.is_valid() {
+    starts_add_up(was.committed(), after_requests.committed(), @committed(), now)
+  }
+}
+
+// Runs a job's phase. If that ends its run, its next one may start.
+fn Executive.take_turn(edit self, job: JobId, run: Run, now: Tick) {
+  spec was = old self
+  spec is_sound = was.is_valid() and was.slots.run(job) == run
+
+  claim if is_sound and @stage.is_original() {
+    @follows(was)
+      and @has_run_just(Finished { job, phase: run.phase }, was.committed(), JobSet(), now)
+      and @has_kept_calls(job, was.committed(), now)
+      and @has_kept_gaps(was, now)
+      and @committed().committed_at == now
+  }
+
+  claim @shed == was.shed and identical(@dispatcher, was.dispatcher) and @has_same_requests(was)
+  claim @stage.history == was.stage.history + [(job, run.phase)]
+
+  @run_phase(job, run, now)
+  if not @slots.running.has(job) { @start_next_run(job, now) }
 }
 
 fn Executive.run_phase(edit self, job: JobId, run: Run, now: Tick) {
@@ -644,6 +682,7 @@ fn Executive.start_waiting_requests(edit self, now: Tick) {
     @has_only_started_runs(was, now) and @has_kept_gaps(was, now)
   }
 
+  claim if was.is_valid() { was.slots.running.is_within(@slots.running) }
   claim @shed == was.shed and @has_same_requests(was)
 
   for job in @slots.waiting.without(@slots.running).iter() {
@@ -685,7 +724,7 @@ fn Executive.catch_up(edit self, now: Tick) {
 
   claim terminates
   claim if was.is_valid() { succeeds and @has_only_started_calls(was, now) }
-  claim if was.is_valid() { @shed.is_within(was.shed) }
+  claim if was.is_valid() { was.slots.running.is_within(@slots.running) }
   claim @settled == was.settled and @slots.queued_for == was.slots.queued_for
 
   // Under a flood, a level can come back and be shed over and over. So that it can't take every

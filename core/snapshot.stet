@@ -1,7 +1,7 @@
 // The phase table and the results as the proofs see them, decoded from the memory's words.
 
 import ./checked_word { Value }
-import ./jobs { Run, Tick, Trigger }
+import ./jobs { JobId, Run, Tick, Trigger }
 import ./phase_table { PhaseTable, Row }
 import ./shedding { Level }
 
@@ -97,4 +97,16 @@ pub spec fn Snapshot.holds_first(self, table: PhaseTable, row_count: Int) -> Boo
     and @cutoff == table.cutoff
     and row_count <= min(@rows.size, table.rows.size)
     and every job in 0..row_count { @rows[job] == table.rows[job] }
+}
+
+// A job that has started is no longer idle, so it can't start a second time.
+pub proof fn starts_add_up(first: Snapshot, second: Snapshot, third: Snapshot, now: Tick) {
+  require second.has_only_started_runs(first, now), third.has_only_started_runs(second, now)
+
+  claim third.has_only_started_runs(first, now)
+  claim every job: JobId {
+    third.has_started_request(job, first, now)
+      == (second.has_started_request(job, first, now)
+        or third.has_started_request(job, second, now))
+  }
 }
