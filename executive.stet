@@ -686,7 +686,6 @@ fn Executive.start_waiting_requests(edit self, now: Tick) {
   claim @shed == was.shed and @has_same_requests(was)
 
   for job in @slots.waiting.without(@slots.running).iter() {
-    invariant @shed == was.shed and @has_same_requests(was)
     invariant if was.is_valid() {
       @has_only_started_runs(was, now) and @has_kept_gaps(was, now)
     }
@@ -857,10 +856,7 @@ fn Executive.make_room(edit self, job: JobId, cause: Cause, now: Tick) -> Bool {
   var shed_count = -1
   while not @shed.has(job) {
     decreases max_jobs - shed_count
-    invariant @has_same_requests(was) and @has_same_starts(was)
-    invariant every other: JobId { @slots.queued_for[other] <= was.slots.queued_for[other] }
     invariant if has_room { @has_spare_slot() and @restart_count == was.restart_count }
-    invariant @slots.waiting.is_within(was.slots.waiting)
     invariant if was.is_valid() { @has_same_work(was) and was.shed.is_within(@shed) }
     invariant if was.is_valid() { @shed.size() > shed_count or @has_spare_slot() }
 
@@ -953,9 +949,6 @@ fn Executive.restart(edit self, cause: Cause, now: Tick) {
     if @shed.size() <= was.shed.size() {
       // Nothing more was shed, so only essential jobs are left, and they can't fill the slots.
       prove @shed.is_within(was.shed)
-      prove every job: JobId {
-        if kept.has(job) { @levels[job] == shedding.essential_level }
-      }
 
       essential_jobs_are_few(@plan, @slots.running, max_jobs)
 
