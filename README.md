@@ -53,9 +53,10 @@ Restart 1 at 1: no slot was free for a request for sensor. Discarded 2 queued re
 |-|-|
 | `start(plan, memory)` | Erases the memory and starts afresh. |
 | `resume(plan, memory, now)` | Restarts after a reset, from the memory alone. Refuses a time before the last commit's. |
-| `request(job, now, input)` | Asks for a run of a job. Returns `:started`, `:queued` (which a restart would discard) or `:shed`. |
-| `step(now)` | Starts the timed calls that are due, and runs one phase. Returns none if idle, and `next_wake()` then says when to call it again. |
+| `request(job, now, input)` | Asks for a run of a job. Returns `:started`, `:queued` (which a restart would discard) or `:shed`, and under a limit also `:full` or `:replaced`. |
+| `step(now)` | Starts the timed calls that are due and the requests whose gaps have passed, and runs one phase. Returns none if idle, and `next_wake()` then says when to call it again. |
 | `result(index)`, `run_of(job)`, `call_due(job)`, `shed` | Show the committed state. |
+| `counts(job)` | Says how many of a job's requests have `started`, are `waiting`, were refused as `full`, were `dropped` for a later one, were refused as `shed`, and were `discarded` by restarts. They begin at 0 after a reset. |
 | `restart_count`, `logged_restart(n)`, `explain(n)` | Read the log, as records or as text. |
 
 A phase reads its stage's `trigger`, `now` and `get`. It stages results with `set` and `add`, timed
@@ -75,6 +76,29 @@ time of the last commit. Add that to your clock, and call `resume` again.
 To outlive a real reset, implement `Memory` for words that do, such as battery-backed RAM. Your tests
 can use `RecordingRam`, which shows what a reset at each write would have left behind.
 
+## Containing a flood
+
+Above, the faulty sensor caused a restart. Give it a `Limit` (import that too), and it causes none:
+
+```stet
+limit = Limit { queue_size: 1, when_full: :keep_latest, gap: 20 }
+sensing = Job { name: "sensor", priority: 9, importance: :optional(1), phases: [read_sensor], limit }
+```
+
+After the same 300 requests, `computer.counts(sensor)` shows 5 started, 1 waiting and 294 dropped.
+
+- `queue_size` is how many of the job's requests may wait at once. A request must wait if its job has a
+  run, has requests waiting, or is inside its gap.
+- `when_full` says what becomes of one that must wait and finds the queue full. With `:refuse`, the
+  answer is `:full`. With `:keep_latest`, which needs a size of at least 1, the oldest is dropped for
+  it, and the answer is `:replaced`. Neither causes a restart.
+- `gap` is the least time from the start of one requested run to the start of the next, and is 0 by
+  default. A run starts when it enters the phase table, however late its first phase runs. Timed calls
+  neither wait for a gap nor begin one, and no restart, reset or shedding changes it.
+
+If every job has a limit, `plan.slots_for_no_overflow()` says how many slots rule out any overflow.
+The plan that you give `resume` may have other limits, but not another number of slots.
+
 ## Limits
 
 - **Every restart, a reset too, sheds one more level of importance,** and jobs of equal importance go
@@ -86,6 +110,10 @@ can use `RecordingRam`, which shows what a reset at each write would have left b
   That's a returning level, and each optional job's call that came due while the job was shed or the
   power was off. Such a call causes no restart, but once it has started, its run holds a slot like any
   other. So leave a slot and the time for one more run.
+- **Queues that fill the slots keep missed work waiting.** A request holds its slot while it waits for
+  a gap, and a limited flood causes no restart that would clear it. So a missed call, or a shed level's
+  unfinished runs, can wait for as long as the flood lasts. Leave slots to spare beyond the queue sizes.
+- **Starting or dropping a waiting request takes time for each one that waits,** about 2 µs with 3,000.
 - **A level's unfinished runs come back together, so they need that many free slots.** If a run that
   never ends has taken one of those, that level and all below it stay shed for good.
 - **Results aren't protected from damage.** Only the phase table and the journal's header are kept
@@ -104,13 +132,14 @@ can use `RecordingRam`, which shows what a reset at each write would have left b
 
 ## The demo
 
-It flies a bush plane whose radar floods the navigation display, and whose power then dips.
+It flies a bush plane whose radar floods the navigation display, and whose power then dips. Then it
+flies again with the radar limited. Both flights show the radar's counts.
 
     stet build demo/main.stet -o tmp/demo && tmp/demo
 
-bench/main.stet is built in the same way. On one x86-64 core, six busy jobs took 2.8 KB of `Memory`,
-about 60 ns for a step and 0.4 µs for a restart. With 32, the most that a plan can have, those were
-7 KB, 0.13 µs and 1.7 µs.
+bench/main.stet is built in the same way. On one x86-64 core, six busy jobs took 3.1 KB of `Memory`,
+about 80 ns for a step and 0.8 µs for a restart. With 32, the most that a plan can have, those were
+8.7 KB, 0.2 µs and 3.5 µs.
 
 ## What's proved, and what's tested
 
@@ -121,19 +150,31 @@ nothing else changes the memory between a `start` or a `resume` and the next res
 
 **Proved**
 - **A reset at any write leaves all of a commit or none of it,** even if more resets strike during
-  the recovery. If `resume` returns, it has just the results, phases, triggers and due times that were
-  committed. That it does accept the memory is proved for the journal, and tested for the rest.
+  the recovery. If `resume` returns, it has just the results, phases, triggers, due times and starts of
+  gaps that were committed. That it does accept the memory is proved for the journal, and tested for
+  the rest.
 - **`resume` never carries on at a time before the last commit,** wherever the reset struck. It fails
   with that commit's time, and refuses no other time. A commit's time is part of it, and a `request`,
   `step` or `resume` that changes the table or a result leaves its own. After `start` it's 0.
 - **A phase is never applied twice, in part, or lost.** Its results, its timed calls and its run's move
   to the next phase are one commit, which is complete before `step` returns. A step runs at most one
   phase, the one that its job was at, on the committed results, and nothing else changes a result.
-- **A restart, or a return from shedding, keeps every job's phase, trigger and due time,** whether or
-  not the job is shed. Between calls, `result`, `run_of` and `call_due` show just what's committed,
-  apart from hiding shed jobs.
+- **A restart, or a return from shedding, keeps every job's phase, trigger, due time and start of
+  its gap,** whether or not the job is shed. Between calls, `result`, `run_of` and `call_due` show just
+  what's committed, apart from hiding shed jobs.
 - **A timed call starts its job no earlier than it's due,** with its original due time, and is used up
-  in the same commit. `next_wake` is never later than the call of a job that's idle and isn't shed.
+  in the same commit. `next_wake` is never later than the call of a job that's idle and isn't shed,
+  unless that call is missed and waiting requests hold every slot.
+- **Two requested runs of a job never start less than its gap apart.** A request starts a run only once
+  the gap has passed since the committed start of the last, and that run's commit holds the new start.
+  The same goes for each request that a step counts as started. That a step counts just those that it
+  starts is only tested. `next_wake` is never later than the end of an idle job's gap, if a request is
+  waiting for it.
+- **With the slots that `slots_for_no_overflow` gives, no request or step causes a restart.**
+- **A job's six counts add up to its requests** that were answered since `start` or the last reset.
+  Which of the six holds a request is only tested.
+- **No queue is ever longer than its size.** The answer is `:full` or `:replaced` just if the request
+  must wait and its queue is full. It then commits nothing, and every queue keeps its length.
 - **The calls that `resume` counts as missed are just the kept optional jobs' that are due.** They stay
   missed through any request and any overflow, unless their jobs are shed, and a step in which only
   missed calls are due causes no restart. That they cause none among other calls is only tested.
@@ -145,8 +186,8 @@ nothing else changes the memory between a `start` or a `resume` and the next res
   reset starts that count again.
 - **`request`, `step` and `resume` always end,** if the phases and the memory's own methods do, even
   on a memory that's faulty. On a sound one, `request` and `step` never fail.
-- A request is refused only if its job is shed, and otherwise that job is under way. With `Ram`, a
-  request never allocates, even if it causes restarts.
+- A request is refused as shed just if its job is. Otherwise a job with no limit is under way. With
+  `Ram`, a request never allocates, even if it causes restarts.
 - Damage within any 16 neighboring bits of a table's word is noticed, and that cell's other copy is
   then read correctly. No damage to just one copy makes a cell read as a wrong value.
 - Phases, triggers, due times and log records decode to just what was encoded.
@@ -167,12 +208,15 @@ the stage's methods, which is all that the compiler lets it do.
 - That each restart is logged, what its record and its explanation say, and how many one call can cause.
 - The order of priorities and of queued requests, that a restart happens only when the slots are
   full or after a reset, that shed jobs come back and catch up, and the exact time in `next_wake`.
+- That a waiting request starts as soon as it may and spoils no lull, that it's the oldest which is
+  dropped, and that an idle executive's caller can sleep while queues keep missed work waiting.
 - That a `start` which is cut short leaves the old state, the new one or a memory that's refused,
   and that `resume` refuses the memory of another plan, or of an earlier layout.
 - That no call panics on a plan that `start` accepted, apart from the cases below.
 
 The tests reset at every write of a run, and again at every write of the recovery. They also compare
-the executive with a plain model, on random plans, floods and resets, up to the clock's last tick.
+the executive with a plain model, on random plans, limits, floods and resets, up to the clock's last
+tick.
 
 **Checked as it runs:** a job, a phase or a result that isn't in the plan, a time from 2^47 on and a
 sum that overflows all panic, though `run_of` and `call_due` just return none for such a job. If a
