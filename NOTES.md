@@ -1,7 +1,10 @@
 # Notes
 
 ## Open questions about the spec
-None.
+- **What should a recall do while a more important job is still shed?** The ticket has the job come
+  back and the other shed jobs stay shed, which would break rule 3 and SPEC.md's order of dropping. So
+  the answer is "not now", and the caller can recall the more important job first. The other way to keep
+  rule 3 is to bring those jobs back too, but the caller hasn't said that their trouble is over.
 
 ## Rules that must always hold
 1. A phase's results are never applied twice, or in part, wherever a restart strikes.
@@ -19,6 +22,8 @@ None.
     strike.
 11. A plan with the slots that it asks for restarts only at a reset, under any flood.
 12. A job's six counts always add up to its requests since the start or the last reset.
+13. A recall never causes a restart, and never loses or repeats a phase or a timed call.
+14. A reset during a recall leaves all of it or none.
 
 ## Other rules
 - A plan has at most 32 jobs, since a set of jobs is one word. It needs a slot for each essential job
@@ -52,9 +57,12 @@ None.
   the time of a `resume`, or earlier. The essential jobs' calls start at once.
 - A call stays missed, through any overflow's restart, until it starts or a phase sets or cancels it.
   Missed calls start one at a time, each in a lull with a free slot, and other work goes ahead of them.
-- One shed level comes back after each `calm_period` without a restart, the most important first. It
-  waits for a lull that has slots for all of its unfinished runs. An idle job's missed call that has
-  waited through an overflow's restart goes first, so that a flood can't put it off for good.
+- One shed level comes back after each `calm_period` without a restart or a return, the most important
+  first. It waits for a lull that has slots for all of its unfinished runs. An idle job's missed call
+  that has waited through an overflow's restart goes first, so that a flood can't put it off for good.
+- A recall brings back its job's level at once, if no more important job is shed and the free slots can
+  hold the level's unfinished runs. That's a return like any other, and is committed with its time.
+  Otherwise it changes nothing and isn't remembered. No recall is counted or logged.
 - A *lull* is a step in which no run is under way, even after the due calls have started. If none
   comes, one more run is allowed each time that the wait has lasted a step for every phase in the plan.
   A waiting request spoils no lull.
