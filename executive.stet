@@ -65,6 +65,12 @@ pub type Admission =
   | full      // It's refused, because it would have to wait and its job's queue is full.
   | shed      // It's refused, because its job has been shed.
 
+// What became of a recall.
+pub type Recall =
+  | back     // The job has returned with the others of its importance, and that's committed.
+  | kept     // The job wasn't shed.
+  | not_now  // The job stays shed, and the recall isn't remembered.
+
 // A phase that has run, and whose results are committed.
 pub data Finished { job: JobId, phase: Size }
 
@@ -271,6 +277,20 @@ pub fn Executive.request(edit self, job: JobId, now: Tick, input: u32 = 0) -> Ad
   :started
 }
 
+// Brings back a shed job and the others of its importance, without waiting for a calm period or a
+// lull. It can't while a more important job is shed, or the free slots can't hold their runs.
+pub fn Executive.recall(edit self, job: JobId, now: Tick) -> Recall fails MemoryError {
+  require job < @job_count()
+
+  if not @shed.has(job) { return :kept }
+
+  // No job may be kept while a more important one is shed.
+  if not @more_important(@shed, than: job).is_empty() { return :not_now }
+
+  @readmit(now)
+  if @shed.has(job) { :not_now } else { :back }
+}
+
 // Starts the timed calls that are due and the waiting requests whose gaps have passed, and then
 // runs and commits one phase of the most urgent job. Returns none if there's nothing to run.
 pub fn Executive.step(edit self, now: Tick) -> Finished? fails MemoryError {
@@ -326,7 +346,8 @@ pub fn Executive.step(edit self, now: Tick) -> Finished? fails MemoryError {
   Finished { job, phase: run.phase }
 }
 
-// After `step` has returned none, this is when it will next have work, unless a request comes.
+// After `step` has returned none, this is when it will next have work, unless a request or a recall
+// comes.
 pub fn Executive.next_wake(self) -> Tick? {
   // A caller that sleeps until then is late for no idle job's call, unless it's a missed one that
   // can't start because waiting requests hold every slot.
@@ -427,6 +448,10 @@ pub fn Executive.memory(self) -> read M { @saved.memory() }
 
 // Drops everything but the memory, as a reset does.
 pub fn Executive.into_memory(take self) -> M { @saved.into_memory() }
+
+fn Executive.more_important(self, among: JobSet, than: JobId) -> JobSet {
+  among.filter(job => @levels[job] > @levels[than])
+}
 
 fn Executive.must_wait(self, job: JobId, now: Tick) -> Bool {
   if @slots.running.has(job) { return true }
@@ -1020,6 +1045,7 @@ fn Executive.readmit(edit self, now: Tick) {
   @shed = shed
   @calm_since = now
   @lull_wait = 0
+  @is_return_blocked = false
 }
 
 fn restore(edit slots: Slots, edit timers: Timers, table: PhaseTable, restored: JobSet) {

@@ -1,0 +1,230 @@
+// Bringing a shed job back on demand.
+
+import executive { Job, JobId, Limit, Plan, Recall, RecordingRam, RequestCounts, Stage, Tick }
+import ./helpers { TestExecutive, started }
+
+const navigation = 0
+const sensor = 1
+const weather = 2
+
+fn navigate(edit stage: Stage) { stage.repeat_every(100) }
+
+// Result 0 is the due time of the last call that started an optional job.
+fn note_due(edit stage: Stage) {
+  if stage.trigger is :timed_call(due) { stage.set(0, due) }
+}
+
+fn three_jobs() -> Plan {
+  jobs = [
+    Job {
+      name: "navigation",
+      priority: 9,
+      importance: :essential,
+      phases: [navigate],
+      first_call: 0,
+    },
+    Job { name: "sensor", priority: 5, importance: :optional(2), phases: [note_due] },
+    Job { name: "weather", priority: 1, importance: :optional(1), phases: [note_due] },
+  ]
+
+  Plan { jobs, slots: 4, results: 1, calm_period: 500 }
+}
+
+data Turn { at: Tick, job: JobId, phase: Size }
+
+// It takes one step at every tick, after whatever else happens at that tick.
+unique type Flight { plan: Plan, system: TestExecutive, now: Tick = 0, turns: List<Turn> = [] }
+
+fn Flight.new(plan: Plan) -> Flight { Flight { plan, system: started(plan) } }
+
+// The reset at 20 sheds weather.
+fn after_a_reset(plan: Plan) -> Flight {
+  var flight = Flight(plan)
+  flight.reset(at: 20)
+  flight
+}
+
+// Takes the steps before `time`.
+fn Flight.fly_to(edit self, time: Tick) {
+  for at in @now..time {
+    if @system.step(at) is some(ran) { @turns.push(Turn { at, job: ran.job, phase: ran.phase }) }
+  }
+
+  @now = time
+}
+
+fn Flight.reset(edit self, at: Tick) {
+  @fly_to(at)
+  @system = executive.resume(@plan, RecordingRam(@system.memory().latest), at)
+}
+
+fn Flight.request(edit self, job: JobId, at: Tick) -> executive.Admission {
+  @fly_to(at)
+  @system.request(job, at)
+}
+
+// It also expects a write to the memory just if the job is back.
+fn Flight.recall(edit self, job: JobId, at: Tick) -> Recall {
+  @fly_to(at)
+  writes = @system.memory().write_count()
+  answer = @system.recall(job, at)
+  expect (@system.memory().write_count() > writes) == (answer is :back)
+  answer
+}
+
+fn Flight.shed(self) -> List<JobId> { @system.shed.iter().list() }
+
+// Returns when each of the job's phases ran, and which it was.
+fn Flight.phases_of(self, job: JobId) -> List<(Tick, Size)> {
+  @turns.filter(turn => turn.job == job).map(turn => (turn.at, turn.phase))
+}
+
+fn Flight.expect_return(edit self, job: JobId, at: Tick) {
+  @fly_to(at)
+  expect @system.shed.has(job)
+  @fly_to(at + 1)
+  expect not @system.shed.has(job)
+}
+
+test "a recalled job can be requested at once, and recalling a kept job changes nothing" {
+  var flight = after_a_reset(three_jobs())
+  expect flight.request(weather, at: 25) == :shed
+  expect flight.recall(weather, at: 30) == :back
+  expect flight.request(weather, at: 30) == :started
+  for job in [navigation, sensor, weather] { expect flight.recall(job, at: 40) == :kept }
+
+  flight.fly_to(600)
+  expect flight.phases_of(weather) == [(30, 0)] and flight.system.restart_count == 1
+  expect flight.system.counts(weather) == RequestCounts { started: 1, shed: 1 }
+}
+
+test "the next level's calm period counts from the recall" {
+  var flight = after_a_reset(three_jobs())
+  flight.reset(at: 30)
+  expect flight.recall(sensor, at: 40) == :back
+  flight.expect_return(weather, at: 540)
+}
+
+test "a call that's due by the recall is missed, and runs once with its own due time" {
+  var plan = three_jobs()
+  plan.jobs[weather].first_call = 25
+  var flight = after_a_reset(plan)
+  expect flight.recall(weather, at: 100) == :back
+
+  flight.fly_to(600)
+  expect flight.phases_of(navigation).has((100, 0))
+  expect flight.phases_of(weather) == [(101, 0)] and flight.system.result(0) == 25
+}
+
+test "a recall with no slot for the unfinished run is refused, and isn't remembered" {
+  var plan = three_jobs()
+  plan.jobs[weather].phases = [note_due, note_due, note_due]
+  var flight = Flight(plan)
+  _ = flight.request(weather, at: 18)
+  flight.reset(at: 20)
+  for _ in 0..4 { _ = flight.request(sensor, at: 30) }
+  expect flight.recall(weather, at: 30) == :not_now
+
+  flight.fly_to(40)
+  expect flight.phases_of(sensor) == [(30, 0), (31, 0), (32, 0), (33, 0)]
+  expect flight.shed() == [weather]
+  expect flight.recall(weather, at: 40) == :back
+
+  flight.fly_to(600)
+  expect flight.phases_of(weather) == [(18, 0), (19, 1), (40, 2)]
+  expect flight.system.restart_count == 1
+}
+
+test "the jobs of the same importance come back too" {
+  traffic = 3
+  var plan = three_jobs()
+  plan.jobs.push(Job { ..plan.jobs[weather], name: "traffic" })
+  var flight = after_a_reset(plan)
+  expect flight.shed() == [weather, traffic]
+  expect flight.recall(weather, at: 30) == :back
+  expect flight.request(traffic, at: 30) == :started and flight.shed() == []
+}
+
+test "a recall is committed with its time" {
+  is_recalled = each(true, false)
+  var flight = after_a_reset(three_jobs())
+  if is_recalled {
+    expect flight.recall(weather, at: 30) == :back
+    ram = flight.system.memory().latest
+    expect executive.resume(flight.plan, ram, now: 29) fails :went_back(30)
+  }
+
+  flight.reset(at: 35)
+  expect flight.shed() == if is_recalled { [weather] } else { [sensor, weather] }
+}
+
+test "a later restart sheds a recalled job as usual" {
+  var flight = after_a_reset(three_jobs())
+  expect flight.recall(weather, at: 30) == :back
+  answers = List.filled_by(5, _ => flight.request(weather, at: 40))
+  expect answers == [:started, :queued, :queued, :queued, :shed]
+  expect flight.system.logged_restart(2)?.newly_shed.iter().list() == [weather]
+
+  flight.expect_return(weather, at: 540)
+  flight.fly_to(600)
+  expect flight.phases_of(weather) == [(540, 0)]
+}
+
+test "a job doesn't come back ahead of a more important one" {
+  var flight = after_a_reset(three_jobs())
+  flight.reset(at: 30)
+  expect flight.recall(weather, at: 40) == :not_now and flight.shed() == [sensor, weather]
+  expect flight.recall(sensor, at: 40) == :back and flight.shed() == [weather]
+  expect flight.recall(weather, at: 40) == :back and flight.shed() == []
+}
+
+test "a recall that brings nothing back doesn't put off the calm period's end" {
+  var flight = after_a_reset(three_jobs())
+  flight.reset(at: 30)
+  expect flight.recall(weather, at: 40) == :not_now and flight.recall(navigation, at: 40) == :kept
+  flight.expect_return(sensor, at: 530)
+}
+
+test "a job with no run comes back though the slots are full, and its missed call waits" {
+  var plan = three_jobs()
+  plan.jobs[weather].first_call = 25
+  var flight = after_a_reset(plan)
+  for _ in 0..4 { _ = flight.request(sensor, at: 30) }
+  expect flight.recall(weather, at: 30) == :back
+
+  flight.fly_to(600)
+  expect flight.phases_of(weather) == [(34, 0)] and flight.system.restart_count == 1
+}
+
+test "a recalled job keeps its gap, and a call that isn't due yet" {
+  var plan = three_jobs()
+  plan.jobs[weather].first_call = 70
+  plan.jobs[weather].limit = Limit { queue_size: 1, when_full: :refuse, gap: 40 }
+  var flight = Flight(plan)
+  _ = flight.request(weather, at: 10)
+  flight.reset(at: 20)
+  expect flight.recall(weather, at: 30) == :back
+  expect flight.request(weather, at: 30) == :queued
+
+  flight.fly_to(600)
+  expect flight.phases_of(weather) == [(10, 0), (50, 0), (70, 0)]
+}
+
+test "a reset at any write of a recall leaves all of it or none" {
+  var flight = after_a_reset(three_jobs())
+  first_write = flight.system.memory().write_count()
+  _ = flight.recall(weather, at: 30)
+
+  // Each is the time of the last commit, and whether the next reset spared the sensor.
+  var outcomes = flight.system.memory().history(from: first_write).map(ram => {
+    is_spared = not executive.resume(flight.plan, ram, now: 35).shed.has(sensor)
+    _ = executive.resume(flight.plan, ram, now: 29) catch :went_back(time) {
+      return (time, is_spared)
+    }
+
+    (20, is_spared)
+  })
+
+  outcomes.dedup()
+  expect outcomes == [(20, false), (30, true)]
+}
