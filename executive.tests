@@ -1,4 +1,4 @@
-// Runs the executive beside a plain model, on random plans, through floods and resets.
+// Runs the executive beside a plain model, on random plans, through floods, recalls and resets.
 
 import random { Rng }
 import ./tests/model as models {
@@ -169,6 +169,7 @@ fn compare_with_model(seed: Int, job_count: Size, actions: Size, began: Tick) {
   var rng = random.new(seed), now = began
   var setup = random_setup(edit rng, job_count, now), plan = plan_for(setup)
   var system = start(plan, RecordingRam(Ram(plan.memory_size()))), model = models.start(setup)
+  has_recalls = rng.below(2) == 0
   expect_agreement(system, model)
   for action in 0..actions {
     var first_write = system.memory().write_count()
@@ -176,7 +177,10 @@ fn compare_with_model(seed: Int, job_count: Size, actions: Size, began: Tick) {
     now = delayed(now, rng.below(3))
 
     is_flooded = action % 60 < 20
-    if rng.below(10) < if is_flooded { 7 } else { 1 } {
+    if has_recalls and rng.below(5) == 0 {
+      job = rng.below(job_count)
+      expect system.recall(job, now) == model.recall(job, now)
+    } else if rng.below(10) < if is_flooded { 7 } else { 1 } {
       (job, input) = (rng.below(job_count), u32(rng.below(1 << 32)))
       expect system.request(job, now, input) == model.request(job, now, input)
     } else {
@@ -224,6 +228,8 @@ test "an essential job waits no longer than promised, in any plan and any flood"
     // The flood changes its rate now and then, since a slow one may never cause a restart.
     for _ in 0..rng.below(1 + now / 50 % 4) { _ = system.request(rng.below(plan.jobs.size), now) }
 
+    if rng.below(8) == 0 { _ = system.recall(rng.below(plan.jobs.size), now) }
+
     waiting = essential.filter(job => {
       system.run_of(job) is not none or (system.call_due(job) is some(due) and due <= now)
     })
@@ -246,6 +252,10 @@ test "an idle executive has no work before its time to wake, and lets its caller
     if rng.below(12) == 0 {
       job = rng.below(plan.jobs.size)
       for _ in 0..=rng.below(4) { _ = system.request(job, now) }
+      asleep_until = now
+    }
+
+    if rng.below(20) == 0 and system.recall(rng.below(plan.jobs.size), now) is :back {
       asleep_until = now
     }
 
@@ -275,6 +285,7 @@ test "a plan with the slots that it asks for restarts only at a reset" (seed: u3
       _ = system.request(rng.below(plan.jobs.size), now)
     }
 
+    if rng.below(8) == 0 { _ = system.recall(rng.below(plan.jobs.size), now) }
     _ = system.step(now)
     expect system.restart_count == resets
   }
@@ -294,6 +305,8 @@ test "requested runs keep their gaps and the counts add up, wherever resets stri
     if rng.below(2) == 0 {
       requested.push(rng.below(plan.jobs.size))
       _ = system.request(requested[requested.size - 1], now, input: u32(action))
+    } else if rng.below(6) == 0 {
+      _ = system.recall(rng.below(plan.jobs.size), now)
     } else {
       _ = system.step(now)
     }
@@ -341,12 +354,13 @@ test "no reset lets `resume` carry on at a time before the last commit" (seed: u
     var first_write = system.memory().write_count()
     before = durable_state(system, system.memory().latest, signature)
     now += 1 + rng.below(9)
-    match rng.below(10) {
+    match rng.below(12) {
       0 => {
         system = resume(plan, RecordingRam(system.memory().latest), now)
         first_write = 0
       }
       1..=4 => _ = system.request(rng.below(plan.jobs.size), now)
+      5..=6 => _ = system.recall(rng.below(plan.jobs.size), now)
       else => _ = system.step(now)
     }
 

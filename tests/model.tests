@@ -2,7 +2,7 @@
 // one, and keeps its state in ordinary lists.
 
 import executive {
-  Admission, Cause, Discarded, Finished, Importance, JobId, Limit, RequestCounts, Run, Tick,
+  Admission, Cause, Discarded, Finished, Importance, JobId, Limit, Recall, RequestCounts, Run, Tick,
   Trigger,
 }
 
@@ -134,6 +134,16 @@ pub fn Model.request(edit self, job: JobId, now: Tick, input: u32) -> Admission 
 
   @begin(job, :request(input), now)
   :started
+}
+
+pub fn Model.recall(edit self, job: JobId, now: Tick) -> Recall {
+  if not @is_shed(job) { return :kept }
+  if @durable.shed.any(other => @worth(other) > @worth(job)) { return :not_now }
+
+  returning = @durable.shed.filter(other => @worth(other) == @worth(job))
+  if not @has_room_for(returning) { return :not_now }
+  @bring_back(returning, now)
+  :back
 }
 
 pub fn Model.step(edit self, now: Tick) -> Finished? {
@@ -311,8 +321,14 @@ fn Model.discarded(self) -> Discarded? {
 fn Model.readmit(edit self, now: Tick) {
   shed = @durable.shed
   returning = shed.filter(job => shed.all(other => @worth(job) >= @worth(other)))
-  if returning.count(job => @has_run(job)) > @free_slots() { return }
+  if @has_room_for(returning) { @bring_back(returning, now) }
+}
 
+fn Model.has_room_for(self, returning: [JobId]) -> Bool {
+  returning.count(job => @has_run(job)) <= @free_slots()
+}
+
+fn Model.bring_back(edit self, returning: [JobId], now: Tick) {
   @durable.shed.retain(job => not returning.has(job))
   @missed.extend(returning.filter(job => @is_due(job, now)))
   @calm_since = now

@@ -98,13 +98,14 @@ test "an optional call that came due in a power cut causes no restart, and runs 
   plan = Plan { ..navigation_with(optional), slots: 2 + rng.below(3), calm_period: rng.below(40) }
   var system = flown(plan, until: 90)
 
-  // The cut may find jobs busy or shed, and floods and resets may come before the calls have run.
+  // The cut may find jobs busy or shed. Floods, recalls and resets may come before the calls run.
   for now in 90..200 {
     if 100 <= now < cut_ends { continue }
     if now == cut_ends or rng.below(40) == 0 {
       system = executive.resume(plan, system.into_memory(), now)
     }
 
+    if rng.below(8) == 0 { _ = system.recall(rng.below(plan.jobs.size), now) }
     burst = if rng.below(8) == 0 { rng.below(7) } else { 0 }
     step_among_requests(edit system, now, List.filled_by(burst, _ => rng.below(plan.jobs.size)))
   }
