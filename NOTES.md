@@ -63,6 +63,9 @@
 - A recall brings back its job's level at once, if no more important job is shed and the free slots can
   hold the level's unfinished runs. That's a return like any other, and is committed with its time.
   Otherwise it changes nothing and isn't remembered. No recall is counted or logged.
+- A stream of recalls can't put off a missed call for good. A recall doesn't begin that call's wait for
+  a lull again. And the missed calls that it brings back go after any that a more important idle job has
+  kept through an overflow's restart.
 - A *lull* is a step in which no run is under way, even after the due calls have started. If none
   comes, one more run is allowed each time that the wait has lasted a step for every phase in the plan.
   A waiting request spoils no lull.

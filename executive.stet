@@ -95,6 +95,8 @@ pub unique type Executive<M: Memory + Owned> {
   lull_wait: Size = 0,
   // The calls that stayed missed through the last restart, though they may have started since.
   missed_at_restart: JobSet = JobSet(),
+  // The jobs that a recall brought back, the last time that they were shed.
+  recalled: JobSet = JobSet(),
   // The last step was idle, and yet waiting requests kept a level from coming back.
   is_return_blocked: Bool = false,
 }
@@ -287,8 +289,15 @@ pub fn Executive.recall(edit self, job: JobId, now: Tick) -> Recall fails Memory
   // No job may be kept while a more important one is shed.
   if not @more_important(@shed, than: job).is_empty() { return :not_now }
 
+  // A missed call keeps the wait that it has had, or a stream of recalls could put it off forever.
+  lull_wait = if @timers.missed.is_empty() { 0 } else { @lull_wait }
+  shed_before = @shed
   @readmit(now)
-  if @shed.has(job) { :not_now } else { :back }
+  if @shed.has(job) { return :not_now }
+
+  @lull_wait = lull_wait
+  @recalled = @recalled.union(shed_before.without(@shed))
+  :back
 }
 
 // Starts the timed calls that are due and the waiting requests whose gaps have passed, and then
@@ -753,12 +762,12 @@ fn Executive.catch_up(edit self, now: Tick) {
 
   // Under a flood, a level can come back and be shed over and over. So that it can't take every
   // lull, the calls that have waited through a restart go first.
-  ahead = @timers.missed.intersection(@missed_at_restart).without(@slots.running)
   (was_due, shed_before) = (@is_return_due(now), @shed)
-  if was_due and @is_lull() and ahead.is_empty() { @readmit(now) }
+  if was_due and @is_lull() and @long_missed().is_empty() { @readmit(now) }
   prove if was.is_valid() { @has_only_started_calls(was, now) }
 
-  if @timers.earliest(among: @timers.missed.without(@slots.running)) is some(call)
+  in_turn = @timers.missed.without(@slots.running).filter(job => not @must_give_way(job))
+  if @timers.earliest(among: in_turn) is some(call)
       and call.due <= now
       and @slots.free() > 0
       and @is_lull() {
@@ -768,6 +777,17 @@ fn Executive.catch_up(edit self, now: Tick) {
   @is_return_blocked = was_due and @shed == shed_before and @slots.running.is_empty()
   is_waiting = @is_return_due(now) or not @timers.missed.is_empty()
   @lull_wait = if is_waiting { @lull_wait + 1 } else { 0 }
+}
+
+// The idle jobs whose missed calls have waited through a restart.
+fn Executive.long_missed(self) -> JobSet {
+  @timers.missed.intersection(@missed_at_restart).without(@slots.running)
+}
+
+// A recall doesn't wait for those calls, as a calm period's return does, so its own missed calls
+// wait in its place.
+fn Executive.must_give_way(self, job: JobId) -> Bool {
+  @recalled.has(job) and not @more_important(@long_missed(), than: job).is_empty()
 }
 
 fn Executive.is_return_due(self, now: Tick) -> Bool {
@@ -846,7 +866,9 @@ fn Executive.start_next_run(edit self, job: JobId, now: Tick) {
   claim if was.is_valid() and was.is_kept(job) { @has_kept_gaps(was, now) }
   claim @shed == was.shed and @has_same_turns(was) and @has_same_requests(was)
 
-  if @timers.get(job) is some(due) and due <= now and (not @timers.missed.has(job) or @is_lull()) {
+  if @timers.get(job) is some(due)
+      and due <= now
+      and (not @timers.missed.has(job) or (@is_lull() and not @must_give_way(job))) {
     @start_run(job, :timed_call(due), now)
   } else {
     @start_oldest_request(job, now)
@@ -1043,6 +1065,7 @@ fn Executive.readmit(edit self, now: Tick) {
   restore(edit @slots, edit @timers, table, returning)
   @timers.mark_missed(@timers.due_by(now).intersection(returning))
   @shed = shed
+  @recalled = @recalled.without(returning)
   @calm_since = now
   @lull_wait = 0
   @is_return_blocked = false

@@ -80,6 +80,8 @@ pub data Model {
   missed: List<JobId> = [],
   // Those of them that have waited through an overflow's restart.
   long_missed: List<JobId> = [],
+  // Those of them that came back by a recall.
+  recalled: List<JobId> = [],
   calm_since: Tick = 0,
   lull_wait: Int = 0,
   // A level came back in the last step.
@@ -142,7 +144,9 @@ pub fn Model.recall(edit self, job: JobId, now: Tick) -> Recall {
 
   returning = @durable.shed.filter(other => @worth(other) == @worth(job))
   if not @has_room_for(returning) { return :not_now }
+  if @missed.is_empty() { @lull_wait = 0 }
   @bring_back(returning, now)
+  @recalled.extend(returning.filter(other => @missed.has(other)))
   :back
 }
 
@@ -257,7 +261,7 @@ fn Model.run_phase(edit self, job: JobId, now: Tick) -> Finished {
 }
 
 fn Model.begin_next(edit self, job: JobId, now: Tick) {
-  if @is_due(job, now) and (@is_lull() or not @missed.has(job)) {
+  if @is_due(job, now) and (@is_lull() or not @missed.has(job)) and not @gives_way(job) {
     @begin(job, :timed_call(@due(job)), now)
   } else if @may_start_waiting(job, now) {
     @begin(job, :request(@take_oldest(job)), now)
@@ -285,6 +289,7 @@ fn Model.set_call(edit self, job: JobId, due: Tick?) {
   @durable.calls[job] = due
   @missed.retain(other => other != job)
   @long_missed.retain(other => other != job)
+  @recalled.retain(other => other != job)
 }
 
 fn Model.restart(edit self, cause: Cause, now: Tick) {
@@ -306,6 +311,7 @@ fn Model.restart(edit self, cause: Cause, now: Tick) {
   for (job, _) in @queue { @fates.push((job, :discarded)) }
   @queue.clear()
   @missed.retain(job => not newly_shed.has(job))
+  @recalled.retain(job => not newly_shed.has(job))
   @long_missed = @missed
   @calm_since = now
   @commit(now)
@@ -321,7 +327,9 @@ fn Model.discarded(self) -> Discarded? {
 fn Model.readmit(edit self, now: Tick) {
   shed = @durable.shed
   returning = shed.filter(job => shed.all(other => @worth(job) >= @worth(other)))
-  if @has_room_for(returning) { @bring_back(returning, now) }
+  if not @has_room_for(returning) { return }
+  @bring_back(returning, now)
+  @lull_wait = 0
 }
 
 fn Model.has_room_for(self, returning: [JobId]) -> Bool {
@@ -332,7 +340,6 @@ fn Model.bring_back(edit self, returning: [JobId], now: Tick) {
   @durable.shed.retain(job => not returning.has(job))
   @missed.extend(returning.filter(job => @is_due(job, now)))
   @calm_since = now
-  @lull_wait = 0
   @has_just_returned = true
   @commit(now)
 }
@@ -359,8 +366,13 @@ fn Model.is_due(self, job: JobId, now: Tick) -> Bool {
 }
 
 fn Model.first_due(self, now: Tick, is_missed: Bool) -> JobId? {
-  due_jobs = @kept().filter(job => @is_due(job, now) and not @has_run(job))
+  due_jobs = @kept().filter(job => @is_due(job, now) and not @has_run(job) and not @gives_way(job))
   due_jobs.filter(job => @missed.has(job) == is_missed).min_by(job => (@due(job), job))
+}
+
+fn Model.gives_way(self, job: JobId) -> Bool {
+  @recalled.has(job)
+    and @long_missed.any(other => not @has_run(other) and @worth(other) > @worth(job))
 }
 
 fn Model.worth(self, job: JobId) -> Int {

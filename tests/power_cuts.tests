@@ -21,7 +21,7 @@ fn note_due(edit stage: Stage) {
 
 test "a short power cut sheds only the one level that any reset does" {
   var plan = ranked_gauges()
-  for edit gauge in plan.jobs[1..] { gauge.phases = [note_due] }
+  for edit job in plan.jobs[1..] { job.phases = [note_due] }
   var system = after_a_power_cut(plan)
   expect jobs_run(edit system, 1200, 1208) == [0, 2, 3, 4, 5, 6, 7, 8]
   for k in 2..=8 { expect system.result(k) == 985 + 20 * k }
@@ -116,9 +116,11 @@ test "an optional call that came due in a power cut causes no restart, and runs 
 
 fn run_forever(edit stage: Stage) { stage.go_to(0) }
 
-// The sensor is shed, comes back and floods the slots again, for the whole flight.
-test "a missed call starts, however often a less important job is shed and comes back" {
-  (calm_period, is_ever_idle) = (each(0, 1, 2, 3, 5, 8, 500), each(true, false))
+const sensor = 2
+const gauge = 3
+
+// The gauge's one call comes due in the power cut, and the reset sheds the sensor.
+fn gauge_and_sensor(is_ever_idle: Bool) -> Plan {
   background = Job {
     name: "background",
     priority: 0,
@@ -127,17 +129,51 @@ test "a missed call starts, however often a less important job is shed and comes
     first_call: if is_ever_idle { none } else { 0 },
   }
 
-  sensor = Job { name: "sensor", priority: 5, importance: :optional(1), phases: [rest, rest] }
-  gauge = Job {
-    ..sensor,
+  sensing = Job { name: "sensor", priority: 5, importance: :optional(1), phases: [rest, rest] }
+  gauging = Job {
+    ..sensing,
     name: "gauge",
     importance: :optional(2),
     phases: [append_due],
     first_call: 1100,
   }
 
-  var system =
-    after_a_power_cut(Plan { ..navigation_with([background, sensor, gauge]), calm_period })
-  for now in 1200..1400 { step_among_requests(edit system, now, [2, 2, 2, 2, 2]) }
-  expect not system.shed.has(3) and system.result(3) == 1100
+  navigation_with([background, sensing, gauging])
+}
+
+// The sensor is shed, comes back and floods the slots again, for the whole flight.
+test "a missed call starts, however often a less important job is shed and comes back" {
+  (calm_period, is_ever_idle) = (each(0, 1, 2, 3, 5, 8, 500), each(true, false))
+  var system = after_a_power_cut(Plan { ..gauge_and_sensor(is_ever_idle), calm_period })
+  for now in 1200..1400 {
+    step_among_requests(edit system, now, List.filled(5, sensor))
+  }
+
+  expect not system.shed.has(gauge) and system.result(gauge) == 1100
+}
+
+fn call_again(edit stage: Stage, due: Tick?) {
+  if due is some(time) { stage.call_at(stage.job, time) } else { stage.repeat_every(1) }
+}
+
+// With a call of its own, the sensor has missed that each time that it comes back.
+test "a missed call starts, however often a less important job is shed and recalled" {
+  var plan = gauge_and_sensor(is_ever_idle: each(true, false))
+  if each(false, true) {
+    plan.jobs[sensor].first_call = 1000
+    plan.jobs[sensor].phases[0] = call_again(_, each<Tick?>(none, 1000))
+  }
+
+  var system = after_a_power_cut(plan)
+  period = each(1, 2, 3, 5)
+  for now in 1200..1400 {
+    if now % period == 0 {
+      while not system.shed.has(sensor) { _ = system.request(sensor, now) }
+      expect system.recall(sensor, now) == :back
+    }
+
+    _ = system.step(now)
+  }
+
+  expect not system.shed.has(gauge) and system.result(gauge) == 1100
 }

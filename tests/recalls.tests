@@ -196,6 +196,31 @@ test "a job with no run comes back though the slots are full, and its missed cal
   expect flight.phases_of(weather) == [(34, 0)] and flight.system.restart_count == 1
 }
 
+test "a recalled job's missed call gives way just to one that has waited through a restart" {
+  (traffic, has_overflow) = (3, each(true, false))
+  var plan = three_jobs()
+  plan.jobs[sensor].first_call = 20
+  plan.jobs[weather].first_call = 15
+  plan.jobs.push(Job { name: "traffic", priority: 1, importance: :optional(0), phases: [note_due] })
+
+  // The power is off from 10 to 20, and there's one restart for each level that's to be shed.
+  var flight = Flight(plan)
+  flight.fly_to(10)
+  flight.now = 20
+  flight.reset(at: 20)
+  expect flight.shed() == [traffic]
+  if has_overflow {
+    for _ in 0..5 { _ = flight.request(navigation, at: 20) }
+  } else {
+    flight.reset(at: 20)
+  }
+
+  expect flight.recall(weather, at: 20) == :back
+  flight.fly_to(100)
+  order = flight.turns.map(turn => turn.job).filter(job => job != navigation)
+  expect order == if has_overflow { [sensor, weather] } else { [weather, sensor] }
+}
+
 test "a recalled job keeps its gap, and a call that isn't due yet" {
   var plan = three_jobs()
   plan.jobs[weather].first_call = 70
