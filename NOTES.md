@@ -54,7 +54,8 @@
 - A shed job's timed call is kept, and runs late, with its original due time, when the job comes back.
   `repeat_every` then skips the beats that were missed.
 - A call that came due while its job was shed is *missed*. So is an optional job's call that's due at
-  the time of a `resume`, or earlier. The essential jobs' calls start at once.
+  the time of a `resume`, or earlier, even if its job is then recalled with a time before that. The
+  essential jobs' calls start at once.
 - A call stays missed, through any overflow's restart, until it starts or a phase sets or cancels it.
   Missed calls start one at a time, each in a lull with a free slot, and other work goes ahead of them.
 - One shed level comes back after each `calm_period` without a restart or a return, the most important

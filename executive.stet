@@ -89,6 +89,8 @@ pub unique type Executive<M: Memory + Owned> {
   pub readonly restart_count: Size = 0,
   // The optional jobs that restarts have dropped, and that haven't come back yet.
   pub readonly shed: JobSet = JobSet(),
+  // When the last power cut ended.
+  resumed_at: Tick = 0,
   // The time of the last restart, or of the last return of a shed level.
   calm_since: Tick = 0,
   // How many steps the next shed level or missed call has waited for a lull.
@@ -1032,6 +1034,7 @@ fn Executive.miss_optional_calls(edit self, now: Tick) {
   claim if was.is_valid() { @is_valid() }
   claim if was.is_valid() and was.timers.missed.is_empty() { @misses_optional_calls(now) }
 
+  @resumed_at = now
   @timers.mark_missed(@timers.due_by(now).filter(job => @levels[job] != shedding.essential_level))
 }
 
@@ -1063,7 +1066,9 @@ fn Executive.readmit(edit self, now: Tick) {
   @saved.commit(now)
 
   restore(edit @slots, edit @timers, table, returning)
-  @timers.mark_missed(@timers.due_by(now).intersection(returning))
+
+  // A recall may be stamped with a time before a power cut, whose calls are missed all the same.
+  @timers.mark_missed(@timers.due_by(max(now, @resumed_at)).intersection(returning))
   @shed = shed
   @recalled = @recalled.without(returning)
   @calm_since = now

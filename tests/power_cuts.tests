@@ -2,7 +2,7 @@
 
 import executive { Executive, Finished, Job, JobId, Plan, Ram, Run, Stage, Tick }
 import random { Rng }
-import ./flights { flown, navigation_with, ranked_gauges, rest }
+import ./flights { flown, navigation_with, ranked_gauges, rest, slow_gauges }
 
 fn after_a_power_cut(plan: Plan) -> Executive<Ram> {
   executive.resume(plan, flown(plan, until: 1000).into_memory(), now: 1200)
@@ -176,4 +176,11 @@ test "a missed call starts, however often a less important job is shed and recal
   }
 
   expect not system.shed.has(gauge) and system.result(gauge) == 1100
+}
+
+test "a call from a power cut is missed, even if its job's recall is stamped with an earlier time" {
+  var system = after_a_power_cut(slow_gauges())
+  expect system.recall(1, now: each(1200, 1000)) == :back
+  _ = jobs_run(edit system, 1200, 1300)
+  expect system.restart_count == 1
 }
