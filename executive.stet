@@ -1060,7 +1060,9 @@ fn Executive.readmit(edit self, now: Tick) {
   table.cutoff = shedding.lowered_cutoff(@levels, table.cutoff)
   shed = shedding.shed_jobs(@levels, table.cutoff)
   returning = @shed.without(shed)
-  if table.with_runs(returning).size() > @slots.free() { return }
+  resumed = table.with_runs(returning)
+  if resumed.size() > @slots.free() { return }
+  if not @plan.can_hold(table, resumed) { fail MemoryError.damaged }
 
   @saved.stage_table(table)
   @saved.commit(now)

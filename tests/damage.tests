@@ -3,6 +3,8 @@ import sim
 import tasks
 import ../core/checked_word
 import ../core/journal_layout
+import ../core/phase_table
+import ../core/restart_log
 import ./helpers { appender, overflow, plan_of, request_all, started }
 
 fn plan() -> Plan {
@@ -63,6 +65,50 @@ test "nonsense that passes the checksums may be refused, but never causes a pani
 
   // Just one pair holds the time of the last commit.
   expect late_times == [value]
+}
+
+// These words can be damaged while an executive is using them.
+port Battery {
+  peek(address: Size) -> u64
+  poke(address: Size, word: u64)
+}
+
+type Cells { ram: Ram }
+
+Cells is Battery {
+  fn peek(self, address: Size) -> u64 { @ram.words[address] }
+  fn poke(edit self, address: Size, word: u64) { @ram.words[address] = word }
+}
+
+type BackedRam { word_count: Size }
+
+BackedRam is Memory {
+  fn size(self) -> Size { @word_count }
+  fn load(self, address: Size) -> u64 { Battery.peek(address) }
+  fn store(edit self, address: Size, word: u64) { Battery.poke(address, word) }
+}
+
+test "a recall that needs a damaged table fails as a request does, and changes nothing" {
+  // The first fails its checksum. The second passes, and is a phase that the job doesn't have.
+  nonsense = each(checked_word.encode(1) ^ 1, checked_word.encode(phase_table.encode_optional(7)))
+  word_count = plan().memory_size()
+  with Battery = Cells { ram: used_memory() } {
+    var system = executive.resume(plan(), BackedRam { word_count }, now: 0)
+
+    // The table's second copy ends the memory. The results and the log are between the two.
+    cell_count = phase_table.cell_count(2)
+    second = word_count - cell_count + phase_table.Cell.phase(1).position()
+    first = second - cell_count - plan().results - plan().log_size * restart_log.record_size
+    for address in [first, second] { Battery.poke(address, nonsense) }
+    damaged = copy Battery.ram
+
+    expect system.recall(0, now: 0) == :kept
+    expect system.recall(1, now: 0) fails :damaged
+    expect system.shed.has(1) and Battery.ram == damaged
+
+    for _ in 0..system.free_slots() { _ = system.request(0, now: 0) }
+    expect system.request(0, now: 0) fails :damaged
+  }
 }
 
 // A memory that has stopped taking writes.

@@ -1,6 +1,8 @@
 // Bringing a shed job back on demand.
 
 import executive { Job, JobId, Limit, Plan, Recall, RecordingRam, RequestCounts, Stage, Tick }
+import sim
+import tasks
 import ./helpers { TestExecutive, started }
 
 const navigation = 0
@@ -252,4 +254,13 @@ test "a reset at any write of a recall leaves all of it or none" {
 
   outcomes.dedup()
   expect outcomes == [(20, false), (30, true)]
+}
+
+test "recalling a job that isn't in the plan, or at a time that's too large, panics" {
+  (job, now) = each((3, 30), (weather, 1 << 47))
+  sim.allow_panics(1)
+  expect tasks.isolated(() => {
+    var flight = after_a_reset(three_jobs())
+    _ = flight.system.recall(job, now)
+  }) fails tasks.StopReport { .. }
 }
