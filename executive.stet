@@ -286,6 +286,40 @@ pub fn Executive.request(edit self, job: JobId, now: Tick, input: u32 = 0) -> Ad
 pub fn Executive.recall(edit self, job: JobId, now: Tick) -> Recall fails MemoryError {
   require job < @job_count()
 
+  spec was = old self
+
+  claim terminates
+  claim if succeeds { (result is :kept) == not was.shed.has(job) }
+  claim if succeeds { (result is :not_now) == @shed.has(job) }
+  claim if was.is_valid() {
+    succeeds
+      and (result is :back)
+        == (was.shed.has(job) and was.is_next_to_return(job) and was.has_room_for_return())
+  }
+
+  // Just the jobs of its importance return, and their calls that are due are missed.
+  claim if was.is_valid() and succeeds and result is :back {
+    every other: JobId {
+      @shed.has(other) == (was.shed.has(other) and @worth(other) != @worth(job))
+    }
+  }
+
+  claim if was.is_valid() { @has_kept_missed(was) and @misses_returned_calls(was, now) }
+
+  // A reset leaves all of it or none, and no phase, call, gap or result is lost or changed.
+  claim if was.is_valid() { @has_same_work(was) and @is_one_commit_after(was) }
+  claim if was.is_valid() and succeeds {
+    if result is :back {
+      @committed().committed_at == now and @calm_since == now
+    } else {
+      identical(self, was)
+    }
+  }
+
+  // It causes no restart, runs no phase, adds to no job's wait and is in none of the counts.
+  claim @restart_count == was.restart_count and @has_same_turns(was)
+  claim @settled == was.settled and @slots.queued_for == was.slots.queued_for
+
   if not @shed.has(job) { return :kept }
 
   // No job may be kept while a more important one is shed.
@@ -1046,13 +1080,17 @@ fn Executive.readmit(edit self, now: Tick) {
     succeeds and @has_same_work(was) and @is_one_commit_after(was)
   }
 
-  claim if was.is_valid() { @committed().is_dated_since(was.committed(), now) }
-
-  claim if was.is_valid() and @shed != was.shed {
-    every job: JobId {
-      @shed.has(job) == (was.shed.has(job) and not was.is_next_to_return(job))
+  claim if was.is_valid() {
+    if was.has_room_for_return() {
+      @committed().committed_at == now and @calm_since == now and every job: JobId {
+        @shed.has(job) == (was.shed.has(job) and not was.is_next_to_return(job))
+      }
+    } else {
+      identical(self, was)
     }
   }
+
+  claim if was.is_valid() { @has_kept_missed(was) and @misses_returned_calls(was, now) }
 
   claim @has_same_turns(was)
 
@@ -1061,6 +1099,7 @@ fn Executive.readmit(edit self, now: Tick) {
   shed = shedding.shed_jobs(@levels, table.cutoff)
   returning = @shed.without(shed)
   resumed = table.with_runs(returning)
+  proof if was.is_valid() { returning_runs_agree(was, resumed, max_jobs) }
   if resumed.size() > @slots.free() { return }
   if not @plan.can_hold(table, resumed) { fail MemoryError.damaged }
 
@@ -1076,6 +1115,18 @@ fn Executive.readmit(edit self, now: Tick) {
   @calm_since = now
   @lull_wait = 0
   @is_return_blocked = false
+  proof if was.is_valid() {
+    prove @is_built()
+    prove @shed.is_within(was.shed) and @sheds_by_cutoff()
+    prove @committed().has_same_work(was.committed())
+    prove every job: JobId {
+      row_of(@slots, @timers, job)
+        == if returning.has(job) { table.rows[job] } else { row_of(was.slots, was.timers, job) }
+    }
+
+    prove @mirrors_table()
+    prove @has_valid_queues()
+  }
 }
 
 fn restore(edit slots: Slots, edit timers: Timers, table: PhaseTable, restored: JobSet) {
@@ -1083,7 +1134,10 @@ fn restore(edit slots: Slots, edit timers: Timers, table: PhaseTable, restored: 
   spec was_timers = old timers
 
   claim slots.capacity == was_slots.capacity and slots.queued == was_slots.queued
-  claim timers.missed.is_within(was_timers.missed)
+  claim every job: JobId {
+    timers.missed.has(job) == (was_timers.missed.has(job) and not restored.has(job))
+  }
+
   claim slots.waiting == was_slots.waiting and slots.queued_for == was_slots.queued_for
   claim every job: JobId {
     row = row_of(was_slots, was_timers, job)
@@ -1101,6 +1155,11 @@ fn restore(edit slots: Slots, edit timers: Timers, table: PhaseTable, restored: 
       row = row_of(was_slots, was_timers, other)
       row_of(slots, timers, other)
         == if is_done { restored_row(row, table.rows[other]) } else { row }
+    }
+
+    invariant every other: JobId {
+      is_done = restored.has(other) and not _rest.has(other)
+      timers.missed.has(other) == (was_timers.missed.has(other) and not is_done)
     }
 
     if table.rows[job].run is some(run) { slots.start(job, run) }

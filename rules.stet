@@ -227,6 +227,29 @@ spec fn Executive.is_next_to_return(self, job: JobId) -> Bool {
   }
 }
 
+// The free slots can hold the unfinished runs of the shed jobs that are next to return.
+spec fn Executive.has_room_for_return(self) -> Bool {
+  require @is_valid()
+
+  @count_returning_runs(max_jobs) + @slots.running.size() + @slots.queued <= @slots.capacity
+}
+
+spec fn Executive.count_returning_runs(self, limit: Int) -> Int {
+  require @is_valid(), 0 <= limit <= max_jobs
+
+  if limit == 0 {
+    0
+  } else {
+    @count_returning_runs(limit - 1) + Int(@has_returning_run(limit - 1))
+  }
+}
+
+spec fn Executive.has_returning_run(self, job: JobId) -> Bool {
+  require @is_valid()
+
+  @shed.has(job) and @is_next_to_return(job) and @committed().run(job) is not none
+}
+
 spec fn Executive.worth(self, job: JobId) -> Int {
   if job < @plan.jobs.size { level_of(@plan.jobs[job].importance) } else { 0 }
 }
@@ -317,6 +340,13 @@ spec fn Executive.has_same_starts(self, was: Executive<M>) -> Bool {
 spec fn Executive.has_kept_missed(self, was: Executive<M>) -> Bool {
   every job: JobId {
     if was.timers.missed.has(job) { @timers.missed.has(job) or @shed.has(job) }
+  }
+}
+
+// Each job that has come back has missed its call, if that's due.
+spec fn Executive.misses_returned_calls(self, was: Executive<M>, now: Tick) -> Bool {
+  every job: JobId {
+    if was.shed.has(job) and @timers.is_due(job, now) { @timers.missed.has(job) }
   }
 }
 
@@ -437,4 +467,13 @@ proof fn essential_counts_agree(dispatcher: Dispatcher, plan: Plan, limit: Int) 
     == plan.jobs[..limit].count(job => job.importance is :essential)
 
   if limit > 0 { essential_counts_agree(dispatcher, plan, limit - 1) }
+}
+
+proof fn returning_runs_agree<M: Memory + Owned>(system: Executive<M>, runs: JobSet, limit: Int) {
+  require system.is_valid(), 0 <= limit <= max_jobs
+  require every job: JobId { runs.has(job) == system.has_returning_run(job) }
+
+  claim runs.count_below(limit) == system.count_returning_runs(limit)
+
+  if limit > 0 { returning_runs_agree(system, runs, limit - 1) }
 }
