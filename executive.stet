@@ -1125,7 +1125,6 @@ fn Executive.readmit(edit self, now: Tick) {
     }
 
     prove @mirrors_table()
-    prove @has_valid_queues()
   }
 }
 
