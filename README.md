@@ -54,6 +54,7 @@ Restart 1 at 1: no slot was free for a request for sensor. Discarded 2 queued re
 | `start(plan, memory)` | Erases the memory and starts afresh. |
 | `resume(plan, memory, now)` | Restarts after a reset, from the memory alone. Refuses a time before the last commit's. |
 | `request(job, now, input)` | Asks for a run of a job. Returns `:started`, `:queued` (which a restart would discard) or `:shed`, and under a limit also `:full` or `:replaced`. |
+| `recall(job, now)` | Brings a shed job back at once. Returns `:back`, `:kept` or `:not_now`. |
 | `step(now)` | Starts the timed calls that are due and the requests whose gaps have passed, and runs one phase. Returns none if idle, and `next_wake()` then says when to call it again. |
 | `result(index)`, `run_of(job)`, `call_due(job)`, `shed` | Show the committed state. |
 | `counts(job)` | Says how many of a job's requests have `started`, are `waiting`, were refused as `full`, were `dropped` for a later one, were refused as `shed`, and were `discarded` by restarts. They begin at 0 after a reset. |
@@ -99,17 +100,42 @@ After the same 300 requests, `computer.counts(sensor)` shows 5 started, 1 waitin
 If every job has a limit, `plan.slots_for_no_overflow()` says how many slots rule out any overflow.
 The plan that you give `resume` may have other limits, but not another number of slots.
 
+## Bringing a shed job back
+
+In the first example, the sensor stays shed for the calm period of 500. If you know that the trouble is
+over, *recall* it:
+
+```stet
+match computer.recall(sensor, now: 100) {
+  :back | :kept => _ = computer.request(sensor, now: 100)
+  :not_now => Console.print("Try again later.")
+}
+```
+
+- `:back`: the job was shed, and has returned with the jobs of the same importance. That's committed,
+  with its time. The other shed jobs stay shed, and the next level's calm period counts from now.
+- `:kept`: the job isn't shed, and nothing has changed.
+- `:not_now`: the job stays shed, nothing has changed, and the recall isn't remembered. Either the free
+  slots can't hold the unfinished runs that would return, or a more important job is shed too. So
+  **recall the most important job first.**
+
+Runs carry on from their phases, gaps and timed calls are as they were, and a call that's due by then is
+missed, so it waits for a lull. After `:back`, call `step` again before you go by `next_wake`.
+
+A recall runs no phase, causes no restart, and isn't counted or logged. But the runs that return hold
+slots, and any later restart sheds their jobs again as usual, even at once.
+
 ## Limits
 
 - **Every restart, a reset too, sheds one more level of importance,** and jobs of equal importance go
   together. A shed job's requests are refused, but it keeps its phase and its timed call. One level
-  comes back after each `calm_period` without a restart.
+  comes back after each `calm_period` without a restart or a return, unless you recall it sooner.
 - **A restart discards the queued requests,** even an essential job's. The log counts those of an
   overflow, but a reset leaves no trace of them.
 - **Missed work is done in lulls,** a piece at a time, so a busy executive takes longer to catch up.
-  That's a returning level, and each optional job's call that came due while the job was shed or the
-  power was off. Such a call causes no restart, but once it has started, its run holds a slot like any
-  other. So leave a slot and the time for one more run.
+  That's a level whose calm period is over, and each optional job's call that came due while the job was
+  shed or the power was off. Such a call causes no restart, but once it has started, its run holds a
+  slot like any other. So leave a slot and the time for one more run.
 - **Queues that fill the slots keep missed work waiting.** A request holds its slot while it waits for
   a gap, and a limited flood causes no restart that would clear it. So a missed call, or a shed level's
   unfinished runs, can wait for as long as the flood lasts. Leave slots to spare beyond the queue sizes.
@@ -155,7 +181,7 @@ nothing else changes the memory between a `start` or a `resume` and the next res
   the rest.
 - **`resume` never carries on at a time before the last commit,** wherever the reset struck. It fails
   with that commit's time, and refuses no other time. A commit's time is part of it, and a `request`,
-  `step` or `resume` that changes the table or a result leaves its own. After `start` it's 0.
+  `recall`, `step` or `resume` that changes the table or a result leaves its own. After `start` it's 0.
 - **A phase is never applied twice, in part, or lost.** Its results, its timed calls and its run's move
   to the next phase are one commit, which is complete before `step` returns. A step runs at most one
   phase, the one that its job was at, on the committed results, and nothing else changes a result.
@@ -180,12 +206,16 @@ nothing else changes the memory between a `start` or a `resume` and the next res
   missed calls are due causes no restart. That they cause none among other calls is only tested.
 - **`shed` never holds an essential job,** or an optional one that's as important as one that's kept.
   A restart sheds exactly the least important level that's left, and a return brings back exactly the
-  most important one. When a level returns is only tested.
+  most important one. When a calm period brings a level back is only tested.
+- **A recall causes no restart, and changes no phase, trigger, due time, gap, result or count.** A reset
+  leaves all of it or none. It answers `:back` just if the job is shed, no more important one is, and the
+  free slots hold the level's unfinished runs. Then just that level returns, and its calls that are due
+  are missed. `:kept` is the answer just if the job isn't shed, and that and `:not_now` change nothing.
 - **No flood freezes an essential job.** Once it has a run or its call is due, it runs a phase within
-  `patience` steps plus one for each essential job, whatever requests and overflows come between. A
-  reset starts that count again.
-- **`request`, `step` and `resume` always end,** if the phases and the memory's own methods do, even
-  on a memory that's faulty. On a sound one, `request` and `step` never fail.
+  `patience` steps plus one for each essential job, whatever requests, recalls and overflows come
+  between. A reset starts that count again.
+- **`request`, `recall`, `step` and `resume` always end,** if the phases and the memory's own methods
+  do, even on a memory that's faulty. On a sound one, `request`, `recall` and `step` never fail.
 - A request is refused as shed just if its job is. Otherwise a job with no limit is under way. With
   `Ram`, a request never allocates, even if it causes restarts.
 - Damage within any 16 neighboring bits of a table's word is noticed, and that cell's other copy is
@@ -201,7 +231,8 @@ the stage's methods, which is all that the compiler lets it do.
 - That the function which is called is the phase that the plan lists, and that `call_at`,
   `cancel_call`, `repeat_every`, `go_to` and `finish` stage what they say.
 - That no requests move a periodic job's beats, and that a call from a power cut does start its job,
-  even if a less important job floods the slots for good.
+  even if a less important job floods the slots for good, or is recalled each time that it's shed.
+- That a recall leaves the log's records as they were, and fails with `:damaged` on a damaged table.
 - That a refused time changes nothing for a later `resume`.
 - That the restarts stop once a flood or a reset is over, if the plan leaves a slot and the time for
   one more run. A tighter plan can still be shed again each time that it catches up.
@@ -215,8 +246,8 @@ the stage's methods, which is all that the compiler lets it do.
 - That no call panics on a plan that `start` accepted, apart from the cases below.
 
 The tests reset at every write of a run, and again at every write of the recovery. They also compare
-the executive with a plain model, on random plans, limits, floods and resets, up to the clock's last
-tick.
+the executive with a plain model, on random plans, limits, floods, recalls and resets, up to the
+clock's last tick.
 
 **Checked as it runs:** a job, a phase or a result that isn't in the plan, a time from 2^47 on and a
 sum that overflows all panic, though `run_of` and `call_due` just return none for such a job. If a

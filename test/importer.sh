@@ -50,6 +50,7 @@ fn main() {
     var computer = executive.start(plan, Backed { count: plan.memory_size() })
     for now in 0..100 { _ = computer.step(now) }
     computer = executive.resume(plan, computer.into_memory(), 100)
+    _ = computer.recall(0, 100)
     _ = computer.request(0, 100)
     Console.print("{computer.result(0)} miles")
   }
