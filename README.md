@@ -171,53 +171,57 @@ about 80 ns for a step and 0.8 µs for a restart. With 32, the most that a plan 
 
 rules.stet defines the terms that the executive's claims use. The proofs cover `Ram`, and any other
 `Memory` that lists its words in `contents`. One that doesn't, such as one in hardware, runs the same
-code, and is assumed to behave like `Ram`. They cover the calls that don't panic, and take it that
-nothing else changes the memory between a `start` or a `resume` and the next reset.
+code, and is assumed to behave like `Ram`. They cover the calls that don't panic. Apart from the rule
+on damage, they take it that nothing else changes the memory, even while the power is off.
 
 **Proved**
 - **A reset at any write leaves all of a commit or none of it,** even if more resets strike during
   the recovery. If `resume` returns, it has just the results, phases, triggers, due times and starts of
-  gaps that were committed. That it does accept the memory is proved for the journal, and tested for
-  the rest.
+  gaps that were committed. That it accepts any memory that a reset can leave is proved in part, and
+  otherwise tested.
 - **`resume` never carries on at a time before the last commit,** wherever the reset struck. It fails
-  with that commit's time, and refuses no other time. A commit's time is part of it, and a `request`,
-  `recall`, `step` or `resume` that changes the table or a result leaves its own. After `start` it's 0.
+  with that commit's time, and refuses no other time. That time is 0 after `start`, and then the one
+  that you gave the latest call that committed. Only `resume` checks it, so a `request`, `recall` or
+  `step` that commits with an old time sets it back.
 - **A phase is never applied twice, in part, or lost.** Its results, its timed calls and its run's move
   to the next phase are one commit, which is complete before `step` returns. A step runs at most one
   phase, the one that its job was at, on the committed results, and nothing else changes a result.
 - **A restart, or a return from shedding, keeps every job's phase, trigger, due time and start of
   its gap,** whether or not the job is shed. Between calls, `result`, `run_of` and `call_due` show just
   what's committed, apart from hiding shed jobs.
-- **A timed call starts its job no earlier than it's due,** with its original due time, and is used up
-  in the same commit. `next_wake` is never later than the call of a job that's idle and isn't shed,
+- **A timed call never starts its job early.** The run has the original due time, and the call is used
+  up in the same commit. `next_wake` is never later than the call of a job that's idle and isn't shed,
   unless that call is missed and waiting requests hold every slot.
 - **Two requested runs of a job never start less than its gap apart.** A request starts a run only once
   the gap has passed since the committed start of the last, and that run's commit holds the new start.
-  The same goes for each request that a step counts as started. That a step counts just those that it
-  starts is only tested. `next_wake` is never later than the end of an idle job's gap, if a request is
+  For a request that waited, the proof goes by the `started` count, and it's only tested that a step
+  keeps that count right. `next_wake` is never later than the end of an idle job's gap, if a request is
   waiting for it.
 - **With the slots that `slots_for_no_overflow` gives, no request or step causes a restart.**
 - **A job's six counts add up to its requests** that were answered since `start` or the last reset.
   Which of the six holds a request is only tested.
-- **No queue is ever longer than its size.** The answer is `:full` or `:replaced` just if the request
-  must wait and its queue is full. It then commits nothing, and every queue keeps its length.
-- **The calls that `resume` counts as missed are just the kept optional jobs' that are due.** They stay
-  missed through any request and any overflow, unless their jobs are shed, and a step in which only
-  missed calls are due causes no restart. That they cause none among other calls is only tested.
+- **No queue is ever longer than its size.** The answer is `:full` or `:replaced` exactly when the
+  request must wait and its queue is full. It then commits nothing, and every queue keeps its length.
+- **`resume` counts a due call as missed exactly when its job is optional and isn't shed.** It stays
+  missed through any request and any overflow, unless its job is shed. A step in which only missed calls
+  are due causes no restart. That they cause none when other calls are due too is only tested, and so is
+  that a missed call ever starts.
 - **`shed` never holds an essential job,** or an optional one that's as important as one that's kept.
   A restart sheds exactly the least important level that's left, and a return brings back exactly the
   most important one. When a calm period brings a level back is only tested.
 - **A recall causes no restart, and changes no phase, trigger, due time, gap, result or count.** A reset
-  leaves all of it or none. It answers `:back` just if the job is shed, no more important one is, and the
-  free slots hold the level's unfinished runs. Then just that level returns, and its calls that are due
-  are missed. `:kept` is the answer just if the job isn't shed, and that and `:not_now` change nothing.
+  leaves all of it or none. It answers `:back` exactly when the job is shed, no more important one is,
+  and the free slots hold the level's unfinished runs. Then only that level returns, and its calls that
+  are due are missed. It answers `:kept` exactly when the job isn't shed. `:kept` and `:not_now` change
+  nothing.
 - **No flood freezes an essential job.** Once it has a run or its call is due, it runs a phase within
   `patience` steps plus one for each essential job, whatever requests, recalls and overflows come
-  between. A reset starts that count again.
+  between. A reset starts that count again. This doesn't cover a request that's still queued: a restart
+  discards it, and the job's own timed calls go ahead of it for as long as one is due.
 - **`request`, `recall`, `step` and `resume` always end,** if the phases and the memory's own methods
   do, even on a memory that's faulty. On a sound one, `request`, `recall` and `step` never fail.
-- A request is refused as shed just if its job is. Otherwise a job with no limit is under way. With
-  `Ram`, a request never allocates, even if it causes restarts.
+- A request is answered `:shed` exactly when its job is shed by the end of the call. After any other
+  answer, a job with no limit has a run. With `Ram`, a request never allocates, even if it causes restarts.
 - Damage within any 16 neighboring bits of a table's word is noticed, and that cell's other copy is
   then read correctly. No damage to just one copy makes a cell read as a wrong value.
 - Phases, triggers, due times and log records decode to just what was encoded.
@@ -228,10 +232,12 @@ The proofs about `step` stop at the call of a phase. They suppose that it change
 the stage's methods, which is all that the compiler lets it do.
 
 **Only tested**
-- That the function which is called is the phase that the plan lists, and that `call_at`,
-  `cancel_call`, `repeat_every`, `go_to` and `finish` stage what they say.
-- That no requests move a periodic job's beats, and that a call from a power cut does start its job,
-  even if a less important job floods the slots for good, or is recalled each time that it's shed.
+- That the function which is called is the phase that the plan lists, that it's given its run's trigger,
+  and that `get`, `add`, `call_at`, `cancel_call`, `repeat_every`, `go_to` and `finish` do what they say.
+- That no requests move a periodic job's beats.
+- That a call from a power cut does start its job, even if a less important job floods the slots for
+  good. **Recalling a flooding job each time that it's shed can put that call off until the flood ends,**
+  if the call's job gets requests too, or is shed along with it. REVIEWS.md has both cases.
 - That a recall leaves the log's records as they were, and fails with `:damaged` on a damaged table.
 - That a refused time changes nothing for a later `resume`.
 - That the restarts stop once a flood or a reset is over, if the plan leaves a slot and the time for
