@@ -6,9 +6,8 @@ I tried the package from a separate program that imports it, and ran the demo.
 - 20,000 random plans of up to 32 jobs, with ties, limits, floods, recalls, times near the clock's end,
   and resets at random writes, some of them during `resume`. No phase was repeated or lost, no beat
   moved, no call was lost or early, jobs were shed in order, and the latest restart was always in the log.
-- Several hundred thousand steady patterns of floods and recalls after a power cut, to see whether a
-  missed call starts. That found both bugs. The call always started if its job was kept and had no
-  requests of its own.
+- 150,000 random steady floods after a power cut, each with and without recalls, to see whether a missed
+  call starts. It always did if its job was never shed and had no requests of its own.
 - The gaps that README.md and NOTES.md name, apart from the time that long queues take, a short log, a
   `unique` memory and a wrong clock that's later than the last commit.
 
@@ -29,8 +28,8 @@ gets requests.**
   shed". Without the recalls, the call's first phase runs at 1205.
 - Seen: after 1,000,000 ticks, `call_due(gauge)` is still 1100. The gauge was never shed, and finished
   100,000 requested runs. It had no run before 29% of the steps, and a slot was free before 69%. The
-  call ran once the requests and recalls stopped. With a gauge of two or three phases, other rates of
-  requests do the same.
+  call ran once the requests and recalls stopped. Shorter runs showed the same in other plans, with a
+  gauge of two or three phases.
 
 **2. Recalling a level that a flood keeps shedding puts off its own missed call for good.**
 - Plan: navigation, the gauge (importance 1, priority 7) and a sensor (importance 1, priority 5, no
