@@ -59,3 +59,74 @@ I saw each of these but the last. They look deliberate, but could hurt a user.
   runs need. A recall then answers `:not_now`.
 - **A recall answers `:not_now` while a more important job is shed,** where the ticket says `:back`. That's
   the open question in NOTES.md.
+
+## 2027-01-08, second review, at a085af9
+
+I looked where the review above didn't, again from a separate program that imports the package.
+- Whether the restarts stop after a reset. They did in 77,000 random periodic plans with one spare slot
+  and no loops. A plan with a run that loops for a while gave bug 1.
+- Whether a missed call starts under a flood with no recalls, when its job has requests too: bug 2.
+- Every flip of one bit, and of two bits in one word, in a small plan's memory between commits.
+- A short log, a wrong clock that's too late, a phase that panics, a plan with no jobs, and the README's
+  examples. Each change that I made to the last of 32 jobs with very long names was refused by `resume`.
+- A million results, a million log records and 100,000 phases. None was slow. Serving a queue of 100,000
+  took 2.4 s, in line with README.md. I didn't try a `unique` memory.
+
+### Bugs
+
+**1. One reset makes a lightly loaded plan restart for good, and its optional jobs never run again.**
+- Plan: 4 slots, a calm period of 500, and five jobs of one phase each, with no limits.
+  - *Navigation* is essential, has priority 9, is first called at 0, and does `repeat_every(100)`.
+  - *Route* is essential, has priority 5, and is first called at 0. Its phase counts in a result, and
+    does `go_to(0)`, except that every 150th time it does `repeat_every(600)` and the run ends.
+  - Three *gauges* have importance 1 and priority 1, are first called at 210, 220 and 230, and do
+    `repeat_every(600)`.
+- Step at each tick from 0, and `resume` at 1300, before that tick's step. There's no request or recall.
+- Right: the gauges come back and run, and the restarts stop. README.md says that they do "if the plan
+  leaves a slot and the time for one more run", and this one leaves more. Without the reset it never
+  restarts, uses at most 2 of its 4 slots, and is idle in 73% of its steps. One more gauge run, at any
+  of the 600 ticks of its cycle, causes no restart.
+- Seen: "no slot was free for the timed call of navigation" at 1900, 2500, 3100 and so on, each time
+  shedding the gauges. After 1,000,000 ticks there had been 1,665 restarts, and no gauge had run a phase
+  since the reset. Without the reset, each runs 1,667 times.
+- A reset at any tick from 1300 to 1364 keeps the restarts going, which is 65 of the cycle's 600. So do
+  65 of them with a calm period of 550, or of 900 with periods of 1,000 in place of 600. With 5 slots,
+  none did.
+
+**2. A flood puts off a more important job's missed call for good, with no recall at all.** It's like
+bug 1 of the review above, but a cure that only changes recalls would leave it.
+- Plan: 5 slots, a calm period of 5, and three jobs with no limits.
+  - *Navigation* is essential, has priority 9, and is first called at 0. The second of its two phases
+    does `repeat_every(5)`.
+  - The *gauge* has importance 2, priority 9, four phases and one call, due at 1100.
+  - The *sensor* has importance 1, priority 10, and is first called at 0. The second of its two phases
+    does `repeat_every(10)`.
+- Step at each tick from 0 to 999, and `resume` at 1200. At each tick from 1200: request the gauge if
+  the tick ends in 1, request the sensor twice, and step.
+- Right: the gauge's call starts. NOTES.md says so in rule 9 and in "so that a flood can't put it off for
+  good", and README.md in "even if a less important job floods the slots for good". Without the gauge's
+  requests it runs at 1202, and without the sensor's, at 1223.
+- Seen: after 1,000,000 ticks, `call_due(gauge)` is still 1100. The gauge was never shed, all 100,000 of
+  its requests started, and a slot was free before 90% of the steps. When I ended the flood at 500,000,
+  the call ran at 500,017.
+- It's rare, and this plan is fine with a calm period of 500. Busier plans showed it with calm periods of
+  up to 100, in runs to tick 30,000.
+
+### For the owner to decide
+
+I saw each of these. They look deliberate, or outside what's promised, but could hurt a user.
+- **A phase that panics on its input stops everything, through any number of resets.** An essential
+  keypad job of the top priority divided by its input, and was requested with 0. After each of 20
+  resumes, the first step panicked again. No call drops the run, apart from `start`, which erases all.
+- **One step with a time that's far too late freezes a periodic job.** In steps from 0 to 999,999, the one
+  at 1050 was stamped 1,000,000,000. Navigation, which repeats every 100, never ran again, and there was
+  no error. `resume` then refused the true time.
+- **Two flipped bits in one copy of the commit mark can apply finished phases again, with no warning,**
+  though README.md lists the header as kept twice. The plan has 4 slots, one result, an essential job
+  whose three phases each add 1, and three idle optional jobs. Request the first and step at 0, resume and
+  step at 1, and step at 2. The result is 3. Flip bits 5 and 21 of word 2, resume at 10 and step until
+  idle, and it's 5. No other pair of bits in a word of the header gave a wrong result.
+- **Two flipped bits in one word of the log can change what it says,** and one loses the record. Two in
+  one copy of a cell can make `resume` refuse the memory, though the other copy is sound.
+- **A log of size 1 loses restarts before the caller can read them.** One request caused three, and the
+  first two were gone when it returned.
