@@ -12,6 +12,9 @@ spec fn Executive.is_valid(self) -> Bool {
     @saved.layout.outcome(@memory().contents(), @saved.signature()) == @committed()
   }
 
+  // So it would if any one word of the journal's header were damaged first, in any way.
+  claim if result { @saved.survives_header_damage() }
+
   // No job is shed while a less important one is kept, and an essential job is never shed.
   claim if result {
     every job: JobId {

@@ -377,7 +377,18 @@ pub spec fn SavedState.is_settled(self) -> Bool {
     @layout.outcome(@memory().contents(), @signature()) == @committed()
   }
 
+  claim if result { @survives_header_damage() }
+
   @is_valid() and @is_resumable() and @journal.staged == 0
+}
+
+pub spec fn SavedState.survives_header_damage(self) -> Bool {
+  opaque
+  @is_valid() and every address in 0..journal_layout.entries_at {
+    every bad: u64 {
+      @layout.outcome(@memory().contents().with_item_at(address, bad), @signature()) == @committed()
+    }
+  }
 }
 
 pub spec fn SavedState.is_formatted_as(self, layout: Layout, signature: Value) -> Bool {

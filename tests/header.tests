@@ -1,6 +1,7 @@
 // The journal's header is kept twice, so damage to one copy between commits does no harm.
 
 import executive { Job, Plan, Ram, Stage }
+import ../core/checked_word
 import ../core/journal_layout { entries_at }
 import ./flights { rest }
 
@@ -34,6 +35,11 @@ fn expect_no_harm(address: Size, flipped_bits: u64) {
 
 test "two flipped bits that pass the commit mark's checksum repeat no phase" {
   expect_no_harm(address: 2, flipped_bits: (1 << 5) | (1 << 21))
+}
+
+test "no count in the header that passes its checksum repeats a phase" {
+  (address, value) = (each(0..entries_at), each(0..64))
+  expect_no_harm(address, counted_to_three().words[address] ^ checked_word.encode(value))
 }
 
 test "one flipped bit in the header repeats no phase" {
