@@ -24,6 +24,7 @@
 12. A job's six counts always add up to its requests since the start or the last reset.
 13. A recall never causes a restart, and never loses or repeats a phase or a timed call.
 14. A reset during a recall leaves all of it or none.
+15. No damage to one copy of the header between commits ever repeats or loses a finished phase.
 
 ## Other rules
 - A plan has at most 32 jobs, since a set of jobs is one word. It needs a slot for each essential job
@@ -79,6 +80,8 @@
   to do, commit nothing.
 - `resume` accepts a time equal to the last commit's. If it refuses a time, it logs no restart and
   sheds nothing, so a later `resume` goes as if it hadn't happened.
+- A commit takes effect once both copies of its mark are written. If either says that no commit is in
+  progress, `resume` believes it. If they're sound and count different commits, it fails with `:damaged`.
 - If neither copy of a cell can be believed, the call that needs the table fails with `:damaged`. The
   executive never guesses, and the caller decides whether to `start` afresh.
 - A call also fails with `:damaged` if a restart neither frees a slot nor sheds a job, which can only

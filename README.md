@@ -171,7 +171,7 @@ about 80 ns for a step and 0.8 µs for a restart. With 32, the most that a plan 
 
 rules.stet defines the terms that the executive's claims use. The proofs cover `Ram`, and any other
 `Memory` that lists its words in `contents`. One that doesn't, such as one in hardware, runs the same
-code, and is assumed to behave like `Ram`. They cover the calls that don't panic. Apart from the rule
+code, and is assumed to behave like `Ram`. They cover the calls that don't panic. Apart from the rules
 on damage, they take it that nothing else changes the memory, even while the power is off.
 
 **Proved**
@@ -222,6 +222,8 @@ on damage, they take it that nothing else changes the memory, even while the pow
   do, even on a memory that's faulty. On a sound one, `request`, `recall` and `step` never fail.
 - A request is answered `:shed` exactly when its job is shed by the end of the call. After any other
   answer, a job with no limit has a run. With `Ram`, a request never allocates, even if it causes restarts.
+- **No damage to one word of the journal's header between commits repeats or loses a phase.** Whatever
+  that word then holds, a reset leads to just what was committed.
 - Damage within any 16 neighboring bits of a table's word is noticed, and that cell's other copy is
   then read correctly. No damage to just one copy makes a cell read as a wrong value.
 - Phases, triggers, due times and log records decode to just what was encoded.

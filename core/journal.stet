@@ -1,8 +1,8 @@
 // Changes several words of memory so that a reset leaves either all of the changes or none.
 //
-// Each change is first written to a list of entries. One word, the commit mark, then says how many
-// entries there are, and only after that are they copied to their places. An entry holds the new
-// word and not a difference, so recovery can copy it again however far the last attempt got.
+// Each change is first written to a list of entries. Both copies of the commit mark then say how
+// many entries there are, and only after that are they copied to their places. An entry holds the
+// new word and not a difference, so recovery can copy it again however far the last attempt got.
 //
 // That's proved a write at a time (watched_memory.stet): a commit has at most one turning point,
 // staging and recovery have none, and recovery produces just what `outcome` says that it will.
@@ -10,7 +10,7 @@
 import ./checked_word { Value }
 import ./journal_layout {
   Shape, copying_is_unseen, header_is_apart, is_same_past_header, staging_is_unseen, entries, entry,
-  entry_at, is_signed, mark_at, marked_count, replayed, signature_at,
+  decode_mark, entry_at, holds_twice, is_signed, mark_at, marked_count, replayed, signature_at,
 }
 import ./memory { Memory, MemoryError }
 import ./watched_memory { WatchedMemory }
@@ -85,9 +85,7 @@ pub fn Journal.recover(take inner: M, shape: Shape, signature: Value) -> Journal
     fail MemoryError.not_formatted
   }
 
-  // The mark's copies differ only before the first entry is copied or after the last one is, so
-  // either copy leads to a whole state.
-  mark = load_value(inner, mark_at) else load_value(inner, mark_at + 1)
+  mark = decode_mark(inner.load(mark_at), inner.load(mark_at + 1))
   count = mark else fail MemoryError.damaged
   if count > shape.capacity { fail MemoryError.damaged }
   for index in 0..count {
@@ -142,7 +140,7 @@ pub fn Journal.stage(edit self, address: Size, word: u64) {
   @staged += 1
 }
 
-// The staged words count as changed from the first write that this makes.
+// The staged words count as changed once both copies of the mark are written.
 pub fn Journal.commit(edit self) {
   spec was = old self
 
@@ -169,7 +167,7 @@ pub fn Journal.commit(edit self) {
 fn finish_commit<M: Memory + Owned>(edit memory: WatchedMemory<M>, count: Size) {
   spec shape = (old memory).shape
   spec found = (old memory).words()
-  spec is_marked = shape.is_recoverable(found) and checked_word.decode(found[mark_at]) == count
+  spec is_marked = shape.is_recoverable(found) and marked_count(found) == count
 
   claim if is_marked {
     looks_the_same(memory, old memory) and shape.is_idle(memory.words(), 0)
@@ -212,8 +210,14 @@ fn store_twice<M: Memory + Owned>(edit memory: WatchedMemory<M>, address: Size, 
     memory.words() == was.words().with_item_at(address, word).with_item_at(address + 1, word)
   }
 
-  // Only the first of the writes can be a turning point.
-  claim if is_header and (address == mark_at or value == was.signature) {
+  // At most one of the writes is a turning point, unless they replace one commit's mark by
+  // another's.
+  claim if is_header
+      and if address == mark_at {
+        value == 0 or holds_twice(was.words(), mark_at, 0) or marked_count(was.words()) == value
+      } else {
+        value == was.signature
+      } {
     memory.turning_points() == was.turning_points() + Int(memory.outcome() != was.outcome())
   }
 
@@ -254,11 +258,11 @@ pub spec fn Journal.pending(self) -> [u64] {
   replayed(@committed(), entries(@memory.words(), @staged))
 }
 
-// A reset now would lead to just what's committed.
+// Both copies of the signature are sound, so a reset now would lead to just what's committed.
 pub spec fn Journal.is_resumable(self) -> Bool {
-  claim if @is_valid() { result == (@memory.outcome() == @committed()) }
+  claim if @is_valid() and result { @memory.outcome() == @committed() }
 
-  is_signed(@memory.words(), @memory.signature)
+  holds_twice(@memory.words(), signature_at, @memory.signature)
 }
 
 // None of the writes since `earlier` has changed what a reset would lead to.
@@ -269,8 +273,9 @@ spec fn looks_the_same<M: Memory + Owned>(
   memory.turning_points() == earlier.turning_points()
     and memory.shape == earlier.shape
     and memory.signature == earlier.signature
-    and is_signed(memory.words(), memory.signature) == is_signed(earlier.words(), memory.signature)
     and memory.shape.is_recoverable(memory.words())
     and memory.shape.is_recoverable(earlier.words())
+    and memory.words()[signature_at] == earlier.words()[signature_at]
+    and memory.words()[signature_at + 1] == earlier.words()[signature_at + 1]
     and memory.shape.recovered(memory.words()) == memory.shape.recovered(earlier.words())
 }

@@ -42,7 +42,7 @@ test "a commit is all or nothing, even if its recovery is interrupted too" (chan
   for (address, word) in changes { after[address] = word }
 
   for writes, interrupted in history_of_commit(changes) {
-    expected = if writes > 2 * changes.size { after } else { before }
+    expected = if writes >= 2 * changes.size + 2 { after } else { before }
     ram = Journal<RecordingRam>.recover(RecordingRam(interrupted), small, signature).into_memory()
     for interrupted_again in ram.history() { expect recovered_data(interrupted_again) == expected }
   }
@@ -65,7 +65,8 @@ test "commits of any size are all or nothing, one after another" (seed: u32) {
 
     journal.commit()
     for writes, interrupted in journal.inner().history() {
-      expect recovered_data(interrupted, shape) == if writes > 2 * count { after } else { before }
+      expect recovered_data(interrupted, shape)
+        == if writes >= 2 * count + 2 { after } else { before }
     }
 
     ram = journal.inner().latest
@@ -106,5 +107,12 @@ test "a journal that makes no sense is refused" {
   var ram = formatted()
   ram.words[mark_at..entries_at].fill(mark)
   ram.words[entries_at] = u64(address)
+  expect recovered_data(ram) fails :damaged
+}
+
+test "a mark whose copies count different commits is refused" {
+  var ram = formatted()
+  ram.words[mark_at] = checked_word.encode(1)
+  ram.words[mark_at + 1] = checked_word.encode(2)
   expect recovered_data(ram) fails :damaged
 }

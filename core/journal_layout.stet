@@ -18,6 +18,14 @@ pub fn Shape.memory_size(self) -> Size { @data_at() + @data_size }
 pub fn Shape.data_at(self) -> Size { entry_at(@capacity) }
 pub fn entry_at(index: Size) -> Size { entries_at + 2 * index }
 
+// Reads the commit mark from its two copies, and returns none if it can't be believed. Entries are
+// only copied while both copies count them. So if either says 0 the data is whole, and the other
+// may be damage that would replay what's left of an earlier commit.
+pub fn decode_mark(first: u64, second: u64) -> Value? {
+  if checked_word.decode(first) == 0 or checked_word.decode(second) == 0 { return 0 }
+  checked_word.decode_copies(first, second)
+}
+
 // The data that a reset would lead to, or none if the memory would be refused.
 pub spec fn Shape.outcome(self, words: [u64], signature: Value) -> [u64]? {
   if is_signed(words, signature) and @is_recoverable(words) { @recovered(words) } else { none }
@@ -41,9 +49,15 @@ pub spec fn Shape.is_recoverable(self, words: [u64]) -> Bool {
 // No commit is in progress, though words may be staged.
 pub spec fn Shape.is_idle(self, words: [u64], staged: Int) -> Bool {
   @fits(words)
-    and checked_word.decode(words[mark_at]) == 0
+    and holds_twice(words, mark_at, 0)
     and 0 <= staged <= @capacity
     and @are_in_range(words, staged)
+}
+
+pub spec fn holds_twice(words: [u64], address: Size, value: Value) -> Bool {
+  address + 1 < words.size
+    and checked_word.decode(words[address]) == value
+    and checked_word.decode(words[address + 1]) == value
 }
 
 pub spec fn is_signed(words: [u64], signature: Value) -> Bool {
@@ -65,7 +79,7 @@ pub spec fn Shape.data(self, words: [u64]) -> [u64] {
 pub spec fn marked_count(words: [u64]) -> Value? {
   require words.size >= entries_at
 
-  checked_word.decode(words[mark_at]) else checked_word.decode(words[mark_at + 1])
+  decode_mark(words[mark_at], words[mark_at + 1])
 }
 
 pub spec fn Shape.are_in_range(self, words: [u64], count: Int) -> Bool {

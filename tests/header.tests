@@ -1,6 +1,6 @@
 // The journal's header is kept twice, so damage to one copy between commits does no harm.
 
-import executive { Job, Plan, Ram, Stage }
+import executive { Job, Plan, Ram, RecordingRam, Stage }
 import ../core/checked_word
 import ../core/journal_layout { entries_at }
 import ./flights { rest }
@@ -16,8 +16,8 @@ fn plan() -> Plan {
 
 // The reset's commit is longer than the later ones, so some of its entries are still in the
 // journal.
-fn counted_to_three() -> Ram {
-  var system = executive.start(plan(), Ram(plan().memory_size()))
+fn counted_to_three() -> RecordingRam {
+  var system = executive.start(plan(), RecordingRam(Ram(plan().memory_size())))
   _ = system.request(0, now: 0)
   _ = system.step(0)
   system = executive.resume(plan(), system.into_memory(), now: 1)
@@ -27,7 +27,7 @@ fn counted_to_three() -> Ram {
 }
 
 fn expect_no_harm(address: Size, flipped_bits: u64) {
-  var ram = counted_to_three()
+  var ram = counted_to_three().latest
   ram.words[address] ^= flipped_bits
   var system = executive.resume(plan(), ram, now: 10)
   expect system.step(10) is none and system.result(0) == 3
@@ -39,9 +39,28 @@ test "two flipped bits that pass the commit mark's checksum repeat no phase" {
 
 test "no count in the header that passes its checksum repeats a phase" {
   (address, value) = (each(0..entries_at), each(0..64))
-  expect_no_harm(address, counted_to_three().words[address] ^ checked_word.encode(value))
+  expect_no_harm(address, counted_to_three().latest.words[address] ^ checked_word.encode(value))
 }
 
 test "one flipped bit in the header repeats no phase" {
   expect_no_harm(each(0..entries_at), flipped_bits: u64(1) << each(0..64))
+}
+
+test "a memory from when the mark's first copy made a commit still resumes, at any write" {
+  var digest: u64 = 0, results = List<Int>()
+  for ram in counted_to_three().history() {
+    for word in ram.words { digest = (digest ^ word) *% 0x100_0000_01b3 }
+    var system = executive.resume(plan(), ram, now: 10) catch :not_formatted {
+      expect results.is_empty()
+      continue
+    }
+
+    while system.step(10) is not none {}
+    results.push(system.result(0))
+  }
+
+  // That version of the package gives this digest, so these are the memories that it leaves.
+  expect digest == 7_522_858_041_266_320_541
+  results.dedup()
+  expect results == [0, 3]
 }
