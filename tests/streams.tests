@@ -1,6 +1,7 @@
 // No stream of requests or recalls puts off a missed call for good.
 
 import executive { Executive, Importance, Job, JobId, Plan, Ram, Stage, Tick }
+import random { Rng }
 import ./flights { flown, rest }
 
 const gauge = 1
@@ -104,4 +105,78 @@ test "recalling a flooded level doesn't put off its own missed call" {
 
   streams = [Stream { act: :request(sensor, 5) }, Stream { act: :recall(sensor) }]
   expect_one_run(after_a_power_cut(jobs, slots: 4, calm_period: 500), streams)
+}
+
+fn call_again(edit stage: Stage, due: Tick) { stage.call_at(stage.job, due) }
+fn run_forever(edit stage: Stage) { stage.go_to(0) }
+
+// It may miss a call each time that it's shed, and that may be due before the gauge's.
+fn random_sensor(edit rng: Rng) -> Job {
+  var job = job_of(:optional(u8(1 + rng.below(3))), u8(4 + rng.below(3)), 1 + rng.below(4))
+  match rng.below(4) {
+    0 => job
+    1 => {
+      job.phases[0] = call_again(_, 1000)
+      Job { ..job, first_call: 1000 }
+    }
+    else => periodic(job, period: 1 + rng.below(10))
+  }
+}
+
+fn random_stream(edit rng: Rng, act: Act) -> Stream {
+  period = [1, 1, 1, 2, 3, 5, 10][rng.below(7)]
+  Stream { act, period, offset: rng.below(period) }
+}
+
+// Whether the next step will have a slot left, even if every other job's due call takes one.
+fn has_slot_for_gauge(system: Executive<Ram>, now: Tick) -> Bool {
+  var free: Int = system.free_slots()
+  for job in 0..system.job_count() {
+    is_due = system.call_due(job) is some(due) and due <= now
+    if job != gauge and is_due and system.run_of(job) is none { free -= 1 }
+  }
+
+  free > 0
+}
+
+fn expect_no_call_put_off(edit rng: Rng) {
+  var jobs: List<Job> = [
+    periodic(job_of(:essential, priority: 9, phase_count: 1 + rng.below(2)), 5 + 5 * rng.below(4)),
+    gauge_of(u8(1 + rng.below(4)), u8(5 + rng.below(2)), 1 + rng.below(4)),
+  ]
+
+  var streams = List<Stream>()
+  if rng.below(2) == 0 { streams.push(random_stream(edit rng, :request(gauge, 1))) }
+  for job in sensor..=sensor + rng.below(2) {
+    jobs.push(random_sensor(edit rng))
+    count = 1 + rng.below(6)
+    streams.push(random_stream(edit rng, :request(job, count)))
+    if rng.below(4) > 0 { streams.push(random_stream(edit rng, :recall(job))) }
+  }
+
+  if rng.below(2) == 0 { streams.push(Stream { act: :recall(gauge) }) }
+  if rng.below(3) == 0 {
+    jobs.push(Job { ..job_of(:essential, 0, 0), phases: [run_forever], first_call: 0 })
+  }
+
+  calm_period = [0, 1, 5, 20, 500][rng.below(5)]
+  var system = after_a_power_cut(jobs, slots: 3 + rng.below(4), calm_period: calm_period)
+  var steps_with_a_slot = 0, steps_with_time = 0
+  for now in 1200..1700 {
+    feed(edit system, streams, now)
+    if system.shed.has(gauge) { return }
+    if system.result(0) != 0 { break }
+
+    steps_with_a_slot += Int(has_slot_for_gauge(system, now))
+    is_outranked = system.step(now) is some(ran) and jobs[ran.job].priority > jobs[gauge].priority
+    steps_with_time += Int(not is_outranked)
+  }
+
+  expect system.result(0) == 1100
+    or (system.result(0) == 0 and min(steps_with_a_slot, steps_with_time) < 150)
+}
+
+test "under any streams, a missed call runs if its job is kept and has slots and time" (seed: u32) {
+  var rng = random.new(seed)
+  for _ in 0..20 { expect_no_call_put_off(edit rng) }
 }
