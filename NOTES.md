@@ -1,10 +1,7 @@
 # Notes
 
 ## Open questions about the spec
-- **What should a recall do while a more important job is still shed?** The ticket has the job come
-  back and the other shed jobs stay shed, which would break rule 3 and SPEC.md's order of dropping. So
-  the answer is "not now", and the caller can recall the more important job first. The other way to keep
-  rule 3 is to bring those jobs back too, but the caller hasn't said that their trouble is over.
+None.
 
 ## Rules that must always hold
 1. A phase's results are never applied twice, or in part, wherever a restart strikes.
@@ -25,6 +22,8 @@
 13. A recall never causes a restart, and never loses or repeats a phase or a timed call.
 14. A reset during a recall leaves all of it or none.
 15. No damage to one copy of the header between commits ever repeats or loses a finished phase.
+16. No stream of requests or recalls puts off a missed call for good, so long as its job is kept at each
+    step, its runs end, and a slot keeps coming free.
 
 ## Other rules
 - A plan has at most 32 jobs, since a set of jobs is one word. It needs a slot for each essential job
@@ -60,18 +59,19 @@
 - A call stays missed, through any overflow's restart, until it starts or a phase sets or cancels it.
   Missed calls start one at a time, each in a lull with a free slot, and other work goes ahead of them.
 - One shed level comes back after each `calm_period` without a restart or a return, the most important
-  first. It waits for a lull that has slots for all of its unfinished runs. An idle job's missed call
-  that has waited through an overflow's restart goes first, so that a flood can't put it off for good.
+  first. It waits for a lull that has slots for all of its unfinished runs.
 - A recall brings back its job's level at once, if no more important job is shed and the free slots can
   hold the level's unfinished runs. That's a return like any other, and is committed with its time.
   Otherwise it changes nothing and isn't remembered. No recall is counted or logged.
-- A stream of recalls can't put off a missed call for good. A recall doesn't begin that call's wait for
-  a lull again. And the missed calls that it brings back go after any that a more important idle job has
-  kept through an overflow's restart.
 - A *lull* is a step in which no run is under way, even after the due calls have started. If none
   comes, one more run is allowed each time that the wait has lasted a step for every phase in the plan.
   A waiting request spoils no lull.
-- The log keeps the last `log_size` restarts. One that's cut short by a reset before it commits has
+- Each missed call has its own wait, and so does the next level once its calm period is over. A call
+  that has waited through a step keeps its wait, even while its job is shed. Only a reset loses it.
+- A call is *older* than other missed work if it has waited through more restarts. An idle job's call
+  that has a lull goes ahead of all younger work, a calm period's return included. When a call starts or
+  a calm period brings a level back, every wait begins again, apart from those of older calls.
+ `log_size` restarts. One that's cut short by a reset before it commits has
   no effect and no record, and the reset is logged in its place.
 - `resume` fails with `:not_formatted` if `start` never finished, or if the plan's sizes, or its jobs'
   names, importance or numbers of phases, have changed. So it does on memory in an earlier layout, or

@@ -237,9 +237,8 @@ the stage's methods, which is all that the compiler lets it do.
 - That the function which is called is the phase that the plan lists, that it's given its run's trigger,
   and that `get`, `add`, `call_at`, `cancel_call`, `repeat_every`, `go_to` and `finish` do what they say.
 - That no requests move a periodic job's beats.
-- That a call from a power cut does start its job, even if a less important job floods the slots for
-  good. **Recalling a flooding job each time that it's shed can put that call off until the flood ends,**
-  if the call's job gets requests too, or is shed along with it. REVIEWS.md has both cases.
+- That no stream of requests or recalls puts off a missed call for good, so long as its job is kept at
+  each step, its runs get the time to end, and steps keep finding a slot free.
 - That a recall leaves the log's records as they were, and fails with `:damaged` on a damaged table.
 - That a refused time changes nothing for a later `resume`.
 - That the restarts stop once a flood or a reset is over, if the plan leaves a slot and the time for

@@ -11,6 +11,7 @@ part rules
 import ./core/dispatcher { Contender, Dispatcher }
 import ./core/jobs { max_jobs, subset_is_smaller }
 import ./core/memory as memories
+import ./core/missed_work { MissedWork, Wait }
 import ./core/phase_table { PhaseTable, Row }
 import ./core/request_counts
 import ./core/restart_log
@@ -18,7 +19,7 @@ import ./core/saved_state { Layout, SavedState }
 import ./core/shedding { Level }
 import ./core/slots { Slots }
 import ./core/snapshot { Snapshot, starts_add_up }
-import ./core/timers { Timers }
+import ./core/timers { TimedCall, Timers }
 import ./plan as plans
 import ./stage as stages
 
@@ -93,12 +94,7 @@ pub unique type Executive<M: Memory + Owned> {
   resumed_at: Tick = 0,
   // The time of the last restart, or of the last return of a shed level.
   calm_since: Tick = 0,
-  // How many steps the next shed level or missed call has waited for a lull.
-  lull_wait: Size = 0,
-  // The calls that stayed missed through the last restart, though they may have started since.
-  missed_at_restart: JobSet = JobSet(),
-  // The jobs that a recall brought back, the last time that they were shed.
-  recalled: JobSet = JobSet(),
+  missed_work: MissedWork = MissedWork(),
   // The last step was idle, and yet waiting requests kept a level from coming back.
   is_return_blocked: Bool = false,
 }
@@ -256,7 +252,7 @@ pub fn Executive.request(edit self, job: JobId, now: Tick, input: u32 = 0) -> Ad
   }
 
   // No flood adds to a job's wait.
-  claim @has_same_turns(was)
+  claim @has_same_turns(was) and @missed_work.keeps_waits(was.missed_work)
   claim terminates
   claim never allocates
 
@@ -318,6 +314,7 @@ pub fn Executive.recall(edit self, job: JobId, now: Tick) -> Recall fails Memory
 
   // It causes no restart, runs no phase, adds to no job's wait and is in none of the counts.
   claim @restart_count == was.restart_count and @has_same_turns(was)
+  claim @missed_work.keeps_waits(was.missed_work)
   claim @settled == was.settled and @slots.queued_for == was.slots.queued_for
 
   if not @shed.has(job) { return :kept }
@@ -325,15 +322,8 @@ pub fn Executive.recall(edit self, job: JobId, now: Tick) -> Recall fails Memory
   // No job may be kept while a more important one is shed.
   if not @more_important(@shed, than: job).is_empty() { return :not_now }
 
-  // A missed call keeps the wait that it has had, or a stream of recalls could put it off forever.
-  lull_wait = if @timers.missed.is_empty() { 0 } else { @lull_wait }
-  shed_before = @shed
   @readmit(now)
-  if @shed.has(job) { return :not_now }
-
-  @lull_wait = lull_wait
-  @recalled = @recalled.union(shed_before.without(@shed))
-  :back
+  if @shed.has(job) { :not_now } else { :back }
 }
 
 // Starts the timed calls that are due and the waiting requests whose gaps have passed, and then
@@ -610,6 +600,7 @@ fn Executive.run_phase(edit self, job: JobId, run: Run, now: Tick) {
   @stage.run(job, run, @timers.get(job), @plan.jobs[job].phases, now)
   commit_phase(edit @saved, @stage, job, now)
   arm_calls(edit @timers, @stage, @shed)
+  @missed_work.forget_calls(@stage.called_jobs())
   @slots.set_phase(job, @stage.following_phase())
 }
 
@@ -796,34 +787,43 @@ fn Executive.catch_up(edit self, now: Tick) {
   claim if was.is_valid() { was.slots.running.is_within(@slots.running) }
   claim @settled == was.settled and @slots.queued_for == was.slots.queued_for
 
-  // Under a flood, a level can come back and be shed over and over. So that it can't take every
-  // lull, the calls that have waited through a restart go first.
   (was_due, shed_before) = (@is_return_due(now), @shed)
-  if was_due and @is_lull() and @long_missed().is_empty() { @readmit(now) }
+  if was_due
+      and @may_catch_up(Wait { since: @restart_count, steps: @missed_work.return_wait }, now) {
+    @readmit(now)
+    if @shed != shed_before { @missed_work.begin_waits_again(@restart_count) }
+  }
+
   prove if was.is_valid() { @has_only_started_calls(was, now) }
 
-  in_turn = @timers.missed.without(@slots.running).filter(job => not @must_give_way(job))
-  if @timers.earliest(among: in_turn) is some(call)
-      and call.due <= now
-      and @slots.free() > 0
-      and @is_lull() {
+  if @next_missed_call(now) is some(call) and call.due <= now and @slots.free() > 0 {
     @start_run(call.job, :timed_call(call.due), now)
   }
 
   @is_return_blocked = was_due and @shed == shed_before and @slots.running.is_empty()
-  is_waiting = @is_return_due(now) or not @timers.missed.is_empty()
-  @lull_wait = if is_waiting { @lull_wait + 1 } else { 0 }
+  @missed_work.return_wait = if @is_return_due(now) { @missed_work.return_wait + 1 } else { 0 }
+  @missed_work.count_step(@timers.missed)
 }
 
-// The idle jobs whose missed calls have waited through a restart.
-fn Executive.long_missed(self) -> JobSet {
-  @timers.missed.intersection(@missed_at_restart).without(@slots.running)
+fn Executive.next_missed_call(self, now: Tick) -> TimedCall? {
+  ready = @ready_calls(now)
+  @timers.earliest(among: @missed_work.oldest(ready))
 }
 
-// A recall doesn't wait for those calls, as a calm period's return does, so its own missed calls
-// wait in its place.
-fn Executive.must_give_way(self, job: JobId) -> Bool {
-  @recalled.has(job) and not @more_important(@long_missed(), than: job).is_empty()
+// The idle jobs whose missed calls have a lull.
+fn Executive.ready_calls(self, now: Tick) -> JobSet {
+  idle = @timers.missed.without(@slots.running)
+  if idle.is_empty() { return idle }
+
+  needed = @steps_for_lull()
+  idle.filter(job => @timers.is_due(job, now) and @missed_work.waits[job].steps >= needed)
+}
+
+// Under a flood, a level can come back and miss its calls over and over. So that it can't take
+// every lull, older calls go first.
+fn Executive.may_catch_up(self, wait: Wait, now: Tick) -> Bool {
+  wait.steps >= @steps_for_lull()
+    and @ready_calls(now).filter(job => @missed_work.waits[job].since < wait.since).is_empty()
 }
 
 fn Executive.is_return_due(self, now: Tick) -> Bool {
@@ -832,7 +832,7 @@ fn Executive.is_return_due(self, now: Tick) -> Bool {
 
 // At first a lull is a step with no run under way. But a run may loop, or a flood may never let up,
 // so one more is allowed each time that the wait has been long enough for every job to run once.
-fn Executive.is_lull(self) -> Bool { @slots.running.size() * @plan.phase_count() <= @lull_wait }
+fn Executive.steps_for_lull(self) -> Int { @slots.running.size() * @plan.phase_count() }
 
 // A timed call is used up in the commit that starts its run, so it starts exactly one.
 fn Executive.start_run(edit self, job: JobId, trigger: Trigger, now: Tick) {
@@ -862,7 +862,7 @@ fn Executive.start_run(edit self, job: JobId, trigger: Trigger, now: Tick) {
   claim if trigger is :timed_call(_) { not @timers.missed.has(job) }
 
   if trigger is :timed_call(_) {
-    if @timers.missed.has(job) { @lull_wait = 0 }
+    if @timers.missed.has(job) { @missed_work.start_call(job) }
     @saved.stage_call(job, none)
     @timers.set(job, none)
   } else {
@@ -904,7 +904,7 @@ fn Executive.start_next_run(edit self, job: JobId, now: Tick) {
 
   if @timers.get(job) is some(due)
       and due <= now
-      and (not @timers.missed.has(job) or (@is_lull() and not @must_give_way(job))) {
+      and (not @timers.missed.has(job) or @may_catch_up(@missed_work.waits[job], now)) {
     @start_run(job, :timed_call(due), now)
   } else {
     @start_oldest_request(job, now)
@@ -1007,13 +1007,13 @@ fn Executive.restart(edit self, cause: Cause, now: Tick) {
   @saved.stage_table(table)
   @saved.commit(now)
 
-  @missed_at_restart = @timers.missed.without(shed)
+  missed = @timers.missed.without(shed)
   count_discards(edit @settled, @slots)
   @slots.wipe()
   @timers.wipe()
   prove @is_wiped()
   restore(edit @slots, edit @timers, table, kept)
-  @timers.mark_missed(@missed_at_restart)
+  @timers.mark_missed(missed)
   @restart_count = table.restart_count
   @shed = shed
   @calm_since = now
@@ -1070,6 +1070,7 @@ fn Executive.miss_optional_calls(edit self, now: Tick) {
 
   @resumed_at = now
   @timers.mark_missed(@timers.due_by(now).filter(job => @levels[job] != shedding.essential_level))
+  @missed_work.add_calls(@timers.missed, since: @restart_count)
 }
 
 // Brings back the most important shed level, unless there's no room yet for its unfinished runs.
@@ -1110,10 +1111,10 @@ fn Executive.readmit(edit self, now: Tick) {
 
   // A recall may be stamped with a time before a power cut, whose calls are missed all the same.
   @timers.mark_missed(@timers.due_by(max(now, @resumed_at)).intersection(returning))
+  @missed_work.add_calls(@timers.missed.intersection(returning), since: @restart_count)
+  @missed_work.return_wait = 0
   @shed = shed
-  @recalled = @recalled.without(returning)
   @calm_since = now
-  @lull_wait = 0
   @is_return_blocked = false
   proof if was.is_valid() {
     prove @is_built()

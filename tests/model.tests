@@ -70,6 +70,9 @@ pub data Entry {
 // How a request's wait ended, or why it had none.
 pub type Fate = started | full | dropped | shed | discarded
 
+// How many restarts and steps a missed call has waited through.
+pub data Wait { restarts: Int = 0, steps: Int = 0, has_begun: Bool = false }
+
 pub data Model {
   setup: Setup,
   durable: Durable,
@@ -78,12 +81,10 @@ pub data Model {
   fates: List<(JobId, Fate)> = [],
   // The jobs whose calls came due while they were shed, or the power was off.
   missed: List<JobId> = [],
-  // Those of them that have waited through an overflow's restart.
-  long_missed: List<JobId> = [],
-  // Those of them that came back by a recall.
-  recalled: List<JobId> = [],
+  // Each of them has a wait, which outlasts shedding once a step has begun it.
+  waits: Map<JobId, Wait> = Map(),
   calm_since: Tick = 0,
-  lull_wait: Int = 0,
+  return_wait: Int = 0,
   // A level came back in the last step.
   has_just_returned: Bool = false,
   log: List<Entry> = [],
@@ -106,6 +107,7 @@ pub fn resume(setup: Setup, durable: Durable, now: Tick) -> Model {
   var model = Model { ..start(setup), durable, checkpoints: [durable] }
   model.restart(:reset, now)
   model.missed = model.kept().filter(job => model.is_optional(job) and model.is_due(job, now))
+  for job in model.missed { model.waits[job] = Wait {} }
   model
 }
 
@@ -144,15 +146,13 @@ pub fn Model.recall(edit self, job: JobId, now: Tick) -> Recall {
 
   returning = @durable.shed.filter(other => @worth(other) == @worth(job))
   if not @has_room_for(returning) { return :not_now }
-  if @missed.is_empty() { @lull_wait = 0 }
   @bring_back(returning, now)
-  @recalled.extend(returning.filter(other => @missed.has(other)))
   :back
 }
 
 pub fn Model.step(edit self, now: Tick) -> Finished? {
   @has_just_returned = false
-  while @first_due(now, is_missed: false) is some(job) {
+  while @first_on_time(now) is some(job) {
     while not @is_shed(job) and @free_slots() == 0 { @restart(:timed_call(job), now) }
     if not @is_shed(job) { @begin(job, :timed_call(@due(job)), now) }
   }
@@ -161,12 +161,10 @@ pub fn Model.step(edit self, now: Tick) -> Finished? {
     if @may_start_waiting(job, now) { @begin(job, :request(@take_oldest(job)), now) }
   }
 
-  if @may_return(now) and @is_lull() and @long_missed.all(job => @has_run(job)) { @readmit(now) }
-  if @free_slots() > 0 and @is_lull() and @first_due(now, is_missed: true) is some(job) {
-    @begin(job, :timed_call(@due(job)), now)
-  }
+  if @may_return(now) and @has_its_turn(Wait { steps: @return_wait }) { @readmit(now) }
+  if @free_slots() > 0 and @first_missed() is some(job) { @begin(job, :timed_call(@due(job)), now) }
 
-  if @may_return(now) or not @missed.is_empty() { @lull_wait += 1 } else { @lull_wait = 0 }
+  @count_waits(now)
 
   ready = @kept().filter(job => @has_run(job))
   chosen = try ready.max_by(job => (@urgency(job), @passed_over[job], 0 - job))
@@ -261,7 +259,7 @@ fn Model.run_phase(edit self, job: JobId, now: Tick) -> Finished {
 }
 
 fn Model.begin_next(edit self, job: JobId, now: Tick) {
-  if @is_due(job, now) and (@is_lull() or not @missed.has(job)) and not @gives_way(job) {
+  if @is_due(job, now) and (not @missed.has(job) or @has_its_turn(@wait(job))) {
     @begin(job, :timed_call(@due(job)), now)
   } else if @may_start_waiting(job, now) {
     @begin(job, :request(@take_oldest(job)), now)
@@ -269,7 +267,8 @@ fn Model.begin_next(edit self, job: JobId, now: Tick) {
 }
 
 fn Model.begin(edit self, job: JobId, trigger: Trigger, now: Tick) {
-  if trigger is :timed_call(_) and @missed.has(job) { @lull_wait = 0 }
+  if trigger is :timed_call(_) and @missed.has(job) { @use_lull(@wait(job).restarts) }
+
   if trigger is :timed_call(_) { @set_call(job, none) }
   if trigger is :request(_) {
     @fates.push((job, :started))
@@ -288,8 +287,7 @@ fn Model.commit(edit self, now: Tick) {
 fn Model.set_call(edit self, job: JobId, due: Tick?) {
   @durable.calls[job] = due
   @missed.retain(other => other != job)
-  @long_missed.retain(other => other != job)
-  @recalled.retain(other => other != job)
+  _ = @waits.swap_remove(job)
 }
 
 fn Model.restart(edit self, cause: Cause, now: Tick) {
@@ -311,8 +309,8 @@ fn Model.restart(edit self, cause: Cause, now: Tick) {
   for (job, _) in @queue { @fates.push((job, :discarded)) }
   @queue.clear()
   @missed.retain(job => not newly_shed.has(job))
-  @recalled.retain(job => not newly_shed.has(job))
-  @long_missed = @missed
+  @waits.retain((job, wait) => wait.has_begun or not newly_shed.has(job))
+  for _, edit wait in @waits { wait.restarts += 1 }
   @calm_since = now
   @commit(now)
 }
@@ -329,7 +327,7 @@ fn Model.readmit(edit self, now: Tick) {
   returning = shed.filter(job => shed.all(other => @worth(job) >= @worth(other)))
   if not @has_room_for(returning) { return }
   @bring_back(returning, now)
-  @lull_wait = 0
+  @use_lull(restarts: 0)
 }
 
 fn Model.has_room_for(self, returning: [JobId]) -> Bool {
@@ -339,6 +337,8 @@ fn Model.has_room_for(self, returning: [JobId]) -> Bool {
 fn Model.bring_back(edit self, returning: [JobId], now: Tick) {
   @durable.shed.retain(job => not returning.has(job))
   @missed.extend(returning.filter(job => @is_due(job, now)))
+  for job in @missed { _ = @waits.get_or_insert(job, Wait {}) }
+  @return_wait = 0
   @calm_since = now
   @has_just_returned = true
   @commit(now)
@@ -348,9 +348,31 @@ fn Model.may_return(self, now: Tick) -> Bool {
   not @durable.shed.is_empty() and now >= @calm_since + @setup.calm_period
 }
 
-fn Model.is_lull(self) -> Bool {
-  rounds_waited = @lull_wait / @setup.jobs.sum(job => job.scripts.size)
+fn Model.wait(self, job: JobId) -> Wait { @waits.get(job) else panic("the job's call is missed") }
+
+fn Model.is_lull(self, wait: Wait) -> Bool {
+  rounds_waited = wait.steps / @setup.jobs.sum(job => job.scripts.size)
   @kept().count(job => @has_run(job)) <= rounds_waited
+}
+
+fn Model.has_its_turn(self, wait: Wait) -> Bool {
+  idle = @missed.filter(job => not @has_run(job)).map(job => @wait(job))
+  @is_lull(wait) and not idle.any(other => other.restarts > wait.restarts and @is_lull(other))
+}
+
+// The work that uses it has waited through that many restarts.
+fn Model.use_lull(edit self, restarts: Int) {
+  @return_wait = 0
+  for _, edit wait in @waits {
+    if wait.restarts <= restarts { wait.steps = 0 }
+  }
+}
+
+fn Model.count_waits(edit self, now: Tick) {
+  @return_wait = if @may_return(now) { @return_wait + 1 } else { 0 }
+  for job in @missed {
+    @waits[job] = Wait { ..@wait(job), steps: @wait(job).steps + 1, has_begun: true }
+  }
 }
 
 fn Model.kept(self) -> List<JobId> {
@@ -365,14 +387,16 @@ fn Model.is_due(self, job: JobId, now: Tick) -> Bool {
   @durable.calls[job] is some(due) and due <= now
 }
 
-fn Model.first_due(self, now: Tick, is_missed: Bool) -> JobId? {
-  due_jobs = @kept().filter(job => @is_due(job, now) and not @has_run(job) and not @gives_way(job))
-  due_jobs.filter(job => @missed.has(job) == is_missed).min_by(job => (@due(job), job))
+fn Model.first_on_time(self, now: Tick) -> JobId? {
+  @first_due(@kept().filter(job => @is_due(job, now) and not @missed.has(job)))
 }
 
-fn Model.gives_way(self, job: JobId) -> Bool {
-  @recalled.has(job)
-    and @long_missed.any(other => not @has_run(other) and @worth(other) > @worth(job))
+fn Model.first_missed(self) -> JobId? {
+  @first_due(@missed.filter(job => @has_its_turn(@wait(job))))
+}
+
+fn Model.first_due(self, among: [JobId]) -> JobId? {
+  among.filter(job => not @has_run(job)).min_by(job => (@due(job), job))
 }
 
 fn Model.worth(self, job: JobId) -> Int {

@@ -103,12 +103,38 @@ test "recalling a flooded level doesn't put off its own missed call" {
     job_of(:optional(1), priority: 5, phase_count: 1),
   ]
 
-  streams = [Stream { act: :request(sensor, 5) }, Stream { act: :recall(sensor) }]
+  streams = [
+    Stream { act: :request(sensor, 5) },
+    Stream { act: :recall(sensor), period: each(1, 2, 50) },
+  ]
   expect_one_run(after_a_power_cut(jobs, slots: 4, calm_period: 500), streams)
 }
 
 fn call_again(edit stage: Stage, due: Tick) { stage.call_at(stage.job, due) }
 fn run_forever(edit stage: Stage) { stage.go_to(0) }
+
+fn background() -> Job {
+  Job { ..job_of(:essential, 0, 0), phases: [run_forever], first_call: 0 }
+}
+
+test "a missed call starts, though navigation's calls keep shedding its job within a step" {
+  weather = 3
+  jobs = [
+    periodic(job_of(:essential, priority: 9, phase_count: 2), period: 10),
+    gauge_of(importance: 2, priority: 6, phase_count: 4),
+    periodic(job_of(:optional(2), priority: 4, phase_count: 2), period: each(1..=10)),
+    job_of(:optional(2), priority: 4, phase_count: 3),
+    background(),
+  ]
+
+  streams = [
+    Stream { act: :request(sensor, 1) },
+    Stream { act: :request(weather, 2), period: 2, offset: 1 },
+    Stream { act: :recall(weather) },
+  ]
+
+  expect_one_run(after_a_power_cut(jobs, slots: each(3, 4), calm_period: 20), streams)
+}
 
 // It may miss a call each time that it's shed, and that may be due before the gauge's.
 fn random_sensor(edit rng: Rng) -> Job {
@@ -155,9 +181,7 @@ fn expect_no_call_put_off(edit rng: Rng) {
   }
 
   if rng.below(2) == 0 { streams.push(Stream { act: :recall(gauge) }) }
-  if rng.below(3) == 0 {
-    jobs.push(Job { ..job_of(:essential, 0, 0), phases: [run_forever], first_call: 0 })
-  }
+  if rng.below(3) == 0 { jobs.push(background()) }
 
   calm_period = [0, 1, 5, 20, 500][rng.below(5)]
   var system = after_a_power_cut(jobs, slots: 3 + rng.below(4), calm_period: calm_period)
