@@ -1,9 +1,11 @@
 // Catching up beside a run that loops, whether or not it will ever end.
 
 import executive { Executive, Importance, Job, JobId, Plan, Ram, Stage, Tick }
+import random { Rng }
 import ./flights { flown }
 
 const navigation = 0
+const route = 1
 const first_gauge = 2
 
 const cycle = 600
@@ -63,4 +65,67 @@ test "a run that never ends doesn't keep out missed calls of a higher priority" 
   system = flown_with_a_reset(plan, at: 1300, until: 20_000)
   expect system.restart_count == 1
   for gauge in first_gauge..plan.jobs.size { expect system.result(gauge) == 33 }
+}
+
+// Flies through a few resets, and expects each of the watched jobs to be back on every beat.
+fn expect_recovery(edit rng: Rng, take plan: Plan, watched: [JobId]) {
+  // A reset often cuts runs short, and a calm period often ends at the same bad moment each time.
+  first_call = plan.jobs[rng.below(plan.jobs.size)].first_call else panic("each job has a call")
+  reset_at = cycle * rng.below(2) + first_call + rng.below([3, cycle][rng.below(2)])
+  plan.calm_period = cycle - rng.below([100, cycle][rng.below(2)])
+  var system = flown(plan, until: reset_at)
+  for _ in 0..=rng.below(2) {
+    system = executive.resume(plan, system.into_memory(), reset_at)
+  }
+
+  settled = 12 * cycle
+  for now in reset_at..settled { _ = system.step(now) }
+  restart_count = system.restart_count
+  results = watched.map(job => system.result(job))
+  for now in settled..settled + 2 * cycle { _ = system.step(now) }
+  expect system.restart_count == restart_count
+
+  undisturbed = flown(plan, until: 2 * cycle)
+  for index, job in watched {
+    expect system.result(job) - results[index] == undisturbed.result(job)
+  }
+}
+
+// The gauges are called in groups while the executive is idle, so there's a slot and the time for
+// one more run. It leaves out the plans in which README.md says that the executive may guess wrong.
+fn roomy_plan(edit rng: Rng) -> Plan {
+  (group_size, is_looping, shared_priority) = (1 + rng.below(3), rng.below(2) == 0, rng.below(5))
+  gauges = List.filled_by(group_size * (1 + rng.below(4)), index => {
+    (priority, steps) = if is_looping {
+      (shared_priority, 1 + rng.below(20))
+    } else {
+      (rng.below(10), 1)
+    }
+
+    job_of(:optional(u8(rng.below(4) / 3)), u8(priority), 210 + index / group_size * 100, steps)
+  })
+
+  plan_with(gauges, route_steps: 100 + rng.below(80), slots: max(group_size + 1, 3))
+}
+
+test "a plan with a looping run and room for one more recovers from any resets" (seed: u32) {
+  var rng = random.new(seed)
+  for _ in 0..5 {
+    plan = roomy_plan(edit rng)
+    expect_recovery(edit rng, plan, watched: List<JobId>.filled_by(plan.jobs.size, job => job))
+  }
+}
+
+test "whatever is stuck behind a run that never ends, the more urgent jobs recover" (seed: u32) {
+  var rng = random.new(seed)
+  gauges = List.filled_by(1 + rng.below(6), index => {
+    job_of(:optional(u8(rng.below(3))), [u8(1), 2, 6, 7][rng.below(4)], 210 + 10 * index, steps: 1)
+  })
+
+  // Each gauge that never gets to run holds a slot for good.
+  var plan =
+    plan_with(gauges, route_steps: endless, slots: 3 + gauges.count(job => job.priority < 5))
+  if rng.below(3) > 0 { plan.jobs[route].importance = :optional(u8(rng.below(3))) }
+  jobs = List<JobId>.filled_by(plan.jobs.size, job => job)
+  expect_recovery(edit rng, plan, watched: jobs.filter(job => plan.jobs[job].priority > 5))
 }
