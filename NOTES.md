@@ -24,6 +24,9 @@ None.
 15. No damage to one copy of the header between commits ever repeats or loses a finished phase.
 16. No stream of requests or recalls puts off a missed call for good, so long as its job is kept at each
     step, its runs end, and a slot keeps coming free.
+17. Catching up never keeps the restarts going, in a plan that leaves a slot and the time for one more
+    run. The one exception is a wrong guess about a looping run, which README.md's limits describe.
+18. A run that never ends doesn't keep out the missed calls of jobs with a higher priority.
 
 ## Other rules
 - A plan has at most 32 jobs, since a set of jobs is one word. It needs a slot for each essential job
@@ -71,6 +74,12 @@ None.
 - A call is *older* than other missed work if it has waited through more restarts. An idle job's call
   that has a lull goes ahead of all younger work, a calm period's return included. When a call starts or
   a calm period brings a level back, every wait begins again, apart from those of older calls.
+- A run is *late* if a missed call started it, or it came back from shedding, since the last reset. A job
+  is *held up* if a run under way outranks it, or a late one has its priority. Among calls of one age
+  that have a lull, those that are held up go last.
+- While a late run is under way, a step doesn't count toward the wait of a call that's held up. Nor does
+  it count for a level whose held-up runs would make more than one late run, unless some shed job isn't
+  held up and they'd leave it a slot. Each restart counts as a step of every call's wait.
  `log_size` restarts. One that's cut short by a reset before it commits has
   no effect and no record, and the reset is logged in its place.
 - `resume` fails with `:not_formatted` if `start` never finished, or if the plan's sizes, or its jobs'

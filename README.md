@@ -136,6 +136,16 @@ slots, and any later restart sheds their jobs again as usual, even at once.
   That's a level whose calm period is over, and each optional job's call that came due while the job was
   shed or the power was off. Such a call causes no restart, but once it has started, its run holds a
   slot like any other. So leave a slot and the time for one more run.
+- **The executive can't know whether a looping run will end, so it goes by priority.** Missed work waits
+  for the run that's already catching up, unless it has a higher priority than that run and none under
+  way outranks it. That can be wrong in both ways:
+  - If an optional job's run never ends, and it came back from shedding or a missed call started it,
+    then missed calls and shed runs of its priority or lower can wait for good. So give a run that never
+    ends a lower priority than any other job's, or make its job essential.
+  - Work that goes ahead of a long run takes its slot and its time meanwhile, and so do the unfinished
+    runs of a level that comes back so that a more urgent job can run. That can add up to more than one
+    run's worth, and a plan with only that much to spare can then be shed each time that it catches up.
+    Leave more slots, or give the long run a higher priority than the optional jobs.
 - **Queues that fill the slots keep missed work waiting.** A request holds its slot while it waits for
   a gap, and a limited flood causes no restart that would clear it. So a missed call, or a shed level's
   unfinished runs, can wait for as long as the flood lasts. Leave slots to spare beyond the queue sizes.
@@ -242,7 +252,9 @@ the stage's methods, which is all that the compiler lets it do.
 - That a recall leaves the log's records as they were, and fails with `:damaged` on a damaged table.
 - That a refused time changes nothing for a later `resume`.
 - That the restarts stop once a flood or a reset is over, if the plan leaves a slot and the time for
-  one more run. A tighter plan can still be shed again each time that it catches up.
+  one more run, within the limit on looping runs above. A tighter plan can still be shed again each time
+  that it catches up.
+- That a run which never ends doesn't keep out the missed calls of jobs with a higher priority.
 - That each restart is logged, what its record and its explanation say, and how many one call can cause.
 - The order of priorities and of queued requests, that a restart happens only when the slots are
   full or after a reset, that shed jobs come back and catch up, and the exact time in `next_wake`.

@@ -581,7 +581,10 @@ fn Executive.take_turn(edit self, job: JobId, run: Run, now: Tick) {
   claim @stage.history == was.stage.history + [(job, run.phase)]
 
   @run_phase(job, run, now)
-  if not @slots.running.has(job) { @start_next_run(job, now) }
+  if not @slots.running.has(job) {
+    @missed_work.end_run(job)
+    @start_next_run(job, now)
+  }
 }
 
 fn Executive.run_phase(edit self, job: JobId, run: Run, now: Tick) {
@@ -801,13 +804,48 @@ fn Executive.catch_up(edit self, now: Tick) {
   }
 
   @is_return_blocked = was_due and @shed == shed_before and @slots.running.is_empty()
-  @missed_work.return_wait = if @is_return_due(now) { @missed_work.return_wait + 1 } else { 0 }
-  @missed_work.count_step(@timers.missed)
+  @count_waits(now)
 }
 
+// Behind a run that's looping, missed work could pile up until it filled the slots. So while a late
+// run is under way, a step counts only for the calls that wouldn't be held up.
+fn Executive.count_waits(edit self, now: Tick) {
+  paused = if @late_runs().is_empty() { JobSet() } else { @held_up(@timers.missed) }
+  @missed_work.count_step(@timers.missed, paused)
+
+  if not @is_return_due(now) {
+    @missed_work.return_wait = 0
+  } else if not @is_return_paused() {
+    @missed_work.return_wait += 1
+  }
+}
+
+// The next level's unfinished runs could pile up in the same way.
+fn Executive.is_return_paused(self) -> Bool {
+  held_up = @held_up(@shed)
+  stuck = held_up.intersection(@missed_work.late_runs)
+    .filter(job => { @more_important(@shed, than: job).is_empty() })
+
+  // The run that they'd be behind may never end, and mustn't keep out a job that could run.
+  lets_a_job_run = held_up != @shed and stuck.size() < @slots.free()
+  not stuck.is_empty() and stuck.size() + @late_runs().size() > 1 and not lets_a_job_run
+}
+
+fn Executive.late_runs(self) -> JobSet { @missed_work.late_runs.intersection(@slots.running) }
+
+// Those of the optional jobs that would have to wait for a run, or take turns with a late one.
+fn Executive.held_up(self, among: JobSet) -> JobSet {
+  if among.is_empty() { return among }
+
+  any_run = @dispatcher.highest_urgency(@slots.running)
+  late_run = @dispatcher.highest_urgency(@late_runs())
+  among.filter(job => @plan.jobs[job].priority < any_run or @plan.jobs[job].priority <= late_run)
+}
+
+// A call that would be held up goes last, so that it doesn't hold a slot while the others pass it.
 fn Executive.next_missed_call(self, now: Tick) -> TimedCall? {
-  ready = @ready_calls(now)
-  @timers.earliest(among: @missed_work.oldest(ready))
+  oldest = @missed_work.oldest(@ready_calls(now))
+  @timers.earliest(among: oldest.without(@held_up(oldest))) else @timers.earliest(among: oldest)
 }
 
 // The idle jobs whose missed calls have a lull.
@@ -1008,6 +1046,7 @@ fn Executive.restart(edit self, cause: Cause, now: Tick) {
   @saved.commit(now)
 
   missed = @timers.missed.without(shed)
+  @missed_work.count_restart(shed_runs: table.with_runs(shed))
   count_discards(edit @settled, @slots)
   @slots.wipe()
   @timers.wipe()

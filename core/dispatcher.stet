@@ -82,6 +82,13 @@ pub fn Dispatcher.choose(edit self, ready: JobSet) -> JobId? {
   winner
 }
 
+// It's -1 if there are no jobs.
+pub fn Dispatcher.highest_urgency(self, among: JobSet) -> Int {
+  var highest = -1
+  for job in among.iter() { highest = max(highest, @contenders[job].urgency(@patience)) }
+  highest
+}
+
 fn Contender.urgency(self, patience: Size) -> Int {
   if @is_essential and @passed_over >= patience { above_every_priority } else { @priority }
 }

@@ -1,4 +1,4 @@
-// How long each piece of missed work has waited for a lull.
+// How long each piece of missed work has waited for a lull, and which runs are catching up.
 //
 // A call is *older* than other work if a restart came between their being missed. It takes a
 // restart to miss more, so the work that's no younger than a call runs out. Younger work never sets
@@ -18,6 +18,8 @@ pub type MissedWork {
   pub readonly waits: [Wait; max_jobs] = [Wait { since: 0 }; max_jobs],
   // How many steps the next shed level has waited.
   pub return_wait: Size = 0,
+  // The jobs whose runs were started by missed calls, or have been shed partway.
+  pub readonly late_runs: JobSet = JobSet(),
 }
 
 pub fn MissedWork.new() -> MissedWork { MissedWork {} }
@@ -47,8 +49,11 @@ pub fn MissedWork.oldest(self, among: JobSet) -> JobSet {
 
 pub fn MissedWork.start_call(edit self, job: JobId) {
   @calls.remove(job)
+  @late_runs.add(job)
   @begin_waits_again(@waits[job].since)
 }
+
+pub fn MissedWork.end_run(edit self, job: JobId) { @late_runs.remove(job) }
 
 // Work that was missed `since` that restart has used a lull, so all but older calls wait for
 // another.
@@ -59,14 +64,31 @@ pub fn MissedWork.begin_waits_again(edit self, since: Size) {
   }
 }
 
-pub fn MissedWork.count_step(edit self, missed: JobSet) {
+pub fn MissedWork.count_step(edit self, missed: JobSet, paused: JobSet) {
   @calls = @calls.union(missed)
-  for job in missed.iter() { @waits[job].steps += 1 }
+  for job in missed.without(paused).iter() { @waits[job].steps += 1 }
+}
+
+// A restart counts as a step of every call's wait. Otherwise a flood that keeps making runs late
+// could pause one for good.
+pub fn MissedWork.count_restart(edit self, shed_runs: JobSet) {
+  claim @keeps_waits(old self)
+
+  @late_runs = @late_runs.union(shed_runs)
+  for job in @calls.iter() {
+    invariant @keeps_waits(old self)
+
+    @waits[job].steps += 1
+  }
 }
 
 // No call has lost its place, or any of the steps that it has waited.
 pub spec fn MissedWork.keeps_waits(self, was: MissedWork) -> Bool {
   every job: JobId {
-    if was.calls.has(job) { @calls.has(job) and @waits[job] == was.waits[job] }
+    if was.calls.has(job) {
+      @calls.has(job)
+        and @waits[job].since == was.waits[job].since
+        and @waits[job].steps >= was.waits[job].steps
+    }
   }
 }

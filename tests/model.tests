@@ -85,6 +85,8 @@ pub data Model {
   waits: Map<JobId, Wait> = Map(),
   calm_since: Tick = 0,
   return_wait: Int = 0,
+  // The jobs whose runs a missed call started, or that came back from shedding.
+  late: List<JobId> = [],
   // A level came back in the last step.
   has_just_returned: Bool = false,
   log: List<Entry> = [],
@@ -173,7 +175,11 @@ pub fn Model.step(edit self, now: Tick) -> Finished? {
   }
 
   finished = @run_phase(chosen, now)
-  if not @has_run(chosen) { @begin_next(chosen, now) }
+  if not @has_run(chosen) {
+    @late.retain(job => job != chosen)
+    @begin_next(chosen, now)
+  }
+
   finished
 }
 
@@ -267,7 +273,10 @@ fn Model.begin_next(edit self, job: JobId, now: Tick) {
 }
 
 fn Model.begin(edit self, job: JobId, trigger: Trigger, now: Tick) {
-  if trigger is :timed_call(_) and @missed.has(job) { @use_lull(@wait(job).restarts) }
+  if trigger is :timed_call(_) and @missed.has(job) {
+    @use_lull(@wait(job).restarts)
+    @late.push(job)
+  }
 
   if trigger is :timed_call(_) { @set_call(job, none) }
   if trigger is :request(_) {
@@ -310,7 +319,12 @@ fn Model.restart(edit self, cause: Cause, now: Tick) {
   @queue.clear()
   @missed.retain(job => not newly_shed.has(job))
   @waits.retain((job, wait) => wait.has_begun or not newly_shed.has(job))
-  for _, edit wait in @waits { wait.restarts += 1 }
+  for _, edit wait in @waits {
+    wait.restarts += 1
+    if wait.has_begun { wait.steps += 1 }
+  }
+
+  @late.retain(job => not newly_shed.has(job))
   @calm_since = now
   @commit(now)
 }
@@ -322,9 +336,13 @@ fn Model.discarded(self) -> Discarded? {
   Discarded { total: requested.size, busiest_job, for_busiest_job }
 }
 
-fn Model.readmit(edit self, now: Tick) {
+fn Model.next_level(self) -> List<JobId> {
   shed = @durable.shed
-  returning = shed.filter(job => shed.all(other => @worth(job) >= @worth(other)))
+  shed.filter(job => shed.all(other => @worth(job) >= @worth(other)))
+}
+
+fn Model.readmit(edit self, now: Tick) {
+  returning = @next_level()
   if not @has_room_for(returning) { return }
   @bring_back(returning, now)
   @use_lull(restarts: 0)
@@ -337,6 +355,7 @@ fn Model.has_room_for(self, returning: [JobId]) -> Bool {
 fn Model.bring_back(edit self, returning: [JobId], now: Tick) {
   @durable.shed.retain(job => not returning.has(job))
   @missed.extend(returning.filter(job => @is_due(job, now)))
+  @late.extend(returning.filter(job => @has_run(job)))
   for job in @missed { _ = @waits.get_or_insert(job, Wait {}) }
   @return_wait = 0
   @calm_since = now
@@ -369,10 +388,29 @@ fn Model.use_lull(edit self, restarts: Int) {
 }
 
 fn Model.count_waits(edit self, now: Tick) {
-  @return_wait = if @may_return(now) { @return_wait + 1 } else { 0 }
+  @return_wait = if @may_return(now) { @return_wait + Int(@counts_for_return()) } else { 0 }
   for job in @missed {
-    @waits[job] = Wait { ..@wait(job), steps: @wait(job).steps + 1, has_begun: true }
+    steps = @wait(job).steps + Int(not @would_pile_up([job]))
+    @waits[job] = Wait { ..@wait(job), steps, has_begun: true }
   }
+}
+
+fn Model.counts_for_return(self) -> Bool {
+  runs = @next_level().filter(job => @has_run(job))
+  if not @would_pile_up(runs) { return true }
+
+  @durable.shed.any(job => not @is_held_up(job))
+    and runs.count(job => @is_held_up(job)) < @free_slots()
+}
+
+fn Model.would_pile_up(self, added: [JobId]) -> Bool {
+  held_up = added.count(job => @is_held_up(job))
+  held_up > if @late.is_empty() { 1 } else { 0 }
+}
+
+fn Model.is_held_up(self, job: JobId) -> Bool {
+  @kept().any(other => @has_run(other) and @urgency(other) > @urgency(job))
+    or @late.any(other => @urgency(other) == @urgency(job))
 }
 
 fn Model.kept(self) -> List<JobId> {
@@ -392,7 +430,8 @@ fn Model.first_on_time(self, now: Tick) -> JobId? {
 }
 
 fn Model.first_missed(self) -> JobId? {
-  @first_due(@missed.filter(job => @has_its_turn(@wait(job))))
+  in_turn = @missed.filter(job => @has_its_turn(@wait(job)))
+  @first_due(in_turn.filter(job => not @is_held_up(job))) else @first_due(in_turn)
 }
 
 fn Model.first_due(self, among: [JobId]) -> JobId? {
