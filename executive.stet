@@ -251,8 +251,9 @@ pub fn Executive.request(edit self, job: JobId, now: Tick, input: u32 = 0) -> Ad
     }
   }
 
-  // No flood adds to a job's wait.
-  claim @has_same_turns(was) and @missed_work.keeps_waits(was.missed_work)
+  // No flood adds to a job's wait for its turn, or sets back a missed call's wait for a lull.
+  claim @has_same_turns(was)
+  claim @missed_work.keeps_waits(was.missed_work)
   claim terminates
   claim never allocates
 
@@ -799,7 +800,7 @@ fn Executive.catch_up(edit self, now: Tick) {
 
   prove if was.is_valid() { @has_only_started_calls(was, now) }
 
-  if @next_missed_call(now) is some(call) and call.due <= now and @slots.free() > 0 {
+  if @next_missed_call(now) is some(call) and @slots.free() > 0 {
     @start_run(call.job, :timed_call(call.due), now)
   }
 
@@ -810,6 +811,8 @@ fn Executive.catch_up(edit self, now: Tick) {
 // Behind a run that's looping, missed work could pile up until it filled the slots. So while a late
 // run is under way, a step counts only for the calls that wouldn't be held up.
 fn Executive.count_waits(edit self, now: Tick) {
+  claim identical(self, Executive { ..old self, missed_work: @missed_work })
+
   paused = if @late_runs().is_empty() { JobSet() } else { @held_up(@timers.missed) }
   @missed_work.count_step(@timers.missed, paused)
 
@@ -824,7 +827,7 @@ fn Executive.count_waits(edit self, now: Tick) {
 fn Executive.is_return_paused(self) -> Bool {
   held_up = @held_up(@shed)
   stuck = held_up.intersection(@missed_work.late_runs)
-    .filter(job => { @more_important(@shed, than: job).is_empty() })
+    .filter(job => @more_important(@shed, than: job).is_empty())
 
   // The run that they'd be behind may never end, and mustn't keep out a job that could run.
   lets_a_job_run = held_up != @shed and stuck.size() < @slots.free()
@@ -844,6 +847,12 @@ fn Executive.held_up(self, among: JobSet) -> JobSet {
 
 // A call that would be held up goes last, so that it doesn't hold a slot while the others pass it.
 fn Executive.next_missed_call(self, now: Tick) -> TimedCall? {
+  claim if result is some(call) {
+    @timers.get(call.job) == call.due and call.due <= now and not @slots.running.has(call.job)
+  }
+
+  if @timers.missed.is_empty() { return none }
+
   oldest = @missed_work.oldest(@ready_calls(now))
   @timers.earliest(among: oldest.without(@held_up(oldest))) else @timers.earliest(among: oldest)
 }
@@ -970,6 +979,7 @@ fn Executive.make_room(edit self, job: JobId, cause: Cause, now: Tick) -> Bool {
   claim if was.is_valid() { @committed().is_dated_since(was.committed(), now) }
   claim if was.is_valid() { @has_kept_missed(was) }
   claim @has_same_turns(was)
+  claim @missed_work.keeps_waits(was.missed_work)
 
   spec has_room = was.is_valid() and @plan.rules_out_overflow() and was.may_take_slot(job)
   prove if has_room { @has_spare_slot() } by { shares_leave_a_slot(@plan, @slots, job, max_jobs) }
@@ -1018,6 +1028,7 @@ fn Executive.restart(edit self, cause: Cause, now: Tick) {
   claim if was.is_valid() and succeeds { @shed.size() > was.shed.size() or @has_spare_slot() }
   claim if was.is_valid() and was.slots.running.size() <= was.slots.capacity { succeeds }
   claim @has_same_turns(was)
+  claim @missed_work.keeps_waits(was.missed_work)
 
   var table = @saved.table()
   already_shed = shedding.shed_jobs(@levels, table.cutoff)
