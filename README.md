@@ -148,7 +148,8 @@ slots, and any later restart sheds their jobs again as usual, even at once.
     Leave more slots, or give the long run a higher priority than the optional jobs.
 - **Queues that fill the slots keep missed work waiting.** A request holds its slot while it waits for
   a gap, and a limited flood causes no restart that would clear it. So a missed call, or a shed level's
-  unfinished runs, can wait for as long as the flood lasts. Leave slots to spare beyond the queue sizes.
+  unfinished runs, can wait for as long as the flood lasts. A slot that a request takes again before the
+  next step doesn't help them. Leave slots to spare beyond the queue sizes.
 - **Starting or dropping a waiting request takes time for each one that waits,** about 2 µs with 3,000.
 - **A level's unfinished runs come back together, so they need that many free slots.** If a run that
   never ends has taken one of those, that level and all below it stay shed for good.
@@ -163,6 +164,12 @@ slots, and any later restart sheds their jobs again as usual, even at once.
 - **A wrong clock that isn't earlier than the last commit can't be noticed.** The executive doesn't know
   how long it was idle or off after that commit, either, so a clock that's set from the error leaves
   that time out.
+- **One step with a far too late time puts a periodic job's next beat off until then,** and `resume` then
+  refuses the true time. So check that a reading of the clock is plausible before you pass it. To recover,
+  request a job, at the true time, whose phase sets those calls again with `call_at`.
+- **A phase that panics on its input panics again after every reset,** since its run is resumed with the
+  same input. So check an input before you request the job, or have the phase check it and `finish`. Once
+  it has happened, `resume` with a plan whose phase is mended, or `start` afresh, which erases everything.
 - **A failed `resume` uses up a `unique` memory,** even if it only refused the time. Open the memory
   again before you retry or `start` afresh.
 
