@@ -67,6 +67,31 @@ test "a run that never ends doesn't keep out missed calls of a higher priority" 
   for gauge in first_gauge..plan.jobs.size { expect system.result(gauge) == 33 }
 }
 
+test "unfinished runs don't come back to fill the slots behind a run that loops for a while" {
+  var gauges = List.filled(3, job_of(:optional(1), priority: 1, first_call: 210, steps: 2))
+  if each(false, true) {
+    gauges.push(job_of(:optional(1), priority: 7, first_call: 310, steps: 1))
+  }
+
+  plan = plan_with(gauges, route_steps: 150)
+
+  // The second reset puts the end of the calm period in the loop.
+  var system =
+    executive.resume(plan, flown_with_a_reset(plan, at: 211, until: 700).into_memory(), 700)
+  for now in 700..4000 { _ = system.step(now) }
+  expect system.restart_count == 2 and system.shed.is_empty()
+}
+
+test "a missed call that would be held up goes after one that can run, and one slot is enough" {
+  gauges = [
+    job_of(:optional(1), priority: 1, first_call: 210, steps: 1),
+    job_of(:optional(1), priority: 7, first_call: 220, steps: 4),
+  ]
+
+  plan = plan_with(gauges, route_steps: 150, slots: 3)
+  expect flown_with_a_reset(plan, at: each(100..200), until: 2000).restart_count == 1
+}
+
 // Flies through a few resets, and expects each of the watched jobs to be back on every beat.
 fn expect_recovery(edit rng: Rng, take plan: Plan, watched: [JobId]) {
   // A reset often cuts runs short, and a calm period often ends at the same bad moment each time.
