@@ -825,9 +825,10 @@ fn Executive.count_waits(edit self, now: Tick) {
 
 // The next level's unfinished runs could pile up in the same way.
 fn Executive.is_return_paused(self) -> Bool {
+  var next_level: Level = 0
+  for job in @shed.iter() { next_level = max(next_level, @levels[job]) }
   held_up = @held_up(@shed)
-  stuck = held_up.intersection(@missed_work.late_runs)
-    .filter(job => @more_important(@shed, than: job).is_empty())
+  stuck = held_up.intersection(@missed_work.late_runs).filter(job => @levels[job] == next_level)
 
   // The run that they'd be behind may never end, and mustn't keep out a job that could run.
   lets_a_job_run = held_up != @shed and stuck.size() < @slots.free()
