@@ -1,7 +1,11 @@
 # Notes
 
 ## Open questions about the spec
-None.
+- **Should the executive learn from a wrong guess about a looping run?** Rule 18 makes it let urgent work
+  past a loop that may yet end, and that can break rule 17. Say that a plan has 4 slots, a loop, and two
+  essential jobs that are called together during it. A level with an urgent job and two unfinished runs
+  that the loop holds up is shed again whenever its calm period ends in the loop. Waiting longer after
+  each such restart would stop that, but it's a second rule, and the ticket asks for one simple one.
 
 ## Rules that must always hold
 1. A phase's results are never applied twice, or in part, wherever a restart strikes.

@@ -223,6 +223,8 @@ on damage, they take it that nothing else changes the memory, even while the pow
   missed through any request and any overflow, unless its job is shed. A step in which only missed calls
   are due causes no restart. That they cause none when other calls are due too is only tested, and so is
   that a missed call ever starts.
+- **No request or recall sets back a missed call's wait for a lull,** once a step has begun it. That the
+  wait then grows and comes to an end is only tested.
 - **`shed` never holds an essential job,** or an optional one that's as important as one that's kept.
   A restart sheds exactly the least important level that's left, and a return brings back exactly the
   most important one. When a calm period brings a level back is only tested.
