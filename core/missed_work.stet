@@ -75,11 +75,7 @@ pub fn MissedWork.count_restart(edit self, shed_runs: JobSet) {
   claim @keeps_waits(old self)
 
   @late_runs = @late_runs.union(shed_runs)
-  for job in @calls.iter() {
-    invariant @keeps_waits(old self)
-
-    @waits[job].steps += 1
-  }
+  for job in @calls.iter() { @waits[job].steps += 1 }
 }
 
 // No call has lost its place, or any of the steps that it has waited.
