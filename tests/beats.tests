@@ -2,7 +2,7 @@
 
 import executive { Job, Plan, Ram, Stage, Tick }
 import random { Rng }
-import ./flights { flown, navigation_with, rest, slow_gauges }
+import ./helpers { flown, navigation_with, note_beat, rest, slow_gauges }
 
 test "three requests don't bunch staggered gauges together" {
   var system = flown(slow_gauges(), until: 0)
@@ -17,14 +17,20 @@ test "three requests don't bunch staggered gauges together" {
   expect system.call_due(2) == 20_025
 }
 
-fn repeat(edit stage: Stage, cancels_first: Bool) {
+fn set_beat(edit stage: Stage, cancels_first: Bool) {
   if cancels_first { stage.cancel_call(stage.job) }
   stage.repeat_every(200)
 }
 
 test "a requested run starts a beat if there's none, and moves it only by canceling it first" {
   (cancels_first, second_due) = each((false, 207), (true, 257))
-  job = Job { name: "job", priority: 1, importance: :essential, phases: [repeat(_, cancels_first)] }
+  job = Job {
+    name: "job",
+    priority: 1,
+    importance: :essential,
+    phases: [set_beat(_, cancels_first)],
+  }
+
   var system = flown(navigation_with([job]), until: 0)
   for now in 0..=57 {
     if now is 7 | 57 { _ = system.request(1, now) }
@@ -33,12 +39,6 @@ test "a requested run starts a beat if there's none, and moves it only by cancel
   }
 
   expect system.run_of(1) is none and system.call_due(1) == second_due
-}
-
-// Each job keeps the due time of its latest beat in a result of its own.
-fn note_beat(edit stage: Stage, period: Tick) {
-  if stage.trigger is :timed_call(due) { stage.set(stage.job, due) }
-  stage.repeat_every(period)
 }
 
 fn random_periodic_job(edit rng: Rng, first_call: Tick, period: Tick) -> Job {

@@ -1,8 +1,7 @@
 // `resume` refuses a clock that has gone back.
 
 import executive { Memory, Ram, RecordingRam }
-import ./flights { flown, navigation_with }
-import ./helpers { started }
+import ./helpers { flown, navigation_with, started }
 
 // As in hardware, these words outlive a `resume` that fails, with whatever it wrote to them.
 port Battery {

@@ -1,7 +1,7 @@
 // A minute's flight in which an essential sensor floods the executive, with and without a limit.
 
 import executive { Executive, Job, Limit, Plan, Ram, RequestCounts, Stage, Tick }
-import ./flights { rest }
+import ./helpers { rest }
 
 const sensor = 2
 const keypad = 4
@@ -16,7 +16,7 @@ fn job(name: Str, priority: u8, first_call: Tick? = none, period: Tick? = none) 
   Job { name, priority, importance: :essential, phases: [rest, finish(_, period)], first_call }
 }
 
-fn flown(limit: Limit?) -> Executive<Ram> {
+fn flooded_flight(limit: Limit?) -> Executive<Ram> {
   var navigation = job("navigation", 20, first_call: 500, period: 1000)
   navigation.phases.insert(0, rest)
   jobs = [
@@ -42,14 +42,14 @@ fn flown(limit: Limit?) -> Executive<Ram> {
 }
 
 test "with no limit, the sensor costs the keypad and weather their runs" {
-  system = flown(limit: none)
+  system = flooded_flight(limit: none)
   expect system.restart_count == 39_419
   expect system.result(keypad) == 60 and system.result(3) == 0
   expect system.counts(sensor).total() == 150_000 and system.counts(keypad).total() == 180
 }
 
 test "with a limit, it costs the others nothing" {
-  system = flown(Limit { queue_size: 1, when_full: :keep_latest, gap: 100 })
+  system = flooded_flight(Limit { queue_size: 1, when_full: :keep_latest, gap: 100 })
   expect system.restart_count == 0
   expect List.filled_by(5, index => system.result(index)) == [60, 240, 600, 30, 180]
   expect system.counts(sensor) == RequestCounts { started: 600, waiting: 1, dropped: 149_399 }

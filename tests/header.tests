@@ -3,7 +3,7 @@
 import executive { Job, Plan, Ram, RecordingRam, Stage }
 import ../core/checked_word
 import ../core/journal_layout { entries_at }
-import ./flights { rest }
+import ./helpers { rest }
 
 fn count(edit stage: Stage) { stage.add(0, 1) }
 

@@ -3,12 +3,10 @@
 import executive {
   Admission, Executive, Job, JobId, Limit, Plan, Ram, RequestCounts, Stage, Tick, Trigger,
 }
+import ./helpers { repeat, rest }
 
 const sensor = 1
 const weather = 2
-
-fn navigate(edit stage: Stage) { stage.repeat_every(100) }
-fn rest(edit _stage: Stage) {}
 
 // Results 0 and 1 show what started the last run: a request's input, or a call's due time.
 fn sense(edit stage: Stage) {
@@ -31,7 +29,7 @@ fn plan_with(limit: Limit?) -> Plan {
       name: "navigation",
       priority: 9,
       importance: :essential,
-      phases: [navigate],
+      phases: [repeat(_, 100)],
       first_call: 0,
     },
     Job { name: "sensor", priority: 5, importance: :optional(2), phases: [sense], limit },

@@ -2,14 +2,14 @@
 
 import executive { Executive, Importance, Job, JobId, Plan, Ram, Stage, Tick }
 import random { Rng }
-import ./flights { flown }
+import ./helpers { flight_plan, flown }
 
 const navigation = 0
 const route = 1
 const first_gauge = 2
 
 const cycle = 600
-const endless = 1 << 40
+const countless = 1 << 40
 
 // Each job counts its steps in a result of its own.
 fn work(edit stage: Stage, steps: Size, period: Tick) {
@@ -18,7 +18,7 @@ fn work(edit stage: Stage, steps: Size, period: Tick) {
 }
 
 // Each of its runs takes that many steps.
-fn job_of(
+fn looping_job(
   importance: Importance,
   priority: u8,
   first_call: Tick,
@@ -28,17 +28,17 @@ fn job_of(
   Job { name: "job", priority, importance, phases: [work(_, steps, period)], first_call }
 }
 
-fn plan_with(gauges: [Job], route_steps: Size, slots: Size = 4) -> Plan {
+fn route_with(gauges: [Job], route_steps: Size, slots: Size = 4) -> Plan {
   essential: List<Job> = [
-    job_of(:essential, priority: 9, first_call: 0, steps: 1, period: 100),
-    job_of(:essential, priority: 5, first_call: 0, steps: route_steps),
+    looping_job(:essential, priority: 9, first_call: 0, steps: 1, period: 100),
+    looping_job(:essential, priority: 5, first_call: 0, steps: route_steps),
   ]
 
-  Plan { jobs: essential + gauges, slots, results: first_gauge + gauges.size, calm_period: 500 }
+  flight_plan(essential + gauges, slots)
 }
 
 fn three_gauges(priority: u8) -> List<Job> {
-  [210, 220, 230].map(first_call => job_of(:optional(1), priority, first_call, steps: 1))
+  [210, 220, 230].map(first_call => looping_job(:optional(1), priority, first_call, steps: 1))
 }
 
 fn flown_with_a_reset(plan: Plan, at: Tick, until: Tick) -> Executive<Ram> {
@@ -48,32 +48,32 @@ fn flown_with_a_reset(plan: Plan, at: Tick, until: Tick) -> Executive<Ram> {
 }
 
 test "missed calls don't pile up behind a run that loops for a while" {
-  plan = plan_with(three_gauges(priority: 1), route_steps: 150)
+  plan = route_with(three_gauges(priority: 1), route_steps: 150)
   system = flown_with_a_reset(plan, at: 1300, until: 20_000)
   expect system.restart_count == 1 and system.result(navigation) == 200
   for gauge in first_gauge..plan.jobs.size { expect system.result(gauge) == 33 }
 }
 
 test "a reset is the only restart, wherever it falls in the looping run's cycle" {
-  plan = plan_with(three_gauges(priority: 1), route_steps: 150)
+  plan = route_with(three_gauges(priority: 1), route_steps: 150)
   system = flown_with_a_reset(plan, at: each(1200..1800), until: 4000)
   expect system.restart_count == 1 and system.shed.is_empty()
 }
 
 test "a run that never ends doesn't keep out missed calls of a higher priority" {
-  plan = plan_with(three_gauges(priority: 7), route_steps: endless)
+  plan = route_with(three_gauges(priority: 7), route_steps: countless)
   system = flown_with_a_reset(plan, at: 1300, until: 20_000)
   expect system.restart_count == 1
   for gauge in first_gauge..plan.jobs.size { expect system.result(gauge) == 33 }
 }
 
 test "unfinished runs don't come back to fill the slots behind a run that loops for a while" {
-  var gauges = List.filled(3, job_of(:optional(1), priority: 1, first_call: 210, steps: 2))
+  var gauges = List.filled(3, looping_job(:optional(1), priority: 1, first_call: 210, steps: 2))
   if each(false, true) {
-    gauges.push(job_of(:optional(1), priority: 7, first_call: 310, steps: 1))
+    gauges.push(looping_job(:optional(1), priority: 7, first_call: 310, steps: 1))
   }
 
-  plan = plan_with(gauges, route_steps: 150)
+  plan = route_with(gauges, route_steps: 150)
 
   // The second reset puts the end of the calm period in the loop.
   var system =
@@ -84,16 +84,16 @@ test "unfinished runs don't come back to fill the slots behind a run that loops 
 
 test "a missed call that would be held up goes after one that can run, and one slot is enough" {
   gauges = [
-    job_of(:optional(1), priority: 1, first_call: 210, steps: 1),
-    job_of(:optional(1), priority: 7, first_call: 220, steps: 4),
+    looping_job(:optional(1), priority: 1, first_call: 210, steps: 1),
+    looping_job(:optional(1), priority: 7, first_call: 220, steps: 4),
   ]
 
-  plan = plan_with(gauges, route_steps: 150, slots: 3)
+  plan = route_with(gauges, route_steps: 150, slots: 3)
   expect flown_with_a_reset(plan, at: each(100..200), until: 2000).restart_count == 1
 }
 
 // Flies through a few resets, and expects each of the watched jobs to be back on every beat.
-fn expect_recovery(edit rng: Rng, take plan: Plan, watched: [JobId]) {
+fn expect_beats_after_resets(edit rng: Rng, take plan: Plan, watched: [JobId]) {
   // A reset often cuts runs short, and a calm period often ends at the same bad moment each time.
   first_call = plan.jobs[rng.below(plan.jobs.size)].first_call else panic("each job has a call")
   reset_at = cycle * rng.below(2) + first_call + rng.below([3, cycle][rng.below(2)])
@@ -118,7 +118,7 @@ fn expect_recovery(edit rng: Rng, take plan: Plan, watched: [JobId]) {
 
 // The gauges are called in groups while the executive is idle, so there's a slot and the time for
 // one more run. It leaves out the plans in which README.md says that the executive may guess wrong.
-fn roomy_plan(edit rng: Rng) -> Plan {
+fn roomy_looping_plan(edit rng: Rng) -> Plan {
   (group_size, is_looping, shared_priority) = (1 + rng.below(3), rng.below(2) == 0, rng.below(5))
   gauges = List.filled_by(group_size * (1 + rng.below(4)), index => {
     (priority, steps) = if is_looping {
@@ -127,30 +127,48 @@ fn roomy_plan(edit rng: Rng) -> Plan {
       (rng.below(10), 1)
     }
 
-    job_of(:optional(u8(rng.below(4) / 3)), u8(priority), 210 + index / group_size * 100, steps)
+    looping_job(
+      :optional(u8(rng.below(4) / 3)),
+      u8(priority),
+      210 + index / group_size * 100,
+      steps,
+    )
   })
 
-  plan_with(gauges, route_steps: 100 + rng.below(80), slots: max(group_size + 1, 3))
+  route_with(gauges, route_steps: 100 + rng.below(80), slots: max(group_size + 1, 3))
 }
 
 test "a plan with a looping run and room for one more recovers from any resets" (seed: u32) {
   var rng = random.new(seed)
   for _ in 0..5 {
-    plan = roomy_plan(edit rng)
-    expect_recovery(edit rng, plan, watched: List<JobId>.filled_by(plan.jobs.size, job => job))
+    plan = roomy_looping_plan(edit rng)
+    expect_beats_after_resets(
+      edit rng,
+      plan,
+      watched: List<JobId>.filled_by(plan.jobs.size, job => job),
+    )
   }
 }
 
 test "whatever is stuck behind a run that never ends, the more urgent jobs recover" (seed: u32) {
   var rng = random.new(seed)
   gauges = List.filled_by(1 + rng.below(6), index => {
-    job_of(:optional(u8(rng.below(3))), [u8(1), 2, 6, 7][rng.below(4)], 210 + 10 * index, steps: 1)
+    looping_job(
+      :optional(u8(rng.below(3))),
+      [u8(1), 2, 6, 7][rng.below(4)],
+      210 + 10 * index,
+      steps: 1,
+    )
   })
 
   // Each gauge that never gets to run holds a slot for good.
   var plan =
-    plan_with(gauges, route_steps: endless, slots: 3 + gauges.count(job => job.priority < 5))
+    route_with(gauges, route_steps: countless, slots: 3 + gauges.count(job => job.priority < 5))
   if rng.below(3) > 0 { plan.jobs[route].importance = :optional(u8(rng.below(3))) }
   jobs = List<JobId>.filled_by(plan.jobs.size, job => job)
-  expect_recovery(edit rng, plan, watched: jobs.filter(job => plan.jobs[job].priority > 5))
+  expect_beats_after_resets(
+    edit rng,
+    plan,
+    watched: jobs.filter(job => plan.jobs[job].priority > 5),
+  )
 }

@@ -1,6 +1,6 @@
-import executive { JobId, Plan, Run, Stage }
+import executive { JobId, Plan, Run }
 import ./helpers {
-  TestExecutive, appender, overflow, plan_of, request_all, run_until_idle, started,
+  TestExecutive, appender, overflow, plan_of, request_all, run_forever, run_until_idle, started,
 }
 
 const vital = 0
@@ -85,8 +85,6 @@ test "a shed run waits for a free slot before it comes back" {
   run_until_idle(edit system, 1000)
   expect system.result(0) == 121256
 }
-
-fn run_forever(edit stage: Stage) { stage.go_to(0) }
 
 test "a shed run comes back beside one that never ends, but only if it has a slot" {
   slots = each(2, 3)

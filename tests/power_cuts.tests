@@ -2,10 +2,9 @@
 
 import executive { Executive, Finished, Job, JobId, Plan, Ram, Run, Stage, Tick }
 import random { Rng }
-import ./flights { flown, navigation_with, ranked_gauges, rest, slow_gauges }
-
-fn after_a_power_cut(plan: Plan) -> Executive<Ram> {
-  executive.resume(plan, flown(plan, until: 1000).into_memory(), now: 1200)
+import ./helpers {
+  after_a_power_cut, append_due, endless, flown, navigation_with, note_beat, ranked_gauges, rest,
+  slow_gauges,
 }
 
 // Returns the job that ran at each tick.
@@ -13,15 +12,9 @@ fn jobs_run(edit system: Executive<Ram>, from: Tick, until: Tick) -> List<JobId?
   List.filled_by(until - from, index => system.step(from + index)?.job)
 }
 
-// In place of its count, a gauge keeps the due time of the call that last started it.
-fn note_due(edit stage: Stage) {
-  if stage.trigger is :timed_call(due) { stage.set(stage.job, due) }
-  stage.repeat_every(200)
-}
-
 test "a short power cut sheds only the one level that any reset does" {
   var plan = ranked_gauges()
-  for edit job in plan.jobs[1..] { job.phases = [note_due] }
+  for edit job in plan.jobs[1..] { job.phases = [note_beat(_, 200)] }
   var system = after_a_power_cut(plan)
   expect jobs_run(edit system, 1200, 1208) == [0, 2, 3, 4, 5, 6, 7, 8]
   for k in 2..=8 { expect system.result(k) == 985 + 20 * k }
@@ -60,11 +53,6 @@ test "the essential jobs' calls start at once after a power cut" {
   var system = after_a_power_cut(navigation_with([other]))
   expect system.step(1200) == Finished { job: 0, phase: 0 }
   expect system.run_of(1) == Run { phase: 0, trigger: :timed_call(1100) }
-}
-
-// Appends three digits to the job's result for each run that a timed call starts.
-fn append_due(edit stage: Stage) {
-  if stage.trigger is :timed_call(due) { stage.set(stage.job, stage.get(stage.job) * 1000 + due) }
 }
 
 // It's called just once, from 100 to `cut_ends`.
@@ -114,20 +102,13 @@ test "an optional call that came due in a power cut causes no restart, and runs 
   for index, job in optional { expect system.result(index + 1) == job.first_call }
 }
 
-fn run_forever(edit stage: Stage) { stage.go_to(0) }
-
 const sensor = 2
 const gauge = 3
 
 // The gauge's one call comes due in the power cut, and the reset sheds the sensor.
 fn gauge_and_sensor(is_ever_idle: Bool) -> Plan {
-  background = Job {
-    name: "background",
-    priority: 0,
-    importance: :essential,
-    phases: [run_forever],
-    first_call: if is_ever_idle { none } else { 0 },
-  }
+  var background = endless(:essential, priority: 0)
+  if is_ever_idle { background.first_call = none }
 
   sensing = Job { name: "sensor", priority: 5, importance: :optional(1), phases: [rest, rest] }
   gauging = Job {

@@ -1,20 +1,13 @@
 // Bringing a shed job back on demand.
 
-import executive { Job, JobId, Limit, Plan, Recall, RecordingRam, RequestCounts, Stage, Tick }
+import executive { Job, JobId, Limit, Plan, Recall, RecordingRam, RequestCounts, Tick }
 import sim
 import tasks
-import ./helpers { TestExecutive, started }
+import ./helpers { TestExecutive, append_due, flight_plan, repeat, started }
 
 const navigation = 0
 const sensor = 1
 const weather = 2
-
-fn navigate(edit stage: Stage) { stage.repeat_every(100) }
-
-// Result 0 is the due time of the last call that started an optional job.
-fn note_due(edit stage: Stage) {
-  if stage.trigger is :timed_call(due) { stage.set(0, due) }
-}
 
 fn three_jobs() -> Plan {
   jobs = [
@@ -22,14 +15,14 @@ fn three_jobs() -> Plan {
       name: "navigation",
       priority: 9,
       importance: :essential,
-      phases: [navigate],
+      phases: [repeat(_, 100)],
       first_call: 0,
     },
-    Job { name: "sensor", priority: 5, importance: :optional(2), phases: [note_due] },
-    Job { name: "weather", priority: 1, importance: :optional(1), phases: [note_due] },
+    Job { name: "sensor", priority: 5, importance: :optional(2), phases: [append_due] },
+    Job { name: "weather", priority: 1, importance: :optional(1), phases: [append_due] },
   ]
 
-  Plan { jobs, slots: 4, results: 1, calm_period: 500 }
+  flight_plan(jobs)
 }
 
 data Turn { at: Tick, job: JobId, phase: Size }
@@ -115,12 +108,12 @@ test "a call that's due by the recall is missed, and runs once with its own due 
 
   flight.fly_to(600)
   expect flight.phases_of(navigation).has((100, 0))
-  expect flight.phases_of(weather) == [(101, 0)] and flight.system.result(0) == 25
+  expect flight.phases_of(weather) == [(101, 0)] and flight.system.result(weather) == 25
 }
 
 test "a recall with no slot for the unfinished run is refused, and isn't remembered" {
   var plan = three_jobs()
-  plan.jobs[weather].phases = [note_due, note_due, note_due]
+  plan.jobs[weather].phases = [append_due, append_due, append_due]
   var flight = Flight(plan)
   _ = flight.request(weather, at: 18)
   flight.reset(at: 20)
@@ -203,7 +196,12 @@ test "a recalled job's missed call gives way just to one that has waited through
   var plan = three_jobs()
   plan.jobs[sensor].first_call = 20
   plan.jobs[weather].first_call = 15
-  plan.jobs.push(Job { name: "traffic", priority: 1, importance: :optional(0), phases: [note_due] })
+  plan.jobs.push(Job {
+    name: "traffic",
+    priority: 1,
+    importance: :optional(0),
+    phases: [append_due],
+  })
 
   // The power is off from 10 to 20, and there's one restart for each level that's to be shed.
   var flight = Flight(plan)

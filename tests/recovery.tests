@@ -2,28 +2,9 @@
 //
 // These tests take one step per tick, as a real caller does, so calls come due while others run.
 
-import executive { Importance, Job, JobId, Plan, Ram, Stage, Tick }
+import executive { Importance, Job, JobId, Plan, Ram, Tick }
 import random { Rng }
-
-fn rest(edit _stage: Stage) {}
-
-// Each job counts its beats in a result of its own.
-fn beat(edit stage: Stage, period: Tick) {
-  if stage.trigger is :timed_call(_) { stage.add(stage.job, 1) }
-  stage.repeat_every(period)
-}
-
-fn job_of(importance: Importance, priority: u8, phase_count: Size) -> Job {
-  var job = Job { name: "job", priority, importance, phases: [] }
-  for _ in 0..phase_count { job.phases.push(rest) }
-  job
-}
-
-fn periodic(take job: Job, first_call: Tick, period: Tick, in_phase: Size = 0) -> Job {
-  job.first_call = first_call
-  job.phases[in_phase] = beat(_, period)
-  job
-}
+import ./helpers { endless, job_of, periodic }
 
 // Makes the requests and then resets. Returns the executive after many calm periods.
 fn long_after_a_reset(plan: Plan, requested: [JobId]) -> executive.Executive<Ram> {
@@ -35,9 +16,13 @@ fn long_after_a_reset(plan: Plan, requested: [JobId]) -> executive.Executive<Ram
 }
 
 test "missed calls don't crowd out an essential job's next call" {
-  navigation = periodic(job_of(:essential, priority: 9, phase_count: 2), first_call: 0, period: 10)
+  navigation = periodic(job_of(:essential, priority: 9, phase_count: 2), period: 10, in_phase: 0)
   gauges = List.filled_by(8, index => {
-    periodic(job_of(:optional(1), priority: 1, phase_count: 4), 20 * index + 3, 200, in_phase: 3)
+    periodic(
+      job_of(:optional(1), priority: 1, phase_count: 4),
+      period: 200,
+      first_call: 20 * index + 3,
+    )
   })
 
   plan = Plan { jobs: [navigation] + gauges, slots: 4, results: 9, calm_period: 500 }
@@ -47,7 +32,7 @@ test "missed calls don't crowd out an essential job's next call" {
 
 test "unfinished runs come back, even if the calm period always ends at a busy moment" {
   urgent = job_of(:essential, priority: 9, phase_count: 2)
-  beating = [periodic(urgent, first_call: 6, period: 7), periodic(urgent, first_call: 7, period: 7)]
+  beating = [6, 7].map(first_call => periodic(urgent, period: 7, first_call, in_phase: 0))
   optional = List.filled(3, job_of(:optional(1), priority: 1, phase_count: 1))
   plan = Plan { jobs: beating + optional, slots: 4, results: 5, calm_period: 1000 }
   system = long_after_a_reset(plan, requested: [2, 3, 4])
@@ -55,17 +40,16 @@ test "unfinished runs come back, even if the calm period always ends at a busy m
 }
 
 test "an unfinished run frees its slot, even if its job has missed a call" {
-  navigation = periodic(job_of(:essential, priority: 9, phase_count: 1), first_call: 0, period: 5)
+  navigation = periodic(job_of(:essential, priority: 9, phase_count: 1), period: 5)
   gauges = List.filled_by(3, index => {
-    periodic(job_of(:optional(1), priority: 1, phase_count: 3), 20 * index + 1, period: 60)
+    gauge = job_of(:optional(1), priority: 1, phase_count: 3)
+    periodic(gauge, period: 60, first_call: 20 * index + 1, in_phase: 0)
   })
 
   plan = Plan { jobs: [navigation] + gauges, slots: 3, results: 4, calm_period: 500 }
   system = long_after_a_reset(plan, requested: [1, 2, 3])
   expect system.restart_count <= 2 and system.shed.is_empty()
 }
-
-fn run_forever(edit stage: Stage) { stage.go_to(0) }
 
 // Each frame has a call for every essential job, and for one optional job, in turn. That leaves a
 // slot and the time for one more run, so nothing here is an overload.
@@ -86,13 +70,11 @@ fn roomy_plan(edit rng: Rng, has_background: Bool) -> (Plan, List<Tick>) {
 
     job = job_of(importance, priority: u8(1 + rng.below(3)), phase_count: 1 + rng.below(longest))
     first_call = max(id - essential, 0) * frame + rng.below(longest + 1)
-    jobs.push(periodic(job, first_call, period, in_phase: rng.below(job.phases.size)))
+    jobs.push(periodic(job, period, first_call, in_phase: rng.below(job.phases.size)))
   }
 
   // With this job, the executive is never idle.
-  if has_background {
-    jobs.push(Job { ..job_of(:optional(9), 0, 0), phases: [run_forever], first_call: 0 })
-  }
+  if has_background { jobs.push(endless(:optional(9), priority: 0)) }
 
   slots = essential + 2 + Int(has_background)
 

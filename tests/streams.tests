@@ -1,34 +1,13 @@
 // No stream of requests or recalls puts off a missed call for good.
 
-import executive { Executive, Importance, Job, JobId, Plan, Ram, Stage, Tick }
+import executive { Executive, Job, JobId, Ram, Stage, Tick }
 import random { Rng }
-import ./flights { flown, rest }
+import ./helpers {
+  after_a_power_cut, append_due, endless, flight_plan, job_of, navigation_job, periodic,
+}
 
 const gauge = 1
 const sensor = 2
-
-fn repeat(edit stage: Stage, period: Tick) { stage.repeat_every(period) }
-
-// Appends four digits to the result for each run that a timed call starts.
-fn append_due(edit stage: Stage) {
-  if stage.trigger is :timed_call(due) { stage.set(0, stage.get(0) * 10_000 + due) }
-}
-
-fn job_of(importance: Importance, priority: u8, phase_count: Size) -> Job {
-  var job = Job { name: "job", priority, importance, phases: [] }
-  for _ in 0..phase_count { job.phases.push(rest) }
-  job
-}
-
-fn periodic(take job: Job, period: Tick) -> Job {
-  job.first_call = 0
-  job.phases[job.phases.size - 1] = repeat(_, period)
-  job
-}
-
-fn navigation() -> Job {
-  periodic(job_of(:essential, priority: 9, phase_count: 1), period: 100)
-}
 
 // Its one call comes due in the power cut.
 fn gauge_of(importance: u8, priority: u8, phase_count: Size) -> Job {
@@ -36,11 +15,6 @@ fn gauge_of(importance: u8, priority: u8, phase_count: Size) -> Job {
   job.first_call = 1100
   job.phases[phase_count - 1] = append_due
   job
-}
-
-fn after_a_power_cut(jobs: [Job], slots: Size, calm_period: Tick) -> Executive<Ram> {
-  plan = Plan { jobs, slots, results: 1, calm_period }
-  executive.resume(plan, flown(plan, until: 1000).into_memory(), now: 1200)
 }
 
 type Act = request(JobId, Size) | recall(JobId)  // A request is made that many times.
@@ -63,7 +37,7 @@ fn expect_one_run(take system: Executive<Ram>, streams: [Stream]) {
     _ = system.step(now)
   }
 
-  expect system.result(0) == 1100
+  expect system.result(gauge) == 1100
 }
 
 test "a flood doesn't put off the missed call of a more important job that has requests too" {
@@ -77,12 +51,12 @@ test "a flood doesn't put off the missed call of a more important job that has r
     Stream { act: :request(gauge, 1), period: 10, offset: 1 },
     Stream { act: :request(sensor, 2) },
   ]
-  expect_one_run(after_a_power_cut(jobs, slots: 5, calm_period: 5), streams)
+  expect_one_run(after_a_power_cut(flight_plan(jobs, slots: 5, calm_period: 5)), streams)
 }
 
 test "recalling a flooding job doesn't put off the missed call of one that has requests too" {
   jobs = [
-    navigation(),
+    navigation_job(),
     gauge_of(importance: 2, priority: 5, phase_count: 4),
     periodic(job_of(:optional(1), priority: 5, phase_count: 1), period: 10),
   ]
@@ -93,12 +67,12 @@ test "recalling a flooding job doesn't put off the missed call of one that has r
     Stream { act: :recall(sensor) },
   ]
 
-  expect_one_run(after_a_power_cut(jobs, slots: 4, calm_period: 500), streams)
+  expect_one_run(after_a_power_cut(flight_plan(jobs, slots: 4, calm_period: 500)), streams)
 }
 
 test "recalling a flooded level doesn't put off its own missed call" {
   jobs = [
-    navigation(),
+    navigation_job(),
     gauge_of(importance: 1, priority: 7, phase_count: 1),
     job_of(:optional(1), priority: 5, phase_count: 1),
   ]
@@ -107,15 +81,10 @@ test "recalling a flooded level doesn't put off its own missed call" {
     Stream { act: :request(sensor, 5) },
     Stream { act: :recall(sensor), period: each(1, 2, 50) },
   ]
-  expect_one_run(after_a_power_cut(jobs, slots: 4, calm_period: 500), streams)
+  expect_one_run(after_a_power_cut(flight_plan(jobs, slots: 4, calm_period: 500)), streams)
 }
 
 fn call_again(edit stage: Stage, due: Tick) { stage.call_at(stage.job, due) }
-fn run_forever(edit stage: Stage) { stage.go_to(0) }
-
-fn background() -> Job {
-  Job { ..job_of(:essential, 0, 0), phases: [run_forever], first_call: 0 }
-}
 
 test "a missed call starts, though navigation's calls keep shedding its job within a step" {
   weather = 3
@@ -124,7 +93,7 @@ test "a missed call starts, though navigation's calls keep shedding its job with
     gauge_of(importance: 2, priority: 6, phase_count: 4),
     periodic(job_of(:optional(2), priority: 4, phase_count: 2), period: each(1..=10)),
     job_of(:optional(2), priority: 4, phase_count: 3),
-    background(),
+    endless(:essential, priority: 0),
   ]
 
   streams = [
@@ -133,7 +102,7 @@ test "a missed call starts, though navigation's calls keep shedding its job with
     Stream { act: :recall(weather) },
   ]
 
-  expect_one_run(after_a_power_cut(jobs, slots: each(3, 4), calm_period: 20), streams)
+  expect_one_run(after_a_power_cut(flight_plan(jobs, slots: each(3, 4), calm_period: 20)), streams)
 }
 
 // It may miss a call each time that it's shed, and that may be due before the gauge's.
@@ -181,23 +150,24 @@ fn expect_no_call_put_off(edit rng: Rng) {
   }
 
   if rng.below(2) == 0 { streams.push(Stream { act: :recall(gauge) }) }
-  if rng.below(3) == 0 { jobs.push(background()) }
+  if rng.below(3) == 0 { jobs.push(endless(:essential, priority: 0)) }
 
   calm_period = [0, 1, 5, 20, 500][rng.below(5)]
-  var system = after_a_power_cut(jobs, slots: 3 + rng.below(4), calm_period: calm_period)
+  var system =
+    after_a_power_cut(flight_plan(jobs, slots: 3 + rng.below(4), calm_period: calm_period))
   var steps_with_a_slot = 0, steps_with_time = 0
   for now in 1200..1700 {
     feed(edit system, streams, now)
     if system.shed.has(gauge) { return }
-    if system.result(0) != 0 { break }
+    if system.result(gauge) != 0 { break }
 
     steps_with_a_slot += Int(has_slot_for_gauge(system, now))
     is_outranked = system.step(now) is some(ran) and jobs[ran.job].priority > jobs[gauge].priority
     steps_with_time += Int(not is_outranked)
   }
 
-  expect system.result(0) == 1100
-    or (system.result(0) == 0 and min(steps_with_a_slot, steps_with_time) < 150)
+  expect system.result(gauge) == 1100
+    or (system.result(gauge) == 0 and min(steps_with_a_slot, steps_with_time) < 150)
 }
 
 test "under any streams, a missed call runs if its job is kept and has slots and time" (seed: u32) {

@@ -1,19 +1,19 @@
 import executive { Importance, Job, JobId, Plan, RecordingRam, Stage, Tick }
 import ./helpers {
-  TestExecutive, appender, overflow, plan_of, request_all, run_until_idle, started,
+  TestExecutive, append_due, appender, count_and_repeat, flight_plan, overflow, plan_of, repeat,
+  request_all, run_until_idle, started,
 }
 
 fn call(edit stage: Stage, job: JobId, due: Tick) { stage.call_at(job, due) }
 fn cancel(edit stage: Stage, job: JobId) { stage.cancel_call(job) }
-fn repeat(edit stage: Stage) { stage.repeat_every(100) }
 
 // Appends three digits to result 0: the run's due time, or 999 if a request started it.
-fn append_due(edit stage: Stage) {
+fn append_trigger(edit stage: Stage) {
   stage.set(0, stage.get(0) * 1000 + if stage.trigger is :timed_call(due) { due } else { 999 })
 }
 
 fn called_job(importance: Importance = :essential) -> Job {
-  Job { name: "called", priority: 1, importance, phases: [append_due] }
+  Job { name: "called", priority: 1, importance, phases: [append_trigger] }
 }
 
 // Job 0 sets a timed call for each of the others.
@@ -91,7 +91,7 @@ test "a call that finds the slots full restarts the executive, and isn't lost" {
 }
 
 test "a periodic job that was shed comes back on its original beat" {
-  periodic = Job { ..called_job(:optional(1)), phases: [append_due, repeat] }
+  periodic = Job { ..called_job(:optional(1)), phases: [append_trigger, repeat(_, 100)] }
   var plan = calling_plan([(periodic, 130)])
   plan.jobs.push(appender([0]))
   var system = with_calls_set(plan)
@@ -124,28 +124,28 @@ test "a start that's cut short at any write is either refused, or has its first 
   }
 }
 
-fn count_and_repeat(edit stage: Stage) {
-  stage.add(0, 1)
-  stage.repeat_every(100)
-}
-
 test "a shed level comes back for good, even if it missed more calls than there are slots" {
   // Their beats are staggered, so they need only one slot between them.
   periodic = List.filled_by(5, index => {
-    Job { ..called_job(:optional(1)), phases: [count_and_repeat], first_call: 10 * index + 10 }
+    Job {
+      ..called_job(:optional(1)),
+      phases: [count_and_repeat(_, 100)],
+      first_call: 10 * index + 10,
+    }
   })
 
-  plan = plan_of(periodic, slots: 4)
+  plan = flight_plan(periodic, calm_period: 1000)
   var system = executive.resume(plan, started(plan).into_memory(), now: 0)
   run_until_idle(edit system, 1000)
-  expect system.result(0) == 5
+  for job in 0..5 { expect system.result(job) == 1 }
 
   for now in 1001..2000 { run_until_idle(edit system, now) }
-  expect system.result(0) == 55 and system.restart_count == 1
+  for job in 0..5 { expect system.result(job) == 11 }
+  expect system.restart_count == 1
 }
 
 test "a shed level comes back, even if its calm period always ends on an essential job's beat" {
-  beating = Job { ..called_job(), phases: [repeat], first_call: 0 }
+  beating = Job { ..called_job(), phases: [repeat(_, 100)], first_call: 0 }
   optional = [1, 2].map(digit => appender([digit], importance: :optional(1)))
   var system = started(plan_of([beating] + optional, slots: 2))
   request_all(edit system, [1, 2])
@@ -153,13 +153,12 @@ test "a shed level comes back, even if its calm period always ends on an essenti
   expect system.result(0) == 12 and system.restart_count == 1
 }
 
-fn record_due(edit stage: Stage) {
-  if stage.trigger is :timed_call(due) { stage.set(0, due) }
-}
-
 test "a missed call runs, even if requests never let the executive be idle" {
-  busy = Job { ..called_job(), phases: [record_due] }
-  plan = plan_of([busy, Job { ..busy, importance: :optional(1), first_call: 130 }])
+  busy = Job { ..called_job(), phases: [append_due] }
+  plan = flight_plan(
+    [busy, Job { ..busy, importance: :optional(1), first_call: 130 }],
+    calm_period: 1000,
+  )
   var system = executive.resume(plan, started(plan).into_memory(), now: 0)
   for now in 1000..1020 {
     for job in 0..2 {
@@ -169,5 +168,5 @@ test "a missed call runs, even if requests never let the executive be idle" {
     _ = system.step(now)
   }
 
-  expect system.result(0) == 130 and system.restart_count == 1
+  expect system.result(1) == 130 and system.restart_count == 1
 }
