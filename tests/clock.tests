@@ -1,30 +1,7 @@
 // `resume` refuses a clock that has gone back.
 
-import executive { Memory, Ram, RecordingRam }
-import ./helpers { flown, navigation_with, started }
-
-// As in hardware, these words outlive a `resume` that fails, with whatever it wrote to them.
-port Battery {
-  word_count() -> Size
-  peek(address: Size) -> u64
-  poke(address: Size, word: u64)
-}
-
-type Cells { ram: Ram }
-
-Cells is Battery {
-  fn word_count(self) -> Size { @ram.words.size }
-  fn peek(self, address: Size) -> u64 { @ram.words[address] }
-  fn poke(edit self, address: Size, word: u64) { @ram.words[address] = word }
-}
-
-type BackedRam {}
-
-BackedRam is Memory {
-  fn size(self) -> Size { Battery.word_count() }
-  fn load(self, address: Size) -> u64 { Battery.peek(address) }
-  fn store(edit self, address: Size, word: u64) { Battery.poke(address, word) }
-}
+import executive
+import ./helpers { BackedRam, Battery, Cells, flown, navigation_with, started }
 
 test "a clock that starts again from 0 is refused, until it's set to the last commit's time" {
   plan = navigation_with([])

@@ -5,7 +5,7 @@ import ../core/checked_word
 import ../core/journal_layout
 import ../core/phase_table
 import ../core/restart_log
-import ./helpers { appender, overflow, plan_of, request_all, started }
+import ./helpers { BackedRam, Battery, Cells, appender, overflow, plan_of, request_all, started }
 
 fn plan() -> Plan {
   Plan { ..plan_of([appender([1, 2]), appender([3], importance: :optional(1))]), log_size: 2 }
@@ -67,33 +67,12 @@ test "nonsense that passes the checksums may be refused, but never causes a pani
   expect late_times == [value]
 }
 
-// These words can be damaged while an executive is using them.
-port Battery {
-  peek(address: Size) -> u64
-  poke(address: Size, word: u64)
-}
-
-type Cells { ram: Ram }
-
-Cells is Battery {
-  fn peek(self, address: Size) -> u64 { @ram.words[address] }
-  fn poke(edit self, address: Size, word: u64) { @ram.words[address] = word }
-}
-
-type BackedRam { word_count: Size }
-
-BackedRam is Memory {
-  fn size(self) -> Size { @word_count }
-  fn load(self, address: Size) -> u64 { Battery.peek(address) }
-  fn store(edit self, address: Size, word: u64) { Battery.poke(address, word) }
-}
-
 test "a recall that needs a damaged table fails as a request does, and changes nothing" {
   // The first fails its checksum. The second passes, and is a phase that the job doesn't have.
   nonsense = each(checked_word.encode(1) ^ 1, checked_word.encode(phase_table.encode_optional(7)))
   word_count = plan().memory_size()
   with Battery = Cells { ram: used_memory() } {
-    var system = executive.resume(plan(), BackedRam { word_count }, now: 0)
+    var system = executive.resume(plan(), BackedRam {}, now: 0)
 
     // The table's second copy ends the memory. The results and the log are between the two.
     cell_count = phase_table.cell_count(2)

@@ -1,7 +1,8 @@
 // The phases, jobs, plans and ways of running them that the tests in this folder share.
 
 import executive {
-  Admission, Executive, Importance, Job, JobId, Plan, Ram, RecordingRam, Stage, Tick,
+  Admission, Executive, Importance, Job, JobId, Memory, Plan, Ram, Recall, RecordingRam, Stage,
+  Tick,
 }
 
 // Phases.
@@ -96,6 +97,15 @@ pub fn flight_plan(jobs: [Job], slots: Size = 4, calm_period: Tick = 500) -> Pla
 // Navigation is job 0 and beats every 10 ticks, and the others follow it.
 pub fn navigation_with(others: [Job]) -> Plan { flight_plan([navigation_job(period: 10)] + others) }
 
+// Navigation, a sensor and weather, in order of importance and of priority.
+pub fn three_jobs() -> Plan {
+  flight_plan([
+    navigation_job(),
+    Job { name: "sensor", priority: 5, importance: :optional(2), phases: [append_due] },
+    Job { name: "weather", priority: 1, importance: :optional(1), phases: [append_due] },
+  ])
+}
+
 pub fn slow_gauges() -> Plan {
   navigation_with(List.filled_by(8, at => staggered_gauge(at + 1, importance: 1, phase_count: 4)))
 }
@@ -136,4 +146,94 @@ pub fn flown(plan: Plan, until: Tick) -> Executive<Ram> {
 // The power is off from 1000 to 1199.
 pub fn after_a_power_cut(plan: Plan) -> Executive<Ram> {
   executive.resume(plan, flown(plan, until: 1000).into_memory(), now: 1200)
+}
+
+// A phase that ran, and the results that it left.
+pub data Turn { at: Tick, job: JobId, phase: Size, results: List<Int> }
+
+// It takes one step at every tick, after whatever else happens at that tick.
+pub unique type Flight {
+  // The next reset resumes with this.
+  pub plan: Plan,
+  pub system: TestExecutive,
+  pub readonly now: Tick = 0,
+  pub readonly turns: List<Turn> = [],
+}
+
+pub fn Flight.new(plan: Plan) -> Flight { Flight { plan, system: started(plan) } }
+
+// The reset at 20 sheds the least important level.
+pub fn after_a_reset(plan: Plan) -> Flight {
+  var flight = Flight(plan)
+  flight.reset(at: 20)
+  flight
+}
+
+// Returns the job that ran.
+pub fn Flight.step(edit self) -> JobId? {
+  at = @now
+  @now += 1
+  ran = try @system.step(at)
+  results = List.filled_by(@plan.results, index => @system.result(index))
+  @turns.push(Turn { at, job: ran.job, phase: ran.phase, results })
+  ran.job
+}
+
+// Stops before that tick's step.
+pub fn Flight.fly_to(edit self, until: Tick) {
+  while @now < until { _ = @step() }
+}
+
+pub fn Flight.reset(edit self, at: Tick) { @cut_power(from: at, until: at) }
+
+pub fn Flight.cut_power(edit self, from: Tick, until: Tick) {
+  @fly_to(from)
+  @now = until
+  @system = executive.resume(@plan, RecordingRam(@system.memory().latest), until)
+}
+
+pub fn Flight.request(edit self, job: JobId, at: Tick, input: u32 = 0) -> Admission {
+  @fly_to(at)
+  @system.request(job, at, input)
+}
+
+// It also expects a write to the memory just if the job is back.
+pub fn Flight.recall(edit self, job: JobId, at: Tick) -> Recall {
+  @fly_to(at)
+  writes = @system.memory().write_count()
+  answer = @system.recall(job, at)
+  expect (@system.memory().write_count() > writes) == (answer is :back)
+  answer
+}
+
+pub fn Flight.shed(self) -> List<JobId> { @system.shed.iter().list() }
+
+// Returns when each of the job's phases ran, and which it was.
+pub fn Flight.phases_of(self, job: JobId) -> List<(Tick, Size)> {
+  @turns.filter(turn => turn.job == job).map(turn => (turn.at, turn.phase))
+}
+
+// Memory.
+
+// As in hardware, these words outlive a `resume` that fails, and can be damaged while in use.
+pub port Battery {
+  word_count() -> Size
+  peek(address: Size) -> u64
+  poke(address: Size, word: u64)
+}
+
+pub data Cells { ram: Ram }
+
+pub Cells is Battery {
+  fn word_count(self) -> Size { @ram.words.size }
+  fn peek(self, address: Size) -> u64 { @ram.words[address] }
+  fn poke(edit self, address: Size, word: u64) { @ram.words[address] = word }
+}
+
+pub data BackedRam {}
+
+pub BackedRam is Memory {
+  fn size(self) -> Size { Battery.word_count() }
+  fn load(self, address: Size) -> u64 { Battery.peek(address) }
+  fn store(edit self, address: Size, word: u64) { Battery.poke(address, word) }
 }

@@ -1,81 +1,49 @@
 // A job that limits its own requests.
 
-import executive {
-  Admission, Executive, Job, JobId, Limit, Plan, Ram, RequestCounts, Stage, Tick, Trigger,
-}
-import ./helpers { repeat, rest }
+import executive { Admission, Limit, Plan, Ram, RequestCounts, Stage, Tick, Trigger }
+import ./helpers { Flight, rest, three_jobs }
 
 const sensor = 1
 const weather = 2
 
-// Results 0 and 1 show what started the last run: a request's input, or a call's due time.
+// These results show what started the sensor's last run: a request's input, or a call's due time.
+const was_timed = 1
+const input_or_due = 2
+
 fn sense(edit stage: Stage) {
   match stage.trigger {
     :request(input) => {
-      stage.set(0, 0)
-      stage.set(1, input)
+      stage.set(was_timed, 0)
+      stage.set(input_or_due, input)
     }
     :timed_call(due) => {
-      stage.set(0, 1)
-      stage.set(1, due)
+      stage.set(was_timed, 1)
+      stage.set(input_or_due, due)
       stage.repeat_every(20)
     }
   }
 }
 
+// Returns when each of the sensor's phases ran, and what had started it.
+fn sensed(flight: Flight) -> List<(Tick, Trigger)> {
+  flight.turns.filter(turn => turn.job == sensor).map(turn => {
+    number = turn.results[input_or_due]
+    trigger: Trigger = if turn.results[was_timed] == 1 {
+      :timed_call(number)
+    } else {
+      :request(u32(number))
+    }
+
+    (turn.at, trigger)
+  })
+}
+
 fn plan_with(limit: Limit?) -> Plan {
-  jobs = [
-    Job {
-      name: "navigation",
-      priority: 9,
-      importance: :essential,
-      phases: [repeat(_, 100)],
-      first_call: 0,
-    },
-    Job { name: "sensor", priority: 5, importance: :optional(2), phases: [sense], limit },
-    Job { name: "weather", priority: 1, importance: :optional(1), phases: [rest] },
-  ]
-
-  Plan { jobs, slots: 4, results: 2, calm_period: 500 }
-}
-
-// It takes one step at every tick, after that tick's reset and requests.
-unique type Flight {
-  system: Executive<Ram>,
-  now: Tick = 0,
-  // When each of the sensor's phases ran, and what had started it.
-  sensed: List<(Tick, Trigger)> = [],
-}
-
-fn Flight.new(plan: Plan) -> Flight {
-  Flight { system: executive.start(plan, Ram(plan.memory_size())) }
-}
-
-// Returns the job that ran.
-fn Flight.step(edit self) -> JobId? {
-  job = @system.step(@now)?.job
-  if job == sensor {
-    (is_timed, number) = (@system.result(0) == 1, @system.result(1))
-    @sensed.push((@now, if is_timed { :timed_call(number) } else { :request(u32(number)) }))
-  }
-
-  @now += 1
-  job
-}
-
-// Stops before that tick's step.
-fn Flight.fly_to(edit self, until: Tick) {
-  while @now < until { _ = @step() }
-}
-
-fn Flight.reset(edit self, plan: Plan, at: Tick) {
-  @fly_to(at)
-  @system = executive.resume(plan, @system.memory(), at)
-}
-
-fn Flight.request(edit self, job: JobId, at: Tick, input: u32 = 0) -> Admission {
-  @fly_to(at)
-  @system.request(job, at, input)
+  var plan = three_jobs()
+  plan.jobs[sensor].phases = [sense]
+  plan.jobs[sensor].limit = limit
+  plan.jobs[weather].phases = [rest]
+  plan
 }
 
 test "a full queue refuses a request" {
@@ -84,7 +52,7 @@ test "a full queue refuses a request" {
   expect answers == [:started, :queued, :queued, :full, :full]
 
   flight.fly_to(600)
-  expect flight.sensed == [(10, :request(1)), (11, :request(2)), (12, :request(3))]
+  expect sensed(flight) == [(10, :request(1)), (11, :request(2)), (12, :request(3))]
   expect flight.system.counts(sensor) == RequestCounts { started: 3, full: 2 }
   expect flight.system.restart_count == 0
 }
@@ -95,7 +63,7 @@ test "a full queue that keeps the latest drops its oldest request" {
   expect answers == [:started, :queued, :queued, :replaced, :replaced]
 
   flight.fly_to(600)
-  expect flight.sensed == [(10, :request(1)), (11, :request(4)), (12, :request(5))]
+  expect sensed(flight) == [(10, :request(1)), (11, :request(4)), (12, :request(5))]
   expect flight.system.counts(sensor) == RequestCounts { started: 3, dropped: 2 }
   expect flight.system.restart_count == 0
 }
@@ -106,10 +74,10 @@ test "a full queue causes no restart and writes nothing, even if the slots are f
   for job in [sensor, sensor, weather, weather] { _ = flight.request(job, at: 10) }
   expect flight.system.free_slots() == 0
 
-  before = copy flight.system.memory()
+  before = copy flight.system.memory().latest
   answer = flight.system.request(sensor, now: 11)
   expect answer == if limit.when_full is :refuse { :full } else { :replaced }
-  expect flight.system.memory() == before and flight.system.counts(weather).waiting == 1
+  expect flight.system.memory().latest == before and flight.system.counts(weather).waiting == 1
 }
 
 test "a plan can't keep the latest in a queue of size 0, at the start or after a reset" {
@@ -132,7 +100,7 @@ test "a request waits for its gap, and an idle executive wakes for it" {
   expect flight.request(sensor, at: 40, input: 3) == :replaced
   expect flight.request(sensor, at: 70, input: 4) == :started
   flight.fly_to(600)
-  expect flight.sensed == [(10, :request(1)), (40, :request(3)), (70, :request(4))]
+  expect sensed(flight) == [(10, :request(1)), (40, :request(3)), (70, :request(4))]
 }
 
 test "timed calls neither wait for a gap nor begin one" {
@@ -142,7 +110,7 @@ test "timed calls neither wait for a gap nor begin one" {
   for at in [10, 20] { _ = flight.request(sensor, at) }
 
   flight.fly_to(60)
-  expect flight.sensed == [
+  expect sensed(flight) == [
     (10, :request(0)),
     (15, :timed_call(15)),
     (35, :timed_call(35)),
@@ -155,7 +123,7 @@ test "a reset makes a gap neither shorter nor longer" {
   plan = plan_with(Limit { queue_size: 0, when_full: :refuse, gap: 30 })
   var flight = Flight(plan)
   expect flight.request(sensor, at: 10) == :started
-  flight.reset(plan, at: 20)
+  flight.reset(at: 20)
   expect flight.request(sensor, at: 39) == :full
   expect flight.request(sensor, at: 40) == :started
   flight.fly_to(600)
@@ -165,7 +133,8 @@ test "a reset makes a gap neither shorter nor longer" {
 test "a gap that's new after a reset counts from the last requested start" {
   var flight = Flight(plan_with(none))
   expect flight.request(sensor, at: 10) == :started
-  flight.reset(plan_with(Limit { queue_size: 0, when_full: :refuse, gap: 50 }), at: 20)
+  flight.plan = plan_with(Limit { queue_size: 0, when_full: :refuse, gap: 50 })
+  flight.reset(at: 20)
   expect flight.request(sensor, at: 59) == :full
   expect flight.request(sensor, at: 60) == :started
 }
@@ -174,7 +143,7 @@ test "being shed makes a gap neither shorter nor longer" {
   plan = plan_with(Limit { queue_size: 0, when_full: :refuse, gap: 700 })
   var flight = Flight(plan)
   expect flight.request(sensor, at: 10) == :started
-  for at in [20, 21] { flight.reset(plan, at) }
+  for at in [20, 21] { flight.reset(at) }
   expect flight.request(sensor, at: 30) == :shed
   expect flight.request(sensor, at: 709) == :full
   expect flight.request(sensor, at: 710) == :started
@@ -193,7 +162,7 @@ test "a request that causes a restart is started or queued as things stand after
   expect restart.newly_shed.iter().list() == [weather]
 
   flight.fly_to(600)
-  expect flight.sensed == [(10, :request(1)), (40, :request(3))]
+  expect sensed(flight) == [(10, :request(1)), (40, :request(3))]
   expect flight.system.counts(sensor) == RequestCounts { started: 2, discarded: 1 }
   expect flight.system.counts(weather) == RequestCounts { started: 1, discarded: 2 }
   expect flight.system.restart_count == 1
@@ -210,13 +179,14 @@ test "a request that waits for its gap spoils no lull" {
   plan.jobs[weather].first_call = 200
   var flight = Flight(plan), weather_runs = List<Tick>()
   for now in 0..600 {
-    if now == 20 { flight.reset(plan, now) }
+    if now == 20 { flight.reset(now) }
     _ = flight.request(sensor, now)
     if flight.step() == weather { weather_runs.push(now) }
   }
 
   // Navigation goes first, so a run that starts on its beat has its phase a tick later.
-  expect flight.sensed.map(run => run.0) == List<Tick>.filled_by(20, k => 30 * k + Int(k % 10 == 0))
+  expect sensed(flight).map(run => run.0)
+    == List<Tick>.filled_by(20, k => 30 * k + Int(k % 10 == 0))
   expect weather_runs == [520] and flight.system.restart_count == 1
   expect flight.system.counts(sensor) == RequestCounts { started: 19, waiting: 1, dropped: 560 }
 }
@@ -243,7 +213,7 @@ test "a caller can sleep while a queue holds the slots that missed work needs" {
   if has_call { plan.jobs[weather].first_call = 200 }
   var flight = Flight(plan)
   if not has_call { _ = flight.request(weather, at: 0) }
-  flight.reset(plan, at: 0)
+  flight.reset(at: 0)
   _ = flight.request(sensor, at: 1)
   for _ in 0..4 { _ = flight.request(sensor, at: 2) }
   expect flight.step() is none and flight.system.next_wake() == 500

@@ -1,84 +1,19 @@
 // Bringing a shed job back on demand.
 
-import executive { Job, JobId, Limit, Plan, Recall, RecordingRam, RequestCounts, Tick }
+import executive { Job, JobId, Limit, RequestCounts, Tick }
 import sim
 import tasks
-import ./helpers { TestExecutive, append_due, flight_plan, repeat, started }
+import ./helpers { Flight, after_a_reset, append_due, three_jobs }
 
 const navigation = 0
 const sensor = 1
 const weather = 2
 
-fn three_jobs() -> Plan {
-  jobs = [
-    Job {
-      name: "navigation",
-      priority: 9,
-      importance: :essential,
-      phases: [repeat(_, 100)],
-      first_call: 0,
-    },
-    Job { name: "sensor", priority: 5, importance: :optional(2), phases: [append_due] },
-    Job { name: "weather", priority: 1, importance: :optional(1), phases: [append_due] },
-  ]
-
-  flight_plan(jobs)
-}
-
-data Turn { at: Tick, job: JobId, phase: Size }
-
-// It takes one step at every tick, after whatever else happens at that tick.
-unique type Flight { plan: Plan, system: TestExecutive, now: Tick = 0, turns: List<Turn> = [] }
-
-fn Flight.new(plan: Plan) -> Flight { Flight { plan, system: started(plan) } }
-
-// The reset at 20 sheds weather.
-fn after_a_reset(plan: Plan) -> Flight {
-  var flight = Flight(plan)
-  flight.reset(at: 20)
-  flight
-}
-
-// Takes the steps before `time`.
-fn Flight.fly_to(edit self, time: Tick) {
-  for at in @now..time {
-    if @system.step(at) is some(ran) { @turns.push(Turn { at, job: ran.job, phase: ran.phase }) }
-  }
-
-  @now = time
-}
-
-fn Flight.reset(edit self, at: Tick) {
-  @fly_to(at)
-  @system = executive.resume(@plan, RecordingRam(@system.memory().latest), at)
-}
-
-fn Flight.request(edit self, job: JobId, at: Tick) -> executive.Admission {
-  @fly_to(at)
-  @system.request(job, at)
-}
-
-// It also expects a write to the memory just if the job is back.
-fn Flight.recall(edit self, job: JobId, at: Tick) -> Recall {
-  @fly_to(at)
-  writes = @system.memory().write_count()
-  answer = @system.recall(job, at)
-  expect (@system.memory().write_count() > writes) == (answer is :back)
-  answer
-}
-
-fn Flight.shed(self) -> List<JobId> { @system.shed.iter().list() }
-
-// Returns when each of the job's phases ran, and which it was.
-fn Flight.phases_of(self, job: JobId) -> List<(Tick, Size)> {
-  @turns.filter(turn => turn.job == job).map(turn => (turn.at, turn.phase))
-}
-
-fn Flight.expect_return(edit self, job: JobId, at: Tick) {
-  @fly_to(at)
-  expect @system.shed.has(job)
-  @fly_to(at + 1)
-  expect not @system.shed.has(job)
+fn expect_return(edit flight: Flight, job: JobId, at: Tick) {
+  flight.fly_to(at)
+  expect flight.system.shed.has(job)
+  flight.fly_to(at + 1)
+  expect not flight.system.shed.has(job)
 }
 
 test "a recalled job can be requested at once, and recalling a kept job changes nothing" {
@@ -97,7 +32,7 @@ test "the next level's calm period counts from the recall" {
   var flight = after_a_reset(three_jobs())
   flight.reset(at: 30)
   expect flight.recall(sensor, at: 40) == :back
-  flight.expect_return(weather, at: 540)
+  expect_return(edit flight, weather, at: 540)
 }
 
 test "a call that's due by the recall is missed, and runs once with its own due time" {
@@ -160,7 +95,7 @@ test "a later restart sheds a recalled job as usual" {
   expect answers == [:started, :queued, :queued, :queued, :shed]
   expect flight.system.logged_restart(2)?.newly_shed.iter().list() == [weather]
 
-  flight.expect_return(weather, at: 540)
+  expect_return(edit flight, weather, at: 540)
   flight.fly_to(600)
   expect flight.phases_of(weather) == [(540, 0)]
 }
@@ -177,7 +112,7 @@ test "a recall that brings nothing back doesn't put off the calm period's end" {
   var flight = after_a_reset(three_jobs())
   flight.reset(at: 30)
   expect flight.recall(weather, at: 40) == :not_now and flight.recall(navigation, at: 40) == :kept
-  flight.expect_return(sensor, at: 530)
+  expect_return(edit flight, sensor, at: 530)
 }
 
 test "a job with no run comes back though the slots are full, and its missed call waits" {
@@ -203,11 +138,9 @@ test "a recalled job's missed call gives way just to one that has waited through
     phases: [append_due],
   })
 
-  // The power is off from 10 to 20, and there's one restart for each level that's to be shed.
+  // There's one restart for each level that's to be shed.
   var flight = Flight(plan)
-  flight.fly_to(10)
-  flight.now = 20
-  flight.reset(at: 20)
+  flight.cut_power(from: 10, until: 20)
   expect flight.shed() == [traffic]
   if has_overflow {
     for _ in 0..5 { _ = flight.request(navigation, at: 20) }
