@@ -36,11 +36,9 @@ fn busy() -> SavedState<Ram> {
 
 fn SavedState.table_and_time(self) -> (PhaseTable, Tick) { (@table(), @committed_at()) }
 
-// The table is the first thing in the data, and its second copy is the last thing in the memory.
-fn flip_bit(edit saved: SavedState<Ram>, table_at: Size, position: Size) {
-  data_at = layout.memory_size() - layout.second_table_at - phase_table.cell_count(2)
+fn flip_bit(edit saved: SavedState<Ram>, address: Size) {
   var ram = copy saved.memory()
-  ram.words[data_at + table_at + position] ^= 1 << 20
+  ram.words[address] ^= 1 << 20
   saved = SavedState<Ram>.recover(ram, layout, signature)
 }
 
@@ -66,13 +64,13 @@ test "the table and the results are recovered, with values at their limits" {
 }
 
 test "a cell survives damage to either copy, but not to both" {
-  position = each(0..phase_table.cell_count(2))
-  one = each(0, layout.second_table_at)
+  (first, second) = copies_at(layout, each(0..phase_table.cell_count(2)))
+  (one, other) = each((first, second), (second, first))
   var saved = busy()
-  flip_bit(edit saved, one, position)
+  flip_bit(edit saved, one)
   expect saved.table_and_time() == (busy_table(), last_tick) and saved.cells_to_mend() == 1
 
-  flip_bit(edit saved, layout.second_table_at - one, position)
+  flip_bit(edit saved, other)
   expect saved.table_and_time() fails :damaged
 }
 

@@ -1,7 +1,7 @@
 // `resume` refuses a clock that has gone back.
 
 import executive
-import ./helpers { BackedRam, Battery, Cells, flown, navigation_with, started }
+import ./helpers { BackedRam, Battery, Cells, flown, navigation_with, started, with_damaged_copies }
 
 test "a clock that starts again from 0 is refused, until it's set to the last commit's time" {
   plan = navigation_with([])
@@ -34,8 +34,7 @@ test "after a refusal, `resume` goes as if it hadn't happened, wherever the rese
 
   for ram in system.memory().history(from: first_write) {
     // The later `resume` has to find this damage too, or the log would lose it.
-    var damaged = ram
-    damaged.words[damaged.words.size - 1] ^= 1
+    damaged = with_damaged_copies(ram, plan, count: 1)
     with Battery = Cells { ram: damaged } {
       expect executive.resume(plan, BackedRam {}, now: 4) fails :went_back(5 | 10)
       _ = executive.resume(plan, BackedRam {}, now: 20)

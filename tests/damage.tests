@@ -4,8 +4,9 @@ import tasks
 import ../core/checked_word
 import ../core/journal_layout
 import ../core/phase_table
-import ../core/restart_log
-import ./helpers { BackedRam, Battery, Cells, appender, overflow, plan_of, request_all, started }
+import ./helpers {
+  BackedRam, Battery, Cells, appender, cell_addresses, overflow, plan_of, request_all, started,
+}
 
 fn plan() -> Plan {
   Plan { ..plan_of([appender([1, 2]), appender([3], importance: :optional(1))]), log_size: 2 }
@@ -70,14 +71,10 @@ test "nonsense that passes the checksums may be refused, but never causes a pani
 test "a recall that needs a damaged table fails as a request does, and changes nothing" {
   // The first fails its checksum. The second passes, and is a phase that the job doesn't have.
   nonsense = each(checked_word.encode(1) ^ 1, checked_word.encode(phase_table.encode_optional(7)))
-  word_count = plan().memory_size()
   with Battery = Cells { ram: used_memory() } {
     var system = executive.resume(plan(), BackedRam {}, now: 0)
 
-    // The table's second copy ends the memory. The results and the log are between the two.
-    cell_count = phase_table.cell_count(2)
-    second = word_count - cell_count + phase_table.Cell.phase(1).position()
-    first = second - cell_count - plan().results - plan().log_size * restart_log.record_size
+    (first, second) = cell_addresses(plan(), phase_table.Cell.phase(1).position())
     for address in [first, second] { Battery.poke(address, nonsense) }
     damaged = copy Battery.ram
 

@@ -46,7 +46,7 @@ test "one flipped bit in the header repeats no phase" {
   expect_no_harm(each(0..entries_at), flipped_bits: u64(1) << each(0..64))
 }
 
-test "a memory from when the mark's first copy made a commit still resumes, at any write" {
+test "a memory that an earlier version left still resumes, wherever the reset struck" {
   var digest: u64 = 0, results = List<Int>()
   for ram in counted_to_three().history() {
     for word in ram.words { digest = (digest ^ word) *% 0x100_0000_01b3 }
@@ -59,7 +59,7 @@ test "a memory from when the mark's first copy made a commit still resumes, at a
     results.push(system.result(0))
   }
 
-  // That version of the package gives this digest, so these are the memories that it leaves.
+  // Every version with this layout gives this digest, so these are the memories that they leave.
   expect digest == 7_522_858_041_266_320_541
   results.dedup()
   expect results == [0, 3]

@@ -4,6 +4,8 @@ import executive {
   Admission, Executive, Importance, Job, JobId, Memory, Plan, Ram, Recall, RecordingRam, Stage,
   Tick,
 }
+import ../core/phase_table
+import ../core/saved_state { Layout }
 
 // Phases.
 
@@ -214,6 +216,21 @@ pub fn Flight.phases_of(self, job: JobId) -> List<(Tick, Size)> {
 }
 
 // Memory.
+
+// Where the two copies of a cell of the table are.
+pub fn cell_addresses(plan: Plan, position: Size) -> (Size, Size) {
+  saved_state.copies_at(Layout(plan.jobs.size, plan.results, plan.log_size), position)
+}
+
+// Flips a bit in the second copy of each of the table's last `count` cells.
+pub fn with_damaged_copies(take ram: Ram, plan: Plan, count: Size) -> Ram {
+  cell_count = phase_table.cell_count(plan.jobs.size)
+  for position in cell_count - count..cell_count {
+    ram.words[cell_addresses(plan, position).1] ^= 1
+  }
+
+  ram
+}
 
 // As in hardware, these words outlive a `resume` that fails, and can be damaged while in use.
 pub port Battery {

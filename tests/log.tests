@@ -1,6 +1,6 @@
 import executive { Plan, Ram }
 import ../core/phase_table
-import ./helpers { appender, overflow, plan_of, request_all, started }
+import ./helpers { appender, overflow, plan_of, request_all, started, with_damaged_copies }
 
 fn plan() -> Plan {
   jobs = [
@@ -61,20 +61,18 @@ test "with a reset at any write, a restart that took effect is in the log" {
   }
 }
 
-test "a restart mends a damaged copy of the table, and says so" {
-  var ram = started(plan()).into_memory().latest
-  ram.words[ram.words.size - 1] ^= 1
-
-  resumed = executive.resume(plan(), ram, 0)
-  expect resumed.explain(1).ends_with(" Mended 1 cell of the phase table.")
-  expect executive.resume(plan(), resumed.into_memory(), 0).logged_restart(2)?.mended_cells == 0
+fn mended(count: Size) -> executive.Executive<Ram> {
+  executive.resume(
+    plan(),
+    with_damaged_copies(started(plan()).into_memory().latest, plan(), count),
+    0,
+  )
 }
 
-// The table's second copy is the last thing in the memory.
-fn mended(count: Size) -> executive.Executive<Ram> {
-  var ram = started(plan()).into_memory().latest
-  for back in 1..=count { ram.words[ram.words.size - back] ^= 1 }
-  executive.resume(plan(), ram, 0)
+test "a restart mends a damaged copy of the table, and says so" {
+  resumed = mended(1)
+  expect resumed.explain(1).ends_with(" Mended 1 cell of the phase table.")
+  expect executive.resume(plan(), resumed.into_memory(), 0).logged_restart(2)?.mended_cells == 0
 }
 
 test "the log counts every cell that a restart mends" {
