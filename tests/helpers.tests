@@ -99,7 +99,11 @@ pub fn flight_plan(jobs: [Job], slots: Size = 4, calm_period: Tick = 500) -> Pla
 // Navigation is job 0 and beats every 10 ticks, and the others follow it.
 pub fn navigation_with(others: [Job]) -> Plan { flight_plan([navigation_job(period: 10)] + others) }
 
-// Navigation, a sensor and weather, in order of importance and of priority.
+// The jobs of `three_jobs`, in order of importance and of priority.
+pub const navigation = 0
+pub const sensor = 1
+pub const weather = 2
+
 pub fn three_jobs() -> Plan {
   flight_plan([
     navigation_job(),

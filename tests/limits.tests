@@ -1,10 +1,7 @@
 // A job that limits its own requests.
 
 import executive { Admission, Limit, Plan, Ram, RequestCounts, Stage, Tick, Trigger }
-import ./helpers { Flight, rest, three_jobs }
-
-const sensor = 1
-const weather = 2
+import ./helpers { Flight, rest, sensor, three_jobs, weather }
 
 // These results show what started the sensor's last run: a request's input, or a call's due time.
 const was_timed = 1

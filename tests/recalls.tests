@@ -1,13 +1,9 @@
-// Bringing a shed job back on demand.
+// Bringing a shed job back on demand. missed_calls.tests has what becomes of its missed call.
 
 import executive { Job, JobId, Limit, RequestCounts, Tick }
 import sim
 import tasks
-import ./helpers { Flight, after_a_reset, append_due, three_jobs }
-
-const navigation = 0
-const sensor = 1
-const weather = 2
+import ./helpers { Flight, after_a_reset, append_due, navigation, sensor, three_jobs, weather }
 
 fn expect_return(edit flight: Flight, job: JobId, at: Tick) {
   flight.fly_to(at)
@@ -33,17 +29,6 @@ test "the next level's calm period counts from the recall" {
   flight.reset(at: 30)
   expect flight.recall(sensor, at: 40) == :back
   expect_return(edit flight, weather, at: 540)
-}
-
-test "a call that's due by the recall is missed, and runs once with its own due time" {
-  var plan = three_jobs()
-  plan.jobs[weather].first_call = 25
-  var flight = after_a_reset(plan)
-  expect flight.recall(weather, at: 100) == :back
-
-  flight.fly_to(600)
-  expect flight.phases_of(navigation).has((100, 0))
-  expect flight.phases_of(weather) == [(101, 0)] and flight.system.result(weather) == 25
 }
 
 test "a recall with no slot for the unfinished run is refused, and isn't remembered" {
@@ -113,45 +98,6 @@ test "a recall that brings nothing back doesn't put off the calm period's end" {
   flight.reset(at: 30)
   expect flight.recall(weather, at: 40) == :not_now and flight.recall(navigation, at: 40) == :kept
   expect_return(edit flight, sensor, at: 530)
-}
-
-test "a job with no run comes back though the slots are full, and its missed call waits" {
-  var plan = three_jobs()
-  plan.jobs[weather].first_call = 25
-  var flight = after_a_reset(plan)
-  for _ in 0..4 { _ = flight.request(sensor, at: 30) }
-  expect flight.recall(weather, at: 30) == :back
-
-  flight.fly_to(600)
-  expect flight.phases_of(weather) == [(34, 0)] and flight.system.restart_count == 1
-}
-
-test "a recalled job's missed call gives way just to one that has waited through a restart" {
-  (traffic, has_overflow) = (3, each(true, false))
-  var plan = three_jobs()
-  plan.jobs[sensor].first_call = 20
-  plan.jobs[weather].first_call = 15
-  plan.jobs.push(Job {
-    name: "traffic",
-    priority: 1,
-    importance: :optional(0),
-    phases: [append_due],
-  })
-
-  // There's one restart for each level that's to be shed.
-  var flight = Flight(plan)
-  flight.cut_power(from: 10, until: 20)
-  expect flight.shed() == [traffic]
-  if has_overflow {
-    for _ in 0..5 { _ = flight.request(navigation, at: 20) }
-  } else {
-    flight.reset(at: 20)
-  }
-
-  expect flight.recall(weather, at: 20) == :back
-  flight.fly_to(100)
-  order = flight.turns.map(turn => turn.job).filter(job => job != navigation)
-  expect order == if has_overflow { [sensor, weather] } else { [weather, sensor] }
 }
 
 test "a recalled job keeps its gap, and a call that isn't due yet" {

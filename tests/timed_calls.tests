@@ -1,7 +1,8 @@
+// Setting timed calls, and keeping their due times. missed_calls.tests has those that are missed.
+
 import executive { Importance, Job, JobId, Plan, RecordingRam, Stage, Tick }
 import ./helpers {
-  TestExecutive, append_due, appender, count_and_repeat, flight_plan, overflow, plan_of, repeat,
-  request_all, run_until_idle, started,
+  TestExecutive, appender, overflow, plan_of, repeat, request_all, run_until_idle, started,
 }
 
 fn call(edit stage: Stage, job: JobId, due: Tick) { stage.call_at(job, due) }
@@ -124,26 +125,6 @@ test "a start that's cut short at any write is either refused, or has its first 
   }
 }
 
-test "a shed level comes back for good, even if it missed more calls than there are slots" {
-  // Their beats are staggered, so they need only one slot between them.
-  periodic = List.filled_by(5, index => {
-    Job {
-      ..called_job(:optional(1)),
-      phases: [count_and_repeat(_, 100)],
-      first_call: 10 * index + 10,
-    }
-  })
-
-  plan = flight_plan(periodic, calm_period: 1000)
-  var system = executive.resume(plan, started(plan).into_memory(), now: 0)
-  run_until_idle(edit system, 1000)
-  for job in 0..5 { expect system.result(job) == 1 }
-
-  for now in 1001..2000 { run_until_idle(edit system, now) }
-  for job in 0..5 { expect system.result(job) == 11 }
-  expect system.restart_count == 1
-}
-
 test "a shed level comes back, even if its calm period always ends on an essential job's beat" {
   beating = Job { ..called_job(), phases: [repeat(_, 100)], first_call: 0 }
   optional = [1, 2].map(digit => appender([digit], importance: :optional(1)))
@@ -151,22 +132,4 @@ test "a shed level comes back, even if its calm period always ends on an essenti
   request_all(edit system, [1, 2])
   for now in 0..=1000 by 100 { run_until_idle(edit system, now) }
   expect system.result(0) == 12 and system.restart_count == 1
-}
-
-test "a missed call runs, even if requests never let the executive be idle" {
-  busy = Job { ..called_job(), phases: [append_due] }
-  plan = flight_plan(
-    [busy, Job { ..busy, importance: :optional(1), first_call: 130 }],
-    calm_period: 1000,
-  )
-  var system = executive.resume(plan, started(plan).into_memory(), now: 0)
-  for now in 1000..1020 {
-    for job in 0..2 {
-      if system.run_of(job) is none { _ = system.request(job, now) }
-    }
-
-    _ = system.step(now)
-  }
-
-  expect system.result(1) == 130 and system.restart_count == 1
 }
