@@ -2,9 +2,8 @@
 
 import executive { Executive, Importance, Job, JobId, Plan, Ram, Stage, Tick }
 import random { Rng }
-import ./helpers { flight_plan, flown }
+import ./helpers { Flight, endless, flight_plan, flown, job_of, navigation, navigation_job }
 
-const navigation = 0
 const route = 1
 const first_gauge = 2
 
@@ -65,6 +64,27 @@ test "a run that never ends doesn't keep out missed calls of a higher priority" 
   system = flown_with_a_reset(plan, at: 1300, until: 20_000)
   expect system.restart_count == 1
   for gauge in first_gauge..plan.jobs.size { expect system.result(gauge) == 33 }
+}
+
+// The gauge misses its one call while it's shed.
+fn beside_an_endless_map(map_importance: Importance, gauge_priority: u8) -> Flight {
+  gauge = Job { ..job_of(:optional(1), gauge_priority), first_call: 300 }
+  var flight = Flight(flight_plan([navigation_job(), endless(map_importance, priority: 3), gauge]))
+  flight.reset(at: 150)
+  flight.fly_to(20_000)
+  expect flight.system.restart_count == 1
+  flight
+}
+
+test "an endless run that came back from shedding keeps out a missed call of its own priority" {
+  flight = beside_an_endless_map(:optional(1), gauge_priority: 3)
+  expect flight.shed() == [] and flight.phases_of(first_gauge) == []
+  expect flight.system.call_due(first_gauge) == 300
+}
+
+test "that call starts if it has a higher priority, or the endless run's job is essential" {
+  expect beside_an_endless_map(:optional(1), gauge_priority: 4).phases_of(first_gauge) == [(653, 0)]
+  expect beside_an_endless_map(:essential, gauge_priority: 3).phases_of(first_gauge) == [(657, 0)]
 }
 
 test "unfinished runs don't come back to fill the slots behind a run that loops for a while" {

@@ -301,6 +301,32 @@ test "a missed call starts, though navigation's calls keep shedding its job with
   expect_one_run(after_a_power_cut(flight_plan(jobs, slots: each(3, 4), calm_period: 20)), streams)
 }
 
+// The flooder's missed calls keep using lulls. If they set the gauge's wait back too, this would
+// take until 1576.
+test "younger work that uses a lull doesn't set back an older call's wait" {
+  jobs = [
+    navigation_job(),
+    gauge_of(importance: 2, priority: 5, phase_count: 4),
+    periodic(job_of(:optional(1), priority: 5), period: 10),
+    endless(:essential, priority: 0),
+  ]
+
+  streams = [
+    Stream { act: :request(gauge, 1), period: 4 },
+    Stream { act: :request(flooder, 2) },
+    Stream { act: :recall(flooder) },
+  ]
+
+  var system = after_a_power_cut(flight_plan(jobs, calm_period: 5))
+  for now in 1200..=1236 {
+    feed(edit system, streams, now)
+    expect system.call_due(gauge) == 1100
+    _ = system.step(now)
+  }
+
+  expect system.call_due(gauge) is none and system.run_of(gauge)?.trigger == :timed_call(1100)
+}
+
 // It may miss a call each time that it's shed, and that may be due before the gauge's.
 fn random_flooder(edit rng: Rng) -> Job {
   var job = job_of(:optional(u8(1 + rng.below(3))), u8(4 + rng.below(3)), 1 + rng.below(4))

@@ -1,6 +1,7 @@
-import executive { JobId, Plan, Run }
+import executive { Job, JobId, Plan, RequestCounts, Run, Tick }
 import ./helpers {
-  TestExecutive, appender, overflow, plan_of, request_all, run_forever, run_until_idle, started,
+  Flight, TestExecutive, appender, endless, flight_plan, job_of, overflow, periodic, plan_of,
+  request_all, run_forever, run_until_idle, started,
 }
 
 const vital = 0
@@ -112,4 +113,25 @@ test "no rate of requests freezes an essential job, whichever job they're for" {
   }
 
   expect system.run_of(0) is none and system.result(0) > 0
+}
+
+test "resets that come every `patience` steps keep an essential job waiting behind a busy one" {
+  (period, expected) = each<(Int, List<(Tick, Size)>)>((8, []), (9, [(8, 0)]))
+  waiting = Job { ..job_of(:essential, priority: 1), first_call: 0 }
+  var flight = Flight(flight_plan([endless(:essential, priority: 9), waiting]))
+  for at in 1..1000 {
+    if at % period == 0 { flight.reset(at) }
+  }
+
+  flight.fly_to(1000)
+  expect flight.phases_of(1) == expected
+}
+
+test "a job that overruns its period never gets to its queued request" {
+  job = periodic(job_of(:essential, priority: 1, phase_count: 3), period: 2, in_phase: 0)
+  var flight = Flight(flight_plan([job]))
+  expect flight.request(0, at: 1) == :queued
+
+  flight.fly_to(3000)
+  expect flight.system.result(0) == 1000 and flight.system.counts(0) == RequestCounts { waiting: 1 }
 }

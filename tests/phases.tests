@@ -1,5 +1,7 @@
 import executive { Finished, Job, Plan, Ram, RecordingRam, Run, Stage }
-import ./helpers { append, appender, plan_of, request_all, run_until_idle, started }
+import sim
+import tasks
+import ./helpers { append, appender, job_of, plan_of, request_all, run_until_idle, started }
 
 fn append_input(edit stage: Stage) {
   if stage.trigger is :request(input) { append(edit stage, input) }
@@ -53,6 +55,38 @@ test "a phase that has finished isn't run again after a reset" {
   var resumed = executive.resume(plan, system.memory().latest, now: 0)
   expect resumed.result(0) == 1
   expect resumed.step(0) == Finished { job: 0, phase: 1 }
+}
+
+fn add_one(edit stage: Stage) { stage.add(0, 1) }
+
+fn divide(edit stage: Stage, checks_input: Bool) {
+  if stage.trigger is :request(input) {
+    stage.set(1, if checks_input and input == 0 { -1 } else { 100 / Int(input) })
+  }
+}
+
+fn dividing_plan(checks_input: Bool) -> Plan {
+  var job = job_of(:essential, priority: 1)
+  job.phases = [add_one, divide(_, checks_input)]
+  Plan { jobs: [job], slots: 4, results: 2, calm_period: 500 }
+}
+
+test "a phase that panics on its input does so after a reset too, until it's mended" {
+  var system = started(dividing_plan(checks_input: false))
+  _ = system.request(0, now: 0, input: 0)
+  _ = system.step(0)
+  ram = system.into_memory().latest
+
+  sim.allow_panics(1)
+  expect executive.resume(dividing_plan(checks_input: false), ram, now: 1) succeeds
+  expect tasks.isolated(() => {
+    var unmended = executive.resume(dividing_plan(checks_input: false), ram, now: 1)
+    _ = unmended.step(1)
+  }) fails tasks.StopReport { .. }
+
+  var mended = executive.resume(dividing_plan(checks_input: true), ram, now: 1)
+  expect mended.step(1) == Finished { job: 0, phase: 1 }
+  expect mended.result(0) == 1 and mended.result(1) == -1
 }
 
 test "a plan or a memory that can't be used is refused" {
