@@ -3,10 +3,13 @@
 // Declare your jobs in a Plan, `start` it on some Memory, and call `step` in a loop. When the job
 // slots run out, the executive wipes them, sheds the least important jobs, and rebuilds the rest
 // from its phase table. After a reset of the processor, `resume` does the same.
+//
+// This file has the public calls, and what's proved of each. Its parts do the work, and rules.stet
+// defines the terms that the claims use.
 
 pub module
 
-part rules
+part admitting, starting, committing, catching_up, restarting, rules
 
 import ./core/dispatcher { Contender, Dispatcher }
 import ./core/jobs { max_jobs, subset_is_smaller }
@@ -484,737 +487,3 @@ pub fn Executive.memory(self) -> read M { @saved.memory() }
 
 // Drops everything but the memory, as a reset does.
 pub fn Executive.into_memory(take self) -> M { @saved.into_memory() }
-
-fn Executive.more_important(self, among: JobSet, than: JobId) -> JobSet {
-  among.filter(job => @levels[job] > @levels[than])
-}
-
-fn Executive.must_wait(self, job: JobId, now: Tick) -> Bool {
-  if @slots.running.has(job) { return true }
-
-  // Only a limit can hold up a job that has no run.
-  @plan.jobs[job].limit is not none and (@slots.waiting.has(job) or now < @gap_end(job))
-}
-
-// The earliest time at which a requested run may start. It can be past the clock's last tick.
-fn Executive.gap_end(self, job: JobId) -> Int {
-  limit = @plan.jobs[job].limit else return 0
-  gap_start = @timers.gap_starts[job] else return 0
-  gap_start + limit.gap
-}
-
-// It takes no further slot, so it never causes a restart.
-fn Executive.meet_full_queue(edit self, job: JobId, when_full: WhenFull, input: u32) -> Admission {
-  match when_full {
-    :refuse => {
-      @settled[job].full += 1
-      :full
-    }
-    :keep_latest => {
-      _ = @slots.dequeue(job) else panic("a queue that keeps the latest has room for one")
-      @settled[job].dropped += 1
-      @slots.enqueue(job, input)
-      :replaced
-    }
-  }
-}
-
-fn Executive.start_ready_work(edit self, now: Tick) {
-  spec was = old self
-
-  claim terminates
-  claim if was.is_valid() {
-    succeeds and @has_only_started_runs(was, now) and @has_kept_gaps(was, now)
-  }
-
-  claim if was.is_valid() {
-    every job: JobId {
-      if was.is_essential(job) and was.has_work(job, now) { @slots.running.has(job) }
-    }
-  }
-
-  claim if was.has_only_missed_calls_due(now) { @restart_count == was.restart_count }
-  claim if was.is_valid() and @plan.rules_out_overflow() { @restart_count == was.restart_count }
-  claim @has_same_requests(was)
-
-  @start_due_calls(now)
-  prove if was.is_valid() {
-    @has_only_started_runs(was, now) and @has_kept_gaps(was, now)
-  }
-
-  prove if was.is_valid() {
-    every job: JobId {
-      if was.is_essential(job) and was.has_work(job, now) { @slots.running.has(job) }
-    }
-  }
-
-  spec after_calls = self
-  @start_waiting_requests(now)
-  proof if was.is_valid() {
-    starts_add_up(was.committed(), after_calls.committed(), @committed(), now)
-  }
-
-  prove if was.is_valid() {
-    @has_only_started_runs(was, now) and @has_kept_gaps(was, now)
-  }
-
-  spec after_requests = self
-  @catch_up(now)
-  proof if was.is_valid() {
-    starts_add_up(was.committed(), after_requests.committed(), @committed(), now)
-  }
-}
-
-// Runs a job's phase. If that ends its run, its next one may start.
-fn Executive.take_turn(edit self, job: JobId, run: Run, now: Tick) {
-  spec was = old self
-  spec is_sound = was.is_valid() and was.slots.run(job) == run
-
-  claim if is_sound and @stage.is_original() {
-    @follows(was)
-      and @has_run_just(Finished { job, phase: run.phase }, was.committed(), JobSet(), now)
-      and @has_kept_calls(job, was.committed(), now)
-      and @has_kept_gaps(was, now)
-      and @committed().committed_at == now
-  }
-
-  claim @shed == was.shed and identical(@dispatcher, was.dispatcher) and @has_same_requests(was)
-  claim @stage.history == was.stage.history + [(job, run.phase)]
-
-  @run_phase(job, run, now)
-  if not @slots.running.has(job) {
-    @missed_work.end_run(job)
-    @start_next_run(job, now)
-  }
-}
-
-fn Executive.run_phase(edit self, job: JobId, run: Run, now: Tick) {
-  spec was = old self
-
-  claim if was.is_valid() and was.slots.run(job) == run and @stage.is_original() {
-    @follows(was)
-      and @is_one_commit_after(was)
-      and is_phase_applied(@committed(), was.committed(), @stage, job)
-      and @committed().committed_at == now
-  }
-
-  claim @shed == was.shed and identical(@dispatcher, was.dispatcher)
-  claim @stage.history == was.stage.history + [(job, run.phase)]
-
-  @stage.run(job, run, @timers.get(job), @plan.jobs[job].phases, now)
-  commit_phase(edit @saved, @stage, job, now)
-  arm_calls(edit @timers, @stage, @shed)
-  @missed_work.forget_calls(@stage.called_jobs())
-  @slots.set_phase(job, @stage.following_phase())
-}
-
-// The results, the timed calls and the move to the next phase are one commit, so that none of them
-// can happen alone.
-fn commit_phase<M: Memory + Owned>(edit saved: SavedState<M>, stage: Stage, job: JobId, now: Tick) {
-  spec was = old saved
-  spec is_ready = was.is_settled() and lists_its_changes(stage, was.committed(), job)
-
-  claim saved.layout == was.layout
-  claim if is_ready {
-    saved.is_settled()
-      and saved.signature() == was.signature()
-      and saved.turning_points() <= was.turning_points() + 1
-      and is_phase_applied(saved.committed(), was.committed(), stage, job)
-      and saved.committed().committed_at == now
-  }
-
-  for done, index in stage.changed_results() {
-    invariant if is_ready {
-      saved.has_only_staged(was)
-        and saved.pending() == Snapshot { ..was.committed(), results: saved.pending().results }
-        and every at in 0..stage.values().size {
-          saved.pending().results[at] == stage.values()[at] or stage.listed()[done..].has(at)
-        }
-    }
-
-    saved.stage_result(index, stage.get(index))
-  }
-
-  for called in stage.called_jobs().iter() {
-    invariant every other: JobId {
-      if _rest.has(other) { stage.sets_call(other) }
-    }
-
-    invariant if is_ready {
-      saved.has_only_staged(was)
-        and saved.pending()
-          == Snapshot { ..was.committed(), rows: saved.pending().rows, results: stage.values() }
-        and every other in 0..saved.layout.job_count {
-          is_done = stage.sets_call(other) and not _rest.has(other)
-          call_due = if is_done { stage.call_for(other) } else { was.committed().call(other) }
-          saved.pending().rows[other] == Row {
-            run: was.committed().run(other),
-            call_due,
-            gap_start: was.committed().gap_start(other),
-          }
-        }
-    }
-
-    saved.stage_call(called, stage.call_for(called))
-  }
-
-  saved.stage_phase(job, stage.following_phase())
-  saved.commit(now)
-}
-
-// A shed job's call is kept only in the table, until the job comes back.
-fn arm_calls(edit timers: Timers, stage: Stage, shed: JobSet) {
-  spec was = old timers
-
-  claim timers.missed.is_within(was.missed)
-  claim every job: JobId {
-    is_set = stage.sets_call(job) and not shed.has(job)
-    timers.get(job) == (if is_set { stage.call_for(job) } else { was.get(job) })
-      and not (is_set and timers.missed.has(job))
-  }
-
-  for called in stage.called_jobs().without(shed).iter() {
-    invariant every job: JobId {
-      if _rest.has(job) { stage.sets_call(job) and not shed.has(job) }
-    }
-
-    invariant every job: JobId {
-      is_set = stage.sets_call(job) and not shed.has(job) and not _rest.has(job)
-      timers.get(job) == (if is_set { stage.call_for(job) } else { was.get(job) })
-        and not (is_set and timers.missed.has(job))
-    }
-
-    timers.set(called, stage.call_for(called))
-  }
-}
-
-// A call whose job is still running stays in the table, and takes no slot, until that run ends.
-fn Executive.start_due_calls(edit self, now: Tick) {
-  spec was = old self
-
-  claim terminates
-  claim if was.is_valid() { succeeds and @has_only_started_calls(was, now) }
-  claim @slots.waiting.is_within(was.slots.waiting)
-  claim @has_same_requests(was) and @has_same_starts(was)
-  claim if was.is_valid() and @plan.rules_out_overflow() { @restart_count == was.restart_count }
-  claim if was.has_only_missed_calls_due(now) { @restart_count == was.restart_count }
-
-  // No call is left waiting, unless it's missed or its job is busy.
-  claim if was.is_valid() {
-    every job: JobId {
-      if @timers.is_due(job, now) { @timers.missed.has(job) or @slots.running.has(job) }
-    }
-  }
-
-  // Each job gets one try, so that this ends even if a faulty memory restores a call that's used
-  // up.
-  var tried = JobSet()
-  while @timers.earliest(among: @timers.on_time().without(@slots.running).without(tried))
-        is some(call)
-      and call.due <= now {
-    decreases max_jobs - tried.size()
-    invariant @has_same_requests(was) and @has_same_starts(was)
-    invariant if was.is_valid() and @plan.rules_out_overflow() {
-      @restart_count == was.restart_count
-    }
-
-    invariant @slots.waiting.is_within(was.slots.waiting)
-    invariant if was.has_only_missed_calls_due(now) {
-      @has_only_missed_calls_due(now) and @restart_count == was.restart_count
-    }
-
-    invariant if was.is_valid() { @has_only_started_calls(was, now) }
-    invariant if was.is_valid() {
-      every job: JobId {
-        if tried.has(job) { @shed.has(job) or @committed().run(job) is not none }
-      }
-    }
-
-    spec earlier = tried
-    tried.add(call.job)
-    proof subset_is_smaller(earlier, tried, max_jobs)
-    if @make_room(call.job, :timed_call(call.job), now) {
-      @start_run(call.job, :timed_call(call.due), now)
-    }
-  }
-}
-
-fn Executive.start_waiting_requests(edit self, now: Tick) {
-  spec was = old self
-
-  claim terminates
-  claim if was.is_valid() {
-    @has_only_started_runs(was, now) and @has_kept_gaps(was, now)
-  }
-
-  claim if was.is_valid() { was.slots.running.is_within(@slots.running) }
-  claim @shed == was.shed and @has_same_requests(was)
-
-  for job in @slots.waiting.without(@slots.running).iter() {
-    invariant if was.is_valid() {
-      @has_only_started_runs(was, now) and @has_kept_gaps(was, now)
-    }
-
-    invariant every other: JobId {
-      if _rest.has(other) { was.slots.waiting.has(other) }
-    }
-
-    @start_oldest_request(job, now)
-  }
-}
-
-// If the job's gap has passed, its oldest waiting request starts in its own slot.
-fn Executive.start_oldest_request(edit self, job: JobId, now: Tick) {
-  spec was = old self
-
-  claim if was.is_valid() and was.is_kept(job) {
-    @follows(was)
-      and @is_one_commit_after(was)
-      and (@committed() == was.committed() or @has_started_oldest(job, was, now))
-  }
-
-  claim if was.is_valid() and was.is_kept(job) { @has_kept_gaps(was, now) }
-  claim @shed == was.shed and @has_same_turns(was) and @has_same_requests(was)
-
-  if @gap_end(job) <= now and @slots.dequeue(job) is some(input) {
-    @start_run(job, :request(input), now)
-  }
-}
-
-// Brings back shed and missed work a piece at a time, each in a lull. All at once, it could take
-// the slots that the next call needs, and be shed for that after every calm period.
-fn Executive.catch_up(edit self, now: Tick) {
-  spec was = old self
-
-  claim terminates
-  claim if was.is_valid() { succeeds and @has_only_started_calls(was, now) }
-  claim if was.is_valid() { was.slots.running.is_within(@slots.running) }
-  claim @settled == was.settled and @slots.queued_for == was.slots.queued_for
-
-  (was_due, shed_before) = (@is_return_due(now), @shed)
-  if was_due
-      and @may_catch_up(Wait { since: @restart_count, steps: @missed_work.return_wait }, now) {
-    @readmit(now)
-    if @shed != shed_before { @missed_work.begin_waits_again(@restart_count) }
-  }
-
-  prove if was.is_valid() { @has_only_started_calls(was, now) }
-
-  if @next_missed_call(now) is some(call) and @slots.free() > 0 {
-    @start_run(call.job, :timed_call(call.due), now)
-  }
-
-  @is_return_blocked = was_due and @shed == shed_before and @slots.running.is_empty()
-  @count_waits(now)
-}
-
-// Behind a run that's looping, missed work could pile up until it filled the slots. So while a late
-// run is under way, a step counts only for the calls that wouldn't be held up.
-fn Executive.count_waits(edit self, now: Tick) {
-  claim identical(self, Executive { ..old self, missed_work: @missed_work })
-
-  paused = if @late_runs().is_empty() { JobSet() } else { @held_up(@timers.missed) }
-  @missed_work.count_step(@timers.missed, paused)
-
-  if not @is_return_due(now) {
-    @missed_work.return_wait = 0
-  } else if not @is_return_paused() {
-    @missed_work.return_wait += 1
-  }
-}
-
-// The next level's unfinished runs could pile up in the same way.
-fn Executive.is_return_paused(self) -> Bool {
-  var next_level: Level = 0
-  for job in @shed.iter() { next_level = max(next_level, @levels[job]) }
-  held_up = @held_up(@shed)
-  stuck = held_up.intersection(@missed_work.late_runs).filter(job => @levels[job] == next_level)
-
-  // The run that they'd be behind may never end, and mustn't keep out a job that could run.
-  lets_a_job_run = held_up != @shed and stuck.size() < @slots.free()
-  not stuck.is_empty() and stuck.size() + @late_runs().size() > 1 and not lets_a_job_run
-}
-
-fn Executive.late_runs(self) -> JobSet { @missed_work.late_runs.intersection(@slots.running) }
-
-// Those of the optional jobs that would have to wait for a run, or take turns with a late one.
-fn Executive.held_up(self, among: JobSet) -> JobSet {
-  if among.is_empty() { return among }
-
-  any_run = @dispatcher.highest_urgency(@slots.running)
-  late_run = @dispatcher.highest_urgency(@late_runs())
-  among.filter(job => @plan.jobs[job].priority < any_run or @plan.jobs[job].priority <= late_run)
-}
-
-// A call that would be held up goes last, so that it doesn't hold a slot while the others pass it.
-fn Executive.next_missed_call(self, now: Tick) -> TimedCall? {
-  claim if result is some(call) {
-    @timers.get(call.job) == call.due and call.due <= now and not @slots.running.has(call.job)
-  }
-
-  if @timers.missed.is_empty() { return none }
-
-  oldest = @missed_work.oldest(@ready_calls(now))
-  @timers.earliest(among: oldest.without(@held_up(oldest))) else @timers.earliest(among: oldest)
-}
-
-// The idle jobs whose missed calls have a lull.
-fn Executive.ready_calls(self, now: Tick) -> JobSet {
-  idle = @timers.missed.without(@slots.running)
-  if idle.is_empty() { return idle }
-
-  needed = @steps_for_lull()
-  idle.filter(job => @timers.is_due(job, now) and @missed_work.waits[job].steps >= needed)
-}
-
-// Under a flood, a level can come back and miss its calls over and over. So that it can't take
-// every lull, older calls go first.
-fn Executive.may_catch_up(self, wait: Wait, now: Tick) -> Bool {
-  wait.steps >= @steps_for_lull()
-    and @ready_calls(now).filter(job => @missed_work.waits[job].since < wait.since).is_empty()
-}
-
-fn Executive.is_return_due(self, now: Tick) -> Bool {
-  not @shed.is_empty() and now - @calm_since >= @plan.calm_period
-}
-
-// At first a lull is a step with no run under way. But a run may loop, or a flood may never let up,
-// so one more is allowed each time that the wait has been long enough for every job to run once.
-fn Executive.steps_for_lull(self) -> Int { @slots.running.size() * @plan.phase_count() }
-
-// A timed call is used up in the commit that starts its run, so it starts exactly one.
-fn Executive.start_run(edit self, job: JobId, trigger: Trigger, now: Tick) {
-  spec was = old self
-
-  claim if was.is_valid() and was.is_kept(job) {
-    @follows(was)
-      and @is_one_commit_after(was)
-      and was.committed().run(job) is none
-      and @committed() == was.committed().with_start(job, trigger, now).dated(now)
-  }
-
-  claim @shed == was.shed and @has_same_turns(was) and @slots.run(job) == Run { phase: 0, trigger }
-  claim @slots.waiting == was.slots.waiting and @slots.queued_for == was.slots.queued_for
-  claim if trigger is :timed_call(_) { @settled == was.settled }
-  claim if trigger is :request(_) {
-    every other: JobId {
-      @settled[other] == RequestCounts {
-        ..was.settled[other],
-        started: was.settled[other].started + Int(other == job),
-      }
-    }
-  }
-
-  claim @timers.missed.is_within(was.timers.missed)
-  claim if trigger is :request(_) { @timers.missed == was.timers.missed }
-  claim if trigger is :timed_call(_) { not @timers.missed.has(job) }
-
-  if trigger is :timed_call(_) {
-    if @timers.missed.has(job) { @missed_work.start_call(job) }
-    @saved.stage_call(job, none)
-    @timers.set(job, none)
-  } else {
-    @saved.stage_gap_start(job, now)
-    @timers.gap_starts[job] = now
-    @settled[job].started += 1
-  }
-
-  run = Run { phase: 0, trigger }
-  @saved.stage_run(job, run)
-  @saved.commit(now)
-  @slots.start(job, run)
-  proof if was.is_valid() and was.is_kept(job) {
-    prove @is_built()
-    prove every other: JobId {
-      other == job or row_of(@slots, @timers, other) == row_of(was.slots, was.timers, other)
-    }
-
-    prove @committed().row(job) == row_of(@slots, @timers, job)
-    prove @mirrors_table()
-  }
-}
-
-// A call that's due goes ahead of the queue, or a stream of requests could put it off forever. A
-// missed one does so only in a lull.
-fn Executive.start_next_run(edit self, job: JobId, now: Tick) {
-  spec was = old self
-
-  claim if was.is_valid() and was.is_kept(job) {
-    @follows(was)
-      and @is_one_commit_after(was)
-      and @committed().is_dated_since(was.committed(), now)
-      and (@committed().has_only_started_calls(was.committed(), now)
-        or @has_started_oldest(job, was, now))
-  }
-
-  claim if was.is_valid() and was.is_kept(job) { @has_kept_gaps(was, now) }
-  claim @shed == was.shed and @has_same_turns(was) and @has_same_requests(was)
-
-  if @timers.get(job) is some(due)
-      and due <= now
-      and (not @timers.missed.has(job) or @may_catch_up(@missed_work.waits[job], now)) {
-    @start_run(job, :timed_call(due), now)
-  } else {
-    @start_oldest_request(job, now)
-  }
-}
-
-// Restarts until a slot is free or the job is shed, and returns false in the second case. That
-// takes at most one restart for each level, since essential jobs alone can't fill the slots.
-fn Executive.make_room(edit self, job: JobId, cause: Cause, now: Tick) -> Bool {
-  spec was = old self
-
-  claim terminates
-  claim if succeeds { result == not @shed.has(job) }
-  claim @has_same_requests(was) and @has_same_starts(was)
-  claim every other: JobId { @slots.queued_for[other] <= was.slots.queued_for[other] }
-  claim if was.is_valid() and @plan.rules_out_overflow() and was.may_take_slot(job) {
-    @restart_count == was.restart_count
-  }
-
-  claim @slots.waiting.is_within(was.slots.waiting)
-  claim if was.is_valid() {
-    succeeds and @has_same_work(was) and was.shed.is_within(@shed)
-  }
-
-  claim if was.is_valid() { @committed().is_dated_since(was.committed(), now) }
-  claim if was.is_valid() { @has_kept_missed(was) }
-  claim @has_same_turns(was)
-  claim @missed_work.keeps_waits(was.missed_work)
-
-  spec has_room = was.is_valid() and @plan.rules_out_overflow() and was.may_take_slot(job)
-  prove if has_room { @has_spare_slot() } by { shares_leave_a_slot(@plan, @slots, job, max_jobs) }
-
-  var shed_count = -1
-  while not @shed.has(job) {
-    decreases max_jobs - shed_count
-    invariant if has_room { @has_spare_slot() and @restart_count == was.restart_count }
-    invariant if was.is_valid() { @has_same_work(was) and was.shed.is_within(@shed) }
-    invariant if was.is_valid() { @shed.size() > shed_count or @has_spare_slot() }
-
-    if @slots.free() > 0 { return true }
-
-    // Only a memory that doesn't keep what's written could make a restart free nothing and shed
-    // nothing.
-    if @shed.size() <= shed_count { fail MemoryError.damaged }
-    shed_count = @shed.size()
-    @restart(cause, now)
-  }
-
-  false
-}
-
-// Wipes the slots and the timers, sheds one more level, and rebuilds the rest from the phase table.
-// A missed call stays missed, if its job is kept.
-fn Executive.restart(edit self, cause: Cause, now: Tick) {
-  spec was = old self
-
-  claim if was.is_built() and succeeds {
-    @follows(was) and @is_one_commit_after(was) and @has_restarted_from(was.committed())
-  }
-
-  claim if was.is_built() and succeeds { @committed().committed_at == now }
-  claim if was.is_valid() and succeeds { @has_kept_missed(was) }
-  claim if succeeds { @timers.missed.is_within(was.timers.missed) }
-  claim @has_same_requests(was) and @has_same_starts(was)
-  claim every job: JobId { @slots.queued_for[job] <= was.slots.queued_for[job] }
-  claim @slots.waiting.is_within(was.slots.waiting)
-
-  claim if was.is_valid() and succeeds {
-    every job: JobId {
-      @shed.has(job) == (was.shed.has(job) or was.is_next_to_go(job))
-    }
-  }
-
-  claim if was.is_valid() and succeeds { @shed.size() > was.shed.size() or @has_spare_slot() }
-  claim if was.is_valid() and was.slots.running.size() <= was.slots.capacity { succeeds }
-  claim @has_same_turns(was)
-  claim @missed_work.keeps_waits(was.missed_work)
-
-  var table = @saved.table()
-  already_shed = shedding.shed_jobs(@levels, table.cutoff)
-  table.restart_count += 1
-  table.cutoff = shedding.raised_cutoff(@levels, table.cutoff)
-  shed = shedding.shed_jobs(@levels, table.cutoff)
-  kept = JobSet.first(@job_count()).without(shed)
-  resumed = table.with_runs(kept)
-  proof if was.is_valid() { subset_is_smaller(resumed, was.slots.running, max_jobs) }
-  if not @plan.can_hold(table, resumed) { fail MemoryError.damaged }
-
-  // The record is in the same commit, so no restart takes effect without one.
-  @saved.stage_restart(Restart {
-    number: table.restart_count,
-    at: now,
-    cause,
-    discarded: @slots.backlog(),
-    newly_shed: shed.without(already_shed),
-    already_shed,
-    resumed,
-    restored_calls: table.with_calls(kept),
-    mended_cells: @saved.cells_to_mend(),
-  })
-
-  @saved.stage_table(table)
-  @saved.commit(now)
-
-  missed = @timers.missed.without(shed)
-  @missed_work.count_restart(shed_runs: table.with_runs(shed))
-  count_discards(edit @settled, @slots)
-  @slots.wipe()
-  @timers.wipe()
-  prove @is_wiped()
-  restore(edit @slots, edit @timers, table, kept)
-  @timers.mark_missed(missed)
-  @restart_count = table.restart_count
-  @shed = shed
-  @calm_since = now
-  @is_return_blocked = false
-  proof if was.is_built() {
-    prove @committed().has_same_work(was.committed())
-    prove every job: JobId {
-      row_of(@slots, @timers, job) == if kept.has(job) { table.rows[job] } else { Row {} }
-    }
-
-    prove @mirrors_table()
-  }
-
-  proof if was.is_valid() {
-    subset_is_smaller(was.shed, @shed, max_jobs)
-    if @shed.size() <= was.shed.size() {
-      // Nothing more was shed, so only essential jobs are left, and they can't fill the slots.
-      prove @shed.is_within(was.shed)
-
-      essential_jobs_are_few(@plan, @slots.running, max_jobs)
-
-      // The lemma counts every job, since a plan has no more than `max_jobs`.
-      prove @slots.running.size() <= @plan.essential_count() < @slots.capacity
-      prove @has_spare_slot()
-    }
-  }
-}
-
-fn count_discards(edit settled: [RequestCounts; max_jobs], slots: Slots) {
-  spec was = old settled
-
-  claim every job: JobId {
-    settled[job]
-      == RequestCounts { ..was[job], discarded: was[job].discarded + slots.queued_for[job] }
-  }
-
-  for job in slots.waiting.iter() {
-    invariant every other: JobId {
-      added = if _rest.has(other) { 0 } else { slots.queued_for[other] }
-      settled[other] == RequestCounts { ..was[other], discarded: was[other].discarded + added }
-    }
-
-    settled[job].discarded += slots.queued_for[job]
-  }
-}
-
-// The calls that piled up while the power was off aren't an overload, so they wait for lulls. Only
-// the essential jobs' can't wait.
-fn Executive.miss_optional_calls(edit self, now: Tick) {
-  spec was = old self
-
-  claim if was.is_valid() { @is_valid() }
-  claim if was.is_valid() and was.timers.missed.is_empty() { @misses_optional_calls(now) }
-
-  @resumed_at = now
-  @timers.mark_missed(@timers.due_by(now).filter(job => @levels[job] != shedding.essential_level))
-  @missed_work.add_calls(@timers.missed, since: @restart_count)
-}
-
-// Brings back the most important shed level, unless there's no room yet for its unfinished runs.
-fn Executive.readmit(edit self, now: Tick) {
-  spec was = old self
-
-  claim if was.is_valid() {
-    succeeds and @has_same_work(was) and @is_one_commit_after(was)
-  }
-
-  claim if was.is_valid() {
-    if was.has_room_for_return() {
-      @committed().committed_at == now and @calm_since == now and every job: JobId {
-        @shed.has(job) == (was.shed.has(job) and not was.is_next_to_return(job))
-      }
-    } else {
-      identical(self, was)
-    }
-  }
-
-  claim if was.is_valid() { @has_kept_missed(was) and @misses_returned_calls(was, now) }
-
-  claim @has_same_turns(was)
-
-  var table = @saved.table()
-  table.cutoff = shedding.lowered_cutoff(@levels, table.cutoff)
-  shed = shedding.shed_jobs(@levels, table.cutoff)
-  returning = @shed.without(shed)
-  resumed = table.with_runs(returning)
-  proof if was.is_valid() { returning_runs_agree(was, resumed, max_jobs) }
-  if resumed.size() > @slots.free() { return }
-  if not @plan.can_hold(table, resumed) { fail MemoryError.damaged }
-
-  @saved.stage_table(table)
-  @saved.commit(now)
-
-  restore(edit @slots, edit @timers, table, returning)
-
-  // A recall may be stamped with a time before a power cut, whose calls are missed all the same.
-  @timers.mark_missed(@timers.due_by(max(now, @resumed_at)).intersection(returning))
-  @missed_work.add_calls(@timers.missed.intersection(returning), since: @restart_count)
-  @missed_work.return_wait = 0
-  @shed = shed
-  @calm_since = now
-  @is_return_blocked = false
-  proof if was.is_valid() {
-    prove @is_built()
-    prove @shed.is_within(was.shed) and @sheds_by_cutoff()
-    prove @committed().has_same_work(was.committed())
-    prove every job: JobId {
-      row_of(@slots, @timers, job)
-        == if returning.has(job) { table.rows[job] } else { row_of(was.slots, was.timers, job) }
-    }
-
-    prove @mirrors_table()
-  }
-}
-
-fn restore(edit slots: Slots, edit timers: Timers, table: PhaseTable, restored: JobSet) {
-  spec was_slots = old slots
-  spec was_timers = old timers
-
-  claim slots.capacity == was_slots.capacity and slots.queued == was_slots.queued
-  claim every job: JobId {
-    timers.missed.has(job) == (was_timers.missed.has(job) and not restored.has(job))
-  }
-
-  claim slots.waiting == was_slots.waiting and slots.queued_for == was_slots.queued_for
-  claim every job: JobId {
-    row = row_of(was_slots, was_timers, job)
-    row_of(slots, timers, job)
-      == if restored.has(job) { restored_row(row, table.rows[job]) } else { row }
-  }
-
-  for job in restored.iter() {
-    invariant every other: JobId {
-      if _rest.has(other) { restored.has(other) }
-    }
-
-    invariant every other: JobId {
-      is_done = restored.has(other) and not _rest.has(other)
-      row = row_of(was_slots, was_timers, other)
-      row_of(slots, timers, other)
-        == if is_done { restored_row(row, table.rows[other]) } else { row }
-    }
-
-    invariant every other: JobId {
-      is_done = restored.has(other) and not _rest.has(other)
-      timers.missed.has(other) == (was_timers.missed.has(other) and not is_done)
-    }
-
-    if table.rows[job].run is some(run) { slots.start(job, run) }
-    timers.set(job, table.rows[job].call_due)
-    timers.gap_starts[job] = table.rows[job].gap_start
-  }
-}

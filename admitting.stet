@@ -1,0 +1,33 @@
+// Decides what becomes of a request: whether it starts a run, waits or is refused.
+
+part of executive
+
+fn Executive.must_wait(self, job: JobId, now: Tick) -> Bool {
+  if @slots.running.has(job) { return true }
+
+  // Only a limit can hold up a job that has no run.
+  @plan.jobs[job].limit is not none and (@slots.waiting.has(job) or now < @gap_end(job))
+}
+
+// The earliest time at which a requested run may start. It can be past the clock's last tick.
+fn Executive.gap_end(self, job: JobId) -> Int {
+  limit = @plan.jobs[job].limit else return 0
+  gap_start = @timers.gap_starts[job] else return 0
+  gap_start + limit.gap
+}
+
+// It takes no further slot, so it never causes a restart.
+fn Executive.meet_full_queue(edit self, job: JobId, when_full: WhenFull, input: u32) -> Admission {
+  match when_full {
+    :refuse => {
+      @settled[job].full += 1
+      :full
+    }
+    :keep_latest => {
+      _ = @slots.dequeue(job) else panic("a queue that keeps the latest has room for one")
+      @settled[job].dropped += 1
+      @slots.enqueue(job, input)
+      :replaced
+    }
+  }
+}
