@@ -20,12 +20,12 @@ fn Executive.gap_end(self, job: JobId) -> Int {
 fn Executive.meet_full_queue(edit self, job: JobId, when_full: WhenFull, input: u32) -> Admission {
   match when_full {
     :refuse => {
-      @settled[job].full += 1
+      @tallies[job].full += 1
       :full
     }
     :keep_latest => {
       _ = @slots.dequeue(job) else panic("a queue that keeps the latest has room for one")
-      @settled[job].dropped += 1
+      @tallies[job].dropped += 1
       @slots.enqueue(job, input)
       :replaced
     }

@@ -10,7 +10,7 @@ fn Executive.catch_up(edit self, now: Tick) {
   claim terminates
   claim if was.is_valid() { succeeds and @has_only_started_calls(was, now) }
   claim if was.is_valid() { was.slots.running.is_within(@slots.running) }
-  claim @settled == was.settled and @slots.queued_for == was.slots.queued_for
+  claim @tallies == was.tallies and @slots.queued_for == was.slots.queued_for
 
   (was_due, shed_before) = (@is_return_due(now), @shed)
   if was_due

@@ -16,7 +16,7 @@ import ./core/jobs { max_jobs, subset_is_smaller }
 import ./core/memory as memories
 import ./core/missed_work { MissedWork, Wait }
 import ./core/phase_table { PhaseTable, Row }
-import ./core/request_counts
+import ./core/request_counts { Tally }
 import ./core/restart_log
 import ./core/saved_state { Layout, SavedState }
 import ./core/shedding { Level }
@@ -87,8 +87,8 @@ pub unique type Executive<M: Memory + Owned> {
   timers: Timers = Timers(),
   dispatcher: Dispatcher,
   levels: List<Level>,
-  // The requests that are no longer waiting. The slots count the others.
-  settled: [RequestCounts; max_jobs] = [RequestCounts {}; max_jobs],
+  // What has become of each job's requests, apart from those that are still waiting.
+  tallies: [Tally; max_jobs] = [Tally {}; max_jobs],
   // How many restarts there have been since `start`, including resets.
   pub readonly restart_count: Size = 0,
   // The optional jobs that restarts have dropped, and that haven't come back yet.
@@ -249,8 +249,8 @@ pub fn Executive.request(edit self, job: JobId, now: Tick, input: u32 = 0) -> Ad
   claim if succeeds {
     every other: JobId {
       @request_count(other) == was.request_count(other) + Int(other == job)
-        and @settled[other].started
-          == was.settled[other].started + Int(other == job and result is :started)
+        and @tallies[other].started
+          == was.tallies[other].started + Int(other == job and result is :started)
     }
   }
 
@@ -268,7 +268,7 @@ pub fn Executive.request(edit self, job: JobId, now: Tick, input: u32 = 0) -> Ad
   }
 
   if not @make_room(job, :request(job), now) {
-    @settled[job].shed += 1
+    @tallies[job].shed += 1
     return :shed
   }
 
@@ -319,7 +319,7 @@ pub fn Executive.recall(edit self, job: JobId, now: Tick) -> Recall fails Memory
   // It causes no restart, runs no phase, adds to no job's wait and is in none of the counts.
   claim @restart_count == was.restart_count and @has_same_turns(was)
   claim @missed_work.keeps_waits(was.missed_work)
-  claim @settled == was.settled and @slots.queued_for == was.slots.queued_for
+  claim @tallies == was.tallies and @slots.queued_for == was.slots.queued_for
 
   if not @shed.has(job) { return :kept }
 
@@ -465,10 +465,10 @@ pub fn Executive.call_due(self, job: JobId) -> Tick? {
 pub fn Executive.counts(self, job: JobId) -> RequestCounts {
   require job < @job_count()
 
-  claim result.total() == @request_count(job) and result.started == @settled[job].started
+  claim result.total() == @request_count(job) and result.started == @tallies[job].started
   claim if @is_valid() { @can_queue(job, result.waiting) }
 
-  RequestCounts { ..@settled[job], waiting: @slots.queued_for[job] }
+  @tallies[job].with_waiting(@slots.queued_for[job])
 }
 
 // Returns the record of a restart, from 1 to `restart_count`. It's none if `log_size` later

@@ -102,7 +102,7 @@ fn Executive.restart(edit self, cause: Cause, now: Tick) {
 
   missed = @timers.missed.without(shed)
   @missed_work.count_restart(shed_runs: table.with_runs(shed))
-  count_discards(edit @settled, @slots)
+  count_discards(edit @tallies, @slots)
   @slots.wipe()
   @timers.wipe()
   prove @is_wiped()
@@ -136,21 +136,20 @@ fn Executive.restart(edit self, cause: Cause, now: Tick) {
   }
 }
 
-fn count_discards(edit settled: [RequestCounts; max_jobs], slots: Slots) {
-  spec was = old settled
+fn count_discards(edit tallies: [Tally; max_jobs], slots: Slots) {
+  spec was = old tallies
 
   claim every job: JobId {
-    settled[job]
-      == RequestCounts { ..was[job], discarded: was[job].discarded + slots.queued_for[job] }
+    tallies[job] == Tally { ..was[job], discarded: was[job].discarded + slots.queued_for[job] }
   }
 
   for job in slots.waiting.iter() {
     invariant every other: JobId {
       added = if _rest.has(other) { 0 } else { slots.queued_for[other] }
-      settled[other] == RequestCounts { ..was[other], discarded: was[other].discarded + added }
+      tallies[other] == Tally { ..was[other], discarded: was[other].discarded + added }
     }
 
-    settled[job].discarded += slots.queued_for[job]
+    tallies[job].discarded += slots.queued_for[job]
   }
 }
 

@@ -153,13 +153,8 @@ spec fn Executive.is_queue_full(self, job: JobId, now: Tick) -> Bool {
 
 // The sum of a job's six counts.
 spec fn Executive.request_count(self, job: JobId) -> Int {
-  counts = @settled[job]
-  counts.started
-    + @slots.queued_for[job]
-    + counts.full
-    + counts.dropped
-    + counts.shed
-    + counts.discarded
+  tally = @tallies[job]
+  tally.started + @slots.queued_for[job] + tally.full + tally.dropped + tally.shed + tally.discarded
 }
 
 spec fn row_of(slots: Slots, timers: Timers, job: JobId) -> Row {
@@ -324,7 +319,7 @@ spec fn Executive.has_kept_gaps(self, was: Executive<M>, now: Tick) -> Bool {
   require was.is_valid()
 
   @is_valid() and every job: JobId {
-    begun = @settled[job].started - was.settled[job].started
+    begun = @tallies[job].started - was.tallies[job].started
     if begun == 0 {
       @committed().gap_start(job) == was.committed().gap_start(job)
     } else {
@@ -336,7 +331,7 @@ spec fn Executive.has_kept_gaps(self, was: Executive<M>, now: Tick) -> Bool {
 }
 
 spec fn Executive.has_same_starts(self, was: Executive<M>) -> Bool {
-  every job: JobId { @settled[job].started == was.settled[job].started }
+  every job: JobId { @tallies[job].started == was.tallies[job].started }
 }
 
 // Each call that was missed still is, unless its job has been shed.

@@ -180,13 +180,11 @@ fn Executive.start_run(edit self, job: JobId, trigger: Trigger, now: Tick) {
 
   claim @shed == was.shed and @has_same_turns(was) and @slots.run(job) == Run { phase: 0, trigger }
   claim @slots.waiting == was.slots.waiting and @slots.queued_for == was.slots.queued_for
-  claim if trigger is :timed_call(_) { @settled == was.settled }
+  claim if trigger is :timed_call(_) { @tallies == was.tallies }
   claim if trigger is :request(_) {
     every other: JobId {
-      @settled[other] == RequestCounts {
-        ..was.settled[other],
-        started: was.settled[other].started + Int(other == job),
-      }
+      @tallies[other]
+        == Tally { ..was.tallies[other], started: was.tallies[other].started + Int(other == job) }
     }
   }
 
@@ -201,7 +199,7 @@ fn Executive.start_run(edit self, job: JobId, trigger: Trigger, now: Tick) {
   } else {
     @saved.stage_gap_start(job, now)
     @timers.gap_starts[job] = now
-    @settled[job].started += 1
+    @tallies[job].started += 1
   }
 
   run = Run { phase: 0, trigger }

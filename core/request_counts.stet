@@ -17,3 +17,17 @@ pub data RequestCounts {
 pub fn RequestCounts.total(self) -> Int {
   @started + @waiting + @full + @dropped + @shed + @discarded
 }
+
+// The counts that only ever go up. The slots count the requests that are still waiting.
+pub data Tally {
+  started: Size = 0,
+  full: Size = 0,
+  dropped: Size = 0,
+  shed: Size = 0,
+  discarded: Size = 0,
+}
+
+pub fn Tally.with_waiting(self, waiting: Size) -> RequestCounts {
+  Tally { started, full, dropped, shed, discarded } = self
+  RequestCounts { started, waiting, full, dropped, shed, discarded }
+}
