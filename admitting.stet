@@ -12,7 +12,7 @@ fn Executive.must_wait(self, job: JobId, now: Tick) -> Bool {
 // The earliest time at which a requested run may start. It can be past the clock's last tick.
 fn Executive.gap_end(self, job: JobId) -> Int {
   limit = @plan.jobs[job].limit else return 0
-  gap_start = @timers.gap_starts[job] else return 0
+  gap_start = @gaps.start(job) else return 0
   gap_start + limit.gap
 }
 

@@ -150,7 +150,7 @@ fn Executive.readmit(edit self, now: Tick) {
   @saved.stage_table(table)
   @saved.commit(now)
 
-  restore(edit @slots, edit @timers, table, returning)
+  restore(edit @slots, edit @timers, edit @gaps, table, returning)
 
   // A recall may be stamped with a time before a power cut, whose calls are missed all the same.
   @timers.mark_missed(@timers.due_by(max(now, @resumed_at)).intersection(returning))
@@ -164,8 +164,12 @@ fn Executive.readmit(edit self, now: Tick) {
     prove @shed.is_within(was.shed) and @sheds_by_cutoff()
     prove @committed().has_same_work(was.committed())
     prove every job: JobId {
-      row_of(@slots, @timers, job)
-        == if returning.has(job) { table.rows[job] } else { row_of(was.slots, was.timers, job) }
+      row_of(@slots, @timers, @gaps, job)
+        == if returning.has(job) {
+          table.rows[job]
+        } else {
+          row_of(was.slots, was.timers, was.gaps, job)
+        }
     }
 
     prove @mirrors_table()

@@ -12,6 +12,7 @@ pub module
 part admitting, starting, committing, catching_up, restarting, rules
 
 import ./core/dispatcher { Contender, Dispatcher }
+import ./core/gaps { Gaps }
 import ./core/jobs { max_jobs, subset_is_smaller }
 import ./core/memory as memories
 import ./core/missed_work { MissedWork, Wait }
@@ -85,6 +86,7 @@ pub unique type Executive<M: Memory + Owned> {
   stage: Stage,
   slots: Slots,
   timers: Timers = Timers(),
+  gaps: Gaps = Gaps(),
   dispatcher: Dispatcher,
   levels: List<Level>,
   // What has become of each job's requests, apart from those that are still waiting.
@@ -127,7 +129,7 @@ pub fn start<M: Memory + Owned>(take plan: Plan, take memory: M) -> Executive<M>
   saved = SavedState<M>.format(memory, plan.layout(), plan.signature(), table)
   var executive = Executive<M>.new(plan, saved)
   every_job = JobSet.first(executive.job_count())
-  restore(edit executive.slots, edit executive.timers, table, every_job)
+  restore(edit executive.slots, edit executive.timers, edit executive.gaps, table, every_job)
   executive
 }
 

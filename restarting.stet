@@ -105,8 +105,9 @@ fn Executive.restart(edit self, cause: Cause, now: Tick) {
   count_discards(edit @tallies, @slots)
   @slots.wipe()
   @timers.wipe()
+  @gaps.wipe()
   prove @is_wiped()
-  restore(edit @slots, edit @timers, table, kept)
+  restore(edit @slots, edit @timers, edit @gaps, table, kept)
   @timers.mark_missed(missed)
   @restart_count = table.restart_count
   @shed = shed
@@ -115,7 +116,7 @@ fn Executive.restart(edit self, cause: Cause, now: Tick) {
   proof if was.is_built() {
     prove @committed().has_same_work(was.committed())
     prove every job: JobId {
-      row_of(@slots, @timers, job) == if kept.has(job) { table.rows[job] } else { Row {} }
+      row_of(@slots, @timers, @gaps, job) == if kept.has(job) { table.rows[job] } else { Row {} }
     }
 
     prove @mirrors_table()
@@ -153,9 +154,16 @@ fn count_discards(edit tallies: [Tally; max_jobs], slots: Slots) {
   }
 }
 
-fn restore(edit slots: Slots, edit timers: Timers, table: PhaseTable, restored: JobSet) {
+fn restore(
+  edit slots: Slots,
+  edit timers: Timers,
+  edit gaps: Gaps,
+  table: PhaseTable,
+  restored: JobSet,
+) {
   spec was_slots = old slots
   spec was_timers = old timers
+  spec was_gaps = old gaps
 
   claim slots.capacity == was_slots.capacity and slots.queued == was_slots.queued
   claim every job: JobId {
@@ -164,8 +172,8 @@ fn restore(edit slots: Slots, edit timers: Timers, table: PhaseTable, restored: 
 
   claim slots.waiting == was_slots.waiting and slots.queued_for == was_slots.queued_for
   claim every job: JobId {
-    row = row_of(was_slots, was_timers, job)
-    row_of(slots, timers, job)
+    row = row_of(was_slots, was_timers, was_gaps, job)
+    row_of(slots, timers, gaps, job)
       == if restored.has(job) { restored_row(row, table.rows[job]) } else { row }
   }
 
@@ -176,8 +184,8 @@ fn restore(edit slots: Slots, edit timers: Timers, table: PhaseTable, restored: 
 
     invariant every other: JobId {
       is_done = restored.has(other) and not _rest.has(other)
-      row = row_of(was_slots, was_timers, other)
-      row_of(slots, timers, other)
+      row = row_of(was_slots, was_timers, was_gaps, other)
+      row_of(slots, timers, gaps, other)
         == if is_done { restored_row(row, table.rows[other]) } else { row }
     }
 
@@ -188,6 +196,6 @@ fn restore(edit slots: Slots, edit timers: Timers, table: PhaseTable, restored: 
 
     if table.rows[job].run is some(run) { slots.start(job, run) }
     timers.set(job, table.rows[job].call_due)
-    timers.gap_starts[job] = table.rows[job].gap_start
+    gaps.set_start(job, table.rows[job].gap_start)
   }
 }

@@ -95,13 +95,13 @@ spec fn Executive.sheds_by_cutoff(self) -> Bool {
   }
 }
 
-// The slots and the timers hold just the rows of the jobs that are kept.
+// The slots, the timers and the gaps hold just the rows of the jobs that are kept.
 spec fn Executive.mirrors_table(self) -> Bool {
   require @is_built()
 
   @committed().restart_count == @restart_count
     and (every job: JobId {
-      row = row_of(@slots, @timers, job)
+      row = row_of(@slots, @timers, @gaps, job)
       if @is_kept(job) { @committed().row(job) == row } else { row == Row {} }
     })
     and (every id, job in @plan.jobs {
@@ -157,8 +157,8 @@ spec fn Executive.request_count(self, job: JobId) -> Int {
   tally.started + @slots.queued_for[job] + tally.full + tally.dropped + tally.shed + tally.discarded
 }
 
-spec fn row_of(slots: Slots, timers: Timers, job: JobId) -> Row {
-  Row { run: slots.run(job), call_due: timers.get(job), gap_start: timers.gap_starts[job] }
+spec fn row_of(slots: Slots, timers: Timers, gaps: Gaps, job: JobId) -> Row {
+  Row { run: slots.run(job), call_due: timers.get(job), gap_start: gaps.start(job) }
 }
 
 spec fn restored_row(held: Row, stored: Row) -> Row {
@@ -167,7 +167,7 @@ spec fn restored_row(held: Row, stored: Row) -> Row {
 
 spec fn Executive.is_wiped(self) -> Bool {
   every job: JobId {
-    row_of(@slots, @timers, job) == Row {}
+    row_of(@slots, @timers, @gaps, job) == Row {}
       and not @timers.missed.has(job)
       and not @slots.waiting.has(job)
   }

@@ -198,7 +198,7 @@ fn Executive.start_run(edit self, job: JobId, trigger: Trigger, now: Tick) {
     @timers.set(job, none)
   } else {
     @saved.stage_gap_start(job, now)
-    @timers.gap_starts[job] = now
+    @gaps.set_start(job, now)
     @tallies[job].started += 1
   }
 
@@ -209,10 +209,11 @@ fn Executive.start_run(edit self, job: JobId, trigger: Trigger, now: Tick) {
   proof if was.is_valid() and was.is_kept(job) {
     prove @is_built()
     prove every other: JobId {
-      other == job or row_of(@slots, @timers, other) == row_of(was.slots, was.timers, other)
+      other == job
+        or row_of(@slots, @timers, @gaps, other) == row_of(was.slots, was.timers, was.gaps, other)
     }
 
-    prove @committed().row(job) == row_of(@slots, @timers, job)
+    prove @committed().row(job) == row_of(@slots, @timers, @gaps, job)
     prove @mirrors_table()
   }
 }

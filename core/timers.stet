@@ -1,4 +1,4 @@
-// The timed calls that are waiting to start their jobs, and the times that their gaps count from.
+// The timed calls that are waiting to start their jobs.
 
 import ./jobs { JobId, JobSet, Tick, max_jobs }
 
@@ -9,7 +9,6 @@ pub type Timers {
   // The armed calls that came due while their jobs were shed, or the power was off.
   pub readonly missed: JobSet = JobSet(),
   due: [Tick; max_jobs] = [0; max_jobs],
-  pub gap_starts: [Tick?; max_jobs] = [none; max_jobs],
 }
 
 pub fn Timers.new() -> Timers { Timers {} }
@@ -86,5 +85,4 @@ pub fn Timers.earliest(self, among: JobSet) -> TimedCall? {
 pub fn Timers.wipe(edit self) {
   @armed = JobSet()
   @missed = JobSet()
-  @gap_starts = [none; max_jobs]
 }
