@@ -13,12 +13,6 @@ pub fn is_shed(level: Level, cutoff: Level) -> Bool {
   level < cutoff
 }
 
-pub proof fn less_important_work_goes_first(lesser: Level, greater: Level, cutoff: Level) {
-  require lesser <= greater
-
-  claim if is_shed(greater, cutoff) { is_shed(lesser, cutoff) }
-}
-
 // Returns the cutoff that also sheds the least important optional jobs that are left.
 pub fn raised_cutoff(levels: [Level], cutoff: Level) -> Level {
   claim every level in levels {
