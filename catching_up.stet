@@ -34,8 +34,8 @@ fn Executive.catch_up(edit self, now: Tick) {
 fn Executive.count_waits(edit self, now: Tick) {
   claim identical(self, Executive { ..old self, missed_work: @missed_work })
 
-  paused = if @late_runs().is_empty() { JobSet() } else { @held_up(@timers.missed) }
-  @missed_work.count_step(@timers.missed, paused)
+  paused = if @late_runs().is_empty() { JobSet() } else { @held_up(@missed_work.calls) }
+  @missed_work.count_step(paused)
 
   if not @is_return_due(now) {
     @missed_work.return_wait = 0
@@ -73,7 +73,7 @@ fn Executive.next_missed_call(self, now: Tick) -> TimedCall? {
     @timers.get(call.job) == call.due and call.due <= now and not @slots.running.has(call.job)
   }
 
-  if @timers.missed.is_empty() { return none }
+  if @missed_work.calls.is_empty() { return none }
 
   oldest = @missed_work.oldest(@ready_calls(now))
   @timers.earliest(among: oldest.without(@held_up(oldest))) else @timers.earliest(among: oldest)
@@ -81,7 +81,7 @@ fn Executive.next_missed_call(self, now: Tick) -> TimedCall? {
 
 // The idle jobs whose missed calls have a lull.
 fn Executive.ready_calls(self, now: Tick) -> JobSet {
-  idle = @timers.missed.without(@slots.running)
+  idle = @missed_work.calls.without(@slots.running)
   if idle.is_empty() { return idle }
 
   needed = @steps_for_lull()
@@ -109,11 +109,11 @@ fn Executive.miss_optional_calls(edit self, now: Tick) {
   spec was = old self
 
   claim if was.is_valid() { @is_valid() }
-  claim if was.is_valid() and was.timers.missed.is_empty() { @misses_optional_calls(now) }
+  claim if was.is_valid() and was.missed_work.calls.is_empty() { @misses_optional_calls(now) }
 
   @resumed_at = now
-  @timers.mark_missed(@timers.due_by(now).filter(job => @levels[job] != shedding.essential_level))
-  @missed_work.add_calls(@timers.missed, since: @restart_count)
+  missed = @timers.due_by(now).filter(job => @levels[job] != shedding.essential_level)
+  @missed_work.miss_calls(missed, since: @restart_count)
 }
 
 // Brings back the most important shed level, unless there's no room yet for its unfinished runs.
@@ -153,8 +153,8 @@ fn Executive.readmit(edit self, now: Tick) {
   restore(edit @slots, edit @timers, edit @gaps, table, returning)
 
   // A recall may be stamped with a time before a power cut, whose calls are missed all the same.
-  @timers.mark_missed(@timers.due_by(max(now, @resumed_at)).intersection(returning))
-  @missed_work.add_calls(@timers.missed.intersection(returning), since: @restart_count)
+  missed = @timers.due_by(max(now, @resumed_at)).intersection(returning)
+  @missed_work.miss_calls(missed, since: @restart_count)
   @missed_work.return_wait = 0
   @shed = shed
   @calm_since = now
@@ -179,3 +179,5 @@ fn Executive.readmit(edit self, now: Tick) {
 fn Executive.more_important(self, among: JobSet, than: JobId) -> JobSet {
   among.filter(job => @levels[job] > @levels[than])
 }
+
+fn Executive.on_time_calls(self) -> JobSet { @timers.armed.without(@missed_work.calls) }

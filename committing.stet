@@ -103,11 +103,9 @@ fn commit_phase<M: Memory + Owned>(edit saved: SavedState<M>, stage: Stage, job:
 fn arm_calls(edit timers: Timers, stage: Stage, shed: JobSet) {
   spec was = old timers
 
-  claim timers.missed.is_within(was.missed)
   claim every job: JobId {
     is_set = stage.sets_call(job) and not shed.has(job)
-    timers.get(job) == (if is_set { stage.call_for(job) } else { was.get(job) })
-      and not (is_set and timers.missed.has(job))
+    timers.get(job) == if is_set { stage.call_for(job) } else { was.get(job) }
   }
 
   for called in stage.called_jobs().without(shed).iter() {
@@ -117,8 +115,7 @@ fn arm_calls(edit timers: Timers, stage: Stage, shed: JobSet) {
 
     invariant every job: JobId {
       is_set = stage.sets_call(job) and not shed.has(job) and not _rest.has(job)
-      timers.get(job) == (if is_set { stage.call_for(job) } else { was.get(job) })
-        and not (is_set and timers.missed.has(job))
+      timers.get(job) == if is_set { stage.call_for(job) } else { was.get(job) }
     }
 
     timers.set(called, stage.call_for(called))

@@ -180,6 +180,7 @@ pub fn resume<M: Memory + Owned>(take plan: Plan, take memory: M, now: Tick) -> 
 fn Executive.new(take plan: Plan, take saved: SavedState<M>) -> Executive<M> {
   claim identical(result.plan, plan) and identical(result.saved, saved)
   claim result.restart_count == 0 and result.shed.is_empty() and result.is_wiped()
+  claim result.missed_work.calls.is_empty()
   claim every job: JobId { result.request_count(job) == 0 }
   claim if plan.is_valid() and saved.is_settled() and is_laid_out_for(saved.layout, plan) {
     result.is_built()
@@ -393,7 +394,7 @@ pub fn Executive.next_wake(self) -> Tick? {
   // A caller that sleeps until then is late for no idle job's call, unless it's a missed one that
   // can't start because waiting requests hold every slot.
   claim every job: JobId {
-    is_held_up = @timers.missed.has(job) and @slots.queued == @slots.capacity
+    is_held_up = @missed_work.calls.has(job) and @slots.queued == @slots.capacity
     if @run_of(job) is none and @call_due(job) is some(due) and not is_held_up {
       result is some(wake) and wake <= due
     }
@@ -411,7 +412,7 @@ pub fn Executive.next_wake(self) -> Tick? {
   }
 
   // Missed work that has no room is overdue, so a caller that woke for it would never sleep.
-  calls = if @slots.queued == @slots.capacity { @timers.on_time() } else { @timers.armed }
+  calls = if @slots.queued == @slots.capacity { @on_time_calls() } else { @timers.armed }
   var wake = @timers.earliest(among: calls.without(@slots.running))?.due
   spec first_call = wake
   for job in @slots.waiting.without(@slots.running).iter() {

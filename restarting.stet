@@ -58,7 +58,7 @@ fn Executive.restart(edit self, cause: Cause, now: Tick) {
 
   claim if was.is_built() and succeeds { @committed().committed_at == now }
   claim if was.is_valid() and succeeds { @has_kept_missed(was) }
-  claim if succeeds { @timers.missed.is_within(was.timers.missed) }
+  claim if succeeds { @missed_work.calls.is_within(was.missed_work.calls) }
   claim @has_same_requests(was) and @has_same_starts(was)
   claim every job: JobId { @slots.queued_for[job] <= was.slots.queued_for[job] }
   claim @slots.waiting.is_within(was.slots.waiting)
@@ -81,6 +81,7 @@ fn Executive.restart(edit self, cause: Cause, now: Tick) {
   shed = shedding.shed_jobs(@levels, table.cutoff)
   kept = JobSet.first(@job_count()).without(shed)
   resumed = table.with_runs(kept)
+  restored_calls = table.with_calls(kept)
   proof if was.is_valid() { subset_is_smaller(resumed, was.slots.running, max_jobs) }
   if not @plan.can_hold(table, resumed) { fail MemoryError.damaged }
 
@@ -93,22 +94,20 @@ fn Executive.restart(edit self, cause: Cause, now: Tick) {
     newly_shed: shed.without(already_shed),
     already_shed,
     resumed,
-    restored_calls: table.with_calls(kept),
+    restored_calls,
     mended_cells: @saved.cells_to_mend(),
   })
 
   @saved.stage_table(table)
   @saved.commit(now)
 
-  missed = @timers.missed.without(shed)
-  @missed_work.count_restart(shed_runs: table.with_runs(shed))
+  @missed_work.count_restart(restored_calls, shed_runs: table.with_runs(shed))
   count_discards(edit @tallies, @slots)
   @slots.wipe()
   @timers.wipe()
   @gaps.wipe()
   prove @is_wiped()
   restore(edit @slots, edit @timers, edit @gaps, table, kept)
-  @timers.mark_missed(missed)
   @restart_count = table.restart_count
   @shed = shed
   @calm_since = now
@@ -166,10 +165,6 @@ fn restore(
   spec was_gaps = old gaps
 
   claim slots.capacity == was_slots.capacity and slots.queued == was_slots.queued
-  claim every job: JobId {
-    timers.missed.has(job) == (was_timers.missed.has(job) and not restored.has(job))
-  }
-
   claim slots.waiting == was_slots.waiting and slots.queued_for == was_slots.queued_for
   claim every job: JobId {
     row = row_of(was_slots, was_timers, was_gaps, job)
@@ -187,11 +182,6 @@ fn restore(
       row = row_of(was_slots, was_timers, was_gaps, other)
       row_of(slots, timers, gaps, other)
         == if is_done { restored_row(row, table.rows[other]) } else { row }
-    }
-
-    invariant every other: JobId {
-      is_done = restored.has(other) and not _rest.has(other)
-      timers.missed.has(other) == (was_timers.missed.has(other) and not is_done)
     }
 
     if table.rows[job].run is some(run) { slots.start(job, run) }

@@ -67,7 +67,7 @@ spec fn Executive.is_built(self) -> Bool {
     and @stage.plan_size() == @plan.jobs.size
     and @stage.values() == @committed().results
     and every job: JobId {
-      if @timers.missed.has(job) { not @is_essential(job) }
+      if @missed_work.calls.has(job) { not @is_essential(job) }
     }
 }
 
@@ -108,7 +108,7 @@ spec fn Executive.mirrors_table(self) -> Bool {
       if @committed().run(id) is some(run) { run.phase < job.phases.size }
     })
     and every job: JobId {
-      if @timers.missed.has(job) { @timers.armed.has(job) }
+      if @missed_work.calls.has(job) { @timers.armed.has(job) }
     }
 }
 
@@ -167,9 +167,7 @@ spec fn restored_row(held: Row, stored: Row) -> Row {
 
 spec fn Executive.is_wiped(self) -> Bool {
   every job: JobId {
-    row_of(@slots, @timers, @gaps, job) == Row {}
-      and not @timers.missed.has(job)
-      and not @slots.waiting.has(job)
+    row_of(@slots, @timers, @gaps, job) == Row {} and not @slots.waiting.has(job)
   }
 }
 
@@ -189,14 +187,14 @@ spec fn Executive.has_work(self, job: JobId, now: Tick) -> Bool {
 
 spec fn Executive.has_only_missed_calls_due(self, now: Tick) -> Bool {
   every job: JobId {
-    if @timers.is_due(job, now) { @timers.missed.has(job) }
+    if @timers.is_due(job, now) { @missed_work.calls.has(job) }
   }
 }
 
 // The calls that are missed are just the optional jobs' that are due.
 spec fn Executive.misses_optional_calls(self, now: Tick) -> Bool {
   every job: JobId {
-    @timers.missed.has(job) == (@timers.is_due(job, now) and not @is_essential(job))
+    @missed_work.calls.has(job) == (@timers.is_due(job, now) and not @is_essential(job))
   }
 }
 
@@ -337,14 +335,14 @@ spec fn Executive.has_same_starts(self, was: Executive<M>) -> Bool {
 // Each call that was missed still is, unless its job has been shed.
 spec fn Executive.has_kept_missed(self, was: Executive<M>) -> Bool {
   every job: JobId {
-    if was.timers.missed.has(job) { @timers.missed.has(job) or @shed.has(job) }
+    if was.missed_work.calls.has(job) { @missed_work.calls.has(job) or @shed.has(job) }
   }
 }
 
 // Each job that has come back has missed its call, if that's due.
 spec fn Executive.misses_returned_calls(self, was: Executive<M>, now: Tick) -> Bool {
   every job: JobId {
-    if was.shed.has(job) and @timers.is_due(job, now) { @timers.missed.has(job) }
+    if was.shed.has(job) and @timers.is_due(job, now) { @missed_work.calls.has(job) }
   }
 }
 

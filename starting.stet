@@ -63,14 +63,14 @@ fn Executive.start_due_calls(edit self, now: Tick) {
   // No call is left waiting, unless it's missed or its job is busy.
   claim if was.is_valid() {
     every job: JobId {
-      if @timers.is_due(job, now) { @timers.missed.has(job) or @slots.running.has(job) }
+      if @timers.is_due(job, now) { @missed_work.calls.has(job) or @slots.running.has(job) }
     }
   }
 
   // Each job gets one try, so that this ends even if a faulty memory restores a call that's used
   // up.
   var tried = JobSet()
-  while @timers.earliest(among: @timers.on_time().without(@slots.running).without(tried))
+  while @timers.earliest(among: @on_time_calls().without(@slots.running).without(tried))
         is some(call)
       and call.due <= now {
     decreases max_jobs - tried.size()
@@ -160,7 +160,7 @@ fn Executive.start_next_run(edit self, job: JobId, now: Tick) {
 
   if @timers.get(job) is some(due)
       and due <= now
-      and (not @timers.missed.has(job) or @may_catch_up(@missed_work.waits[job], now)) {
+      and (not @missed_work.calls.has(job) or @may_catch_up(@missed_work.waits[job], now)) {
     @start_run(job, :timed_call(due), now)
   } else {
     @start_oldest_request(job, now)
@@ -188,12 +188,12 @@ fn Executive.start_run(edit self, job: JobId, trigger: Trigger, now: Tick) {
     }
   }
 
-  claim @timers.missed.is_within(was.timers.missed)
-  claim if trigger is :request(_) { @timers.missed == was.timers.missed }
-  claim if trigger is :timed_call(_) { not @timers.missed.has(job) }
+  claim @missed_work.calls.is_within(was.missed_work.calls)
+  claim if trigger is :request(_) { @missed_work.calls == was.missed_work.calls }
+  claim if trigger is :timed_call(_) { not @missed_work.calls.has(job) }
 
   if trigger is :timed_call(_) {
-    if @timers.missed.has(job) { @missed_work.start_call(job) }
+    if @missed_work.calls.has(job) { @missed_work.start_call(job) }
     @saved.stage_call(job, none)
     @timers.set(job, none)
   } else {

@@ -34,6 +34,10 @@ pub fn PhaseTable.with_runs(self, among: JobSet) -> JobSet {
 }
 
 pub fn PhaseTable.with_calls(self, among: JobSet) -> JobSet {
+  claim every job: JobId {
+    result.has(job) == (among.has(job) and @rows[job].call_due is not none)
+  }
+
   among.filter(job => @rows[job].call_due is not none)
 }
 

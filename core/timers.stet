@@ -4,12 +4,7 @@ import ./jobs { JobId, JobSet, Tick, max_jobs }
 
 pub data TimedCall { job: JobId, due: Tick }
 
-pub type Timers {
-  pub readonly armed: JobSet = JobSet(),
-  // The armed calls that came due while their jobs were shed, or the power was off.
-  pub readonly missed: JobSet = JobSet(),
-  due: [Tick; max_jobs] = [0; max_jobs],
-}
+pub type Timers { pub readonly armed: JobSet = JobSet(), due: [Tick; max_jobs] = [0; max_jobs] }
 
 pub fn Timers.new() -> Timers { Timers {} }
 
@@ -25,11 +20,6 @@ pub fn Timers.set(edit self, job: JobId, due: Tick?) {
     @get(other) == if other == job { due } else { (old self).get(other) }
   }
 
-  claim every other: JobId {
-    @missed.has(other) == (other != job and (old @missed).has(other))
-  }
-
-  @missed.remove(job)
   if due is some(tick) {
     @armed.add(job)
     @due[job] = tick
@@ -43,18 +33,6 @@ pub fn Timers.due_by(self, now: Tick) -> JobSet {
 
   @armed.filter(job => @due[job] <= now)
 }
-
-// It passes over a job that has no call.
-pub fn Timers.mark_missed(edit self, late: JobSet) {
-  claim @armed == old @armed and @due == old @due
-  claim every job: JobId {
-    @missed.has(job) == ((old @missed).has(job) or (late.has(job) and @armed.has(job)))
-  }
-
-  @missed = @missed.union(late.intersection(@armed))
-}
-
-pub fn Timers.on_time(self) -> JobSet { @armed.without(@missed) }
 
 // Each of the jobs has to have a call. A tie goes to the one that's first in the plan.
 pub fn Timers.earliest(self, among: JobSet) -> TimedCall? {
@@ -82,7 +60,4 @@ pub fn Timers.earliest(self, among: JobSet) -> TimedCall? {
   earliest
 }
 
-pub fn Timers.wipe(edit self) {
-  @armed = JobSet()
-  @missed = JobSet()
-}
+pub fn Timers.wipe(edit self) { @armed = JobSet() }
