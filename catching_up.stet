@@ -13,8 +13,7 @@ fn Executive.catch_up(edit self, now: Tick) {
   claim @tallies == was.tallies and @slots.queued_for == was.slots.queued_for
 
   (was_due, shed_before) = (@is_return_due(now), @shed)
-  if was_due
-      and @may_catch_up(Wait { since: @restart_count, steps: @missed_work.return_wait }, now) {
+  if was_due and @may_catch_up(@missed_work.level_wait, now) {
     @readmit(now)
     if @shed != shed_before { @missed_work.begin_waits_again(@restart_count) }
   }
@@ -25,23 +24,19 @@ fn Executive.catch_up(edit self, now: Tick) {
     @start_run(call.job, :timed_call(call.due), now)
   }
 
-  @is_return_blocked = was_due and @shed == shed_before and @slots.running.is_empty()
-  @count_waits(now)
+  is_return_blocked = was_due and @shed == shed_before and @slots.running.is_empty()
+  @missed_work.count_call_waits(@paused_calls())
+  @missed_work.count_level_wait(@next_level_standing(now), is_return_blocked)
 }
 
 // Behind a run that's looping, missed work could pile up until it filled the slots. So while a late
 // run is under way, a step counts only for the calls that wouldn't be held up.
-fn Executive.count_waits(edit self, now: Tick) {
-  claim identical(self, Executive { ..old self, missed_work: @missed_work })
+fn Executive.paused_calls(self) -> JobSet {
+  if @late_runs().is_empty() { JobSet() } else { @held_up(@missed_work.calls) }
+}
 
-  paused = if @late_runs().is_empty() { JobSet() } else { @held_up(@missed_work.calls) }
-  @missed_work.count_step(paused)
-
-  if not @is_return_due(now) {
-    @missed_work.return_wait = 0
-  } else if not @is_return_paused() {
-    @missed_work.return_wait += 1
-  }
+fn Executive.next_level_standing(self, now: Tick) -> Standing {
+  if not @is_return_due(now) { :not_due } else if @is_return_paused() { :paused } else { :waiting }
 }
 
 // The next level's unfinished runs could pile up in the same way.
@@ -85,19 +80,22 @@ fn Executive.ready_calls(self, now: Tick) -> JobSet {
   if idle.is_empty() { return idle }
 
   needed = @steps_for_lull()
-  idle.filter(job => @timers.is_due(job, now) and @missed_work.waits[job].steps >= needed)
+  idle.filter(job => @timers.is_due(job, now) and @missed_work.call_waits[job].steps >= needed)
 }
 
 // Under a flood, a level can come back and miss its calls over and over. So that it can't take
 // every lull, older calls go first.
 fn Executive.may_catch_up(self, wait: Wait, now: Tick) -> Bool {
   wait.steps >= @steps_for_lull()
-    and @ready_calls(now).filter(job => @missed_work.waits[job].since < wait.since).is_empty()
+    and @ready_calls(now).filter(job => @missed_work.call_waits[job].since < wait.since).is_empty()
 }
 
 fn Executive.is_return_due(self, now: Tick) -> Bool {
-  not @shed.is_empty() and now - @calm_since >= @plan.calm_period
+  not @shed.is_empty() and now >= @calm_period_end()
 }
+
+// It can be past the clock's last tick.
+fn Executive.calm_period_end(self) -> Int { @missed_work.calm_since + @plan.calm_period }
 
 // At first a lull is a step with no run under way. But a run may loop, or a flood may never let up,
 // so one more is allowed each time that the wait has been long enough for every job to run once.
@@ -111,9 +109,8 @@ fn Executive.miss_optional_calls(edit self, now: Tick) {
   claim if was.is_valid() { @is_valid() }
   claim if was.is_valid() and was.missed_work.calls.is_empty() { @misses_optional_calls(now) }
 
-  @resumed_at = now
   missed = @timers.due_by(now).filter(job => @levels[job] != shedding.essential_level)
-  @missed_work.miss_calls(missed, since: @restart_count)
+  @missed_work.note_resume(missed, now)
 }
 
 // Brings back the most important shed level, unless there's no room yet for its unfinished runs.
@@ -126,7 +123,7 @@ fn Executive.readmit(edit self, now: Tick) {
 
   claim if was.is_valid() {
     if was.has_room_for_return() {
-      @committed().committed_at == now and @calm_since == now and every job: JobId {
+      @committed().committed_at == now and @missed_work.calm_since == now and every job: JobId {
         @shed.has(job) == (was.shed.has(job) and not was.is_next_to_return(job))
       }
     } else {
@@ -151,14 +148,8 @@ fn Executive.readmit(edit self, now: Tick) {
   @saved.commit(now)
 
   restore(edit @slots, edit @timers, edit @gaps, table, returning)
-
-  // A recall may be stamped with a time before a power cut, whose calls are missed all the same.
-  missed = @timers.due_by(max(now, @resumed_at)).intersection(returning)
-  @missed_work.miss_calls(missed, since: @restart_count)
-  @missed_work.return_wait = 0
+  @missed_work.note_return(returning, @timers, now)
   @shed = shed
-  @calm_since = now
-  @is_return_blocked = false
   proof if was.is_valid() {
     prove @is_built()
     prove @shed.is_within(was.shed) and @sheds_by_cutoff()

@@ -15,7 +15,7 @@ import ./core/dispatcher { Contender, Dispatcher }
 import ./core/gaps { Gaps }
 import ./core/jobs { max_jobs, subset_is_smaller }
 import ./core/memory as memories
-import ./core/missed_work { MissedWork, Wait }
+import ./core/missed_work { MissedWork, Standing, Wait }
 import ./core/phase_table { PhaseTable, Row }
 import ./core/request_counts { Tally }
 import ./core/restart_log
@@ -95,13 +95,7 @@ pub unique type Executive<M: Memory + Owned> {
   pub readonly restart_count: Size = 0,
   // The optional jobs that restarts have dropped, and that haven't come back yet.
   pub readonly shed: JobSet = JobSet(),
-  // When the last power cut ended.
-  resumed_at: Tick = 0,
-  // The time of the last restart, or of the last return of a shed level.
-  calm_since: Tick = 0,
   missed_work: MissedWork = MissedWork(),
-  // The last step was idle, and yet waiting requests kept a level from coming back.
-  is_return_blocked: Bool = false,
 }
   // rules.stet says what's valid. `start` and `resume` establish it.
   claim every pub method {
@@ -313,7 +307,7 @@ pub fn Executive.recall(edit self, job: JobId, now: Tick) -> Recall fails Memory
   claim if was.is_valid() { @has_same_work(was) and @is_one_commit_after(was) }
   claim if was.is_valid() and succeeds {
     if result is :back {
-      @committed().committed_at == now and @calm_since == now
+      @committed().committed_at == now and @missed_work.calm_since == now
     } else {
       identical(self, was)
     }
@@ -428,9 +422,9 @@ pub fn Executive.next_wake(self) -> Tick? {
     wake = sooner(wake, @gap_end(job))
   }
 
-  if @shed.is_empty() or @is_return_blocked { return wake }
+  if @shed.is_empty() or @missed_work.is_return_blocked { return wake }
 
-  sooner(wake, @calm_since + @plan.calm_period)
+  sooner(wake, @calm_period_end())
 }
 
 // A time that's past the clock's last tick never comes.

@@ -81,12 +81,10 @@ fn Executive.restart(edit self, cause: Cause, now: Tick) {
   shed = shedding.shed_jobs(@levels, table.cutoff)
   kept = JobSet.first(@job_count()).without(shed)
   resumed = table.with_runs(kept)
-  restored_calls = table.with_calls(kept)
   proof if was.is_valid() { subset_is_smaller(resumed, was.slots.running, max_jobs) }
   if not @plan.can_hold(table, resumed) { fail MemoryError.damaged }
 
-  // The record is in the same commit, so no restart takes effect without one.
-  @saved.stage_restart(Restart {
+  record = Restart {
     number: table.restart_count,
     at: now,
     cause,
@@ -94,14 +92,16 @@ fn Executive.restart(edit self, cause: Cause, now: Tick) {
     newly_shed: shed.without(already_shed),
     already_shed,
     resumed,
-    restored_calls,
+    restored_calls: table.with_calls(kept),
     mended_cells: @saved.cells_to_mend(),
-  })
+  }
 
+  // The record is in the same commit, so no restart takes effect without one.
+  @saved.stage_restart(record)
   @saved.stage_table(table)
   @saved.commit(now)
 
-  @missed_work.count_restart(restored_calls, shed_runs: table.with_runs(shed))
+  @missed_work.note_restart(record, shed_runs: table.with_runs(shed))
   count_discards(edit @tallies, @slots)
   @slots.wipe()
   @timers.wipe()
@@ -110,8 +110,6 @@ fn Executive.restart(edit self, cause: Cause, now: Tick) {
   restore(edit @slots, edit @timers, edit @gaps, table, kept)
   @restart_count = table.restart_count
   @shed = shed
-  @calm_since = now
-  @is_return_blocked = false
   proof if was.is_built() {
     prove @committed().has_same_work(was.committed())
     prove every job: JobId {

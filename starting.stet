@@ -160,7 +160,7 @@ fn Executive.start_next_run(edit self, job: JobId, now: Tick) {
 
   if @timers.get(job) is some(due)
       and due <= now
-      and (not @missed_work.calls.has(job) or @may_catch_up(@missed_work.waits[job], now)) {
+      and (not @missed_work.calls.has(job) or @may_catch_up(@missed_work.call_waits[job], now)) {
     @start_run(job, :timed_call(due), now)
   } else {
     @start_oldest_request(job, now)
@@ -193,7 +193,7 @@ fn Executive.start_run(edit self, job: JobId, trigger: Trigger, now: Tick) {
   claim if trigger is :timed_call(_) { not @missed_work.calls.has(job) }
 
   if trigger is :timed_call(_) {
-    if @missed_work.calls.has(job) { @missed_work.start_call(job) }
+    @missed_work.start_call(job)
     @saved.stage_call(job, none)
     @timers.set(job, none)
   } else {
