@@ -321,7 +321,7 @@ pub fn Executive.recall(edit self, job: JobId, now: Tick) -> Recall fails Memory
   if not @shed.has(job) { return :kept }
 
   // No job may be kept while a more important one is shed.
-  if not @more_important(@shed, than: job).is_empty() { return :not_now }
+  if @levels[job] < @next_level() { return :not_now }
 
   @readmit(now)
   if @shed.has(job) { :not_now } else { :back }
@@ -388,8 +388,8 @@ pub fn Executive.next_wake(self) -> Tick? {
   // A caller that sleeps until then is late for no idle job's call, unless it's a missed one that
   // can't start because waiting requests hold every slot.
   claim every job: JobId {
-    is_held_up = @missed_work.calls.has(job) and @slots.queued == @slots.capacity
-    if @run_of(job) is none and @call_due(job) is some(due) and not is_held_up {
+    has_no_slot = @missed_work.calls.has(job) and @slots.queued == @slots.capacity
+    if @run_of(job) is none and @call_due(job) is some(due) and not has_no_slot {
       result is some(wake) and wake <= due
     }
   }
@@ -405,9 +405,7 @@ pub fn Executive.next_wake(self) -> Tick? {
     }
   }
 
-  // Missed work that has no room is overdue, so a caller that woke for it would never sleep.
-  calls = if @slots.queued == @slots.capacity { @on_time_calls() } else { @timers.armed }
-  var wake = @timers.earliest(among: calls.without(@slots.running))?.due
+  var wake = @timers.earliest(among: @calls_to_wake_for().without(@slots.running))?.due
   spec first_call = wake
   for job in @slots.waiting.without(@slots.running).iter() {
     invariant if first_call is some(due) { wake is some(time) and time <= due }
@@ -422,9 +420,7 @@ pub fn Executive.next_wake(self) -> Tick? {
     wake = sooner(wake, @gap_end(job))
   }
 
-  if @shed.is_empty() or @missed_work.is_return_blocked { return wake }
-
-  sooner(wake, @calm_period_end())
+  if @wakes_for_return() { sooner(wake, @calm_period_end()) } else { wake }
 }
 
 // A time that's past the clock's last tick never comes.

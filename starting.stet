@@ -158,9 +158,7 @@ fn Executive.start_next_run(edit self, job: JobId, now: Tick) {
   claim if was.is_valid() and was.is_kept(job) { @has_kept_gaps(was, now) }
   claim @shed == was.shed and @has_same_turns(was) and @has_same_requests(was)
 
-  if @timers.get(job) is some(due)
-      and due <= now
-      and (not @missed_work.calls.has(job) or @may_catch_up(@missed_work.call_waits[job], now)) {
+  if @timers.get(job) is some(due) and due <= now and not @must_wait_for_lull(job, now) {
     @start_run(job, :timed_call(due), now)
   } else {
     @start_oldest_request(job, now)

@@ -31,8 +31,8 @@ pub type MissedWork {
   pub readonly is_return_blocked: Bool = false,
   // When the last power cut ended.
   resumed_at: Tick = 0,
-  // The jobs whose runs were started by missed calls, or have been shed partway.
-  pub readonly late_runs: JobSet = JobSet(),
+  // The jobs whose runs are late, or are shed and will be late when they return.
+  late_or_shed_runs: JobSet = JobSet(),
 }
 
 pub fn MissedWork.new() -> MissedWork { MissedWork {} }
@@ -43,7 +43,7 @@ pub fn MissedWork.note_restart(edit self, restart: Restart, shed_runs: JobSet) {
   claim @calls == (old @calls).intersection(restart.restored_calls) and @keeps_waits(old self)
 
   @calls = @calls.intersection(restart.restored_calls)
-  @late_runs = @late_runs.union(shed_runs)
+  @late_or_shed_runs = @late_or_shed_runs.union(shed_runs)
   for job in @begun_waits.iter() { @call_waits[job].steps += 1 }
   @level_wait.since = restart.number
   @begin_calm_period(restart.at)
@@ -97,11 +97,11 @@ pub fn MissedWork.start_call(edit self, job: JobId) {
 
   @calls.remove(job)
   @begun_waits.remove(job)
-  @late_runs.add(job)
+  @late_or_shed_runs.add(job)
   @begin_waits_again(@call_waits[job].since)
 }
 
-pub fn MissedWork.end_run(edit self, job: JobId) { @late_runs.remove(job) }
+pub fn MissedWork.end_run(edit self, job: JobId) { @late_or_shed_runs.remove(job) }
 
 // Work that was missed `since` that restart has used a lull, so all but older calls wait for
 // another.
@@ -130,6 +130,14 @@ pub fn MissedWork.count_level_wait(edit self, standing: Standing, is_blocked: Bo
     :waiting => @level_wait.steps += 1
     :paused => {}
   }
+}
+
+pub fn MissedWork.late_runs(self, running: JobSet) -> JobSet {
+  @late_or_shed_runs.intersection(running)
+}
+
+pub fn MissedWork.shed_runs(self, among_shed: JobSet) -> JobSet {
+  @late_or_shed_runs.intersection(among_shed)
 }
 
 pub fn MissedWork.oldest(self, among: JobSet) -> JobSet {

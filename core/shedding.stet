@@ -37,9 +37,34 @@ pub fn lowered_cutoff(levels: [Level], cutoff: Level) -> Level {
     is_shed(level, result) == any other in levels { is_shed(other, cutoff) and other > level }
   }
 
+  next_to_return(levels, shed_jobs(levels, cutoff))
+}
+
+// Returns the level of the most important of the shed jobs, or 0 if there are none.
+pub fn next_to_return(levels: [Level], shed: JobSet) -> Level {
+  claim every job: JobId {
+    if shed.has(job) { job < levels.size and levels[job] <= result }
+  }
+
+  claim result == 0 or any job: JobId {
+    shed.has(job) and job < levels.size and levels[job] == result
+  }
+
   var most: Level = 0
-  for level in levels {
-    if most < level < cutoff { most = level }
+  for job in shed.iter() {
+    invariant every other: JobId {
+      if _rest.has(other) { shed.has(other) }
+    }
+
+    invariant every other: JobId {
+      if shed.has(other) and not _rest.has(other) { other < levels.size and levels[other] <= most }
+    }
+
+    invariant most == 0 or any other: JobId {
+      shed.has(other) and other < levels.size and levels[other] == most
+    }
+
+    most = max(most, levels[job])
   }
 
   most
