@@ -2,6 +2,29 @@
 
 part of executive
 
+// The claims on `request` cover this.
+fn Executive.admit(edit self, job: JobId, now: Tick, input: u32) -> Admission {
+  if @plan.jobs[job].limit is some(limit)
+      and not @shed.has(job)
+      and @must_wait(job, now)
+      and @slots.queued_for[job] >= limit.queue_size {
+    return @meet_full_queue(job, limit.when_full, input)
+  }
+
+  if not @make_room(job, :request(job), now) {
+    @tallies[job].shed += 1
+    return :shed
+  }
+
+  if @must_wait(job, now) {
+    @slots.enqueue(job, input)
+    return :queued
+  }
+
+  @start_run(job, :request(input), now)
+  :started
+}
+
 fn Executive.must_wait(self, job: JobId, now: Tick) -> Bool {
   if @slots.running.has(job) { return true }
 

@@ -257,25 +257,7 @@ pub fn Executive.request(edit self, job: JobId, now: Tick, input: u32 = 0) -> Ad
   claim terminates
   claim never allocates
 
-  if @plan.jobs[job].limit is some(limit)
-      and not @shed.has(job)
-      and @must_wait(job, now)
-      and @slots.queued_for[job] >= limit.queue_size {
-    return @meet_full_queue(job, limit.when_full, input)
-  }
-
-  if not @make_room(job, :request(job), now) {
-    @tallies[job].shed += 1
-    return :shed
-  }
-
-  if @must_wait(job, now) {
-    @slots.enqueue(job, input)
-    return :queued
-  }
-
-  @start_run(job, :request(input), now)
-  :started
+  @admit(job, now, input)
 }
 
 // Brings back a shed job and the others of its importance, without waiting for a calm period or a
