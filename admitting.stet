@@ -3,7 +3,7 @@
 part of executive
 
 // The claims on `request` cover this.
-fn Executive.admit(edit self, job: JobId, now: Tick, input: u32) -> Admission {
+inline fn Executive.admit(edit self, job: JobId, now: Tick, input: u32) -> Admission {
   if @plan.jobs[job].limit is some(limit)
       and not @shed.has(job)
       and @must_wait(job, now)

@@ -37,6 +37,7 @@ fn Executive.run_phase(edit self, job: JobId, run: Run, now: Tick) {
 
   claim @shed == was.shed and identical(@dispatcher, was.dispatcher)
   claim @stage.history == was.stage.history + [(job, run.phase)]
+  claim @missed_work.calls == was.missed_work.calls.without(@stage.called_jobs())
 
   @stage.run(job, run, @timers.get(job), @plan.jobs[job].phases, now)
   commit_phase(edit @saved, @stage, job, now)

@@ -87,12 +87,18 @@ fn MissedWork.miss_calls(edit self, missed: JobSet) {
 
 // A phase has set or canceled these calls.
 pub fn MissedWork.forget_calls(edit self, replaced: JobSet) {
+  claim @calls == (old @calls).without(replaced)
+
   @calls = @calls.without(replaced)
   @begun_waits = @begun_waits.without(replaced)
 }
 
 // A timed call has started the job, whether or not it was missed.
 pub fn MissedWork.start_call(edit self, job: JobId) {
+  claim every other: JobId {
+    @calls.has(other) == (other != job and (old @calls).has(other))
+  }
+
   if not @calls.has(job) { return }
 
   @calls.remove(job)

@@ -1,7 +1,7 @@
 // Decides which jobs are shed. Each job has a level of importance, and one number, the cutoff, says
 // how far the shedding has gone.
 
-import ./jobs { JobId, JobSet }
+import ./jobs { JobId, JobSet, max_jobs }
 
 pub const essential_level = 256
 
@@ -73,6 +73,10 @@ pub fn next_to_return(levels: [Level], shed: JobSet) -> Level {
 pub fn shed_jobs(levels: [Level], cutoff: Level) -> JobSet {
   claim every job: JobId {
     result.has(job) == (job < levels.size and is_shed(levels[job], cutoff))
+  }
+
+  claim every job, level in levels {
+    if is_shed(level, cutoff) { job < max_jobs and result.has(job) }
   }
 
   var shed = JobSet()
