@@ -9,8 +9,8 @@
    So does a missed call, under any stream of requests or recalls, so long as its job is kept at each
    step, its runs end, and a slot keeps coming free. It waits for as long as queues fill the slots. The
    one exception is a wrong guess about a looping run, which README.md's limits describe: an optional
-   job's run that's late and never ends can keep out the missed calls of its own priority or lower. No
-   endless run keeps out those of a higher priority.
+   job's endless run that came back from shedding, or that a missed call started, can keep out the missed
+   calls of its own priority or lower. No endless run keeps out those of a higher priority.
 4. No flood of requests freezes an essential job.
 5. Every restart is explained in the log.
 6. `resume` never carries on at a time before its last commit, wherever the reset struck.
@@ -27,8 +27,6 @@
 ## Other rules
 
 ### Requests
-- A plan needs a slot for each essential job and one spare.
-- A job has one run at a time. Its waiting requests each hold a slot, and start in order.
 - A shed job's request is refused as shed, whatever its limit.
 - The request or timed call that finds the slots full causes as many restarts as it takes to free a slot
   or to shed its own job. The request is then started, queued or shed as things stand after them.
@@ -40,22 +38,18 @@
 - A request that fails with `:damaged` has no answer, and is in none of the counts.
 
 ### Turns and timed calls
-- A job is interrupted only between phases. Among equal priorities, the job that has waited longest goes
-  first, and then the one that's first in the plan.
-- An essential job that's passed over `patience` steps in a row outranks every priority.
-- A job has one timed call, and setting it again replaces it. Until it starts a run it holds no slot.
-- Calls that are due start in order of due time, ahead of their jobs' waiting requests. One whose job is
-  busy waits for that run to end.
-- `next_wake` leaves out missed work that an idle step couldn't start because waiting requests hold the
-  slots, so that a caller can sleep.
+- Among equal priorities, the job that has waited longest goes first, and then the one that's first in
+  the plan.
+- Setting a job's timed call again replaces it. Until it starts a run it holds no slot.
+- Calls that are due start in order of due time. One whose job is busy waits for that run to end.
 
 ### Catching up
 - A call that's due at the very time of a `resume` is missed too, if its job is optional. A power cut's
   calls are missed even if their job is then recalled with a time before that `resume`.
-- A call stays missed until it starts, or a phase sets or cancels it. Missed calls start one at a time,
-  each in a lull with a free slot, and other work goes ahead of them.
-- A *lull* is a step in which no run is under way, even after the due calls have started. If none comes,
-  one more run is allowed each time that the wait has lasted a step for every phase in the plan.
+- A call stays missed until it starts, or a phase sets or cancels it. It needs a free slot as well as a
+  lull, and other work goes ahead of it.
+- A lull is judged after the step's due calls have started. If none comes, one more run under way is
+  allowed each time that the wait has lasted a step for every phase in the plan.
 - Each missed call has its own wait for a lull, and so does the next level once its calm period is over.
   A call that has waited through a step keeps its wait, even while its job is shed, and each restart
   counts as a step of it. Only a reset loses it.
@@ -75,7 +69,8 @@
 - `resume` fails with `:not_formatted` if `start` never finished, or if the plan's sizes, or its jobs'
   names, importance or numbers of phases, have changed. So it does on memory in an earlier layout, or
   with `:too_small` if that's also less than today's `memory_size`.
-- A request that starts no run and causes no restart, and a step with nothing to do, commit nothing.
+- `start` commits at time 0. A request that starts no run and causes no restart, and a step with nothing
+  to do, commit nothing.
 - A commit takes effect once both copies of its mark are written. If either says that no commit is in
   progress, `resume` believes it. If they're sound and count different commits, it fails with `:damaged`.
 - A call fails with `:damaged` if it needs a cell of the table and neither copy can be believed, or if a
