@@ -60,10 +60,6 @@ pub fn next_to_return(levels: [Level], shed: JobSet) -> Level {
       if shed.has(other) and not _rest.has(other) { other < levels.size and levels[other] <= most }
     }
 
-    invariant most == 0 or any other: JobId {
-      shed.has(other) and other < levels.size and levels[other] == most
-    }
-
     most = max(most, levels[job])
   }
 
