@@ -187,8 +187,8 @@ restart sheds their jobs again, even at once.
 
 ### Panics
 - **A job, a phase or a result that isn't in the plan panics,** though `run_of` and `call_due` just
-  return none. So do a time from 2^47 on, a sum that overflows, and a write that a faulty memory would
-  send outside the plan's words. Nothing of a phase that panics is committed.
+  return none. So do a time from 2^47 on, a period of 0, a sum that overflows, and a write that a faulty
+  memory would send outside the plan's words. Nothing of a phase that panics is committed.
 - **A phase that panics on its input panics again after every reset.** So check an input before you
   request the job, or have the phase check it and `finish`. Once it has happened, `resume` with a plan
   whose phase is mended, or `start` afresh, which erases everything.
